@@ -1,0 +1,101 @@
+// Sets of whole numbers, kept as sorted intervals so that a binary search finds any place in them.
+// The timetable keeps busy times this way, and a download keeps byte ranges.
+
+// The numbers from start up to, but not including, end.
+pub data Span { start: Int, end: Int }
+
+pub fn Span.size(self) -> Int { @end - @start }
+
+pub spec fn Span.has(self, point: Int) -> Bool { @start <= point < @end }
+
+pub type Spans { pub readonly items: List<Span> = [] }
+  claim every span in @items { span.start < span.end }
+
+  // They're in order, and no two touch, so each set has just one form.
+  claim every j in 0..@items.size {
+    every i in 0..j { @items[i].end < @items[j].start }
+  }
+
+pub fn Spans.new() -> Spans {
+  claim result.items.is_empty()
+
+  Spans {}
+}
+
+pub spec fn Spans.has(self, point: Int) -> Bool {
+  any span in @items { span.has(point) }
+}
+
+// Returns the index of the first span that ends after this point.
+fn Spans.first_ending_after(self, point: Int) -> Size {
+  claim result <= @items.size
+  claim every i, span in @items { (i < result) == (span.end <= point) }
+
+  @items.partition_point(span => span.end <= point)
+}
+
+// Returns the index of the first span that starts after this point.
+fn Spans.first_starting_after(self, point: Int) -> Size {
+  claim result <= @items.size
+  claim every i, span in @items { (i < result) == (span.start <= point) }
+
+  @items.partition_point(span => span.start <= point)
+}
+
+pub fn Spans.add(edit self, span: Span) {
+  require span.start < span.end
+  claim every point: Int { @has(point) == ((old self).has(point) or span.has(point)) }
+
+  first = @first_ending_after(span.start - 1)
+  after = @first_starting_after(span.end)
+  if first == after {
+    @items.insert(first, span)
+  } else {
+    @items[first] = Span {
+      start: min(span.start, @items[first].start),
+      end: max(span.end, @items[after - 1].end),
+    }
+
+    @items.remove_range(first + 1, after)
+  }
+}
+
+pub fn Spans.remove(edit self, span: Span) {
+  require span.start < span.end
+  claim every point: Int {
+    @has(point) == ((old self).has(point) and not span.has(point))
+  }
+
+  first = @first_ending_after(span.start)
+  after = @first_starting_after(span.end - 1)
+  if first == after { return }
+
+  head = Span { start: @items[first].start, end: span.start }
+  tail = Span { start: span.end, end: @items[after - 1].end }
+  @items.remove_range(first, after)
+  if tail.start < tail.end { @items.insert(first, tail) }
+  prove every point: Int {
+    if (old self).has(point) and not span.has(point) and not head.has(point) {
+      any kept in @items { kept.has(point) }
+    }
+  }
+
+  if head.start < head.end { @items.insert(first, head) }
+}
+
+// Returns how much later the span has to start to be clear of the set.
+pub fn Spans.wait_for_room(self, span: Span) -> Int {
+  require span.start < span.end
+  claim result >= 0
+  claim every point: Int {
+    if span.has(point - result) { not @has(point) }
+  }
+
+  var start = span.start
+  for i in @first_ending_after(start)..@items.size {
+    if start + span.size() <= @items[i].start { break }
+    start = @items[i].end
+  }
+
+  start - span.start
+}
