@@ -1,0 +1,53 @@
+// Runs a collection: the ship's collector and the instruments, with the simulated sea between them.
+import ./collector { Collector, Contact, Settings }
+import ./modem
+import ./places { Place }
+import ./ranging { Micros }
+import ./sea { Arrival, Sea, Tally, Water }
+import ./spans { Span }
+import ./wire
+
+pub data Instrument { name: Text, place: Place, log: List<u8> }
+
+pub data Outcome { time: Micros, collected_size: Int, contacts: List<Contact>, tally: Tally }
+
+pub fn collect(instruments: [Instrument], settings: Settings, water: Water) -> Outcome {
+  moorings = instruments.map(instrument => instrument.place)
+  var ship = Collector(settings, moorings), ocean = Sea(water, moorings), now = 0
+  loop {
+    while ship.plan(now) is some(order) {
+      ocean.transmit(:ship, :instrument(order.instrument), order.slot.request, order.packet)
+    }
+
+    wake = ship.next_wake() else break
+    if ocean.next_arrival(wake) is some(arrival) {
+      now = arrival.time.end
+      match arrival.to {
+        :ship => ship.hear(arrival.time, arrival.bytes)
+        :instrument(index) =>
+          answer(index, instruments[index].log, arrival, settings.bit_rate, edit ocean)
+      }
+    } else {
+      now = wake
+      ship.expire(now)
+    }
+  }
+
+  Outcome {
+    time: now,
+    collected_size: ship.collected_size,
+    contacts: ship.contacts,
+    tally: ocean.tally,
+  }
+}
+
+// This is all that an instrument does. It ignores a request that's damaged, or that it can't fill.
+fn answer(index: Size, log: [u8], arrival: Arrival, bit_rate: modem.BitRate, edit ocean: Sea) {
+  request = wire.decode_request(arrival.bytes) else return
+  if request.address != index or request.pieces.any(piece => piece.span().end > log.size) { return }
+
+  reply = wire.encode_reply(request, log)
+  start = arrival.time.end + Int(request.hold_ms) * ranging.millisecond
+  sending = Span { start, end: start + modem.air_time(reply.size, bit_rate) }
+  ocean.transmit(:instrument(index), :ship, sending, reply)
+}
