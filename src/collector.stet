@@ -5,20 +5,29 @@ import ./modem
 import ./places { Place }
 import ./ranging { Fix, Micros }
 import ./spans { Span }
-import ./timetable { AirTimes, Conditions, Slot }
+import ./timetable { AirTimes, Conditions, Slot, Timetable }
 import ./wire { Piece }
 
 // Instruments take turns in a group of this many. In a larger one, fixes would grow old between
 // turns.
 const group_size = 8
 
+// More exchanges than this would book replies so far ahead that their margins cost more than is
+// won.
+const max_under_way = 32
+
+// Requests that wait for their send time. A few help to fill gaps, but each has an ageing fix.
+const max_unsent = 3
+
 // After this many misses in a row, the instrument may not be where its fix says.
 const misses_before_doubt = 3
 
 pub type FrameCount = u8 where 1 <= it <= 64
 pub type Tries = Int where it >= 1
+pub type Pacing = interleaved | one_at_a_time
 
 pub data Settings {
+  pacing: Pacing,
   conditions: Conditions,
   bit_rate: modem.BitRate,
   reach: Micros,
@@ -32,14 +41,15 @@ pub data Contact {
   place: Place,
   fix: Fix? = none,
   download: Download? = none,
-  misses: Int = 0,  // Exchanges in a row that brought nothing.
+  misses: Int = 0,       // Exchanges in a row that brought nothing.
+  lone_misses: Int = 0,  // Those of them that had the water to themselves.
   is_given_up: Bool = false,
 }
 
 // A request for the modem to transmit.
 pub data Order { instrument: Size, slot: Slot, packet: List<u8> }
 
-type Exchange { instrument: Size, tag: u16, pieces: List<Piece>, slot: Slot }
+type Exchange { instrument: Size, tag: u16, pieces: List<Piece>, slot: Slot, is_lone: Bool }
 
 pub type Collector {
   settings: Settings,
@@ -47,9 +57,10 @@ pub type Collector {
   pub readonly collected_size: Int = 0,
   under_way: List<Exchange> = [],
   group: List<Size> = [],
+  timetable: Timetable? = none,  // The group's, from its first booking until the water is quiet.
   last_asked: Int = -1,
   next_tag: u16 = 0,
-  quiet_from: Micros = 0,  // This only holds while nothing is under way.
+  quiet_from: Micros = 0,  // When the water was last quiet, or will be.
 }
 
 pub fn Collector.new(settings: Settings, moorings: [Place]) -> Collector {
@@ -63,14 +74,21 @@ pub fn Collector.plan(edit self, now: Micros) -> Order? {
   // No reply is asked for that could end after the ship has to leave.
   claim if result is some(order) { order.slot.reply.end <= old @settings.ship_time }
 
-  if not @under_way.is_empty() { return none }
-  @regroup()
+  if @under_way.is_empty() { @regroup() } else if not @has_room(now) { return none }
   instrument = try @next_turn()
+  start = max(now, @quiet_from)
+  is_lone = @contacts[instrument].needs_lone_exchange(@settings, start)
+  if is_lone and not @under_way.is_empty() { return none }
 
   pieces = @contacts[instrument].ask(@settings.frames)
-  start = max(now, @quiet_from)
-  fix = @contacts[instrument].lone_fix(@settings, start)
-  slot = timetable.lone_slot(@settings.conditions, fix, @settings.air_times(pieces), start)
+  air = @settings.air_times(pieces)
+  slot = if is_lone {
+    fix = @contacts[instrument].lone_fix(@settings, start)
+    timetable.lone_slot(@settings.conditions, fix, air, start)
+  } else {
+    @book(instrument, air, start)
+  }
+
   if slot.reply.end > @settings.ship_time {
     @contacts[instrument].ask_again(pieces)
     return none
@@ -84,15 +102,15 @@ pub fn Collector.plan(edit self, now: Micros) -> Order? {
   }
 
   packet = wire.encode_request(request)
-  @under_way.push(Exchange { instrument, tag: @next_tag, pieces, slot })
+  @under_way.push(Exchange { instrument, tag: @next_tag, pieces, slot, is_lone })
   @next_tag = @next_tag +% 1
   @last_asked = instrument
   Order { instrument, slot, packet }
 }
 
 // Returns when to call `expire` and `plan` if nothing is heard, or none if the collection is over.
-pub fn Collector.next_wake(self) -> Micros? {
-  @under_way.min_by(exchange => exchange.slot.reply.end)?.slot.reply.end
+pub fn Collector.next_wake(self, now: Micros) -> Micros? {
+  (try @under_way.min_by(exchange => exchange.next_event(now))).next_event(now)
 }
 
 // Takes in a packet that arrived during `time`. One that can't be matched to a request is dropped.
@@ -101,8 +119,11 @@ pub fn Collector.hear(edit self, time: Span, packet: [u8]) {
   at = @under_way.find_where(exchange => exchange.is_answered_by(head, time)) else return
   exchange = @under_way.remove(at)
 
+  fix = Fix.from_round_trip(exchange.slot.request.end, exchange.slot.hold, time.start)
+  if edit @timetable is some(plan) { plan.set_fix(member_of(@group, exchange.instrument), fix) }
+
   edit contact = @contacts[exchange.instrument]
-  contact.fix = Fix.from_round_trip(exchange.slot.request.end, exchange.slot.hold, time.start)
+  contact.fix = fix
   var received = 0
   if edit contact.download is some(download) {
     wire.read_frames(packet, head.address, exchange.pieces, (frame, contents) => {
@@ -131,15 +152,45 @@ pub fn Collector.expire(edit self, now: Micros) {
 }
 
 fn Collector.close(edit self, exchange: Exchange, is_fruitful: Bool, now: Micros) {
-  @quiet_from = timetable.quiet_after(@settings.conditions, now)
+  if @under_way.is_empty() {
+    @quiet_from = timetable.quiet_after(@settings.conditions, now)
+  }
+
+  // Many requests can be lost together for one cause, so only lone ones use up the tries.
   edit contact = @contacts[exchange.instrument]
   contact.misses = if is_fruitful { 0 } else { contact.misses + 1 }
-  contact.is_given_up = contact.misses >= @settings.tries
+  contact.lone_misses = if is_fruitful { 0 } else { contact.lone_misses + Int(exchange.is_lone) }
+  contact.is_given_up = contact.lone_misses >= @settings.tries
+}
+
+// With exchanges under way and no timetable, one of them has the water to itself.
+fn Collector.has_room(self, now: Micros) -> Bool {
+  @timetable is not none
+    and @under_way.size < max_under_way
+    and @under_way.count(exchange => exchange.slot.request.start > now) < max_unsent
+}
+
+fn Collector.book(edit self, instrument: Size, air: AirTimes, now: Micros) -> Slot {
+  if @timetable is none { @timetable = @group_timetable(now) }
+  edit plan = @timetable else panic("it was just made")
+  plan.book(member_of(@group, instrument), air, now)
+}
+
+fn Collector.group_timetable(self, now: Micros) -> Timetable {
+  fixes = @group.map(member => @contacts[member].fix else panic("members are measured first"))
+  moorings = @group.map(member => @contacts[member].place)
+  spacing = moorings.map(from => moorings.map(to => places.travel_time(from, to)))
+  Timetable(@settings.conditions, fixes, spacing, now)
+}
+
+fn member_of(group: [Size], instrument: Size) -> Size {
+  group.find(instrument) else panic("the group only changes while nothing is under way")
 }
 
 // Every instrument is measured before any log is fetched, so that all the sizes are known even if
 // time runs out.
 fn Collector.regroup(edit self) {
+  @timetable = none
   @group.clear()
   if @contacts.find_where(contact => contact.fix is none and contact.has_work()) is some(unheard) {
     @group.push(unheard)
@@ -155,6 +206,10 @@ fn Collector.regroup(edit self) {
 fn Collector.next_turn(self) -> Size? {
   @group.first_where(instrument => instrument > @last_asked and @contacts[instrument].has_work())
     else @group.first_where(instrument => @contacts[instrument].has_work())
+}
+
+fn Exchange.next_event(self, now: Micros) -> Micros {
+  if @slot.request.start > now { @slot.request.start } else { @slot.reply.end }
 }
 
 fn Exchange.is_answered_by(self, head: wire.ReplyHead, time: Span) -> Bool {
@@ -182,6 +237,18 @@ fn Contact.ask_again(edit self, pieces: [Piece]) {
   if edit @download is some(download) {
     for piece in pieces { download.ask_again(piece.span()) }
   }
+}
+
+// A lone exchange ends as soon as its reply comes, however wide its window. So it's the cheaper way
+// to renew a fix whose margin would waste much of a round trip, or of a reply, in the timetable.
+fn Contact.needs_lone_exchange(self, settings: Settings, now: Micros) -> Bool {
+  fix = @fix else return true
+  if settings.pacing is :one_at_a_time or @misses >= misses_before_doubt { return true }
+
+  // A window has a margin at both ends, for each of two legs.
+  wasted = 4 * ranging.margin(settings.conditions.drift, now - fix.taken)
+  full_reply = modem.air_time(Int(settings.frames) * wire.frame_size, settings.bit_rate)
+  wasted > max(2 * fix.travel.longest, full_reply) / 2
 }
 
 // Returns the fix to wait by, for an exchange that has the water to itself.

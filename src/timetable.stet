@@ -45,6 +45,8 @@ pub fn Timetable.book(edit self, member: Size, air: AirTimes, now: Micros) -> Sl
 
   // Margins grow as a packet moves later, so each new time needs a new footprint.
   var request = Span { start: now, end: now + air.request }
+
+  // allow(slow-guard): it checks one window for each station, as the booking itself does.
   while @calendars.book(@request_footprint(member, request)) is some(wait) {
     request = Span { start: request.start + wait, end: request.end + wait }
   }
@@ -52,6 +54,8 @@ pub fn Timetable.book(edit self, member: Size, air: AirTimes, now: Micros) -> Sl
   var hold = modem.turnaround
   loop {
     reply = @reply_footprint(member, request, hold, air.reply)
+
+    // allow(slow-guard): as above.
     wait = @calendars.book(reply) else return Slot { request, hold, reply: reply.arrival() }
     hold += wait.round_up(millisecond)
   }

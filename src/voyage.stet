@@ -19,7 +19,7 @@ pub fn collect(instruments: [Instrument], settings: Settings, water: Water) -> O
       ocean.transmit(:ship, :instrument(order.instrument), order.slot.request, order.packet)
     }
 
-    wake = ship.next_wake() else break
+    wake = ship.next_wake(now) else break
     if ocean.next_arrival(wake) is some(arrival) {
       now = arrival.time.end
       match arrival.to {

@@ -3,6 +3,7 @@ import ./ranging { millisecond, second }
 import ./timetable { Conditions }
 
 const usual = Settings {
+  pacing: :interleaved,
   conditions: Conditions { drift: 1000, echo: 50 * millisecond },
   bit_rate: 4800,
   reach: 5 * second,
@@ -108,4 +109,133 @@ test "with no instruments, or no time, nothing is sent" {
     Settings { ..usual, ship_time: 0 },
     clear_water,
   ).tally.packets == 0
+}
+
+test "interleaving takes under half the time, and one at a time really is" {
+  instruments = three_instruments(20_000)
+  interleaved = collect(instruments, usual, noisy_water)
+  single = collect(instruments, Settings { ..usual, pacing: :one_at_a_time }, noisy_water)
+  expect interleaved.has_all(instruments) and single.has_all(instruments)
+  expect 2 * interleaved.time < single.time
+  expect interleaved.tally.most_in_water >= 4 and single.tally.most_in_water == 1
+}
+
+test "instruments beyond the first group are collected, though their fixes have grown old" {
+  instruments = List.filled_by(20, i => moored(300 * i - 3000, 2000, 100 * i, 10_000))
+  outcome = collect(instruments, usual, noisy_water)
+  expect outcome.has_all(instruments) and outcome.tally.collisions == 0
+}
+
+test "a ship that drifts faster than stated has collisions, but still gets true logs" {
+  instruments = three_instruments(50_000)
+  settings = Settings { ..usual, conditions: Conditions { drift: 0, echo: 50 * millisecond } }
+  outcome = collect(instruments, settings, Water { ..clear_water, ship_speed: 3.0 })
+  expect outcome.tally.collisions > 0 and outcome.has_all(instruments)
+}
+
+test "an instrument that the ship drifts away from keeps what it had sent" {
+  // Wherever the ship turns, it leaves one of these out of reach.
+  instruments = [
+    moored(7400, 0, 0, 200_000),
+    moored(-7400, 0, 0, 200_000),
+    moored(0, 7400, 0, 200_000),
+    moored(0, -7400, 0, 200_000),
+  ]
+
+  outcome = collect(instruments, usual, clear_water)
+  expect outcome.tally.collisions == 0
+  expect outcome.contacts.any(
+    contact => contact.is_given_up and (contact.download?.collected_size() else 0) > 0
+  )
+  expect_honest(outcome, instruments)
+}
+
+type Step = Int where -10 <= it <= 10
+type Scale = Int where 0 <= it <= 3
+data Mooring { east: Step, north: Step, depth: Step, log_size: u16 }
+
+data Trip {
+  moorings: List<Mooring>,
+  scale: Scale,
+  speed: Scale,
+  echo: Scale,
+  bit_rate: Scale,
+  noise: Scale,
+  ship_time: Scale,
+  frames: collector.FrameCount,
+  pacing: collector.Pacing,
+  seed: u8,
+}
+
+// The ship always drifts at just the stated speed. Instruments may share a place, or be out of
+// reach.
+fn expect_rules_hold(trip: Trip) {
+  metres = [1, 30, 300, 700][trip.scale]
+  instruments = trip.moorings.first_items(12).map(
+    at => moored(
+      at.east * metres,
+      at.north * metres,
+      at.depth.abs() * metres / 2,
+      at.log_size % 6000,
+    )
+  )
+  drift = [0, 200, 2000, 10_000][trip.speed]
+  echo = [0, 1500, 50_000, 2_000_000][trip.echo]
+  settings = Settings {
+    ..usual,
+    pacing: trip.pacing,
+    conditions: Conditions { drift, echo },
+    bit_rate: [4800, 80, 1200, 1_000_000][trip.bit_rate],
+    frames: trip.frames,
+    ship_time: [10_000_000, 1000, 100, 20][trip.ship_time] * second,
+  }
+
+  water = Water {
+    ..clear_water,
+    ship_speed: F64(drift) * 0.0015,
+    echo,
+    packet_loss: [0.0, 0.05, 0.3, 0.0][trip.noise],
+    bit_error_rate: [0.0, 0.0001, 0.0, 0.003][trip.noise],
+    seed: trip.seed,
+  }
+
+  outcome = collect(instruments, settings, water)
+  expect outcome.tally.collisions == 0
+  expect outcome.time <= settings.ship_time
+  expect_honest(outcome, instruments)
+  if trip.ship_time == 0 {
+    for index, contact in outcome.contacts {
+      expect outcome.has_log(index, instruments[index].log) or contact.is_given_up
+      if trip.noise == 0 and trip.scale < 3 { expect not contact.is_given_up }
+    }
+  }
+}
+
+test "the rules hold on any trip" (trip: Trip) { expect_rules_hold(trip) }
+
+// Generated trips tend to be small, so these have many instruments, with long logs.
+test "the rules hold on busy trips" {
+  set_time_limit(120s)
+  var rng = random.new(1)
+  for seed in 0..256 {
+    moorings = List.filled_by(1 + rng.below(12), _ => Mooring {
+      east: rng.between(-10, 10),
+      north: rng.between(-10, 10),
+      depth: rng.between(0, 10),
+      log_size: u16(rng.below(6000)),
+    })
+
+    expect_rules_hold(Trip {
+      moorings,
+      scale: seed % 4,
+      speed: seed / 4 % 4,
+      echo: seed / 16 % 4,
+      bit_rate: seed / 64,
+      noise: rng.below(4),
+      ship_time: rng.below(2),
+      frames: u8(1 + rng.below(8)),
+      pacing: :interleaved,
+      seed: u8(seed),
+    })
+  }
 }
