@@ -223,6 +223,8 @@ fn Settings.air_times(self, pieces: [Piece]) -> AirTimes {
   }
 }
 
+pub fn Contact.is_complete(self) -> Bool { @download is some(download) and download.is_complete() }
+
 fn Contact.has_work(self) -> Bool {
   not @is_given_up
     and (@download is none or (@download is some(download) and download.has_unasked()))

@@ -1,0 +1,72 @@
+// What the crew reads at the end of a collection.
+import unicode
+import ./collector { Contact }
+import ./ranging { Fix, Micros, second }
+import ./spans { Span }
+import ./voyage { Instrument, Outcome }
+
+pub fn summary(instruments: [Instrument], outcome: Outcome) -> Text {
+  var rows: List<List<Text>> = [["instrument", "range (m)", "collected", "log size", "state"]]
+  var holes = ""
+  for index, contact in outcome.contacts {
+    name = instruments[index].name
+    rows.push(row(name, contact))
+    if not contact.is_complete() {
+      holes.add("Missing from {name}: bytes {missing_ranges(contact).join(", ")}\n")
+    }
+  }
+
+  var text = unicode.format_table(rows, [:left, :right, :right, :right, :left])
+  if not holes.is_empty() { text.add("\n{holes}") }
+
+  tally = outcome.tally
+  text.add("\n{tally.packets.with_noun("packet", "packets")}, ")
+  text.add("up to {tally.most_in_water} in the water at once, ")
+  text.add("{tally.collisions} lost to collisions\n")
+  text.add("Ship time used: {clock(outcome.time)}\n")
+  text
+}
+
+// A range has its first and last offsets. If the log's size was never heard, it has no last.
+pub fn missing_ranges(contact: Contact) -> List<Text> {
+  download = contact.download else return ["0-"]
+  download.missing.items.map(span => byte_range(span))
+}
+
+fn byte_range(span: Span) -> Text { "{span.start}-{span.end - 1}" }
+
+fn row(name: Str, contact: Contact) -> List<Text> {
+  state = if contact.is_complete() {
+    "complete"
+  } else if contact.is_given_up {
+    "given up"
+  } else {
+    "out of time"
+  }
+
+  if contact.fix is some(fix) and contact.download is some(download) {
+    [
+      name,
+      metres(fix).with_commas(),
+      download.collected_size().with_commas(),
+      download.bytes.size.with_commas(),
+      state,
+    ]
+  } else {
+    [name, "?", "0", "?", state]
+  }
+}
+
+fn metres(fix: Fix) -> Int {
+  ((fix.travel.shortest + fix.travel.longest) * ranging.sound_speed + second) / (2 * second)
+}
+
+fn whole_seconds(time: Micros) -> Int { (time + second / 2) / second }
+
+fn clock(time: Micros) -> Text {
+  seconds = whole_seconds(time)
+  "{seconds / 3600}:{(seconds / 60 % 60).zero_pad(2)}:{(seconds % 60).zero_pad(2)}"
+}
+
+expect clock(0) == "0:00:00" and clock(59_500_000) == "0:01:00"
+expect clock(93_784 * second) == "26:03:04"
