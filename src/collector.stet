@@ -187,20 +187,27 @@ fn member_of(group: [Size], instrument: Size) -> Size {
   group.find(instrument) else panic("the group only changes while nothing is under way")
 }
 
-// Every instrument is measured before any log is fetched, so that all the sizes are known even if
-// time runs out.
+// Every instrument is called before any log is fetched, so that the sizes are known even if time
+// runs out. One that stays silent gets the rest of its tries last, where they hold up no other.
 fn Collector.regroup(edit self) {
   @timetable = none
-  @group.clear()
-  if @contacts.find_where(contact => contact.fix is none and contact.has_work()) is some(unheard) {
-    @group.push(unheard)
-    return
+  @group =
+    @first_with_work(1, contact => contact.fix is none and contact.misses < misses_before_doubt)
+  if @group.is_empty() {
+    @group = @first_with_work(group_size, contact => contact.fix is not none)
   }
 
+  if @group.is_empty() { @group = @first_with_work(1, _ => true) }
+}
+
+fn Collector.first_with_work(self, count: Size, is_chosen: fn(Contact) -> Bool) -> List<Size> {
+  var chosen = List<Size>()
   for instrument, contact in @contacts {
-    if @group.size == group_size { break }
-    if contact.has_work() { @group.push(instrument) }
+    if chosen.size == count { break }
+    if is_chosen(contact) and contact.has_work() { chosen.push(instrument) }
   }
+
+  chosen
 }
 
 fn Collector.next_turn(self) -> Size? {

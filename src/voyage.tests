@@ -94,6 +94,12 @@ test "an instrument out of reach is given up after its tries, and the others are
   expect outcome.has_log(1, instruments[1].log) and outcome.tally.packets == 10 + 4
 }
 
+test "a silent instrument doesn't use up the time that the others need" {
+  instruments = [moored(9000, 0, 0, 100), moored(1000, 0, 0, 5000)]
+  outcome = collect(instruments, Settings { ..usual, ship_time: 60 * second }, clear_water)
+  expect outcome.has_log(1, instruments[1].log)
+}
+
 test "when time runs out, the instruments have shared it and the rest is listed as missing" {
   instruments = three_instruments(100_000)
   outcome = collect(instruments, Settings { ..usual, ship_time: 120 * second }, noisy_water)
