@@ -46,6 +46,9 @@ pub data Contact {
   is_given_up: Bool = false,
 }
 
+// How many bytes have been collected, and when the last of them came.
+pub data Progress { size: Int = 0, time: Micros = 0 }
+
 // A request for the modem to transmit.
 pub data Order { instrument: Size, slot: Slot, packet: List<u8> }
 
@@ -54,7 +57,7 @@ type Exchange { instrument: Size, tag: u16, pieces: List<Piece>, slot: Slot, is_
 pub type Collector {
   settings: Settings,
   pub readonly contacts: List<Contact>,
-  pub readonly collected_size: Int = 0,
+  pub readonly progress: Progress = Progress {},
   under_way: List<Exchange> = [],
   group: List<Size> = [],
   timetable: Timetable? = none,  // The group's, from its first booking until the water is quiet.
@@ -138,7 +141,10 @@ pub fn Collector.hear(edit self, time: Span, packet: [u8]) {
     contact.download = Download(head.log_size)
   }
 
-  @collected_size += received
+  if received > 0 {
+    @progress = Progress { size: @progress.size + received, time: time.end }
+  }
+
   @close(exchange, is_fruitful: received > 0 or exchange.pieces.is_empty(), now: time.end)
 }
 

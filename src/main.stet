@@ -33,7 +33,10 @@ fn run(options: Options) -> Bool {
   }
 
   outcome = voyage.collect(instruments, options.settings(), options.water())
-  io.with_stdout(print => print(report.summary(instruments, outcome))) catch e {
+  baseline =
+    voyage.baseline(instruments, options.settings(), options.water(), outcome.progress.size)
+  text = "{report.summary(instruments, outcome)}\n{report.comparison(outcome.progress, baseline)}"
+  io.with_stdout(print => print(text)) catch e {
     fail Failure.not_written("the report is incomplete: {e.text()}")
   }
 

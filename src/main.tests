@@ -32,6 +32,11 @@ test "a whole collection" with scenarios {
         32 packets, up to 5 in the water at once, 0 lost to collisions
         Ship time used: 0:00:32
 
+        Time to collect 7,000 bytes
+          by the timetable  0:00:32
+          one at a time     0:01:32
+          time saved        0:01:00 (65%)
+
         """,
     }
   })
@@ -51,6 +56,11 @@ test "what time or reach leaves out is listed, and the exit code is 1" with scen
 
         9 packets, up to 2 in the water at once, 0 lost to collisions
         Ship time used: 0:00:14
+
+        Time to collect 1,536 bytes
+          by the timetable  0:00:14
+          one at a time     0:00:17
+          time saved        0:00:03 (19%)
 
         """,
     }

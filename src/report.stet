@@ -1,6 +1,6 @@
 // What the crew reads at the end of a collection.
 import unicode
-import ./collector { Contact }
+import ./collector { Contact, Progress }
 import ./ranging { Fix, Micros, second }
 import ./spans { Span }
 import ./voyage { Instrument, Outcome }
@@ -24,6 +24,28 @@ pub fn summary(instruments: [Instrument], outcome: Outcome) -> Text {
   text.add("up to {tally.most_in_water} in the water at once, ")
   text.add("{tally.collisions} lost to collisions\n")
   text.add("Ship time used: {clock(outcome.time)}\n")
+  text
+}
+
+// Compares the times that the two pacings took to collect the same number of bytes.
+pub fn comparison(timetabled: Progress, baseline: Progress) -> Text {
+  if timetabled.size == 0 {
+    return "No bytes were collected, so there's no time saved.\n"
+  }
+
+  var text = "Time to collect {timetabled.size.with_noun("byte", "bytes")}\n"
+  text.add("  by the timetable  {clock(timetabled.time)}\n")
+  if baseline.size < timetabled.size {
+    text.add("  one at a time     gave up after {baseline.size.with_noun("byte", "bytes")}\n")
+    return text
+  }
+
+  // The difference is of the times as they're shown, so that the lines add up.
+  saved = (whole_seconds(baseline.time) - whole_seconds(timetabled.time)) * second
+  percent = (100 * (baseline.time - timetabled.time).abs() + baseline.time / 2) / baseline.time
+  verdict = if saved >= 0 { "time saved" } else { "time lost " }
+  text.add("  one at a time     {clock(baseline.time)}\n")
+  text.add("  {verdict}        {clock(saved.abs())} ({percent}%)\n")
   text
 }
 

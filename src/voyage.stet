@@ -1,5 +1,5 @@
 // Runs a collection: the ship's collector and the instruments, with the simulated sea between them.
-import ./collector { Collector, Contact, Settings }
+import ./collector { Collector, Contact, Progress, Settings }
 import ./modem
 import ./places { Place }
 import ./ranging { Micros }
@@ -9,12 +9,29 @@ import ./wire
 
 pub data Instrument { name: Text, place: Place, log: List<u8> }
 
-pub data Outcome { time: Micros, collected_size: Int, contacts: List<Contact>, tally: Tally }
+pub data Outcome { time: Micros, progress: Progress, contacts: List<Contact>, tally: Tally }
 
 pub fn collect(instruments: [Instrument], settings: Settings, water: Water) -> Outcome {
+  sail(instruments, settings, water, none)
+}
+
+// Collects `size` bytes one exchange at a time, in the same water, and stays as long as that takes.
+// It ends with fewer only if it gives an instrument up.
+pub fn baseline(
+  instruments: [Instrument],
+  settings: Settings,
+  water: Water,
+  size: Int,
+) -> Progress {
+  patient = Settings { ..settings, pacing: :one_at_a_time, ship_time: Int.max_value() }
+  sail(instruments, patient, water, size).progress
+}
+
+fn sail(instruments: [Instrument], settings: Settings, water: Water, goal: Int?) -> Outcome {
   moorings = instruments.map(instrument => instrument.place)
   var ship = Collector(settings, moorings), ocean = Sea(water, moorings), now = 0
   loop {
+    if goal is some(size) and ship.progress.size >= size { break }
     while ship.plan(now) is some(order) {
       ocean.transmit(:ship, :instrument(order.instrument), order.slot.request, order.packet)
     }
@@ -33,12 +50,7 @@ pub fn collect(instruments: [Instrument], settings: Settings, water: Water) -> O
     }
   }
 
-  Outcome {
-    time: now,
-    collected_size: ship.collected_size,
-    contacts: ship.contacts,
-    tally: ocean.tally,
-  }
+  Outcome { time: now, progress: ship.progress, contacts: ship.contacts, tally: ocean.tally }
 }
 
 // This is all that an instrument does. It ignores a request that's damaged, or that it can't fill.

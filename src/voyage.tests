@@ -62,7 +62,7 @@ fn expect_honest(outcome: Outcome, instruments: [Instrument]) {
     collected += download.collected_size()
   }
 
-  expect outcome.collected_size == collected
+  expect outcome.progress.size == collected
 }
 
 test "one exchange measures an instrument, and the next fetches its log" {
@@ -124,6 +124,18 @@ test "interleaving takes under half the time, and one at a time really is" {
   expect interleaved.has_all(instruments) and single.has_all(instruments)
   expect 2 * interleaved.time < single.time
   expect interleaved.tally.most_in_water >= 4 and single.tally.most_in_water == 1
+}
+
+test "the baseline outstays the ship time, and stops at the first reply that reaches its goal" {
+  instruments = [moored(3000, 0, 0, 100_000)]
+  still = Water { ..clear_water, ship_speed: 0.0 }
+  settings = Settings { ..usual, conditions: Conditions { drift: 0, echo: 50_000 }, ship_time: 1 }
+  ten = baseline(instruments, settings, still, 5120)
+  eleven = baseline(instruments, settings, still, 5121)
+  expect ten.size == 5120 and eleven.size == 5632
+
+  // A request, the round trip, the hold, a reply and its echo.
+  expect eleven.time - ten.time == 70_000 + 4 * second + 50_000 + 966_667 + 50_002
 }
 
 test "instruments beyond the first group are collected, though their fixes have grown old" {
