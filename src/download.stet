@@ -75,6 +75,18 @@ pub fn Download.store(edit self, start: Size, contents: [u8]) {
   @missing.remove(Span { start, end })
 }
 
+// Whether each byte that isn't listed as missing is the original's. Only a simulation can ask this.
+pub fn Download.matches(self, original: [u8]) -> Bool {
+  claim result == @is_copy_of(original)
+
+  if @bytes.size != original.size { return false }
+  for offset, byte in original {
+    if @bytes[offset] != byte and not @missing.contains(offset) { return false }
+  }
+
+  true
+}
+
 spec fn Download.is_copy_of(self, original: [u8]) -> Bool {
   @bytes.size == original.size
     and every offset, byte in original { @missing.has(offset) or @bytes[offset] == byte }

@@ -14,6 +14,13 @@ test "an empty log is complete at once" {
   expect download.is_complete() and download.ask(8).is_empty()
 }
 
+test "a wrong byte or size is noticed, but a missing byte isn't compared" {
+  var download = Download(3)
+  download.store(0, [1, 2])
+  expect download.matches([1, 2, 3])
+  expect not download.matches([1, 9, 3]) and not download.matches([1, 2])
+}
+
 type LogSize = u32 where it <= 700
 type FrameCount = u8 where 1 <= it <= 4
 type Step = ask(FrameCount) | arrives(u8) | is_lost(u8)

@@ -7,8 +7,9 @@ import io
 import system
 import ./options { Options }
 import ./report
+import ./results
 import ./site
-import ./voyage { Instrument }
+import ./voyage { Instrument, Outcome }
 import ./wire
 
 // Each case holds the message for the user.
@@ -23,6 +24,15 @@ fn read_site(folder: Path) -> List<Instrument> {
   })
 }
 
+fn save(folder: Path, instruments: [Instrument], outcome: Outcome) {
+  results.save(folder, instruments, outcome) catch e {
+    fail match e {
+      results.NotEmpty(_) => Failure.bad_input("--out has to be a new or empty folder")
+      io.Error(error) => Failure.not_written(error.unquoted().text())
+    }
+  }
+}
+
 // Returns whether every log was collected.
 fn run(options: Options) -> Bool {
   instruments = read_site(options.site.path()) catch e {
@@ -33,6 +43,11 @@ fn run(options: Options) -> Bool {
   }
 
   outcome = voyage.collect(instruments, options.settings(), options.water())
+  if voyage.find_false_copy(instruments, outcome) is some(index) {
+    fail Failure.not_written("damage to {instruments[index].name}'s log got past its checksums")
+  }
+
+  if options.out is some(out) { save(out.path(), instruments, outcome) }
   baseline =
     voyage.baseline(instruments, options.settings(), options.water(), outcome.progress.size)
   text = "{report.summary(instruments, outcome)}\n{report.comparison(outcome.progress, baseline)}"

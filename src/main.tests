@@ -1,5 +1,7 @@
 // These tests run the real main on a simulated machine.
-import server/scenarios { CommandResult, remove_file, run_command, start_command, write_file }
+import server/scenarios {
+  CommandResult, check_concurrent, read_file, remove_file, run_command, start_command, write_file,
+}
 
 const near_log: Text = "near\n".repeat(400)
 const far_log: Text = "far!\n".repeat(1000)
@@ -121,6 +123,47 @@ test "a site that can't be used is refused" with scenarios {
     write_file("site/instruments.csv", "name,east,north,depth\nnear,0,0,-5\n")
     expect run_command("site")
       == refusal("instruments.csv: depth: has to be from 0 to 12000 metres, on line 2")
+  })
+}
+
+test "whole logs are saved under their own names" with scenarios {
+  with_site(() => {
+    expect run_command("site --out got").exit_code == 0
+    expect read_file("got/near.log") == near_log and read_file("got/far.log") == far_log
+    expect read_file("got/near.missing") is none and read_file("got/near.partial") is none
+  })
+}
+
+test "a log with holes is saved under another name, with a list of them" with scenarios {
+  with_site(() => {
+    expect run_command("site {calm} --reach 4000 --tries 1 --ship-time 14s -o got").exit_code == 1
+    expect read_file("got/near.partial") == near_log[..1536] + "\0".repeat(464)
+    expect read_file("got/near.missing") == "1536-1999\n" and read_file("got/far.missing") == "0-\n"
+    for name in ["near.log", "far.log", "far.partial"] { expect read_file("got/{name}") is none }
+  })
+}
+
+test "neither the originals nor an earlier collection is overwritten" with scenarios {
+  with_site(() => {
+    expect run_command("site --out got").exit_code == 0
+    for folder in ["site", "got"] {
+      expect run_command("site --ship-time 20s --out {folder}")
+        == refusal("--out has to be a new or empty folder")
+      expect read_file("{folder}/far.log") == far_log and read_file("{folder}/far.missing") is none
+    }
+  })
+}
+
+test "two collections into one folder aren't mixed" with scenarios {
+  with_site(() => check_concurrent("site --out got", "site --out got --ship-time 20s"))
+}
+
+test "a full disk is reported, and leaves no log that looks whole" with scenarios {
+  with_site(() => {
+    scenarios.set_disk_fault(:full)
+    result = run_command("site --out got")
+    expect result.exit_code == 3 and result.stderr.starts_with("timetable: got")
+    expect read_file("got/near.log") is none
   })
 }
 

@@ -42,6 +42,12 @@ fn Spans.first_starting_after(self, point: Int) -> Size {
   @items.partition_point(span => span.start <= point)
 }
 
+pub fn Spans.contains(self, point: Int) -> Bool {
+  claim result == @has(point)
+
+  @items.get(@first_ending_after(point)) is some(span) and span.start <= point
+}
+
 pub fn Spans.add(edit self, span: Span) {
   require span.start < span.end
   claim every point: Int { @has(point) == ((old self).has(point) or span.has(point)) }

@@ -38,6 +38,8 @@ test "a set agrees with a plain list of flags" (steps: List<Step>) {
 
     expect set.items == runs(flags)
   }
+
+  for point, is_set in flags { expect set.contains(point) == is_set }
 }
 
 test "a span fits a gap of just its size, and skips a smaller one" {

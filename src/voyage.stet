@@ -27,6 +27,19 @@ pub fn baseline(
   sail(instruments, patient, water, size).progress
 }
 
+// Damage passes a frame's check about once in four billion times, and this would catch that.
+pub fn find_false_copy(instruments: [Instrument], outcome: Outcome) -> Size? {
+  require instruments.size == outcome.contacts.size
+
+  for index, contact in outcome.contacts {
+    if contact.download is some(download) and not download.matches(instruments[index].log) {
+      return index
+    }
+  }
+
+  none
+}
+
 fn sail(instruments: [Instrument], settings: Settings, water: Water, goal: Int?) -> Outcome {
   moorings = instruments.map(instrument => instrument.place)
   var ship = Collector(settings, moorings), ocean = Sea(water, moorings), now = 0

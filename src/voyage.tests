@@ -80,6 +80,14 @@ test "logs of every awkward size come whole" {
   expect collect(instruments, usual, clear_water).has_all(instruments)
 }
 
+test "a copy that differs from its original is found" {
+  var instruments = three_instruments(100)
+  outcome = collect(instruments, usual, clear_water)
+  expect find_false_copy(instruments, outcome) is none
+  instruments[1].log[99] ^= 1
+  expect find_false_copy(instruments, outcome) == 1
+}
+
 test "lost packets and damaged frames are asked for again" {
   instruments = three_instruments(10_000)
   outcome = collect(instruments, usual, noisy_water)

@@ -23,11 +23,22 @@ printf 'name,east,north,depth\nridge,2600,1400,1150\nvent,400,-4300,1800\n' > si
 seq 5000 > site/ridge.log
 seq 9000 > site/vent.log
 
-expect_exit 0 "$PROGRAM" site
+expect_exit 0 "$PROGRAM" site --out whole
 expect_text out ' 0 lost to collisions'
+expect_text out 'time saved'
+cmp site/ridge.log whole/ridge.log
+cmp site/vent.log whole/vent.log
 
-expect_exit 1 "$PROGRAM" site --ship-time 1m
+expect_exit 1 "$PROGRAM" site --ship-time 1m --loss 20 --bit-errors 500 --out part
 expect_text out 'Missing from vent'
+
+# Filling in just the listed ranges from the original has to give the whole log.
+test "$(wc -l < part/vent.missing)" -gt 1
+while IFS=- read -r first last; do
+  dd if=site/vent.log of=part/vent.partial bs=1 skip="$first" seek="$first" \
+    count=$((last - first + 1)) conv=notrunc 2> /dev/null
+done < part/vent.missing
+cmp site/vent.log part/vent.partial
 
 expect_exit 2 "$PROGRAM" missing
 expect_text err 'no such file or folder'

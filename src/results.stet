@@ -1,0 +1,31 @@
+// Saves a collection. A whole log is NAME.log. One with holes is NAME.partial, with zeros in them,
+// and NAME.missing lists them.
+import io
+import ./collector { Contact }
+import ./report
+import ./voyage { Instrument, Outcome }
+
+pub data NotEmpty {}
+
+// The folder has to be empty, so that no file of another collection can pass for part of this one.
+pub fn save(folder: Path, instruments: [Instrument], outcome: Outcome) {
+  // It only ever adds files.
+  claim never uses files except [io.make_folders, io.lock, io.list_names, io.save_new]
+
+  io.make_folders(folder)
+  _lock = io.lock("{folder}/")
+  if not io.list_names(folder).is_empty() { fail NotEmpty {} }
+
+  for index, contact in outcome.contacts { save_log(folder, instruments[index].name, contact) }
+}
+
+fn save_log(folder: Path, name: Str, contact: Contact) {
+  // The list comes first, so that a crash can't leave a partial log without it.
+  if not contact.is_complete() {
+    io.save_new("{folder}/{name}.missing", "{report.missing_ranges(contact).join("\n")}\n")
+  }
+
+  download = contact.download else return
+  extension = if download.is_complete() { "log" } else { "partial" }
+  io.save_new("{folder}/{name}.{extension}", download.bytes)
+}
