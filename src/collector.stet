@@ -52,17 +52,29 @@ pub data Progress { size: Int = 0, time: Micros = 0 }
 // A request for the modem to transmit.
 pub data Order { instrument: Size, slot: Slot, packet: List<u8> }
 
-type Exchange { instrument: Size, tag: u16, pieces: List<Piece>, slot: Slot, is_lone: Bool }
+// How an exchange was planned, and how it went.
+pub data Record {
+  instrument: Size,
+  slot: Slot,
+  fix_age: Micros?,  // At the send time. It's none if the instrument hadn't been measured.
+  margin: Micros,    // How much longer the reply's window is than the reply.
+  asked_size: Int,
+  heard: Micros? = none,
+  received_size: Int = 0,
+}
+
+// An exchange that's under way. `record` is its place in the history.
+type Exchange { instrument: Size, pieces: List<Piece>, slot: Slot, is_lone: Bool, record: Size }
 
 pub type Collector {
   settings: Settings,
   pub readonly contacts: List<Contact>,
   pub readonly progress: Progress = Progress {},
+  pub readonly history: List<Record> = [],
   under_way: List<Exchange> = [],
   group: List<Size> = [],
   timetable: Timetable? = none,  // The group's, from its first booking until the water is quiet.
   last_asked: Int = -1,
-  next_tag: u16 = 0,
   quiet_from: Micros = 0,  // When the water was last quiet, or will be.
 }
 
@@ -97,16 +109,17 @@ pub fn Collector.plan(edit self, now: Micros) -> Order? {
     return none
   }
 
-  request = wire.Request {
-    address: u8(instrument),
-    tag: @next_tag,
-    hold_ms: u32(slot.hold / ranging.millisecond),
-    pieces,
-  }
+  @history.push(Record {
+    instrument,
+    slot,
+    fix_age: @contacts[instrument].fix.map(fix => slot.request.start - fix.taken),
+    margin: slot.reply.size() - air.reply,
+    asked_size: pieces.sum(piece => Int(piece.size)),
+  })
 
-  packet = wire.encode_request(request)
-  @under_way.push(Exchange { instrument, tag: @next_tag, pieces, slot, is_lone })
-  @next_tag = @next_tag +% 1
+  exchange = Exchange { instrument, pieces, slot, is_lone, record: @history.size - 1 }
+  packet = wire.encode_request(exchange.request())
+  @under_way.push(exchange)
   @last_asked = instrument
   Order { instrument, slot, packet }
 }
@@ -141,6 +154,8 @@ pub fn Collector.hear(edit self, time: Span, packet: [u8]) {
     contact.download = Download(head.log_size)
   }
 
+  @history[exchange.record].heard = time.start
+  @history[exchange.record].received_size = received
   if received > 0 {
     @progress = Progress { size: @progress.size + received, time: time.end }
   }
@@ -221,12 +236,22 @@ fn Collector.next_turn(self) -> Size? {
     else @group.first_where(instrument => @contacts[instrument].has_work())
 }
 
+// Tags repeat, but only long after an exchange is over.
+fn Exchange.tag(self) -> u16 { u16.wrap(@record) }
+
+fn Exchange.request(self) -> wire.Request {
+  hold_ms = u32(@slot.hold / ranging.millisecond)
+  wire.Request { address: u8(@instrument), tag: @tag(), hold_ms, pieces: @pieces }
+}
+
 fn Exchange.next_event(self, now: Micros) -> Micros {
   if @slot.request.start > now { @slot.request.start } else { @slot.reply.end }
 }
 
 fn Exchange.is_answered_by(self, head: wire.ReplyHead, time: Span) -> Bool {
-  head.tag == @tag and head.address == @instrument and time.start >= @slot.request.end + @slot.hold
+  head.tag == @tag()
+    and head.address == @instrument
+    and time.start >= @slot.request.end + @slot.hold
 }
 
 fn Settings.air_times(self, pieces: [Piece]) -> AirTimes {

@@ -143,6 +143,19 @@ test "a log with holes is saved under another name, with a list of them" with sc
   })
 }
 
+test "the timetable has each exchange, with its window and what came of it" with scenarios {
+  with_site(() => {
+    expect run_command("site {calm} --reach 4000 --tries 1 --ship-time 11s -o got").exit_code == 1
+    expect read_file("got/timetable.csv") == """
+      instrument,send,hold,window_start,window_end,heard,range_age,margin,asked,received
+      near,0.000000,0.050000,0.110000,5.503336,2.110000,,5.333336,0,0
+      far,2.220002,0.050000,2.330002,7.723338,,,5.333336,0,0
+      near,7.773340,0.020000,9.863338,10.830009,9.863340,6.688340,0.000004,512,512
+
+      """
+  })
+}
+
 test "neither the originals nor an earlier collection is overwritten" with scenarios {
   with_site(() => {
     expect run_command("site --out got").exit_code == 0

@@ -1,5 +1,5 @@
 // Saves a collection. A whole log is NAME.log. One with holes is NAME.partial, with zeros in them,
-// and NAME.missing lists them.
+// and NAME.missing lists them. timetable.csv, which is saved last, has every exchange.
 import io
 import ./collector { Contact }
 import ./report
@@ -17,6 +17,7 @@ pub fn save(folder: Path, instruments: [Instrument], outcome: Outcome) {
   if not io.list_names(folder).is_empty() { fail NotEmpty {} }
 
   for index, contact in outcome.contacts { save_log(folder, instruments[index].name, contact) }
+  io.save_new("{folder}/timetable.csv", report.timetable(instruments, outcome.history))
 }
 
 fn save_log(folder: Path, name: Str, contact: Contact) {

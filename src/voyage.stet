@@ -1,5 +1,5 @@
 // Runs a collection: the ship's collector and the instruments, with the simulated sea between them.
-import ./collector { Collector, Contact, Progress, Settings }
+import ./collector { Collector, Contact, Progress, Record, Settings }
 import ./modem
 import ./places { Place }
 import ./ranging { Micros }
@@ -9,7 +9,13 @@ import ./wire
 
 pub data Instrument { name: Text, place: Place, log: List<u8> }
 
-pub data Outcome { time: Micros, progress: Progress, contacts: List<Contact>, tally: Tally }
+pub data Outcome {
+  time: Micros,
+  progress: Progress,
+  contacts: List<Contact>,
+  history: List<Record>,
+  tally: Tally,
+}
 
 pub fn collect(instruments: [Instrument], settings: Settings, water: Water) -> Outcome {
   sail(instruments, settings, water, none)
@@ -63,7 +69,13 @@ fn sail(instruments: [Instrument], settings: Settings, water: Water, goal: Int?)
     }
   }
 
-  Outcome { time: now, progress: ship.progress, contacts: ship.contacts, tally: ocean.tally }
+  Outcome {
+    time: now,
+    progress: ship.progress,
+    contacts: ship.contacts,
+    history: ship.history,
+    tally: ocean.tally,
+  }
 }
 
 // This is all that an instrument does. It ignores a request that's damaged, or that it can't fill.

@@ -152,6 +152,14 @@ test "instruments beyond the first group are collected, though their fixes have 
   expect outcome.has_all(instruments) and outcome.tally.collisions == 0
 }
 
+test "a reply's margin is at least four times the drift since its range was measured" {
+  outcome = collect(three_instruments(50_000), usual, noisy_water)
+  for record in outcome.history {
+    age = record.fix_age else continue
+    expect record.margin >= 4 * age / 1000
+  }
+}
+
 test "a ship that drifts faster than stated has collisions, but still gets true logs" {
   instruments = three_instruments(50_000)
   settings = Settings { ..usual, conditions: Conditions { drift: 0, echo: 50 * millisecond } }
@@ -228,6 +236,14 @@ fn expect_rules_hold(trip: Trip) {
   outcome = collect(instruments, settings, water)
   expect outcome.tally.collisions == 0
   expect outcome.time <= settings.ship_time
+  for record in outcome.history {
+    expect record.slot.reply.end <= settings.ship_time
+    if record.heard is some(start) {
+      expect record.slot.reply.start <= start < record.slot.reply.end
+    }
+  }
+
+  expect outcome.history.sum(record => record.received_size) == outcome.progress.size
   expect_honest(outcome, instruments)
   if trip.ship_time == 0 {
     for index, contact in outcome.contacts {
