@@ -92,7 +92,7 @@ pub fn Collector.plan(edit self, now: Micros) -> Order? {
   if @under_way.is_empty() { @regroup() } else if not @has_room(now) { return none }
   instrument = try @next_turn()
   start = max(now, @quiet_from)
-  is_lone = @contacts[instrument].needs_lone_exchange(@settings, start)
+  is_lone = @needs_lone_exchange(@contacts[instrument], start)
   if is_lone and not @under_way.is_empty() { return none }
 
   pieces = @contacts[instrument].ask(@settings.frames)
@@ -231,6 +231,31 @@ fn Collector.first_with_work(self, count: Size, is_chosen: fn(Contact) -> Bool) 
   chosen
 }
 
+// A lone exchange ends as soon as its reply comes, however wide its window. So it's the cheaper way
+// to renew a fix whose margin would waste much of the group's longest round trip.
+fn Collector.needs_lone_exchange(self, contact: Contact, now: Micros) -> Bool {
+  fix = contact.fix else return true
+  if @settings.pacing is :one_at_a_time or contact.misses >= misses_before_doubt { return true }
+
+  // The fix goes on ageing until the reply is over, which may be after all that are booked.
+  var turn = now
+  for exchange in @under_way { turn = max(turn, exchange.slot.reply.end) }
+  full_reply = modem.air_time(Int(@settings.frames) * wire.frame_size, @settings.bit_rate)
+  age = turn + full_reply - fix.taken
+
+  // A window has a margin at both ends, for each of two legs.
+  4 * ranging.margin(@settings.conditions.drift, age) > @longest_round_trip() / 2
+}
+
+fn Collector.longest_round_trip(self) -> Micros {
+  var longest = 0
+  for member in @group {
+    if @contacts[member].fix is some(fix) { longest = max(longest, 2 * fix.travel.longest) }
+  }
+
+  longest
+}
+
 fn Collector.next_turn(self) -> Size? {
   @group.first_where(instrument => instrument > @last_asked and @contacts[instrument].has_work())
     else @group.first_where(instrument => @contacts[instrument].has_work())
@@ -277,18 +302,6 @@ fn Contact.ask_again(edit self, pieces: [Piece]) {
   if edit @download is some(download) {
     for piece in pieces { download.ask_again(piece.span()) }
   }
-}
-
-// A lone exchange ends as soon as its reply comes, however wide its window. So it's the cheaper way
-// to renew a fix whose margin would waste much of a round trip, or of a reply, in the timetable.
-fn Contact.needs_lone_exchange(self, settings: Settings, now: Micros) -> Bool {
-  fix = @fix else return true
-  if settings.pacing is :one_at_a_time or @misses >= misses_before_doubt { return true }
-
-  // A window has a margin at both ends, for each of two legs.
-  wasted = 4 * ranging.margin(settings.conditions.drift, now - fix.taken)
-  full_reply = modem.air_time(Int(settings.frames) * wire.frame_size, settings.bit_rate)
-  wasted > max(2 * fix.travel.longest, full_reply) / 2
 }
 
 // Returns the fix to wait by, for an exchange that has the water to itself.

@@ -146,6 +146,17 @@ test "the baseline outstays the ship time, and stops at the first reply that rea
   expect eleven.time - ten.time == 70_000 + 4 * second + 50_000 + 966_667 + 50_002
 }
 
+test "where margins would cost more than round trips, the timetable keeps up with one at a time" {
+  instruments = three_instruments(10_000)
+  conditions = Conditions { drift: 10_000, echo: 50 * millisecond }
+  slow = Settings { ..usual, conditions, bit_rate: 80 }
+  water = Water { ..clear_water, ship_speed: 15.0 }
+
+  // Just after the first calls the fixes are new, so a few replies are booked, with margins.
+  expect collect(instruments, slow, water).progress.time - second
+    <= baseline(instruments, slow, water, 30_000).time
+}
+
 test "instruments beyond the first group are collected, though their fixes have grown old" {
   instruments = List.filled_by(20, i => moored(300 * i - 3000, 2000, 100 * i, 10_000))
   outcome = collect(instruments, usual, noisy_water)
