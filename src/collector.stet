@@ -237,11 +237,11 @@ fn Collector.needs_lone_exchange(self, contact: Contact, now: Micros) -> Bool {
   fix = contact.fix else return true
   if @settings.pacing is :one_at_a_time or contact.misses >= misses_before_doubt { return true }
 
-  // The fix goes on ageing until the reply is over, which may be after all that are booked.
+  // The reply may come after all that are booked, and booking it only pays if another can follow.
   var turn = now
   for exchange in @under_way { turn = max(turn, exchange.slot.reply.end) }
   full_reply = modem.air_time(Int(@settings.frames) * wire.frame_size, @settings.bit_rate)
-  age = turn + full_reply - fix.taken
+  age = turn + 2 * full_reply - fix.taken
 
   // A window has a margin at both ends, for each of two legs.
   4 * ranging.margin(@settings.conditions.drift, age) > @longest_round_trip() / 2

@@ -5,6 +5,9 @@ import ./modem
 import ./ranging { Drift, Fix, Micros, millisecond }
 import ./spans { Span }
 
+// How many more requests a long reply leaves room for, before it begins.
+const followers = 3
+
 // What the margins have to allow for. Each arrival is followed by echoes for as long as `echo`.
 pub data Conditions { drift: Drift, echo: Micros } where echo >= 0
 
@@ -39,7 +42,7 @@ pub fn Timetable.new(
 // Slots that are already booked keep the margins of the older fix, which still hold.
 pub fn Timetable.set_fix(edit self, member: Size, fix: Fix) { @fixes[member] = fix }
 
-// Books the earliest request that fits, and then the earliest reply to it.
+// Books the earliest request that fits, and then the earliest reply after the least hold.
 pub fn Timetable.book(edit self, member: Size, air: AirTimes, now: Micros) -> Slot {
   @calendars.advance_to(now)
 
@@ -51,7 +54,7 @@ pub fn Timetable.book(edit self, member: Size, air: AirTimes, now: Micros) -> Sl
     request = Span { start: request.start + wait, end: request.end + wait }
   }
 
-  var hold = modem.turnaround
+  var hold = @least_hold(@fixes[member], request, air.reply)
   loop {
     reply = @reply_footprint(member, request, hold, air.reply)
 
@@ -77,6 +80,16 @@ pub fn lone_slot(conditions: Conditions, fix: Fix, air: AirTimes, now: Micros) -
 pub fn quiet_after(conditions: Conditions, now: Micros) -> Micros {
   rounding = 2
   now + conditions.echo + ranging.margin(conditions.drift, 2 * conditions.echo) + rounding
+}
+
+// A reply that outlasts the round trip is heard at the ship while it's still being sent, so no
+// request can cross it. It waits for a few more to arrive, or each would need a round trip to
+// itself.
+fn Timetable.least_hold(self, fix: Fix, request: Span, reply_time: Micros) -> Micros {
+  if reply_time + request.size() < 2 * fix.travel.shortest { return modem.turnaround }
+
+  room = heard_at_instrument(request, fix, @conditions.drift).size() + @conditions.echo
+  (modem.turnaround + followers * room).round_up(millisecond)
 }
 
 fn Timetable.request_footprint(self, member: Size, request: Span) -> Footprint {

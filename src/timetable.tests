@@ -10,13 +10,13 @@ fn exact_fix(travel: Micros) -> Fix {
 fn ms(start: Int, end: Int) -> Span { Span { start: start * millisecond, end: end * millisecond } }
 
 test "a near instrument's whole exchange fits inside the wait for a far one" {
-  fixes: List<Fix> = [exact_fix(3 * second), exact_fix(second / 2)]
+  fixes: List<Fix> = [exact_fix(3 * second), exact_fix(second)]
   var timetable = Timetable(calm, fixes, [[0, 3 * second], [3 * second, 0]], 0)
 
   expect timetable.book(0, usual_air, 0)
     == Slot { request: ms(0, 100), hold: 20_000, reply: ms(6120, 7120) }
   expect timetable.book(1, usual_air, 0)
-    == Slot { request: ms(150, 250), hold: 20_000, reply: ms(1270, 2270) }
+    == Slot { request: ms(150, 250), hold: 20_000, reply: ms(2270, 3270) }
 }
 
 test "a reply is held until the one before it and its echo are over" {
@@ -34,6 +34,13 @@ test "a request crosses a reply from the same instrument, and doesn't arrive whi
   // The reply is sent from 2.12 s to 3.12 s, and is in the water until 5.12 s.
   expect timetable.book(0, usual_air, 0).reply == ms(4120, 5120)
   expect timetable.book(0, usual_air, 0).request == ms(1170, 1270)
+}
+
+test "a reply that outlasts its round trip waits for three more requests" {
+  var timetable = Timetable(calm, [exact_fix(second / 2)], [[0]], 0)
+  slots = List.filled_by(5, _ => timetable.book(0, usual_air, 0))
+  expect slots[0] == Slot { request: ms(0, 100), hold: 470_000, reply: ms(1570, 2570) }
+  expect slots[3].request == ms(450, 550) and slots[4].request.start >= slots[3].reply.end
 }
 
 test "an older fix gets a wider window, and a new one narrows it again" {

@@ -151,9 +151,7 @@ test "where margins would cost more than round trips, the timetable keeps up wit
   conditions = Conditions { drift: 10_000, echo: 50 * millisecond }
   slow = Settings { ..usual, conditions, bit_rate: 80 }
   water = Water { ..clear_water, ship_speed: 15.0 }
-
-  // Just after the first calls the fixes are new, so a few replies are booked, with margins.
-  expect collect(instruments, slow, water).progress.time - second
+  expect collect(instruments, slow, water).progress.time
     <= baseline(instruments, slow, water, 30_000).time
 }
 
@@ -291,4 +289,11 @@ test "the rules hold on busy trips" {
       seed: u8(seed),
     })
   }
+}
+
+test "replies that outlast the round trip still save time" {
+  instruments = [moored(4000, 0, 1000, 200_000)]
+  long = Settings { ..usual, frames: 64 }
+  time = collect(instruments, long, clear_water).progress.time
+  expect 100 * time < 80 * baseline(instruments, long, clear_water, 200_000).time
 }
