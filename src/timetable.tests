@@ -119,3 +119,18 @@ test "at the full drift, replies keep to their windows and nothing overlaps" (
     }
   }
 }
+
+test "once the water is quiet, a request can't catch up with the last reply's echo" (
+  moorings: [Mooring; 2],
+  drift: Drift,
+  echo: Tenths,
+  sent: Tenths,
+) {
+  conditions = Conditions { drift, echo: echo * 100_000 }
+  reply_end = sent * 100_000
+  send = quiet_after(conditions, true_arrival(moorings, drift, 0, 3, reply_end))
+  for to in 0..2 {
+    expect true_arrival(moorings, drift, 0, to, reply_end) + conditions.echo
+      <= true_arrival(moorings, drift, 3, to, send)
+  }
+}
