@@ -19,3 +19,24 @@
 5. What was lost is asked for again, until it comes, the instrument is given up or time runs out.
 6. The collection never runs past the ship time.
 7. No original log, and nothing from an earlier collection, is overwritten.
+
+## Other rules
+- Sound goes straight, at 1,500 m/s. Everything within `--reach` hears it, and nothing beyond does.
+  An echo is a tail on every arrival, and on a modem's own transmission.
+- The simulated ship goes round a circle of 300 m radius, always at its full drift.
+- Each packet has a 40 ms preamble, and an instrument needs 20 ms to turn round.
+- The packet format allows 256 instruments, and logs of under 4 GiB. A larger site is refused.
+- A name has only letters, digits, `-` and `_`, and no two may differ just in case.
+- Each instrument is called, up to three times, before any log is fetched. One that stays silent
+  gets the rest of its tries after the others are done.
+- An exchange has the water to itself if its instrument hasn't been measured, has missed three in a
+  row, or has so old a range that the margin would cost more than waiting. So with a slow modem and
+  a fast drift, little or no time is saved. If time was lost, the report says so.
+- An instrument is given up for good once `--tries` such lone exchanges in a row bring nothing.
+- A reply that ends after its window is dropped, and asked for again.
+- The collection ends when the next exchange's window wouldn't fit in the ship time. A first call's
+  window allows for the whole reach.
+- The report's range is the last one measured, in a straight line from the ship.
+- The two times that are compared each end at their last byte, so they leave out later calls to
+  silent instruments. If one at a time gives up with fewer bytes, no saving is reported.
+- timetable.csv is saved last, so a folder without it is from a run that was cut short.
