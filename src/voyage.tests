@@ -1,4 +1,5 @@
 import random
+import ./plain/plain_voyage
 import ./ranging { millisecond, second }
 import ./timetable { Conditions }
 
@@ -63,6 +64,26 @@ fn expect_honest(outcome: Outcome, instruments: [Instrument]) {
   }
 
   expect outcome.progress.size == collected
+}
+
+// The plain version has to have every exchange at the same microsecond, and with the same result.
+fn expect_same_as_plain(instruments: [Instrument], settings: Settings, water: Water) {
+  originals =
+    instruments.map(it => plain_voyage.Instrument { name: it.name, place: it.place, log: it.log })
+  plain = plain_voyage.collect(originals, settings, water)
+  outcome = collect(instruments, settings, water)
+  expect outcome.history == plain.history
+  expect (outcome.time, outcome.progress, outcome.tally)
+    == (plain.time, plain.progress, plain.tally)
+  for index, contact in outcome.contacts {
+    expected = plain.contacts[index]
+    expect contact.fix == expected.fix and contact.is_given_up == expected.is_given_up
+    expect contact.download?.missing == expected.download?.missing
+    expect contact.download?.bytes == expected.download?.bytes
+  }
+
+  expect baseline(instruments, settings, water, plain.progress.size)
+    == plain_voyage.baseline(originals, settings, water, plain.progress.size)
 }
 
 test "one exchange measures an instrument, and the next fetches its log" {
@@ -210,8 +231,8 @@ data Trip {
   seed: u8,
 }
 
-// The ship always drifts at just the stated speed. Instruments may share a place, or be out of
-// reach.
+// The rules are tried at just the stated drift, and the plain version is compared at another too.
+// Instruments may share a place, or be out of reach.
 fn expect_rules_hold(trip: Trip) {
   metres = [1, 30, 300, 700][trip.scale]
   instruments = trip.moorings.first_items(12).map(
@@ -241,6 +262,9 @@ fn expect_rules_hold(trip: Trip) {
     bit_error_rate: [0.0, 0.0001, 0.0, 0.003][trip.noise],
     seed: trip.seed,
   }
+
+  expect_same_as_plain(instruments, settings, water)
+  expect_same_as_plain(instruments, settings, Water { ..water, ship_speed: F64(trip.seed % 16) })
 
   outcome = collect(instruments, settings, water)
   expect outcome.tally.collisions == 0
@@ -296,4 +320,21 @@ test "replies that outlast the round trip still save time" {
   long = Settings { ..usual, frames: 64 }
   time = collect(instruments, long, clear_water).progress.time
   expect 100 * time < 80 * baseline(instruments, long, clear_water, 200_000).time
+}
+
+test "a deep-water site is collected just as the plain version does it" {
+  set_time_limit(120s)
+  var rng = random.new(7)
+  instruments = List.filled_by(
+    20,
+    _ => moored(
+      rng.between(-5000, 5000),
+      rng.between(-5000, 5000),
+      rng.between(500, 4000),
+      rng.between(10_000, 100_000),
+    ),
+  )
+
+  settings = Settings { ..usual, conditions: Conditions { drift: 334, echo: 50 * millisecond } }
+  expect_same_as_plain(instruments, settings, Water { ..noisy_water, ship_speed: each(0.5, 6.0) })
 }

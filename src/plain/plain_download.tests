@@ -1,0 +1,93 @@
+// The ship's copy of one log, and which parts of it are still to come.
+import /src/spans { Span, Spans }
+import ./plain_wire { Piece }
+
+pub type Download {
+  pub readonly bytes: List<u8>,  // Those that are missing are zeros.
+  pub readonly missing: Spans,
+  unasked: Spans,  // What's missing, and isn't in a request that's under way.
+}
+
+pub fn Download.new(size: u32) -> Download {
+  claim result.bytes.size == size
+  claim every offset: Int { result.missing.has(offset) == (0 <= offset < size) }
+
+  var whole = Spans()
+  if size > 0 { whole.add(Span { start: 0, end: size }) }
+  Download { bytes: List.filled(size, u8(0)), missing: whole, unasked: whole }
+}
+
+pub fn Download.is_complete(self) -> Bool {
+  claim if result {
+    every offset: Int { not @missing.has(offset) }
+  }
+
+  @missing.items.is_empty()
+}
+
+pub fn Download.collected_size(self) -> Int {
+  @bytes.size - @missing.items.sum(span => span.size())
+}
+
+pub fn Download.has_unasked(self) -> Bool { not @unasked.items.is_empty() }
+
+// Chooses the earliest frames that haven't been asked for, so a loss is mended before new ground.
+pub fn Download.ask(edit self, max_frames: u8) -> List<Piece> {
+  claim @bytes == old @bytes and @missing == old @missing
+
+  var pieces = List<Piece>(), frames_left = Int(max_frames)
+  while frames_left > 0 and @unasked.items.first() is some(first) {
+    size = min(first.size(), frames_left * plain_wire.frame_size)
+    piece = Piece { offset: u32(first.start), size: u16(size) }
+    @unasked.remove(piece.span())
+    pieces.push(piece)
+    frames_left -= size.ceil_div(plain_wire.frame_size)
+  }
+
+  pieces
+}
+
+// Takes back a part that was asked for and didn't come.
+pub fn Download.ask_again(edit self, lost: Span) {
+  require lost.start < lost.end
+  claim @bytes == old @bytes and @missing == old @missing
+
+  @unasked.add(lost)
+}
+
+pub fn Download.store(edit self, start: Size, contents: [u8]) {
+  require contents.size > 0, start + contents.size <= @bytes.size
+  claim @bytes == (old @bytes)[..start] + contents + (old @bytes)[start + contents.size..]
+  claim every offset: Int {
+    @missing.has(offset)
+      == ((old @missing).has(offset) and not (start <= offset < start + contents.size))
+  }
+
+  // Storing a true part of a log never leaves a wrong byte that isn't listed as missing.
+  claim every original: List<u8> {
+    if (old self).is_copy_of(original) and original[start..start + contents.size] == contents {
+      @is_copy_of(original)
+    }
+  }
+
+  end = start + contents.size
+  @bytes[start..end].copy_from(contents)
+  @missing.remove(Span { start, end })
+}
+
+// Whether each byte that isn't listed as missing is the original's. Only a simulation can ask this.
+pub fn Download.matches(self, original: [u8]) -> Bool {
+  claim result == @is_copy_of(original)
+
+  if @bytes.size != original.size { return false }
+  for offset, byte in original {
+    if @bytes[offset] != byte and not @missing.contains(offset) { return false }
+  }
+
+  true
+}
+
+spec fn Download.is_copy_of(self, original: [u8]) -> Bool {
+  @bytes.size == original.size
+    and every offset, byte in original { @missing.has(offset) or @bytes[offset] == byte }
+}
