@@ -5,6 +5,7 @@ import ./modem
 import ./places { Place }
 import ./ranging { Fix, Micros }
 import ./spans { Span }
+import ./timeline { Timeline }
 import ./timetable { AirTimes, Conditions, Slot, Timetable }
 import ./wire { Piece }
 
@@ -49,8 +50,8 @@ pub data Contact {
 // How many bytes have been collected, and when the last of them came.
 pub data Progress { size: Int = 0, time: Micros = 0 }
 
-// A request for the modem to transmit.
-pub data Order { instrument: Size, slot: Slot, packet: List<u8> }
+// A request of `size` bytes, for the modem to transmit. Exchanges are numbered from 0.
+pub data Order { exchange: Size, instrument: Size, slot: Slot, size: Int }
 
 // How an exchange was planned, and how it went.
 pub data Record {
@@ -63,25 +64,35 @@ pub data Record {
   received_size: Int = 0,
 }
 
-// An exchange that's under way. `record` is its place in the history.
-type Exchange { instrument: Size, pieces: List<Piece>, slot: Slot, is_lone: Bool, record: Size }
+// `member` is its instrument's place in the group, which only changes while nothing is under way.
+// `pieces` is where the pieces that it asks for are in the collector's list.
+type Exchange { record: Record, member: Size, pieces: Span, is_lone: Bool }
 
 pub type Collector {
   settings: Settings,
+  full_reply: Micros,  // How long the most frames in one reply take.
   pub readonly contacts: List<Contact>,
   pub readonly progress: Progress = Progress {},
-  pub readonly history: List<Record> = [],
-  under_way: List<Exchange> = [],
+  exchanges: List<Exchange> = [],
+  pieces: List<Piece> = [],
+  under_way: Timeline<Size> = Timeline(),              // By the end of the reply's window.
+  last_sends: [Micros; max_unsent] = [0; max_unsent],  // The latest send times, in order.
   group: List<Size> = [],
   timetable: Timetable? = none,  // The group's, from its first booking until the water is quiet.
   last_asked: Int = -1,
+  next_member: Size = 0,  // The first in the group after `last_asked`, or else the group's size.
+  is_fetching: Bool = false,  // Whether the group was chosen from measured instruments.
   quiet_from: Micros = 0,  // When the water was last quiet, or will be.
 }
 
 pub fn Collector.new(settings: Settings, moorings: [Place]) -> Collector {
   require moorings.size <= wire.max_instruments
 
-  Collector { settings, contacts: moorings.map(place => Contact { place }) }
+  Collector {
+    settings,
+    full_reply: modem.air_time(Int(settings.frames) * wire.frame_size, settings.bit_rate),
+    contacts: moorings.map(place => Contact { place }),
+  }
 }
 
 // Returns a request to send, or none if there's nothing to do until the next event.
@@ -90,59 +101,111 @@ pub fn Collector.plan(edit self, now: Micros) -> Order? {
   claim if result is some(order) { order.slot.reply.end <= old @settings.ship_time }
 
   if @under_way.is_empty() { @regroup() } else if not @has_room(now) { return none }
-  instrument = try @next_turn()
+  member = try @next_turn()
+  instrument = @group[member]
   start = max(now, @quiet_from)
   is_lone = @needs_lone_exchange(@contacts[instrument], start)
   if is_lone and not @under_way.is_empty() { return none }
 
-  pieces = @contacts[instrument].ask(@settings.frames)
-  air = @settings.air_times(pieces)
+  first_piece = @pieces.size
+  @contacts[instrument].ask(@settings.frames, edit @pieces)
+  air = @settings.air_times(@pieces[first_piece..])
   slot = if is_lone {
     fix = @contacts[instrument].lone_fix(@settings, start)
     timetable.lone_slot(@settings.conditions, fix, air, start)
   } else {
-    @book(instrument, air, start)
+    @book(member, air, start)
   }
 
   if slot.reply.end > @settings.ship_time {
-    @contacts[instrument].ask_again(pieces)
+    @contacts[instrument].ask_again(@pieces[first_piece..])
+    @pieces.truncate(first_piece)
     return none
   }
 
-  @history.push(Record {
+  record = Record {
     instrument,
     slot,
     fix_age: @contacts[instrument].fix.map(fix => slot.request.start - fix.taken),
     margin: slot.reply.size() - air.reply,
-    asked_size: pieces.sum(piece => Int(piece.size)),
+    asked_size: @pieces[first_piece..].sum(piece => Int(piece.size)),
+  }
+
+  exchange = @exchanges.size
+  @exchanges.push(Exchange {
+    record,
+    member,
+    pieces: Span { start: first_piece, end: @pieces.size },
+    is_lone,
   })
 
-  exchange = Exchange { instrument, pieces, slot, is_lone, record: @history.size - 1 }
-  packet = wire.encode_request(exchange.request())
-  @under_way.push(exchange)
+  @under_way.add(slot.reply.end, exchange)
+  @note_send(slot.request.start)
   @last_asked = instrument
-  Order { instrument, slot, packet }
+  @next_member = member + 1
+  Order { exchange, instrument, slot, size: wire.request_size(@pieces[first_piece..]) }
 }
+
+// The earliest of the last sends has gone, or there would have been no room for this one.
+fn Collector.note_send(edit self, time: Micros) {
+  var latest = time
+  for i in 1..max_unsent {
+    @last_sends[i - 1] = min(latest, @last_sends[i])
+    latest = max(latest, @last_sends[i])
+  }
+
+  @last_sends[max_unsent - 1] = latest
+}
+
+pub fn Collector.history(self) -> List<Record> { @exchanges.map(exchange => exchange.record) }
+
+pub fn Collector.pieces_of(self, exchange: Size) -> [Piece] {
+  place = @exchanges[exchange].pieces
+  @pieces[place.start..place.end]
+}
+
+pub fn Collector.request_of(self, exchange: Size) -> wire.Request {
+  record = @exchanges[exchange].record
+  wire.Request {
+    address: u8(record.instrument),
+    tag: tag_of(exchange),
+    hold_ms: u32(record.slot.hold / ranging.millisecond),
+    pieces: @pieces_of(exchange),
+  }
+}
+
+// Tags repeat, but only long after an exchange is over.
+pub fn tag_of(exchange: Size) -> u16 { u16.wrap(exchange) }
 
 // Returns when to call `expire` and `plan` if nothing is heard, or none if the collection is over.
 pub fn Collector.next_wake(self, now: Micros) -> Micros? {
-  (try @under_way.min_by(exchange => exchange.next_event(now))).next_event(now)
+  if @under_way.is_empty() { return none }
+
+  var wake = @under_way.first_time()
+  for send in @last_sends {
+    wake = min(wake, if send > now { send } else { wake })
+  }
+
+  wake
 }
 
 // Takes in a packet that arrived during `time`. One that can't be matched to a request is dropped.
 pub fn Collector.hear(edit self, time: Span, packet: [u8]) {
   head = wire.decode_reply_head(packet) else return
-  at = @under_way.find_where(exchange => exchange.is_answered_by(head, time)) else return
-  exchange = @under_way.remove(at)
+  at = @under_way.entries().find_where(entry => @is_answered_by(entry.value, head, time))
+    else return
+  exchange = @under_way.remove(at).value
+  edit record = @exchanges[exchange].record
 
-  fix = Fix.from_round_trip(exchange.slot.request.end, exchange.slot.hold, time.start)
-  if edit @timetable is some(plan) { plan.set_fix(member_of(@group, exchange.instrument), fix) }
+  fix = Fix.from_round_trip(record.slot.request.end, record.slot.hold, time.start)
+  if edit @timetable is some(plan) { plan.set_fix(@exchanges[exchange].member, fix) }
 
-  edit contact = @contacts[exchange.instrument]
+  place = @exchanges[exchange].pieces
+  edit contact = @contacts[record.instrument]
   contact.fix = fix
   var received = 0
   if edit contact.download is some(download) {
-    wire.read_frames(packet, head.address, exchange.pieces, (frame, contents) => {
+    wire.read_frames(packet, head.address, @pieces[place.start..place.end], (frame, contents) => {
       if contents is some(bytes) {
         download.store(frame.start, bytes)
         received += bytes.size
@@ -154,47 +217,47 @@ pub fn Collector.hear(edit self, time: Span, packet: [u8]) {
     contact.download = Download(head.log_size)
   }
 
-  @history[exchange.record].heard = time.start
-  @history[exchange.record].received_size = received
+  record.heard = time.start
+  record.received_size = received
   if received > 0 {
     @progress = Progress { size: @progress.size + received, time: time.end }
   }
 
-  @close(exchange, is_fruitful: received > 0 or exchange.pieces.is_empty(), now: time.end)
+  @close(exchange, is_fruitful: received > 0 or record.asked_size == 0, now: time.end)
 }
 
 // Gives up on each reply whose window has passed, so that its frames are planned again.
 pub fn Collector.expire(edit self, now: Micros) {
-  while @under_way.find_where(exchange => exchange.slot.reply.end <= now) is some(at) {
-    exchange = @under_way.remove(at)
-    @contacts[exchange.instrument].ask_again(exchange.pieces)
+  while not @under_way.is_empty() and @under_way.first_time() <= now {
+    exchange = @under_way.remove(0).value
+    place = @exchanges[exchange].pieces
+    @contacts[@exchanges[exchange].record.instrument].ask_again(@pieces[place.start..place.end])
     @close(exchange, is_fruitful: false, now: now)
   }
 }
 
-fn Collector.close(edit self, exchange: Exchange, is_fruitful: Bool, now: Micros) {
+fn Collector.close(edit self, exchange: Size, is_fruitful: Bool, now: Micros) {
   if @under_way.is_empty() {
     @quiet_from = timetable.quiet_after(@settings.conditions, now)
   }
 
   // Many requests can be lost together for one cause, so only lone ones use up the tries.
-  edit contact = @contacts[exchange.instrument]
+  is_lone = @exchanges[exchange].is_lone
+  edit contact = @contacts[@exchanges[exchange].record.instrument]
   contact.misses = if is_fruitful { 0 } else { contact.misses + 1 }
-  contact.lone_misses = if is_fruitful { 0 } else { contact.lone_misses + Int(exchange.is_lone) }
+  contact.lone_misses = if is_fruitful { 0 } else { contact.lone_misses + Int(is_lone) }
   contact.is_given_up = contact.lone_misses >= @settings.tries
 }
 
 // With exchanges under way and no timetable, one of them has the water to itself.
 fn Collector.has_room(self, now: Micros) -> Bool {
-  @timetable is not none
-    and @under_way.size < max_under_way
-    and @under_way.count(exchange => exchange.slot.request.start > now) < max_unsent
+  @last_sends[0] <= now and @under_way.size() < max_under_way and @timetable is not none
 }
 
-fn Collector.book(edit self, instrument: Size, air: AirTimes, now: Micros) -> Slot {
+fn Collector.book(edit self, member: Size, air: AirTimes, now: Micros) -> Slot {
   if @timetable is none { @timetable = @group_timetable(now) }
   edit plan = @timetable else panic("it was just made")
-  plan.book(member_of(@group, instrument), air, now)
+  plan.book(member, air, now)
 }
 
 fn Collector.group_timetable(self, now: Micros) -> Timetable {
@@ -204,21 +267,24 @@ fn Collector.group_timetable(self, now: Micros) -> Timetable {
   Timetable(@settings.conditions, fixes, spacing, now)
 }
 
-fn member_of(group: [Size], instrument: Size) -> Size {
-  group.find(instrument) else panic("the group only changes while nothing is under way")
-}
-
 // Every instrument is called before any log is fetched, so that the sizes are known even if time
 // runs out. One that stays silent gets the rest of its tries last, where they hold up no other.
 fn Collector.regroup(edit self) {
   @timetable = none
+
+  // Only the members have changed since they were chosen, so they would be chosen again.
+  if @is_fetching and @group.all(member => @contacts[member].has_work()) { return }
+
+  @is_fetching = false
   @group =
     @first_with_work(1, contact => contact.fix is none and contact.misses < misses_before_doubt)
   if @group.is_empty() {
     @group = @first_with_work(group_size, contact => contact.fix is not none)
+    @is_fetching = not @group.is_empty()
   }
 
   if @group.is_empty() { @group = @first_with_work(1, _ => true) }
+  @next_member = @group.count(instrument => instrument <= @last_asked)
 }
 
 fn Collector.first_with_work(self, count: Size, is_chosen: fn(Contact) -> Bool) -> List<Size> {
@@ -238,13 +304,13 @@ fn Collector.needs_lone_exchange(self, contact: Contact, now: Micros) -> Bool {
   if @settings.pacing is :one_at_a_time or contact.misses >= misses_before_doubt { return true }
 
   // The reply may come after all that are booked, and booking it only pays if another can follow.
-  var turn = now
-  for exchange in @under_way { turn = max(turn, exchange.slot.reply.end) }
-  full_reply = modem.air_time(Int(@settings.frames) * wire.frame_size, @settings.bit_rate)
-  age = turn + 2 * full_reply - fix.taken
+  turn = max(now, @under_way.entries().last()?.time else now)
+  age = turn + 2 * @full_reply - fix.taken
 
-  // A window has a margin at both ends, for each of two legs.
-  4 * ranging.margin(@settings.conditions.drift, age) > @longest_round_trip() / 2
+  // A window has a margin at both ends, for each of two legs. The instrument's own trip is usually
+  // enough to settle it.
+  waste = 4 * ranging.margin(@settings.conditions.drift, age)
+  waste > fix.travel.longest and waste > @longest_round_trip() / 2
 }
 
 fn Collector.longest_round_trip(self) -> Micros {
@@ -256,27 +322,23 @@ fn Collector.longest_round_trip(self) -> Micros {
   longest
 }
 
+// Returns the member of the group to ask next.
 fn Collector.next_turn(self) -> Size? {
-  @group.first_where(instrument => instrument > @last_asked and @contacts[instrument].has_work())
-    else @group.first_where(instrument => @contacts[instrument].has_work())
+  var member = @next_member
+  for _ in @group {
+    if member == @group.size { member = 0 }
+    if @contacts[@group[member]].has_work() { return member }
+    member += 1
+  }
+
+  none
 }
 
-// Tags repeat, but only long after an exchange is over.
-fn Exchange.tag(self) -> u16 { u16.wrap(@record) }
-
-fn Exchange.request(self) -> wire.Request {
-  hold_ms = u32(@slot.hold / ranging.millisecond)
-  wire.Request { address: u8(@instrument), tag: @tag(), hold_ms, pieces: @pieces }
-}
-
-fn Exchange.next_event(self, now: Micros) -> Micros {
-  if @slot.request.start > now { @slot.request.start } else { @slot.reply.end }
-}
-
-fn Exchange.is_answered_by(self, head: wire.ReplyHead, time: Span) -> Bool {
-  head.tag == @tag()
-    and head.address == @instrument
-    and time.start >= @slot.request.end + @slot.hold
+fn Collector.is_answered_by(self, exchange: Size, head: wire.ReplyHead, time: Span) -> Bool {
+  record = @exchanges[exchange].record
+  head.tag == tag_of(exchange)
+    and head.address == record.instrument
+    and time.start >= record.slot.request.end + record.slot.hold
 }
 
 fn Settings.air_times(self, pieces: [Piece]) -> AirTimes {
@@ -294,8 +356,8 @@ fn Contact.has_work(self) -> Bool {
 }
 
 // Until its log's size is known, an instrument is asked for no pieces, which just measures it.
-fn Contact.ask(edit self, frames: FrameCount) -> List<Piece> {
-  if edit @download is some(download) { download.ask(frames) } else { [] }
+fn Contact.ask(edit self, frames: FrameCount, edit pieces: List<Piece>) {
+  if edit @download is some(download) { download.ask(frames, edit pieces) }
 }
 
 fn Contact.ask_again(edit self, pieces: [Piece]) {

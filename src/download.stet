@@ -31,11 +31,11 @@ pub fn Download.collected_size(self) -> Int {
 
 pub fn Download.has_unasked(self) -> Bool { not @unasked.items.is_empty() }
 
-// Chooses the earliest frames that haven't been asked for, so a loss is mended before new ground.
-pub fn Download.ask(edit self, max_frames: u8) -> List<Piece> {
+// Adds the earliest frames that haven't been asked for, so a loss is mended before new ground.
+pub fn Download.ask(edit self, max_frames: u8, edit pieces: List<Piece>) {
   claim @bytes == old @bytes and @missing == old @missing
 
-  var pieces = List<Piece>(), frames_left = Int(max_frames)
+  var frames_left = Int(max_frames)
   while frames_left > 0 and @unasked.items.first() is some(first) {
     size = min(first.size(), frames_left * wire.frame_size)
     piece = Piece { offset: u32(first.start), size: u16(size) }
@@ -43,8 +43,6 @@ pub fn Download.ask(edit self, max_frames: u8) -> List<Piece> {
     pieces.push(piece)
     frames_left -= size.ceil_div(wire.frame_size)
   }
-
-  pieces
 }
 
 // Takes back a part that was asked for and didn't come.

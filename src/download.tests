@@ -1,17 +1,23 @@
+fn Download.asked(edit self, max_frames: u8) -> List<Piece> {
+  var pieces = List<Piece>()
+  @ask(max_frames, edit pieces)
+  pieces
+}
+
 test "lost frames are asked for first, in the same request as new ones" {
   var download = Download(1000)
-  expect download.ask(4) == [Piece { offset: 0, size: 256 }]
-  expect download.ask(4) == [Piece { offset: 256, size: 256 }]
+  expect download.asked(4) == [Piece { offset: 0, size: 256 }]
+  expect download.asked(4) == [Piece { offset: 256, size: 256 }]
 
   download.ask_again(Span { start: 64, end: 128 })
-  expect download.ask(4) == [Piece { offset: 64, size: 64 }, Piece { offset: 512, size: 192 }]
-  expect download.ask(8) == [Piece { offset: 704, size: 296 }]
+  expect download.asked(4) == [Piece { offset: 64, size: 64 }, Piece { offset: 512, size: 192 }]
+  expect download.asked(8) == [Piece { offset: 704, size: 296 }]
   expect not download.has_unasked() and download.collected_size() == 0
 }
 
 test "an empty log is complete at once" {
   var download = Download(0)
-  expect download.is_complete() and download.ask(8).is_empty()
+  expect download.is_complete() and download.asked(8).is_empty()
 }
 
 test "a wrong byte or size is noticed, but a missing byte isn't compared" {
@@ -33,7 +39,7 @@ test "each byte is collected, under way or still to be asked for, and just one o
   var download = Download(size), under_way = List<Span>(), arrived = List.filled(size, false)
   for step in steps {
     match step {
-      :ask(frames) => under_way.append(download.ask(frames).map(piece => piece.span()))
+      :ask(frames) => under_way.append(download.asked(frames).map(piece => piece.span()))
       :arrives(which) if under_way.size > 0 => {
         span = under_way.remove(which % under_way.size)
         download.store(span.start, original[span.start..span.end])

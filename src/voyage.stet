@@ -52,7 +52,8 @@ fn sail(instruments: [Instrument], settings: Settings, water: Water, goal: Int?)
   loop {
     if goal is some(size) and ship.progress.size >= size { break }
     while ship.plan(now) is some(order) {
-      ocean.transmit(:ship, :instrument(order.instrument), order.slot.request, order.packet)
+      packet = wire.encode_request(ship.request_of(order.exchange))
+      ocean.transmit(:ship, :instrument(order.instrument), order.slot.request, packet)
     }
 
     wake = ship.next_wake(now) else break
@@ -73,7 +74,7 @@ fn sail(instruments: [Instrument], settings: Settings, water: Water, goal: Int?)
     time: now,
     progress: ship.progress,
     contacts: ship.contacts,
-    history: ship.history,
+    history: ship.history(),
     tally: ocean.tally,
   }
 }
