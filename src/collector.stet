@@ -1,11 +1,11 @@
 // The ship's side of a collection: whom to ask for what, and what to do about losses. All that it
-// learns of the sea is the bytes that it hears, and when.
+// learns of the sea is what it hears, and when.
 import ./download { Download }
 import ./modem
 import ./places { Place }
 import ./ranging { Fix, Micros }
 import ./spans { Span }
-import ./timeline { Timeline }
+import ./sorted_queue { SortedQueue }
 import ./timetable { AirTimes, Conditions, Slot, Timetable }
 import ./wire { Piece }
 
@@ -75,7 +75,7 @@ pub type Collector {
   pub readonly progress: Progress = Progress {},
   exchanges: List<Exchange> = [],
   pieces: List<Piece> = [],
-  under_way: Timeline<Size> = Timeline(),              // By the end of the reply's window.
+  under_way: SortedQueue<Size> = SortedQueue(),        // By the end of the reply's window.
   last_sends: [Micros; max_unsent] = [0; max_unsent],  // The latest send times, in order.
   group: List<Size> = [],
   timetable: Timetable? = none,  // The group's, from its first booking until the water is quiet.
@@ -159,6 +159,8 @@ fn Collector.note_send(edit self, time: Micros) {
 
 pub fn Collector.history(self) -> List<Record> { @exchanges.map(exchange => exchange.record) }
 
+pub fn Collector.record_of(self, exchange: Size) -> read Record { @exchanges[exchange].record }
+
 pub fn Collector.pieces_of(self, exchange: Size) -> [Piece] {
   place = @exchanges[exchange].pieces
   @pieces[place.start..place.end]
@@ -181,7 +183,7 @@ pub fn tag_of(exchange: Size) -> u16 { u16.wrap(exchange) }
 pub fn Collector.next_wake(self, now: Micros) -> Micros? {
   if @under_way.is_empty() { return none }
 
-  var wake = @under_way.first_time()
+  var wake = @under_way.first_key()
   for send in @last_sends {
     wake = min(wake, if send > now { send } else { wake })
   }
@@ -189,32 +191,32 @@ pub fn Collector.next_wake(self, now: Micros) -> Micros? {
   wake
 }
 
-// Takes in a packet that arrived during `time`. One that can't be matched to a request is dropped.
-pub fn Collector.hear(edit self, time: Span, packet: [u8]) {
-  head = wire.decode_reply_head(packet) else return
-  at = @under_way.entries().find_where(entry => @is_answered_by(entry.value, head, time))
-    else return
-  exchange = @under_way.remove(at).value
+// Returns the exchange that a reply seems to answer, which is then no longer under way. Pass it to
+// `hear`. A reply that can't be matched to a request is dropped.
+pub fn Collector.match_reply(edit self, head: wire.ReplyHead, time: Span) -> Size? {
+  at = try @under_way.entries().find_where(entry => @is_answered_by(entry.value, head, time))
+  @under_way.remove(at).value
+}
+
+// Takes in a reply that arrived during `time`. `lost` has the frames that failed their checks.
+pub fn Collector.hear(edit self, exchange: Size, time: Span, log_size: u32, lost: [Span]) {
   edit record = @exchanges[exchange].record
 
   fix = Fix.from_round_trip(record.slot.request.end, record.slot.hold, time.start)
   if edit @timetable is some(plan) { plan.set_fix(@exchanges[exchange].member, fix) }
 
-  place = @exchanges[exchange].pieces
   edit contact = @contacts[record.instrument]
   contact.fix = fix
-  var received = 0
+  var received = record.asked_size
   if edit contact.download is some(download) {
-    wire.read_frames(packet, head.address, @pieces[place.start..place.end], (frame, contents) => {
-      if contents is some(bytes) {
-        download.store(frame.start, bytes)
-        received += bytes.size
-      } else {
-        download.ask_again(frame)
-      }
-    })
+    for frame in lost {
+      download.ask_again(frame)
+      received -= frame.size()
+    }
+
+    download.receive(received)
   } else {
-    contact.download = Download(head.log_size)
+    contact.download = Download(log_size)
   }
 
   record.heard = time.start
@@ -228,7 +230,7 @@ pub fn Collector.hear(edit self, time: Span, packet: [u8]) {
 
 // Gives up on each reply whose window has passed, so that its frames are planned again.
 pub fn Collector.expire(edit self, now: Micros) {
-  while not @under_way.is_empty() and @under_way.first_time() <= now {
+  while not @under_way.is_empty() and @under_way.first_key() <= now {
     exchange = @under_way.remove(0).value
     place = @exchanges[exchange].pieces
     @contacts[@exchanges[exchange].record.instrument].ask_again(@pieces[place.start..place.end])
@@ -304,7 +306,7 @@ fn Collector.needs_lone_exchange(self, contact: Contact, now: Micros) -> Bool {
   if @settings.pacing is :one_at_a_time or contact.misses >= misses_before_doubt { return true }
 
   // The reply may come after all that are booked, and booking it only pays if another can follow.
-  turn = max(now, @under_way.entries().last()?.time else now)
+  turn = max(now, @under_way.entries().last()?.key else now)
   age = turn + 2 * @full_reply - fix.taken
 
   // A window has a margin at both ends, for each of two legs. The instrument's own trip is usually

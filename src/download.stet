@@ -1,91 +1,64 @@
-// The ship's copy of one log, and which parts of it are still to come.
+// How much of one log the ship has, and which parts of it are still to be asked for.
 import ./spans { Span, Spans }
+import ./sorted_queue { SortedQueue }
 import ./wire { Piece }
 
 pub type Download {
-  pub readonly bytes: List<u8>,  // Those that are missing are zeros.
-  pub readonly missing: Spans,
-  unasked: Spans,  // What's missing, and isn't in a request that's under way.
+  pub readonly size: u32,
+  pub readonly collected_size: Int = 0,
+  fresh: u32 = 0,                          // Nothing from this offset on has been asked for yet.
+  lost: SortedQueue<Int> = SortedQueue(),  // The end of each part to ask for again, by its start.
+} where fresh <= size
+
+pub fn Download.new(size: u32) -> Download { Download { size } }
+
+pub fn Download.is_complete(self) -> Bool { @collected_size == @size }
+
+pub fn Download.has_unasked(self) -> Bool { @fresh < @size or not @lost.is_empty() }
+
+// Once no exchange is under way, this is all that's missing.
+pub fn Download.unasked(self) -> Spans {
+  var unasked = Spans()
+  for part in @lost.entries() { unasked.add(Span { start: part.key, end: part.value }) }
+  if @fresh < @size { unasked.add(Span { start: @fresh, end: @size }) }
+  unasked
 }
-
-pub fn Download.new(size: u32) -> Download {
-  claim result.bytes.size == size
-  claim every offset: Int { result.missing.has(offset) == (0 <= offset < size) }
-
-  var whole = Spans()
-  if size > 0 { whole.add(Span { start: 0, end: size }) }
-  Download { bytes: List.filled(size, u8(0)), missing: whole, unasked: whole }
-}
-
-pub fn Download.is_complete(self) -> Bool {
-  claim if result {
-    every offset: Int { not @missing.has(offset) }
-  }
-
-  @missing.items.is_empty()
-}
-
-pub fn Download.collected_size(self) -> Int {
-  @bytes.size - @missing.items.sum(span => span.size())
-}
-
-pub fn Download.has_unasked(self) -> Bool { not @unasked.items.is_empty() }
 
 // Adds the earliest frames that haven't been asked for, so a loss is mended before new ground.
 pub fn Download.ask(edit self, max_frames: u8, edit pieces: List<Piece>) {
-  claim @bytes == old @bytes and @missing == old @missing
+  first_piece = pieces.size
+  var room = Int(max_frames) * wire.frame_size
+  while room > 0 and not @lost.is_empty() {
+    part = @lost.remove(0)
+    size = min(part.value - part.key, room)
+    if part.key + size < part.value { @lost.add(part.key + size, part.value) }
+    add_piece(edit pieces, first_piece, Piece { offset: u32(part.key), size: u16(size) })
+    room -= size.round_up(wire.frame_size)
+  }
 
-  var frames_left = Int(max_frames)
-  while frames_left > 0 and @unasked.items.first() is some(first) {
-    size = min(first.size(), frames_left * wire.frame_size)
-    piece = Piece { offset: u32(first.start), size: u16(size) }
-    @unasked.remove(piece.span())
+  size = u16(min(Int(@size - @fresh), room))
+  if size > 0 {
+    add_piece(edit pieces, first_piece, Piece { offset: @fresh, size })
+  }
+
+  @fresh += size
+}
+
+// Pieces of one request that touch are joined.
+inline fn add_piece(edit pieces: List<Piece>, first_piece: Size, piece: Piece) {
+  if pieces.size > first_piece and pieces[pieces.size - 1].span().end == piece.offset {
+    pieces[pieces.size - 1].size += piece.size
+  } else {
     pieces.push(piece)
-    frames_left -= size.ceil_div(wire.frame_size)
   }
 }
 
 // Takes back a part that was asked for and didn't come.
 pub fn Download.ask_again(edit self, lost: Span) {
   require lost.start < lost.end
-  claim @bytes == old @bytes and @missing == old @missing
 
-  @unasked.add(lost)
+  @lost.add(lost.start, lost.end)
 }
 
-pub fn Download.store(edit self, start: Size, contents: [u8]) {
-  require contents.size > 0, start + contents.size <= @bytes.size
-  claim @bytes == (old @bytes)[..start] + contents + (old @bytes)[start + contents.size..]
-  claim every offset: Int {
-    @missing.has(offset)
-      == ((old @missing).has(offset) and not (start <= offset < start + contents.size))
-  }
-
-  // Storing a true part of a log never leaves a wrong byte that isn't listed as missing.
-  claim every original: List<u8> {
-    if (old self).is_copy_of(original) and original[start..start + contents.size] == contents {
-      @is_copy_of(original)
-    }
-  }
-
-  end = start + contents.size
-  @bytes[start..end].copy_from(contents)
-  @missing.remove(Span { start, end })
-}
-
-// Whether each byte that isn't listed as missing is the original's. Only a simulation can ask this.
-pub fn Download.matches(self, original: [u8]) -> Bool {
-  claim result == @is_copy_of(original)
-
-  if @bytes.size != original.size { return false }
-  for offset, byte in original {
-    if @bytes[offset] != byte and not @missing.contains(offset) { return false }
-  }
-
-  true
-}
-
-spec fn Download.is_copy_of(self, original: [u8]) -> Bool {
-  @bytes.size == original.size
-    and every offset, byte in original { @missing.has(offset) or @bytes[offset] == byte }
-}
+// Counts bytes that were asked for, and have come.
+pub fn Download.receive(edit self, size: Int) { @collected_size += size }

@@ -12,19 +12,12 @@ test "lost frames are asked for first, in the same request as new ones" {
   download.ask_again(Span { start: 64, end: 128 })
   expect download.asked(4) == [Piece { offset: 64, size: 64 }, Piece { offset: 512, size: 192 }]
   expect download.asked(8) == [Piece { offset: 704, size: 296 }]
-  expect not download.has_unasked() and download.collected_size() == 0
+  expect not download.has_unasked() and download.collected_size == 0
 }
 
 test "an empty log is complete at once" {
   var download = Download(0)
   expect download.is_complete() and download.asked(8).is_empty()
-}
-
-test "a wrong byte or size is noticed, but a missing byte isn't compared" {
-  var download = Download(3)
-  download.store(0, [1, 2])
-  expect download.matches([1, 2, 3])
-  expect not download.matches([1, 9, 3]) and not download.matches([1, 2])
 }
 
 type LogSize = u32 where it <= 700
@@ -35,14 +28,13 @@ test "each byte is collected, under way or still to be asked for, and just one o
   size: LogSize,
   steps: List<Step>,
 ) {
-  original = List.filled_by(size, i => u8(1 + i % 251))
   var download = Download(size), under_way = List<Span>(), arrived = List.filled(size, false)
   for step in steps {
     match step {
       :ask(frames) => under_way.append(download.asked(frames).map(piece => piece.span()))
       :arrives(which) if under_way.size > 0 => {
         span = under_way.remove(which % under_way.size)
-        download.store(span.start, original[span.start..span.end])
+        download.receive(span.size())
         arrived[span.start..span.end].fill(true)
       }
       :is_lost(which) if under_way.size > 0 => {
@@ -52,13 +44,10 @@ test "each byte is collected, under way or still to be asked for, and just one o
     }
   }
 
-  for offset, has_arrived in arrived {
-    expect download.bytes[offset] == if has_arrived { original[offset] } else { 0 }
-    expect times_in(download.missing.items, offset) == Int(not has_arrived)
-    expect times_in(under_way + download.unasked.items, offset) == Int(not has_arrived)
-  }
+  missing = under_way + download.unasked().items
+  for offset, has_arrived in arrived { expect times_in(missing, offset) == Int(not has_arrived) }
 
-  expect download.collected_size() == arrived.count(has_arrived => has_arrived)
+  expect download.collected_size == arrived.count(has_arrived => has_arrived)
   expect download.is_complete() == not arrived.has(false)
 }
 

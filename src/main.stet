@@ -15,17 +15,20 @@ import ./wire
 // Each case holds the message for the user.
 type Failure = bad_input(Text) | not_written(Text)
 
-fn read_site(folder: Path) -> List<Instrument> {
-  list = io.read_text("{folder}/instruments.csv")
-  site.parse(list).map(entry => Instrument {
-    name: entry.name,
-    place: entry.place(),
-    log: io.read("{folder}/{entry.name}.log", max_bytes: wire.max_log_size),
+fn read_site(folder: Path) -> (List<Instrument>, List<List<u8>>) {
+  entries = site.parse(io.read_text("{folder}/instruments.csv"))
+  logs = entries.map(entry => io.read("{folder}/{entry.name}.log", max_bytes: wire.max_log_size))
+  instruments = List.filled_by(entries.size, i => Instrument {
+    name: entries[i].name,
+    place: entries[i].place(),
+    log_size: u32(logs[i].size),
   })
+
+  (instruments, logs)
 }
 
-fn save(folder: Path, instruments: [Instrument], outcome: Outcome) {
-  results.save(folder, instruments, outcome) catch e {
+fn save(folder: Path, instruments: [Instrument], logs: [List<u8>], outcome: Outcome) {
+  results.save(folder, instruments, logs, outcome) catch e {
     fail match e {
       results.NotEmpty(_) => Failure.bad_input("--out has to be a new or empty folder")
       io.Error(error) => Failure.not_written(error.unquoted().text())
@@ -35,7 +38,7 @@ fn save(folder: Path, instruments: [Instrument], outcome: Outcome) {
 
 // Returns whether every log was collected.
 fn run(options: Options) -> Bool {
-  instruments = read_site(options.site.path()) catch e {
+  (instruments, logs) = read_site(options.site.path()) catch e {
     fail Failure.bad_input(match e {
       site.Invalid(invalid) => "instruments.csv: {invalid.message()}"
       io.Error(error) => error.unquoted().text()
@@ -43,11 +46,11 @@ fn run(options: Options) -> Bool {
   }
 
   outcome = voyage.collect(instruments, options.settings(), options.water())
-  if voyage.find_false_copy(instruments, outcome) is some(index) {
+  if outcome.false_copy is some(index) {
     fail Failure.not_written("damage to {instruments[index].name}'s log got past its checksums")
   }
 
-  if options.out is some(out) { save(out.path(), instruments, outcome) }
+  if options.out is some(out) { save(out.path(), instruments, logs, outcome) }
   baseline =
     voyage.baseline(instruments, options.settings(), options.water(), outcome.progress.size)
   text = "{report.summary(instruments, outcome)}\n{report.comparison(outcome.progress, baseline)}"

@@ -80,7 +80,7 @@ pub fn timetable(instruments: [Instrument], history: [Record]) -> Text {
 // A range has its first and last offsets. If the log's size was never heard, it has no last.
 pub fn missing_ranges(contact: Contact) -> List<Text> {
   download = contact.download else return ["0-"]
-  download.missing.items.map(span => byte_range(span))
+  download.unasked().items.map(span => byte_range(span))
 }
 
 fn byte_range(span: Span) -> Text { "{span.start}-{span.end - 1}" }
@@ -98,8 +98,8 @@ fn row(name: Str, contact: Contact) -> List<Text> {
     [
       name,
       metres(fix).with_commas(),
-      download.collected_size().with_commas(),
-      download.bytes.size.with_commas(),
+      download.collected_size.with_commas(),
+      Int(download.size).with_commas(),
       state,
     ]
   } else {

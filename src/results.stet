@@ -8,7 +8,7 @@ import ./voyage { Instrument, Outcome }
 pub data NotEmpty {}
 
 // The folder has to be empty, so that no file of another collection can pass for part of this one.
-pub fn save(folder: Path, instruments: [Instrument], outcome: Outcome) {
+pub fn save(folder: Path, instruments: [Instrument], logs: [List<u8>], outcome: Outcome) {
   // It only ever adds files.
   claim never uses files except [io.make_folders, io.lock, io.list_names, io.save_new]
 
@@ -16,11 +16,14 @@ pub fn save(folder: Path, instruments: [Instrument], outcome: Outcome) {
   _lock = io.lock("{folder}/")
   if not io.list_names(folder).is_empty() { fail NotEmpty {} }
 
-  for index, contact in outcome.contacts { save_log(folder, instruments[index].name, contact) }
+  for index, contact in outcome.contacts {
+    save_log(folder, instruments[index].name, logs[index], contact)
+  }
+
   io.save_new("{folder}/timetable.csv", report.timetable(instruments, outcome.history))
 }
 
-fn save_log(folder: Path, name: Str, contact: Contact) {
+fn save_log(folder: Path, name: Str, take log: List<u8>, contact: Contact) {
   // The list comes first, so that a crash can't leave a partial log without it.
   if not contact.is_complete() {
     io.save_new("{folder}/{name}.missing", "{report.missing_ranges(contact).join("\n")}\n")
@@ -28,5 +31,6 @@ fn save_log(folder: Path, name: Str, contact: Contact) {
 
   download = contact.download else return
   extension = if download.is_complete() { "log" } else { "partial" }
-  io.save_new("{folder}/{name}.{extension}", download.bytes)
+  for hole in download.unasked().items { log[hole.start..hole.end].fill(0) }
+  io.save_new("{folder}/{name}.{extension}", log)
 }

@@ -20,7 +20,10 @@ pub data Water {
   seed: Int,
 }
 
-pub data Arrival { to: Station, time: Span, bytes: List<u8> }
+// The sea needs only a packet's size in bytes. Its label is the sender's way to know it again.
+pub data Packet { label: Size, size: Size }
+
+pub data Arrival { to: Station, time: Span, packet: Packet }
 
 pub data Tally {
   packets: Int = 0,
@@ -44,6 +47,7 @@ pub type Sea {
   moorings: List<Place>,
   rng: random.Rng,
   first_bearing: F64,
+  ln_clean_chance: F64,      // The logarithm of the chance that a bit isn't flipped.
   sounds: List<Sound> = [],  // All that may yet overlap an arrival.
   deliveries: Heap<Delivery> = Heap(),
   longest_arrival: Micros = 0,
@@ -53,11 +57,11 @@ pub type Sea {
 pub fn Sea.new(water: Water, take moorings: List<Place>) -> Sea {
   var rng = random.new(water.seed)
   first_bearing = tau * rng.float()
-  Sea { water, moorings, rng, first_bearing }
+  Sea { water, moorings, rng, first_bearing, ln_clean_chance: (1.0 - water.bit_error_rate).ln() }
 }
 
 // A transmission can be handed over early, but not after an arrival that ends later than it starts.
-pub fn Sea.transmit(edit self, from: Station, to: Station, sending: Span, take bytes: List<u8>) {
+pub fn Sea.transmit(edit self, from: Station, to: Station, sending: Span, packet: Packet) {
   first_place = @place_of(from, sending.start)
   last_place = @place_of(from, sending.end)
   at_ship = if from is :ship {
@@ -82,22 +86,23 @@ pub fn Sea.transmit(edit self, from: Station, to: Station, sending: Span, take b
   if @heard_at(sound, to) is some(time) {
     sound.lands = time.end
     @longest_arrival = max(@longest_arrival, time.size())
-    @deliveries.push(Delivery { id: sound.id, arrival: Arrival { to, time, bytes } }, ends_sooner)
+    @deliveries.push(Delivery { id: sound.id, arrival: Arrival { to, time, packet } }, ends_sooner)
   }
 
   @sounds.push(sound)
 }
 
-// Returns the next packet that a receiver has picked up by this time. It may have flipped bits.
-pub fn Sea.next_arrival(edit self, until: Micros) -> Arrival? {
+// Returns the next packet that a receiver has picked up by this time.
+// `flips` gets the positions of its flipped bits, in order.
+pub fn Sea.next_arrival(edit self, until: Micros, edit flips: List<Size>) -> Arrival? {
   while @deliveries.peek() is some(next) and next.arrival.time.end <= until {
-    var delivery = @deliveries.pop(ends_sooner) else panic("there was one to peek at")
+    delivery = @deliveries.pop(ends_sooner) else panic("there was one to peek at")
     @take_stock(delivery.arrival.time.end)
     if @collides(delivery) {
       @tally.collisions += 1
     } else if not @rng.chance(@water.packet_loss) {
-      flip_bits(edit delivery.arrival.bytes, @water.bit_error_rate, edit @rng)
-      return take delivery.arrival
+      @draw_flips(8 * delivery.arrival.packet.size, edit flips)
+      return delivery.arrival
     }
   }
 
@@ -164,15 +169,22 @@ fn Sea.place_of(self, station: Station, time: Micros) -> Place {
 }
 
 // Draws the distance to each flipped bit, which is much quicker than a draw for every bit.
-fn flip_bits(edit bytes: [u8], rate: F64, edit rng: random.Rng) {
+fn Sea.draw_flips(edit self, bits: Int, edit flips: List<Size>) {
+  flips.clear()
+  rate = @water.bit_error_rate
   if rate == 0.0 { return }
 
   var bit = 0
   loop {
-    clean_bits = ((1.0 - rng.float()).ln() / (1.0 - rate).ln()).floor()
+    // The chance of a flip in n bits is at most n times the rate, so most draws need no logarithm.
+    // The extra bit allows for rounding.
+    draw = @rng.float()
+    if draw > F64(bits - bit + 1) * rate { return }
+
+    clean_bits = ((1.0 - draw).ln() / @ln_clean_chance).floor()
     bit += clean_bits.to_int() else panic("a rate is at least one in a million")
-    if bit >= 8 * bytes.size { return }
-    bytes[bit / 8] ^= u8(1) << (bit % 8)
+    if bit >= bits { return }
+    flips.push(bit)
     bit += 1
   }
 }

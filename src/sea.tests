@@ -16,21 +16,24 @@ fn line_of_three(water: Water) -> Sea {
 
 fn ms(start: Int, end: Int) -> Span { Span { start: start * millisecond, end: end * millisecond } }
 
+fn packet(label: Size) -> Packet { Packet { label, size: 125 } }
+
 fn Sea.all_arrivals(edit self) -> List<Arrival> {
-  var arrivals = List<Arrival>()
-  while @next_arrival(Int.max_value()) is some(arrival) { arrivals.push(arrival) }
+  var arrivals = List<Arrival>(), flips = List<Size>()
+  while @next_arrival(Int.max_value(), edit flips) is some(arrival) { arrivals.push(arrival) }
   arrivals
 }
 
 test "packets cross in the water, and arrive after their travel time" {
   var sea = line_of_three(still)
-  sea.transmit(:ship, :instrument(1), ms(0, 100), [1])
-  sea.transmit(:instrument(1), :ship, ms(10, 110), [2])
+  sea.transmit(:ship, :instrument(1), ms(0, 100), packet(1))
+  sea.transmit(:instrument(1), :ship, ms(10, 110), packet(2))
 
-  expect sea.next_arrival(2_099_999) is none
+  var flips = List<Size>()
+  expect sea.next_arrival(2_099_999, edit flips) is none
   expect sea.all_arrivals() == [
-    Arrival { to: :instrument(1), time: ms(2000, 2100), bytes: [1] },
-    Arrival { to: :ship, time: ms(2010, 2110), bytes: [2] },
+    Arrival { to: :instrument(1), time: ms(2000, 2100), packet: packet(1) },
+    Arrival { to: :ship, time: ms(2010, 2110), packet: packet(2) },
   ]
   expect sea.tally == Tally { packets: 2, collisions: 0, most_in_water: 2 }
 }
@@ -38,38 +41,38 @@ test "packets cross in the water, and arrive after their travel time" {
 test "an overlap loses both packets, and an echo loses the later one" {
   for (start, collisions) in [(1099, 2), (1100, 1), (1149, 1), (1150, 0)] {
     var sea = line_of_three(still)
-    sea.transmit(:instrument(1), :ship, ms(0, 100), [1])
-    sea.transmit(:instrument(0), :ship, ms(start, start + 100), [2])
+    sea.transmit(:instrument(1), :ship, ms(0, 100), packet(1))
+    sea.transmit(:instrument(0), :ship, ms(start, start + 100), packet(2))
     expect sea.all_arrivals().size == 2 - collisions and sea.tally.collisions == collisions
   }
 }
 
 test "a station can't hear while it transmits" {
   var sea = line_of_three(still)
-  sea.transmit(:instrument(0), :ship, ms(0, 100), [1])
-  sea.transmit(:ship, :instrument(1), ms(1090, 1190), [2])
-  expect sea.all_arrivals().map(arrival => arrival.bytes[0]) == [2]
+  sea.transmit(:instrument(0), :ship, ms(0, 100), packet(1))
+  sea.transmit(:ship, :instrument(1), ms(1090, 1190), packet(2))
+  expect sea.all_arrivals().map(arrival => arrival.packet.label) == [2]
 }
 
 test "a reply to the ship drowns a request at another instrument" {
   var sea = line_of_three(still)
-  sea.transmit(:instrument(1), :ship, ms(0, 100), [1])
-  sea.transmit(:ship, :instrument(0), ms(0, 100), [2])
-  expect sea.all_arrivals().map(arrival => arrival.bytes[0]) == [1]
+  sea.transmit(:instrument(1), :ship, ms(0, 100), packet(1))
+  sea.transmit(:ship, :instrument(0), ms(0, 100), packet(2))
+  expect sea.all_arrivals().map(arrival => arrival.packet.label) == [1]
 }
 
 test "a short sound at the start of a long packet isn't forgotten by its end" {
   var sea = line_of_three(still)
-  sea.transmit(:instrument(1), :ship, ms(0, 60_000), [1])
-  sea.transmit(:ship, :instrument(2), ms(2000, 2010), [2])
+  sea.transmit(:instrument(1), :ship, ms(0, 60_000), packet(1))
+  sea.transmit(:ship, :instrument(2), ms(2000, 2010), packet(2))
   expect sea.all_arrivals().is_empty() and sea.tally.collisions == 1
 }
 
 test "an instrument out of reach is neither heard nor in the way" {
   var sea = line_of_three(still)
-  sea.transmit(:instrument(2), :ship, ms(0, 100), [1])
-  sea.transmit(:instrument(0), :ship, ms(4000, 4100), [2])
-  expect sea.all_arrivals().map(arrival => arrival.bytes[0]) == [2]
+  sea.transmit(:instrument(2), :ship, ms(0, 100), packet(1))
+  sea.transmit(:instrument(0), :ship, ms(4000, 4100), packet(2))
+  expect sea.all_arrivals().map(arrival => arrival.packet.label) == [2]
 }
 
 test "the ship changes a range at its full speed, and no faster" {
@@ -81,12 +84,12 @@ test "the ship changes a range at its full speed, and no faster" {
 
 test "packets are lost and bits are flipped at about their rates" {
   var sea = line_of_three(Water { ..still, packet_loss: 0.2, bit_error_rate: 0.001 })
-  var heard = 0, flipped = 0
+  var heard = 0, flipped = 0, flips = List<Size>()
   for i in 0..2000 {
-    sea.transmit(:ship, :instrument(0), ms(1000 * i, 1000 * i + 100), List.filled(125, u8(0)))
-    for arrival in sea.all_arrivals() {
+    sea.transmit(:ship, :instrument(0), ms(1000 * i, 1000 * i + 100), packet(i))
+    while sea.next_arrival(Int.max_value(), edit flips) is not none {
       heard += 1
-      flipped += arrival.bytes.sum(byte => Int(byte.count_ones()))
+      flipped += flips.size
     }
   }
 

@@ -1,13 +1,15 @@
 // Runs a collection: the ship's collector and the instruments, with the simulated sea between them.
+// A packet is labelled with its exchange's number, and what it holds is looked up by that, so no
+// log's bytes are moved here (see wire.stet).
 import ./collector { Collector, Contact, Progress, Record, Settings }
 import ./modem
 import ./places { Place }
 import ./ranging { Micros }
-import ./sea { Arrival, Sea, Tally, Water }
+import ./sea { Arrival, Packet, Sea, Tally, Water }
 import ./spans { Span }
-import ./wire
+import ./wire { ReplyHead, Request }
 
-pub data Instrument { name: Text, place: Place, log: List<u8> }
+pub data Instrument { name: Text, place: Place, log_size: u32 }
 
 pub data Outcome {
   time: Micros,
@@ -15,6 +17,22 @@ pub data Outcome {
   contacts: List<Contact>,
   history: List<Record>,
   tally: Tally,
+
+  // The first instrument with damage to its log that passed a check, as about one in four billion
+  // does.
+  false_copy: Size?,
+}
+
+type Voyage {
+  ship: Collector,
+  ocean: Sea,
+  log_sizes: List<u32>,
+  bit_rate: modem.BitRate,
+  now: Micros = 0,
+  misheard: Map<Size, Request> = Map(),  // Damaged requests that passed their checks, by exchange.
+  false_copy: Size? = none,
+  flips: List<Size> = [],        // Those of the latest arrival.
+  lost_frames: List<Span> = [],  // Those of the latest reply.
 }
 
 pub fn collect(instruments: [Instrument], settings: Settings, water: Water) -> Outcome {
@@ -33,59 +51,98 @@ pub fn baseline(
   sail(instruments, patient, water, size).progress
 }
 
-// Damage passes a frame's check about once in four billion times, and this would catch that.
-pub fn find_false_copy(instruments: [Instrument], outcome: Outcome) -> Size? {
-  require instruments.size == outcome.contacts.size
-
-  for index, contact in outcome.contacts {
-    if contact.download is some(download) and not download.matches(instruments[index].log) {
-      return index
-    }
+fn Voyage.new(instruments: [Instrument], settings: Settings, water: Water) -> Voyage {
+  moorings = instruments.map(instrument => instrument.place)
+  Voyage {
+    ship: Collector(settings, moorings),
+    ocean: Sea(water, moorings),
+    log_sizes: instruments.map(instrument => instrument.log_size),
+    bit_rate: settings.bit_rate,
   }
-
-  none
 }
 
 fn sail(instruments: [Instrument], settings: Settings, water: Water, goal: Int?) -> Outcome {
-  moorings = instruments.map(instrument => instrument.place)
-  var ship = Collector(settings, moorings), ocean = Sea(water, moorings), now = 0
-  loop {
-    if goal is some(size) and ship.progress.size >= size { break }
-    while ship.plan(now) is some(order) {
-      packet = wire.encode_request(ship.request_of(order.exchange))
-      ocean.transmit(:ship, :instrument(order.instrument), order.slot.request, packet)
-    }
-
-    wake = ship.next_wake(now) else break
-    if ocean.next_arrival(wake) is some(arrival) {
-      now = arrival.time.end
-      match arrival.to {
-        :ship => ship.hear(arrival.time, arrival.bytes)
-        :instrument(index) =>
-          answer(index, instruments[index].log, arrival, settings.bit_rate, edit ocean)
-      }
-    } else {
-      now = wake
-      ship.expire(now)
-    }
-  }
-
+  var voyage = Voyage(instruments, settings, water)
+  while voyage.ship.progress.size < (goal else Int.max_value()) and voyage.step() {}
   Outcome {
-    time: now,
-    progress: ship.progress,
-    contacts: ship.contacts,
-    history: ship.history(),
-    tally: ocean.tally,
+    time: voyage.now,
+    progress: voyage.ship.progress,
+    contacts: voyage.ship.contacts,
+    history: voyage.ship.history(),
+    tally: voyage.ocean.tally,
+    false_copy: voyage.false_copy,
   }
 }
 
-// This is all that an instrument does. It ignores a request that's damaged, or that it can't fill.
-fn answer(index: Size, log: [u8], arrival: Arrival, bit_rate: modem.BitRate, edit ocean: Sea) {
-  request = wire.decode_request(arrival.bytes) else return
-  if request.address != index or request.pieces.any(piece => piece.span().end > log.size) { return }
+// Sends what there is to send, and handles the next event. Returns false if the collection is over.
+fn Voyage.step(edit self) -> Bool {
+  while @ship.plan(@now) is some(order) {
+    packet = Packet { label: order.exchange, size: order.size }
+    @ocean.transmit(:ship, :instrument(order.instrument), order.slot.request, packet)
+  }
 
-  reply = wire.encode_reply(request, log)
-  start = arrival.time.end + Int(request.hold_ms) * ranging.millisecond
-  sending = Span { start, end: start + modem.air_time(reply.size, bit_rate) }
-  ocean.transmit(:instrument(index), :ship, sending, reply)
+  wake = @ship.next_wake(@now) else return false
+  if @ocean.next_arrival(wake, edit @flips) is some(arrival) {
+    @now = arrival.time.end
+    match arrival.to {
+      :ship => @hear(arrival)
+      :instrument(index) => @answer(index, arrival.packet.label)
+    }
+  } else {
+    @now = wake
+    @ship.expire(wake)
+  }
+
+  true
+}
+
+// This is all that an instrument does. It ignores a request that's damaged, or that it can't fill.
+fn Voyage.answer(edit self, instrument: Size, exchange: Size) {
+  var hold = @ship.record_of(exchange).slot.hold, size = wire.reply_size(@ship.pieces_of(exchange))
+  if not @flips.is_empty() {
+    request = @ship.request_of(exchange).as_heard(@flips) else return
+    if request.address != instrument { return }
+    if request.pieces.any(piece => piece.span().end > @log_sizes[instrument]) { return }
+
+    hold = Int(request.hold_ms) * ranging.millisecond
+    size = wire.reply_size(request.pieces)
+    @misheard[exchange] = request
+  }
+
+  sending = Span { start: @now + hold, end: @now + hold + modem.air_time(size, @bit_rate) }
+  @ocean.transmit(:instrument(instrument), :ship, sending, Packet { label: exchange, size })
+}
+
+// Tells the ship what its modem would make of a reply.
+fn Voyage.hear(edit self, reply: Arrival) {
+  answered = reply.packet.label
+  sender = @ship.record_of(answered).instrument
+  misheard = if @misheard.is_empty() { none } else { @misheard.get(answered) }
+  tag = misheard?.tag else collector.tag_of(answered)
+  sent_head = ReplyHead { address: u8(sender), tag, log_size: @log_sizes[sender] }
+  head = sent_head.as_heard(@flips) else return
+  exchange = @ship.match_reply(head, reply.time) else return
+
+  @lost_frames.clear()
+  var is_false =
+    @ship.contacts[head.address].download is none and head.log_size != @log_sizes[head.address]
+  if exchange != answered or misheard is not none {
+    sent = if misheard is some(request) { request.pieces[..] } else { @ship.pieces_of(answered) }
+
+    // A frame's check covers its sender's address, so none of another instrument's passes.
+    own = if head.address == sender { sent } else { sent[..0] }
+    wire.each_wrong_frame(@ship.pieces_of(exchange), own, @flips, (frame, damage) => {
+      if damage is :noticed { @lost_frames.push(frame) } else { is_false = true }
+    })
+  } else if not @flips.is_empty() {
+    wire.each_damaged_frame(@ship.pieces_of(exchange), @flips, (frame, damage) => {
+      if damage is :noticed { @lost_frames.push(frame) } else { is_false = true }
+    })
+  }
+
+  if is_false {
+    @false_copy = min(Size(head.address), @false_copy else head.address)
+  }
+
+  @ship.hear(exchange, reply.time, head.log_size, @lost_frames)
 }

@@ -1,5 +1,6 @@
 import random
 import ./plain/plain_voyage
+import ./plain/plain_wire { encode_reply, flips_between }
 import ./ranging { millisecond, second }
 import ./timetable { Conditions }
 
@@ -25,9 +26,8 @@ const clear_water = Water {
 const noisy_water = Water { ..clear_water, packet_loss: 0.1, bit_error_rate: 0.0002 }
 
 fn moored(east: Int, north: Int, depth: Int, log_size: Size) -> Instrument {
-  var rng = random.new(east + north + depth)
   place = Place { east: F64(east), north: F64(north), depth: F64(depth) }
-  Instrument { name: "", place, log: rng.bytes(log_size) }
+  Instrument { name: "", place, log_size: u32(log_size) }
 }
 
 fn three_instruments(log_size: Size) -> List<Instrument> {
@@ -38,15 +38,17 @@ fn three_instruments(log_size: Size) -> List<Instrument> {
   ]
 }
 
-fn Outcome.has_log(self, index: Int, original: [u8]) -> Bool {
+fn Outcome.has_log(self, index: Int, size: u32) -> Bool {
   @contacts[index].download is some(download)
     and download.is_complete()
-    and download.bytes == original
+    and download.size == size
+    and not download.has_unasked()
+    and @false_copy is none
 }
 
 fn Outcome.has_all(self, instruments: [Instrument]) -> Bool {
   for index, instrument in instruments {
-    if not @has_log(index, instrument.log) { return false }
+    if not @has_log(index, instrument.log_size) { return false }
   }
 
   true
@@ -57,29 +59,35 @@ fn expect_honest(outcome: Outcome, instruments: [Instrument]) {
   var collected = 0
   for index, contact in outcome.contacts {
     download = contact.download else continue
-    var expected = copy instruments[index].log
-    for span in download.missing.items { expected[span.start..span.end].fill(0) }
-    expect download.bytes == expected
-    collected += download.collected_size()
+    expect download.size == instruments[index].log_size
+    expect download.collected_size + download.unasked().items.sum(hole => hole.size())
+      == download.size
+    collected += download.collected_size
   }
 
-  expect outcome.progress.size == collected
+  expect outcome.progress.size == collected and outcome.false_copy is none
 }
 
 // The plain version has to have every exchange at the same microsecond, and with the same result.
 fn expect_same_as_plain(instruments: [Instrument], settings: Settings, water: Water) {
-  originals =
-    instruments.map(it => plain_voyage.Instrument { name: it.name, place: it.place, log: it.log })
+  var rng = random.new(water.seed)
+  originals = instruments.map(it => plain_voyage.Instrument {
+    name: it.name,
+    place: it.place,
+    log: rng.bytes(it.log_size),
+  })
+
   plain = plain_voyage.collect(originals, settings, water)
   outcome = collect(instruments, settings, water)
   expect outcome.history == plain.history
+  expect outcome.false_copy == plain_voyage.find_false_copy(originals, plain)
   expect (outcome.time, outcome.progress, outcome.tally)
     == (plain.time, plain.progress, plain.tally)
   for index, contact in outcome.contacts {
     expected = plain.contacts[index]
     expect contact.fix == expected.fix and contact.is_given_up == expected.is_given_up
-    expect contact.download?.missing == expected.download?.missing
-    expect contact.download?.bytes == expected.download?.bytes
+    expect contact.download?.unasked() == expected.download?.missing
+    expect contact.download?.collected_size == expected.download?.collected_size()
   }
 
   expect baseline(instruments, settings, water, plain.progress.size)
@@ -101,12 +109,48 @@ test "logs of every awkward size come whole" {
   expect collect(instruments, usual, clear_water).has_all(instruments)
 }
 
-test "a copy that differs from its original is found" {
-  var instruments = three_instruments(100)
-  outcome = collect(instruments, usual, clear_water)
-  expect find_false_copy(instruments, outcome) is none
-  instruments[1].log[99] ^= 1
-  expect find_false_copy(instruments, outcome) == 1
+// Sends the next request of a voyage, and returns the reply to it as the ship would get it, in good
+// time. The sea is bypassed, so that a test can choose the damage.
+fn Voyage.next_reply(edit self) -> Arrival {
+  order = @ship.plan(@now) else panic("there's more to ask for")
+  @now = order.slot.reply.end
+  Arrival { to: :ship, time: order.slot.reply, packet: Packet { label: order.exchange, size: 0 } }
+}
+
+fn one_instrument(log: [u8]) -> Voyage {
+  Voyage([moored(3000, 0, 0, log.size)], usual, clear_water)
+}
+
+test "a copy that differs from its original is found, by its size or by a byte" {
+  log = List.filled(100, u8(7))
+  (damaged_exchange, forged_log) = each((0, copy log[..99]), (1, log[..99] + [u8(8)]))
+  var voyage = one_instrument(log)
+  for exchange in 0..=damaged_exchange {
+    expect voyage.false_copy is none
+    reply = voyage.next_reply()
+    request = voyage.ship.request_of(exchange)
+    heard = encode_reply(request, if exchange == damaged_exchange { forged_log } else { log })
+    voyage.flips = flips_between(encode_reply(request, log), heard)
+    voyage.hear(reply)
+  }
+
+  expect voyage.false_copy == 0
+}
+
+test "if a request is misheard, the frames that it left out are asked for again" {
+  var voyage = one_instrument(List.filled(200, u8(7)))
+  voyage.hear(voyage.next_reply())
+  reply = voyage.next_reply()
+  request = voyage.ship.request_of(1)
+  shorter = Request { ..request, pieces: [wire.Piece { offset: 0, size: 100 }] }
+  voyage.flips = flips_between(wire.encode_request(request), wire.encode_request(shorter))
+  voyage.answer(0, 1)
+  voyage.flips.clear()
+  voyage.hear(reply)
+
+  download = voyage.ship.contacts[0].download else panic("it was heard")
+  expect download.unasked().items == [Span { start: 64, end: 200 }]
+  expect download.collected_size == 64 and voyage.false_copy is none
 }
 
 test "lost packets and damaged frames are asked for again" {
@@ -120,20 +164,20 @@ test "an instrument out of reach is given up after its tries, and the others are
   instruments = [moored(9000, 0, 0, 100), moored(1000, 0, 0, 100)]
   outcome = collect(instruments, usual, clear_water)
   expect outcome.contacts[0].is_given_up and outcome.contacts[0].download is none
-  expect outcome.has_log(1, instruments[1].log) and outcome.tally.packets == 10 + 4
+  expect outcome.has_log(1, instruments[1].log_size) and outcome.tally.packets == 10 + 4
 }
 
 test "a silent instrument doesn't use up the time that the others need" {
   instruments = [moored(9000, 0, 0, 100), moored(1000, 0, 0, 5000)]
   outcome = collect(instruments, Settings { ..usual, ship_time: 60 * second }, clear_water)
-  expect outcome.has_log(1, instruments[1].log)
+  expect outcome.has_log(1, instruments[1].log_size)
 }
 
 test "when time runs out, the instruments have shared it and the rest is listed as missing" {
   instruments = three_instruments(100_000)
   outcome = collect(instruments, Settings { ..usual, ship_time: 120 * second }, noisy_water)
   expect 105 * second < outcome.time <= 120 * second
-  expect outcome.contacts.all(contact => (contact.download?.collected_size() else 0) > 0)
+  expect outcome.contacts.all(contact => (contact.download?.collected_size else 0) > 0)
   expect_honest(outcome, instruments)
 }
 
@@ -209,7 +253,7 @@ test "an instrument that the ship drifts away from keeps what it had sent" {
   outcome = collect(instruments, usual, clear_water)
   expect outcome.tally.collisions == 0
   expect outcome.contacts.any(
-    contact => contact.is_given_up and (contact.download?.collected_size() else 0) > 0
+    contact => contact.is_given_up and (contact.download?.collected_size else 0) > 0
   )
   expect_honest(outcome, instruments)
 }
@@ -280,7 +324,7 @@ fn expect_rules_hold(trip: Trip) {
   expect_honest(outcome, instruments)
   if trip.ship_time == 0 {
     for index, contact in outcome.contacts {
-      expect outcome.has_log(index, instruments[index].log) or contact.is_given_up
+      expect outcome.has_log(index, instruments[index].log_size) or contact.is_given_up
       if trip.noise == 0 and trip.scale < 3 { expect not contact.is_given_up }
     }
   }

@@ -19,6 +19,10 @@
 // Each frame ends with a check of its own, so a flipped bit costs one frame and not the packet.
 // That check also covers the address and the frame's offset, which aren't sent, so a frame can't
 // be taken for another part of a log.
+//
+// A CRC is linear: whether a damaged frame passes its check depends on which bits were flipped, and
+// not on what the frame held. So the simulation works from the flips, which are bit positions in a
+// packet in rising order, and only spells out a request or a head that has some.
 import crc
 import ./spans { Span }
 
@@ -29,6 +33,20 @@ pub const max_log_size = 0xffff_ffff
 const check_size = 4
 const head_size = 8
 const piece_size = 6
+const head_bits = 8 * (head_size + check_size)
+
+// For each bit of a full frame and its check, how flipping it changes the difference between the
+// check that's heard and the right one. A shorter frame uses the end of the list.
+const flip_effects: List<u32> = List.filled_by(8 * (frame_size + check_size), bit => {
+  zeros = List.filled(frame_size + check_size, u8(0))
+  frame = flipped(zeros, [bit])
+  crc.crc32c(0, frame[..frame_size])
+    ^ crc.crc32c(0, zeros[..frame_size])
+    ^ frame.load_be32(frame_size)
+})
+
+// What became of a frame that didn't come intact. An unnoticed one passed its check all the same.
+pub type Damage = noticed | unnoticed
 
 pub data Piece { offset: u32, size: u16 }
 pub data Request { address: u8, tag: u16, hold_ms: u32, pieces: List<Piece> }
@@ -36,15 +54,12 @@ pub data ReplyHead { address: u8, tag: u16, log_size: u32 }
 
 pub fn Piece.span(self) -> Span { Span { start: @offset, end: Int(@offset) + @size } }
 
+fn Piece.framed_size(self) -> Int { @size + check_size * Int(@size).ceil_div(frame_size) }
+
 pub fn request_size(pieces: [Piece]) -> Int { head_size + piece_size * pieces.size + check_size }
 
 pub fn reply_size(pieces: [Piece]) -> Int {
-  var size = head_size + check_size
-  for piece in pieces {
-    size += piece.size + check_size * Int(piece.size).ceil_div(frame_size)
-  }
-
-  size
+  head_size + check_size + pieces.sum(piece => piece.framed_size())
 }
 
 pub fn encode_request(request: Request) -> List<u8> {
@@ -74,22 +89,11 @@ pub fn decode_request(packet: [u8]) -> Request? {
   Request { address: body[1], tag: body.load_be16(2), hold_ms: body.load_be32(4), pieces }
 }
 
-pub fn encode_reply(request: Request, log: [u8]) -> List<u8> {
-  require log.size <= max_log_size
-  require request.pieces.all(piece => piece.span().end <= log.size)
-
-  var packet = List<u8>()
-  packet.reserve(reply_size(request.pieces))
-  packet.extend(['R', request.address])
-  packet.put_be16(request.tag)
-  packet.put_be32(u32(log.size))
+fn encode_reply_head(head: ReplyHead) -> List<u8> {
+  var packet: List<u8> = ['R', head.address]
+  packet.put_be16(head.tag)
+  packet.put_be32(head.log_size)
   packet.put_be32(crc.crc32c(0, packet))
-  each_frame(request.pieces, frame => {
-    contents = log[frame.start..frame.end]
-    packet.extend(contents)
-    packet.put_be32(frame_check(request.address, frame.start, contents))
-  })
-
   packet
 }
 
@@ -101,17 +105,74 @@ pub fn decode_reply_head(packet: [u8]) -> ReplyHead? {
   ReplyHead { address: body[1], tag: body.load_be16(2), log_size: body.load_be32(4) }
 }
 
-// Calls visit for each frame that was asked for, with its bytes, or none if it's damaged or cut
-// off.
-pub fn read_frames(packet: [u8], address: u8, pieces: [Piece], visit: fn(Span, [u8]?)) {
-  var at = head_size + check_size
-  each_frame(pieces, frame => {
-    end = at + frame.size()
-    is_intact = packet.be32(end) is some(check)
-      and check == frame_check(address, frame.start, packet[at..end])
-    visit(frame, if is_intact { packet[at..end] } else { none })
-    at = end + check_size
-  })
+// Returns what an instrument makes of a request with these flips.
+pub fn Request.as_heard(self, flips: [Size]) -> Request? {
+  decode_request(flipped(encode_request(self), flips))
+}
+
+// Returns what the ship makes of the head of a reply with these flips.
+pub inline fn ReplyHead.as_heard(self, flips: [Size]) -> ReplyHead? {
+  if flips.is_empty() or flips[0] >= head_bits { return self }
+  decode_reply_head(flipped(encode_reply_head(self), flips[..flips.count(bit => bit < head_bits)]))
+}
+
+// Calls visit for each frame of a reply that has any of these flips.
+pub inline fn each_damaged_frame(pieces: [Piece], flips: [Size], visit: fn(Span, Damage)) {
+  full_bits = 8 * (frame_size + check_size)
+  var next: Size = 0, piece_start = head_bits
+  while next < flips.size and flips[next] < head_bits { next += 1 }
+  for piece in pieces {
+    piece_end = piece_start + 8 * piece.framed_size()
+    while next < flips.size and flips[next] < piece_end {
+      frame = (flips[next] - piece_start) / full_bits
+      frame_end = min(piece_start + (frame + 1) * full_bits, piece_end)
+      var difference: u32 = 0
+      while next < flips.size and flips[next] < frame_end {
+        difference ^= flip_effects[full_bits - (frame_end - flips[next])]
+        next += 1
+      }
+
+      start = Int(piece.offset) + frame * frame_size
+      end = min(start + frame_size, piece.span().end)
+      visit(Span { start, end }, if difference == 0 { :unnoticed } else { :noticed })
+    }
+
+    piece_start = piece_end
+  }
+}
+
+// The same, for a reply to other pieces than were asked for, as follows unnoticed damage to a
+// request or a head. A frame is taken to fail its check unless it's where the ship looks for it.
+pub fn each_wrong_frame(asked: [Piece], sent: [Piece], flips: [Size], visit: fn(Span, Damage)) {
+  sent_frames = placed_frames(sent)
+  for (at, frame) in placed_frames(asked) {
+    if sent_frames.has((at, frame)) {
+      end = at + frame.size() + check_size
+      each_damaged_frame(asked, flips.filter(bit => at <= bit / 8 < end), visit)
+    } else {
+      visit(frame, :noticed)
+    }
+  }
+}
+
+// Returns each frame's place in a reply, and in the log.
+fn placed_frames(pieces: [Piece]) -> List<(Int, Span)> {
+  var frames = List<(Int, Span)>(), at = head_size + check_size
+  for piece in pieces {
+    whole = piece.span()
+    for start in whole.start..whole.end by frame_size {
+      frame = Span { start, end: min(start + frame_size, whole.end) }
+      frames.push((at, frame))
+      at += frame.size() + check_size
+    }
+  }
+
+  frames
+}
+
+fn flipped(take packet: List<u8>, flips: [Size]) -> List<u8> {
+  for bit in flips { packet[bit / 8] ^= u8(1) << (bit % 8) }
+  packet
 }
 
 // Returns the packet without its check, if that's right and the packet is of this kind.
@@ -121,18 +182,4 @@ fn checked_body(packet: [u8], kind: u8) -> [u8]? {
   if packet.size < head_size + check_size or packet[0] != kind { return none }
   body = packet[..packet.size - check_size]
   if packet.load_be32(body.size) == crc.crc32c(0, body) { body } else { none }
-}
-
-inline fn each_frame(pieces: [Piece], visit: fn(Span)) {
-  for piece in pieces {
-    whole = piece.span()
-    for start in whole.start..whole.end by frame_size {
-      visit(Span { start, end: min(start + frame_size, whole.end) })
-    }
-  }
-}
-
-fn frame_check(address: u8, offset: Int, contents: [u8]) -> u32 {
-  place = (u64(address) << 32) | u64(offset)
-  crc.crc32c(crc.crc32c(0, place.be_bytes()), contents)
 }

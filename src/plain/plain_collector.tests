@@ -8,7 +8,8 @@ import /src/spans { Span }
 import ./plain_timetable { Timetable }
 import /src/timetable { AirTimes, Slot }
 import /src/collector { FrameCount, Progress, Record, Settings }
-import ./plain_wire { Piece }
+import ./plain_wire
+import /src/wire { Piece, ReplyHead, Request }
 
 // Instruments take turns in a group of this many. In a larger one, fixes would grow old between
 // turns.
@@ -238,16 +239,16 @@ fn Collector.next_turn(self) -> Size? {
 // Tags repeat, but only long after an exchange is over.
 fn Exchange.tag(self) -> u16 { u16.wrap(@record) }
 
-fn Exchange.request(self) -> plain_wire.Request {
+fn Exchange.request(self) -> Request {
   hold_ms = u32(@slot.hold / ranging.millisecond)
-  plain_wire.Request { address: u8(@instrument), tag: @tag(), hold_ms, pieces: @pieces }
+  Request { address: u8(@instrument), tag: @tag(), hold_ms, pieces: @pieces }
 }
 
 fn Exchange.next_event(self, now: Micros) -> Micros {
   if @slot.request.start > now { @slot.request.start } else { @slot.reply.end }
 }
 
-fn Exchange.is_answered_by(self, head: plain_wire.ReplyHead, time: Span) -> Bool {
+fn Exchange.is_answered_by(self, head: ReplyHead, time: Span) -> Bool {
   head.tag == @tag()
     and head.address == @instrument
     and time.start >= @slot.request.end + @slot.hold

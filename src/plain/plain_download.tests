@@ -1,6 +1,7 @@
 // The ship's copy of one log, and which parts of it are still to come.
 import /src/spans { Span, Spans }
-import ./plain_wire { Piece }
+import ./plain_wire
+import /src/wire { Piece }
 
 pub type Download {
   pub readonly bytes: List<u8>,  // Those that are missing are zeros.
@@ -90,4 +91,11 @@ pub fn Download.matches(self, original: [u8]) -> Bool {
 spec fn Download.is_copy_of(self, original: [u8]) -> Bool {
   @bytes.size == original.size
     and every offset, byte in original { @missing.has(offset) or @bytes[offset] == byte }
+}
+
+test "a wrong byte or size is noticed, but a missing byte isn't compared" {
+  var download = Download(3)
+  download.store(0, [1, 2])
+  expect download.matches([1, 2, 3])
+  expect not download.matches([1, 9, 3]) and not download.matches([1, 2])
 }

@@ -21,6 +21,7 @@
 // be taken for another part of a log.
 import crc
 import /src/spans { Span }
+import /src/wire { Piece, ReplyHead, Request }
 
 pub const frame_size = 64
 pub const max_instruments = 256
@@ -29,12 +30,6 @@ pub const max_log_size = 0xffff_ffff
 const check_size = 4
 const head_size = 8
 const piece_size = 6
-
-pub data Piece { offset: u32, size: u16 }
-pub data Request { address: u8, tag: u16, hold_ms: u32, pieces: List<Piece> }
-pub data ReplyHead { address: u8, tag: u16, log_size: u32 }
-
-pub fn Piece.span(self) -> Span { Span { start: @offset, end: Int(@offset) + @size } }
 
 pub fn request_size(pieces: [Piece]) -> Int { head_size + piece_size * pieces.size + check_size }
 
@@ -135,4 +130,11 @@ inline fn each_frame(pieces: [Piece], visit: fn(Span)) {
 fn frame_check(address: u8, offset: Int, contents: [u8]) -> u32 {
   place = (u64(address) << 32) | u64(offset)
   crc.crc32c(crc.crc32c(0, place.be_bytes()), contents)
+}
+
+// The bits in which two packets differ.
+pub fn flips_between(first: [u8], second: [u8]) -> List<Size> {
+  List
+    .filled_by(8 * first.size, bit => Size(bit))
+    .filter(bit => ((first[bit / 8] ^ second[bit / 8]) >> (bit % 8)) & 1 == 1)
 }

@@ -1,0 +1,56 @@
+// A short queue that's kept in order of a key. Most entries join near its back and leave from its
+// front, and then hardly anything has to move.
+import hint
+
+// Entries that have left are only cleared away once there are this many.
+const most_left = 64
+
+pub data Entry<T: Plain> { key: Int, value: T }
+
+pub type SortedQueue<T: Plain> { slots: List<Entry<T>>, left: Size } where left <= slots.size
+
+pub fn SortedQueue.new<T: Plain>() -> SortedQueue<T> { SortedQueue { slots: [], left: 0 } }
+
+pub fn SortedQueue.entries(self) -> [Entry<T>] { @slots[@left..] }
+
+pub fn SortedQueue.size(self) -> Size { @slots.size - @left }
+
+pub fn SortedQueue.is_empty(self) -> Bool { @left == @slots.size }
+
+// Returns the largest Int if the queue is empty.
+pub fn SortedQueue.first_key(self) -> Int {
+  if @is_empty() { Int.max_value() } else { @slots[@left].key }
+}
+
+// The entry goes after any others of the same key.
+pub inline fn SortedQueue.add(edit self, key: Int, value: T) {
+  if @left >= most_left { @clear_away() }
+
+  var at = @slots.size
+  @slots.push(Entry { key, value })
+  while at > @left and @slots[at - 1].key > key {
+    @slots[at] = @slots[at - 1]
+    at -= 1
+  }
+
+  @slots[at] = Entry { key, value }
+}
+
+pub inline fn SortedQueue.remove(edit self, at: Size) -> ignorable Entry<T> {
+  require at < @size()
+
+  entry = @slots[@left + at]
+  for i in reverse @left..@left + at { @slots[i + 1] = @slots[i] }
+  @left += 1
+  entry
+}
+
+// Removes the entries up to and including this key.
+pub inline fn SortedQueue.remove_until(edit self, key: Int) {
+  while not @is_empty() and @slots[@left].key <= key { @left += 1 }
+}
+
+fn SortedQueue.clear_away(edit self) {
+  hint.no_inline()
+  @slots.remove_range(0, replace(edit @left, 0))
+}
