@@ -11,7 +11,7 @@ import ./wire { Piece }
 
 // Instruments take turns in a group of this many. In a larger one, fixes would grow old between
 // turns.
-const group_size = 8
+const group_size = timetable.max_members
 
 // More exchanges than this would book replies so far ahead that their margins cost more than is
 // won.
@@ -257,16 +257,17 @@ fn Collector.has_room(self, now: Micros) -> Bool {
 }
 
 fn Collector.book(edit self, member: Size, air: AirTimes, now: Micros) -> Slot {
-  if @timetable is none { @timetable = @group_timetable(now) }
+  if @timetable is none { @timetable = @group_timetable() }
   edit plan = @timetable else panic("it was just made")
   plan.book(member, air, now)
 }
 
-fn Collector.group_timetable(self, now: Micros) -> Timetable {
+fn Collector.group_timetable(self) -> Timetable {
   fixes = @group.map(member => @contacts[member].fix else panic("members are measured first"))
   moorings = @group.map(member => @contacts[member].place)
   spacing = moorings.map(from => moorings.map(to => places.travel_time(from, to)))
-  Timetable(@settings.conditions, fixes, spacing, now)
+  shortest = @settings.air_times([])
+  Timetable(@settings.conditions, fixes, spacing, min(shortest.request, shortest.reply))
 }
 
 // Every instrument is called before any log is fetched, so that the sizes are known even if time

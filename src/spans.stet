@@ -6,6 +6,12 @@ pub data Span { start: Int, end: Int }
 
 pub fn Span.size(self) -> Int { @end - @start }
 
+pub fn Span.later(self, by: Int) -> Span { Span { start: @start + by, end: @end + by } }
+
+pub fn Span.widened(self, before: Int = 0, after: Int = 0) -> Span {
+  Span { start: @start - before, end: @end + after }
+}
+
 pub spec fn Span.has(self, point: Int) -> Bool { @start <= point < @end }
 
 pub type Spans { pub readonly items: List<Span> = [] }

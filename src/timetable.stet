@@ -1,9 +1,12 @@
 // Picks when to send each request, and how long its instrument should hold the reply, so that many
 // packets can share the water. An instrument needs no clock of its own beyond that countdown.
-import ./calendars { Calendars, Footprint }
+import ./calendar { Calendar }
 import ./modem
 import ./ranging { Drift, Fix, Micros, millisecond }
+import ./sorted_queue { SortedQueue }
 import ./spans { Span }
+
+pub const max_members = 8
 
 // How many more requests a long reply leaves room for, before it begins.
 const followers = 3
@@ -20,23 +23,48 @@ pub data Slot {
   reply: Span,    // The whole reply reaches the ship within this.
 }
 
-// A timetable for a group of instruments, its members. In its calendars, the ship comes after them.
+// A member may be sending this reply, or its echo be ringing, until `end`.
+data Reply { member: Size, end: Micros }
+
+// A timetable for a group of instruments, its members. A packet mustn't arrive during another sound
+// or its echo, or be heard anywhere so late before a wanted one that its own echo would reach it.
+// So the calendars hold sounds with an echo after them, and wanted arrivals with one before.
 pub type Timetable {
   conditions: Conditions,
+  shortest_packet: Micros,
   fixes: List<Fix>,
   spacing: List<List<Micros>>,
-  calendars: Calendars,
-}
+  widest_spacing: Micros,
+  ship_listening: Calendar,
+  ship_busy: Calendar,  // When it's listening, or hears any sound.
+  listening: [Calendar; max_members],
+  requests_heard: [Calendar; max_members],
 
-// `spacing[a][b]` is the travel time between two members. The water has to be quiet from `now` on.
+  // Replies reach each member in a different order, so they're kept once, by when they're sent.
+  replies: SortedQueue<Reply> = SortedQueue(),
+} where fixes.size <= max_members
+
+// `spacing[a][b]` is the travel time between two members, either way. The water has to be quiet
+// from the first booking on.
 pub fn Timetable.new(
   conditions: Conditions,
   take fixes: List<Fix>,
   take spacing: List<List<Micros>>,
-  now: Micros,
+  shortest_packet: Micros = 1,
 ) -> Timetable {
-  calendars = Calendars(fixes.size + 1, conditions.echo, now)
-  Timetable { conditions, fixes, spacing, calendars }
+  empty = Calendar(shortest_packet)
+  widest_spacing = spacing.flatten().max() else 0
+  Timetable {
+    conditions,
+    shortest_packet,
+    fixes,
+    spacing,
+    widest_spacing,
+    ship_listening: empty,
+    ship_busy: empty,
+    listening: [empty; max_members],
+    requests_heard: [empty; max_members],
+  }
 }
 
 // Slots that are already booked keep the margins of the older fix, which still hold.
@@ -44,24 +72,107 @@ pub fn Timetable.set_fix(edit self, member: Size, fix: Fix) { @fixes[member] = f
 
 // Books the earliest request that fits, and then the earliest reply after the least hold.
 pub fn Timetable.book(edit self, member: Size, air: AirTimes, now: Micros) -> Slot {
-  @calendars.advance_to(now)
+  require min(air.request, air.reply) >= @shortest_packet
 
-  // Margins grow as a packet moves later, so each new time needs a new footprint.
-  var request = Span { start: now, end: now + air.request }
+  @book_reply(member, @book_request(member, air.request, now), air.reply, now)
+}
 
-  // allow(slow-guard): it checks one window for each station, as the booking itself does.
-  while @calendars.book(@request_footprint(member, request)) is some(wait) {
-    request = Span { start: request.start + wait, end: request.end + wait }
+// Margins only grow as a packet moves later, so a wait skips no time that would fit, but each new
+// time has to be tried again. The calendars that most often cause a wait are tried first.
+fn Timetable.book_request(edit self, member: Size, air_time: Micros, now: Micros) -> Span {
+  Conditions { drift, echo } = @conditions
+  while @replies.entries().first() is some(first) and first.value.end + @widest_spacing <= now {
+    @replies.remove(0)
   }
 
-  var hold = @least_hold(@fixes[member], request, air.reply)
+  var request = Span { start: now, end: now + air_time }
+  var windows = [request; max_members]
   loop {
-    reply = @reply_footprint(member, request, hold, air.reply)
+    request = request.later(@ship_listening.wait_for_room(request))
+    arrival = heard_at_instrument(request, @fixes[member], drift)
+    var wait = @requests_heard[member].wait_for_room(arrival)
+    if wait == 0 { wait = @wait_for_replies(member, arrival) }
+    if wait > 0 {
+      request = arriving_from(arrival.start + wait, request.later(wait), @fixes[member], drift)
+      continue
+    }
 
-    // allow(slow-guard): as above.
-    wait = @calendars.book(reply) else return Slot { request, hold, reply: reply.arrival() }
+    for other, fix in @fixes {
+      windows[other] = heard_at_instrument(request, fix, drift)
+      wait = max(wait, @wait_for_listener(other, windows[other]))
+    }
+
+    if wait == 0 { break }
+    request = request.later(wait)
+  }
+
+  @ship_busy.add(request.widened(after: echo), now)
+  @listening[member].add(windows[member].widened(before: echo), now)
+  for other in 0..@fixes.size {
+    @requests_heard[other].add(windows[other].widened(after: echo), now)
+  }
+
+  request
+}
+
+fn Timetable.book_reply(
+  edit self,
+  member: Size,
+  request: Span,
+  air_time: Micros,
+  now: Micros,
+) -> Slot {
+  Conditions { drift, echo } = @conditions
+  fix = @fixes[member]
+  unheld = reply_sending(request, 0, air_time, fix, drift)
+  var hold = @least_hold(fix, request, air_time)
+  loop {
+    sending = unheld.later(hold)
+    reply = heard_at_ship(sending, fix, drift)
+    var wait = @ship_busy.wait_for_room(reply)
+    if wait == 0 {
+      for other, travel in @spacing[member] {
+        wait = max(wait, @wait_for_listener(other, sending.later(travel)))
+      }
+    }
+
+    if wait == 0 {
+      @ship_listening.add(reply.widened(before: echo), now)
+      @ship_busy.add(reply.widened(before: echo, after: echo), now)
+      @replies.add(sending.start, Reply { member, end: sending.end + echo })
+      return Slot { request, hold, reply }
+    }
+
     hold += wait.round_up(millisecond)
   }
+}
+
+// Returns a wait that a request needs at the least, or 0 if no reply is heard as it arrives.
+fn Timetable.wait_for_replies(self, member: Size, arrival: Span) -> Micros {
+  spacing = @spacing[member]
+  var start = arrival.start
+  for reply in @replies.entries() {
+    if reply.key >= start + arrival.size() { break }
+    noise = Span { start: reply.key, end: reply.value.end }.later(spacing[reply.value.member])
+    start = calendar.clear_of(noise, start, arrival.size())
+  }
+
+  start - arrival.start
+}
+
+inline fn Timetable.wait_for_listener(self, member: Size, noise: Span) -> Micros {
+  listening = @listening[member]
+  if noise.start >= listening.free_from() { 0 } else { listening.wait_for_room(noise) }
+}
+
+// Delays a request until its window, whose margin grows meanwhile, opens no sooner than `time`.
+inline fn arriving_from(time: Micros, request: Span, fix: Fix, drift: Drift) -> Span {
+  var delayed = request
+  for _ in 0..2 {
+    delayed = delayed.later(time - heard_at_instrument(delayed, fix, drift).start)
+  }
+
+  delayed
 }
 
 // Returns the slot for an exchange that has the water to itself, and so needs no booking.
@@ -90,35 +201,6 @@ fn Timetable.least_hold(self, fix: Fix, request: Span, reply_time: Micros) -> Mi
 
   room = heard_at_instrument(request, fix, @conditions.drift).size() + @conditions.echo
   (modem.turnaround + followers * room).round_up(millisecond)
-}
-
-fn Timetable.request_footprint(self, member: Size, request: Span) -> Footprint {
-  var windows = List<Span>()
-  windows.reserve(@fixes.size + 1)
-  for fix in @fixes {
-    windows.push(heard_at_instrument(request, fix, @conditions.drift))
-  }
-
-  windows.push(request)
-  Footprint { receiver: member, windows }
-}
-
-fn Timetable.reply_footprint(
-  self,
-  member: Size,
-  request: Span,
-  hold: Micros,
-  air_time: Micros,
-) -> Footprint {
-  sending = reply_sending(request, hold, air_time, @fixes[member], @conditions.drift)
-  var windows = List<Span>()
-  windows.reserve(@fixes.size + 1)
-  for travel in @spacing[member] {
-    windows.push(Span { start: sending.start + travel, end: sending.end + travel })
-  }
-
-  windows.push(heard_at_ship(sending, @fixes[member], @conditions.drift))
-  Footprint { receiver: @fixes.size, windows }
 }
 
 fn heard_at_instrument(sending: Span, fix: Fix, drift: Drift) -> Span {

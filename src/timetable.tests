@@ -1,3 +1,5 @@
+import random
+import ./plain/plain_timetable
 import ./ranging { Travel, second }
 
 const calm = Conditions { drift: 0, echo: 50 * millisecond }
@@ -11,7 +13,7 @@ fn ms(start: Int, end: Int) -> Span { Span { start: start * millisecond, end: en
 
 test "a near instrument's whole exchange fits inside the wait for a far one" {
   fixes: List<Fix> = [exact_fix(3 * second), exact_fix(second)]
-  var timetable = Timetable(calm, fixes, [[0, 3 * second], [3 * second, 0]], 0)
+  var timetable = Timetable(calm, fixes, [[0, 3 * second], [3 * second, 0]])
 
   expect timetable.book(0, usual_air, 0)
     == Slot { request: ms(0, 100), hold: 20_000, reply: ms(6120, 7120) }
@@ -21,7 +23,7 @@ test "a near instrument's whole exchange fits inside the wait for a far one" {
 
 test "a reply is held until the one before it and its echo are over" {
   fixes: List<Fix> = [exact_fix(2 * second), exact_fix(2 * second)]
-  var timetable = Timetable(calm, fixes, [[0, 4 * second], [4 * second, 0]], 0)
+  var timetable = Timetable(calm, fixes, [[0, 4 * second], [4 * second, 0]])
 
   expect timetable.book(0, usual_air, 0).reply == ms(4120, 5120)
   expect timetable.book(1, usual_air, 0)
@@ -29,7 +31,7 @@ test "a reply is held until the one before it and its echo are over" {
 }
 
 test "a request crosses a reply from the same instrument, and doesn't arrive while that's sent" {
-  var timetable = Timetable(calm, [exact_fix(2 * second)], [[0]], 0)
+  var timetable = Timetable(calm, [exact_fix(2 * second)], [[0]])
 
   // The reply is sent from 2.12 s to 3.12 s, and is in the water until 5.12 s.
   expect timetable.book(0, usual_air, 0).reply == ms(4120, 5120)
@@ -37,7 +39,7 @@ test "a request crosses a reply from the same instrument, and doesn't arrive whi
 }
 
 test "a reply that outlasts its round trip waits for three more requests" {
-  var timetable = Timetable(calm, [exact_fix(second / 2)], [[0]], 0)
+  var timetable = Timetable(calm, [exact_fix(second / 2)], [[0]])
   slots = List.filled_by(5, _ => timetable.book(0, usual_air, 0))
   expect slots[0] == Slot { request: ms(0, 100), hold: 470_000, reply: ms(1570, 2570) }
   expect slots[3].request == ms(450, 550) and slots[4].request.start >= slots[3].reply.end
@@ -45,7 +47,7 @@ test "a reply that outlasts its round trip waits for three more requests" {
 
 test "an older fix gets a wider window, and a new one narrows it again" {
   drifting = Conditions { ..calm, drift: 1000 }
-  var timetable = Timetable(drifting, [exact_fix(2 * second)], [[0]], 0)
+  var timetable = Timetable(drifting, [exact_fix(2 * second)], [[0]])
   expect timetable.book(0, usual_air, 0).reply.size() / millisecond == 1014
   expect timetable.book(0, usual_air, 100 * second).reply.size() / millisecond == 1415
 
@@ -94,7 +96,7 @@ test "at the full drift, replies keep to their windows and nothing overlaps" (
   conditions = Conditions { drift, echo: echo * 10_000 }
   fixes = moorings.map(mooring => exact_fix(mooring.distance * 100_000))
   spacing = moorings.map(a => moorings.map(b => rounded((a.place() - b.place()).abs())))
-  var timetable = Timetable(conditions, fixes, spacing, 0), now = 0, packets = List<Sent>()
+  var timetable = Timetable(conditions, fixes, spacing), now = 0, packets = List<Sent>()
   for ask in asks.first_items(30) {
     now += ask.pause * 100_000
     air = AirTimes { request: 70_000, reply: 1 + ask.reply_length * 100_000 }
@@ -132,5 +134,29 @@ test "once the water is quiet, a request can't catch up with the last reply's ec
   for to in 0..2 {
     expect true_arrival(moorings, drift, 0, to, reply_end) + conditions.echo
       <= true_arrival(moorings, drift, 3, to, send)
+  }
+}
+
+// The fixes and the spacing needn't agree with any real sea. Small units make ties likely.
+test "every slot is the one that the plain version books" (seed: Int) {
+  var rng = random.new(seed)
+  unit = [1, 500, 100_000][rng.below(3)]
+  conditions = Conditions { drift: [0, 334, 10_000][rng.below(3)], echo: unit * rng.below(3) }
+  places = List.filled_by(1 + rng.below(max_members), _ => rng.below(32))
+  spacing = places.map(a => places.map(b => unit * (a ^ b)))
+  fixes = places.map(_ => exact_fix(unit * rng.below(50)))
+  var fast = Timetable(conditions, fixes, spacing, shortest_packet: unit), now = 0
+  var plain = plain_timetable.Timetable(conditions, fixes, spacing, now)
+  for _ in 0..200 {
+    now += unit * rng.below(1 + rng.below(50))
+    member = rng.below(places.size)
+    if rng.chance(0.5) {
+      fix = Fix { ..exact_fix(unit * rng.below(50)), taken: now }
+      fast.set_fix(member, fix)
+      plain.set_fix(member, fix)
+    }
+
+    air = AirTimes { request: unit * rng.between(1, 2), reply: unit * rng.between(1, 10) }
+    expect fast.book(member, air, now) == plain.book(member, air, now)
   }
 }

@@ -1,0 +1,90 @@
+// Times that a packet has to keep clear of, as sorted intervals. Nearly every booking and search is
+// among the last few, so both start from the end.
+import hint
+import ./ranging { Micros }
+import ./spans { Span }
+
+// A search always looks at this many intervals, which is quicker than deciding how many it needs.
+const near = 3
+
+// What's past is only dropped once there are this many intervals.
+const most_kept = 32
+
+// Each calendar begins with enough of these to search.
+const long_ago = Span { start: Int.min_value(), end: Int.min_value() }
+
+// `grain` is the length of the shortest packet. A smaller gap is no use, and is filled in.
+pub type Calendar { busy: List<Span>, grain: Micros } where busy.size > near
+
+pub fn Calendar.new(grain: Micros) -> Calendar {
+  require grain > 0
+
+  Calendar { busy: List.filled(near + 1, long_ago), grain }
+}
+
+// Returns when the last busy time ends.
+pub fn Calendar.free_from(self) -> Micros { @busy[@busy.size - 1].end }
+
+// Returns how much later the span has to start to be clear.
+pub inline fn Calendar.wait_for_room(self, span: Span) -> Micros {
+  var start = span.start
+  older = @busy[..@busy.size - near]
+  if older[older.size - 1].end > start { start = first_room(older, span) }
+  for i in 0..near { start = clear_of(@busy[older.size + i], start, span.size()) }
+  start - span.start
+}
+
+fn first_room(busy: [Span], span: Span) -> Micros {
+  var first = busy.size, start = span.start
+  while first > 0 and busy[first - 1].end > start { first -= 1 }
+  for time in busy[first..] { start = clear_of(time, start, span.size()) }
+  start
+}
+
+// Returns the first time from `start` on at which something of this length misses the busy time.
+pub inline fn clear_of(busy: Span, start: Micros, length: Micros) -> Micros {
+  later = max(start, busy.end)
+  if busy.start < start + length { later } else { start }
+}
+
+// No later search may start before `now`.
+pub inline fn Calendar.add(edit self, span: Span, now: Micros) {
+  last = @busy[@busy.size - 1]
+  if span.start < last.start {
+    @insert(span)
+  } else if span.start < last.end + @grain {
+    @busy[@busy.size - 1].end = max(last.end, span.end)
+  } else {
+    if @busy.size >= most_kept { @drop_past(now) }
+    @busy.push(span)
+  }
+}
+
+fn Calendar.insert(edit self, span: Span) {
+  hint.no_inline()
+  var after = @busy.size
+  while after > 0 and @busy[after - 1].start >= span.end + @grain { after -= 1 }
+  var first = after, joined = span
+  while first > 0 and @busy[first - 1].end + @grain > span.start {
+    first -= 1
+    joined = Span {
+      start: min(joined.start, @busy[first].start),
+      end: max(joined.end, @busy[first].end),
+    }
+  }
+
+  if first == after {
+    @busy.push(joined)
+    for i in reverse first + 1..@busy.size { @busy[i] = @busy[i - 1] }
+  } else if first + 1 < after {
+    @busy.remove_range(first + 1, after)
+  }
+
+  @busy[first] = joined
+}
+
+fn Calendar.drop_past(edit self, now: Micros) {
+  hint.no_inline()
+  past = @busy.partition_point(time => time.end <= now)
+  if past > near + 1 { @busy.remove_range(near + 1, past) }
+}
