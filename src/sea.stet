@@ -2,12 +2,10 @@
 // margin or calendar with the planner, so a mistake in a plan shows up here as a collision.
 import math { tau }
 import random
+import ./course { Course }
 import ./places { Place, travel_time }
 import ./ranging { Micros }
 import ./spans { Span }
-
-// The ship drifts round a circle of this radius, in metres, so each range both grows and shrinks.
-const watch_circle = 300.0
 
 pub type Station = ship | instrument(Size)
 
@@ -34,8 +32,7 @@ pub data Tally {
 type Sound {
   id: Int,
   sending: Span,
-  first_place: Place,  // Where the sender was at the start, and at the end.
-  last_place: Place,
+  from: Station,
   at_ship: Span,
   lands: Micros,  // When its end reaches its receiver.
 }
@@ -46,7 +43,8 @@ pub type Sea {
   water: Water,
   moorings: List<Place>,
   rng: random.Rng,
-  first_bearing: F64,
+  course: Course,
+  last_trips: List<Micros>,  // That of the latest request to each instrument.
   ln_clean_chance: F64,      // The logarithm of the chance that a bit isn't flipped.
   sounds: List<Sound> = [],  // All that may yet overlap an arrival.
   deliveries: Heap<Delivery> = Heap(),
@@ -56,35 +54,31 @@ pub type Sea {
 
 pub fn Sea.new(water: Water, take moorings: List<Place>) -> Sea {
   var rng = random.new(water.seed)
-  first_bearing = tau * rng.float()
-  Sea { water, moorings, rng, first_bearing, ln_clean_chance: (1.0 - water.bit_error_rate).ln() }
+  course = Course(water.ship_speed, tau * rng.float(), moorings)
+  last_trips = List.filled(moorings.size, 0)
+  Sea {
+    water,
+    moorings,
+    rng,
+    course,
+    last_trips,
+    ln_clean_chance: (1.0 - water.bit_error_rate).ln(),
+  }
 }
 
 // A transmission can be handed over early, but not after an arrival that ends later than it starts.
 pub fn Sea.transmit(edit self, from: Station, to: Station, sending: Span, packet: Packet) {
-  first_place = @place_of(from, sending.start)
-  last_place = @place_of(from, sending.end)
-  at_ship = if from is :ship {
-    sending
+  at_ship = if from is :instrument(index) {
+    @course.at_ship(index, sending, @last_trips[index])
   } else {
-    Span {
-      start: @reaches_ship(first_place, sending.start),
-      end: @reaches_ship(last_place, sending.end),
-    }
+    sending
   }
 
-  var sound = Sound {
-    id: @tally.packets,
-    sending,
-    first_place,
-    last_place,
-    at_ship,
-    lands: sending.end,
-  }
-
+  var sound = Sound { id: @tally.packets, sending, from, at_ship, lands: sending.end }
   @tally.packets += 1
   if @heard_at(sound, to) is some(time) {
     sound.lands = time.end
+    if to is :instrument(index) { @last_trips[index] = time.end - sending.end }
     @longest_arrival = max(@longest_arrival, time.size())
     @deliveries.push(Delivery { id: sound.id, arrival: Arrival { to, time, packet } }, ends_sooner)
   }
@@ -135,37 +129,14 @@ fn Sea.collides(self, delivery: Delivery) -> Bool {
 fn Sea.heard_at(self, sound: Sound, station: Station) -> Span? {
   time = match station {
     :ship => sound.at_ship
-    :instrument(index) => Span {
-      start: sound.sending.start + travel_time(sound.first_place, @moorings[index]),
-      end: sound.sending.end + travel_time(sound.last_place, @moorings[index]),
+    :instrument(index) => match sound.from {
+      :ship => @course.at_mooring(index, sound.sending)
+      :instrument(sender) => sound.sending.later(travel_time(@moorings[sender], @moorings[index]))
     }
   }
 
   trip = max(time.start - sound.sending.start, time.end - sound.sending.end)
   if trip <= @water.reach { time } else { none }
-}
-
-// The ship moves while the sound travels. Each guess is over a hundred times closer than the last.
-fn Sea.reaches_ship(self, source: Place, sent: Micros) -> Micros {
-  var guess = sent
-  for _ in 0..6 {
-    better = sent + travel_time(source, @place_of(:ship, guess))
-    if better == guess { break }
-    guess = better
-  }
-
-  guess
-}
-
-fn Sea.place_of(self, station: Station, time: Micros) -> Place {
-  if station is :instrument(index) { return @moorings[index] }
-
-  bearing = @first_bearing + @water.ship_speed * F64(time) / F64(ranging.second) / watch_circle
-  Place {
-    east: watch_circle * (bearing.sin() - @first_bearing.sin()),
-    north: watch_circle * (bearing.cos() - @first_bearing.cos()),
-    depth: 0.0,
-  }
 }
 
 // Draws the distance to each flipped bit, which is much quicker than a draw for every bit.

@@ -75,13 +75,6 @@ test "an instrument out of reach is neither heard nor in the way" {
   expect sea.all_arrivals().map(arrival => arrival.packet.label) == [2]
 }
 
-test "the ship changes a range at its full speed, and no faster" {
-  sea = line_of_three(Water { ..still, ship_speed: 1.5 })
-  trips = List.filled_by(1300, i => travel_time(sea.place_of(:ship, i * second), sea.moorings[0]))
-  fastest = List.filled_by(1299, i => (trips[i + 1] - trips[i]).abs()).max()
-  expect trips[0] == second and fastest is some(change) and 999 <= change <= 1001
-}
-
 test "packets are lost and bits are flipped at about their rates" {
   var sea = line_of_three(Water { ..still, packet_loss: 0.2, bit_error_rate: 0.001 })
   var heard = 0, flipped = 0, flips = List<Size>()
