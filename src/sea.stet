@@ -1,8 +1,10 @@
 // The simulated water. It works out every arrival from where things really are, and shares no
 // margin or calendar with the planner, so a mistake in a plan shows up here as a collision.
+import hint
 import math { tau }
 import random
 import ./course { Course }
+import ./lookout { Lookout }
 import ./places { Place, travel_time }
 import ./ranging { Micros }
 import ./spans { Span }
@@ -29,15 +31,19 @@ pub data Tally {
   most_in_water: Int = 0,  // The most packets that were on their way at once.
 }
 
+// Old sounds are forgotten each time that this many more have been made.
+const forget_every = 64
+
 type Sound {
-  id: Int,
+  instrument: Size,
+  is_reply: Bool,
+  packet: Packet,
   sending: Span,
-  from: Station,
-  at_ship: Span,
-  lands: Micros,  // When its end reaches its receiver.
+  arrival: Span,  // At its receiver, if that's within reach.
 }
 
-type Delivery { id: Int, arrival: Arrival }
+// Sounds are numbered from 0, in the order that they're handed over.
+type Delivery { end: Micros, sound: Size }
 
 pub type Sea {
   water: Water,
@@ -46,9 +52,12 @@ pub type Sea {
   course: Course,
   last_trips: List<Micros>,  // That of the latest request to each instrument.
   ln_clean_chance: F64,      // The logarithm of the chance that a bit isn't flipped.
-  sounds: List<Sound> = [],  // All that may yet overlap an arrival.
+  lookout: Lookout,
+  sounds: List<Sound> = [],  // The latest, including all that may yet overlap an arrival.
+  forgotten: Size = 0,
   deliveries: Heap<Delivery> = Heap(),
   longest_arrival: Micros = 0,
+  now: Micros = 0,  // When the latest arrival ended.
   pub readonly tally: Tally = Tally {},
 }
 
@@ -58,6 +67,7 @@ pub fn Sea.new(water: Water, take moorings: List<Place>) -> Sea {
   last_trips = List.filled(moorings.size, 0)
   Sea {
     water,
+    lookout: Lookout(water, moorings),
     moorings,
     rng,
     course,
@@ -67,76 +77,123 @@ pub fn Sea.new(water: Water, take moorings: List<Place>) -> Sea {
 }
 
 // A transmission can be handed over early, but not after an arrival that ends later than it starts.
-pub fn Sea.transmit(edit self, from: Station, to: Station, sending: Span, packet: Packet) {
-  at_ship = if from is :instrument(index) {
-    @course.at_ship(index, sending, @last_trips[index])
-  } else {
-    sending
+pub fn Sea.send_request(edit self, instrument: Size, sending: Span, packet: Packet) {
+  arrival = @course.at_mooring(instrument, sending)
+  @last_trips[instrument] = arrival.end - sending.end
+  if @add(Sound { instrument, is_reply: false, packet, sending, arrival }) {
+    @lookout.note_request(sending, arrival)
   }
+}
 
-  var sound = Sound { id: @tally.packets, sending, from, at_ship, lands: sending.end }
+pub fn Sea.send_reply(edit self, instrument: Size, sending: Span, packet: Packet) {
+  arrival = @course.at_ship(instrument, sending, @last_trips[instrument])
+  if @add(Sound { instrument, is_reply: true, packet, sending, arrival }) {
+    @lookout.note_reply(instrument, sending, arrival)
+  }
+}
+
+// Returns whether the sound will reach its receiver. If not, others may still hear it.
+inline fn Sea.add(edit self, sound: Sound) -> Bool {
+  number = @tally.packets
+  if number % forget_every == 0 { @forget() }
   @tally.packets += 1
-  if @heard_at(sound, to) is some(time) {
-    sound.lands = time.end
-    if to is :instrument(index) { @last_trips[index] = time.end - sending.end }
-    @longest_arrival = max(@longest_arrival, time.size())
-    @deliveries.push(Delivery { id: sound.id, arrival: Arrival { to, time, packet } }, ends_sooner)
+  @sounds.push(sound)
+  if not @is_within_reach(sound.sending, sound.arrival) {
+    @lookout.raise_alarm(sound.sending.end)
+    return false
   }
 
-  @sounds.push(sound)
+  @longest_arrival = max(@longest_arrival, sound.arrival.size())
+  @deliveries.push(Delivery { end: sound.arrival.end, sound: number }, ends_sooner)
+  true
+}
+
+// Drops the first sounds, if they died away before any arrival that's still to end.
+fn Sea.forget(edit self) {
+  hint.no_inline()
+  too_old = @now - @longest_arrival - @water.reach - @water.echo
+  count = @sounds.find_where(sound => sound.sending.end > too_old) else @sounds.size
+  @sounds.remove_range(0, count)
+  @forgotten += count
 }
 
 // Returns the next packet that a receiver has picked up by this time.
 // `flips` gets the positions of its flipped bits, in order.
 pub fn Sea.next_arrival(edit self, until: Micros, edit flips: List<Size>) -> Arrival? {
-  while @deliveries.peek() is some(next) and next.arrival.time.end <= until {
-    delivery = @deliveries.pop(ends_sooner) else panic("there was one to peek at")
-    @take_stock(delivery.arrival.time.end)
-    if @collides(delivery) {
+  while @deliveries.peek() is some(next) and next.end <= until {
+    at = (@deliveries.pop(ends_sooner) else panic("there was one to peek at")).sound - @forgotten
+    sound = @sounds[at]
+    @now = sound.arrival.end
+    is_clear = if sound.is_reply {
+      @lookout.is_clear_at_ship(sound.arrival)
+    } else {
+      @lookout.is_clear_at_mooring(sound.instrument, sound.arrival)
+    }
+
+    arrival = Arrival { to: sound.receiver(), time: sound.arrival, packet: sound.packet }
+    if not is_clear or @deliveries.size >= @tally.most_in_water { @count_in_water(is_clear) }
+    if not is_clear and @collides(at) {
       @tally.collisions += 1
     } else if not @rng.chance(@water.packet_loss) {
-      @draw_flips(8 * delivery.arrival.packet.size, edit flips)
-      return delivery.arrival
+      @draw_flips(8 * arrival.packet.size, edit flips)
+      return arrival
     }
   }
 
   none
 }
 
-fn ends_sooner(a: Delivery, b: Delivery) -> Bool { a.arrival.time.end < b.arrival.time.end }
+fn ends_sooner(a: Delivery, b: Delivery) -> Bool { a.end < b.end }
 
-// Forgets the sounds that died away before any arrival that's still to end, and counts the rest.
-fn Sea.take_stock(edit self, now: Micros) {
-  too_old = now - @longest_arrival - @water.reach - @water.echo
-  @sounds.retain(sound => sound.sending.end > too_old)
-  in_water = @sounds.count(sound => sound.sending.start < now <= sound.lands)
+fn Sound.receiver(self) -> Station {
+  if @is_reply { :ship } else { :instrument(@instrument) }
+}
+
+// With no alarm, every sound in the water is the one that has just arrived, or has yet to.
+fn Sea.count_in_water(edit self, is_clear: Bool) {
+  in_water = if is_clear {
+    1 + @deliveries.unordered()
+      .sum(next => Int(@sounds[next.sound - @forgotten].sending.start < @now))
+  } else {
+    @sounds.count(sound => sound.sending.start < @now <= @lands(sound))
+  }
+
   @tally.most_in_water = max(@tally.most_in_water, in_water)
 }
 
-// A receiver's own transmission reaches it with no delay, so it collides like any other sound.
-fn Sea.collides(self, delivery: Delivery) -> Bool {
-  wanted = delivery.arrival.time
-  @sounds.any(
-    sound => sound.sending.start < wanted.end
-      and sound.id != delivery.id
-      and @heard_at(sound, delivery.arrival.to) is some(noise)
-      and noise.start < wanted.end
-      and wanted.start < noise.end + @water.echo
-  )
+fn Sea.lands(self, sound: Sound) -> Micros {
+  if @is_within_reach(sound.sending, sound.arrival) { sound.arrival.end } else { sound.sending.end }
 }
 
-// Returns none if the station is out of reach.
-fn Sea.heard_at(self, sound: Sound, station: Station) -> Span? {
-  time = match station {
-    :ship => sound.at_ship
-    :instrument(index) => match sound.from {
-      :ship => @course.at_mooring(index, sound.sending)
-      :instrument(sender) => sound.sending.later(travel_time(@moorings[sender], @moorings[index]))
+// A receiver's own transmission reaches it with no delay, so it collides like any other sound.
+fn Sea.collides(self, at: Size) -> Bool {
+  hint.no_inline()
+  wanted = @sounds[at].arrival
+  too_old = wanted.start - @water.reach - @water.echo
+  for other, sound in @sounds {
+    if other == at or sound.sending.end <= too_old or sound.sending.start >= wanted.end { continue }
+    noise = @heard_at(sound, @sounds[at].receiver())
+    if noise.start < wanted.end
+        and wanted.start < noise.end + @water.echo
+        and @is_within_reach(sound.sending, noise) {
+      return true
     }
   }
 
-  trip = max(time.start - sound.sending.start, time.end - sound.sending.end)
-  if trip <= @water.reach { time } else { none }
+  false
+}
+
+fn Sea.heard_at(self, sound: Sound, station: Station) -> Span {
+  match station {
+    :ship => if sound.is_reply { sound.arrival } else { sound.sending }
+    :instrument(index) if sound.is_reply =>
+      sound.sending.later(travel_time(@moorings[sound.instrument], @moorings[index]))
+    :instrument(index) => @course.at_mooring(index, sound.sending)
+  }
+}
+
+fn Sea.is_within_reach(self, sending: Span, heard: Span) -> Bool {
+  max(heard.start - sending.start, heard.end - sending.end) <= @water.reach
 }
 
 // Draws the distance to each flipped bit, which is much quicker than a draw for every bit.

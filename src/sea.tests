@@ -1,3 +1,4 @@
+import ./plain/plain_sea
 import ./ranging { millisecond, second }
 
 const still = Water {
@@ -26,8 +27,8 @@ fn Sea.all_arrivals(edit self) -> List<Arrival> {
 
 test "packets cross in the water, and arrive after their travel time" {
   var sea = line_of_three(still)
-  sea.transmit(:ship, :instrument(1), ms(0, 100), packet(1))
-  sea.transmit(:instrument(1), :ship, ms(10, 110), packet(2))
+  sea.send_request(1, ms(0, 100), packet(1))
+  sea.send_reply(1, ms(10, 110), packet(2))
 
   var flips = List<Size>()
   expect sea.next_arrival(2_099_999, edit flips) is none
@@ -41,37 +42,37 @@ test "packets cross in the water, and arrive after their travel time" {
 test "an overlap loses both packets, and an echo loses the later one" {
   for (start, collisions) in [(1099, 2), (1100, 1), (1149, 1), (1150, 0)] {
     var sea = line_of_three(still)
-    sea.transmit(:instrument(1), :ship, ms(0, 100), packet(1))
-    sea.transmit(:instrument(0), :ship, ms(start, start + 100), packet(2))
+    sea.send_reply(1, ms(0, 100), packet(1))
+    sea.send_reply(0, ms(start, start + 100), packet(2))
     expect sea.all_arrivals().size == 2 - collisions and sea.tally.collisions == collisions
   }
 }
 
 test "a station can't hear while it transmits" {
   var sea = line_of_three(still)
-  sea.transmit(:instrument(0), :ship, ms(0, 100), packet(1))
-  sea.transmit(:ship, :instrument(1), ms(1090, 1190), packet(2))
+  sea.send_reply(0, ms(0, 100), packet(1))
+  sea.send_request(1, ms(1090, 1190), packet(2))
   expect sea.all_arrivals().map(arrival => arrival.packet.label) == [2]
 }
 
 test "a reply to the ship drowns a request at another instrument" {
   var sea = line_of_three(still)
-  sea.transmit(:instrument(1), :ship, ms(0, 100), packet(1))
-  sea.transmit(:ship, :instrument(0), ms(0, 100), packet(2))
+  sea.send_reply(1, ms(0, 100), packet(1))
+  sea.send_request(0, ms(0, 100), packet(2))
   expect sea.all_arrivals().map(arrival => arrival.packet.label) == [1]
 }
 
 test "a short sound at the start of a long packet isn't forgotten by its end" {
   var sea = line_of_three(still)
-  sea.transmit(:instrument(1), :ship, ms(0, 60_000), packet(1))
-  sea.transmit(:ship, :instrument(2), ms(2000, 2010), packet(2))
+  sea.send_reply(1, ms(0, 60_000), packet(1))
+  sea.send_request(2, ms(2000, 2010), packet(2))
   expect sea.all_arrivals().is_empty() and sea.tally.collisions == 1
 }
 
 test "an instrument out of reach is neither heard nor in the way" {
   var sea = line_of_three(still)
-  sea.transmit(:instrument(2), :ship, ms(0, 100), packet(1))
-  sea.transmit(:instrument(0), :ship, ms(4000, 4100), packet(2))
+  sea.send_reply(2, ms(0, 100), packet(1))
+  sea.send_reply(0, ms(4000, 4100), packet(2))
   expect sea.all_arrivals().map(arrival => arrival.packet.label) == [2]
 }
 
@@ -79,7 +80,7 @@ test "packets are lost and bits are flipped at about their rates" {
   var sea = line_of_three(Water { ..still, packet_loss: 0.2, bit_error_rate: 0.001 })
   var heard = 0, flipped = 0, flips = List<Size>()
   for i in 0..2000 {
-    sea.transmit(:ship, :instrument(0), ms(1000 * i, 1000 * i + 100), packet(i))
+    sea.send_request(0, ms(1000 * i, 1000 * i + 100), packet(i))
     while sea.next_arrival(Int.max_value(), edit flips) is not none {
       heard += 1
       flipped += flips.size
@@ -87,4 +88,54 @@ test "packets are lost and bits are flipped at about their rates" {
   }
 
   expect 1530 < heard < 1670 and 1450 < flipped < 1750
+}
+
+// Nothing is planned here, so packets collide. Places and times are on a grid, to within a
+// microsecond or two, so that many arrivals end together or only just touch.
+test "the sea delivers just what the plain version does" (seed: Int) {
+  var rng = random.new(seed)
+  tick = 100 * millisecond
+  water = Water {
+    ship_speed: [0.0, 0.0, 0.5, 15.0][rng.below(4)],
+    echo: tick * rng.below(3),
+    reach: [2, 60][rng.below(2)] * second,
+    packet_loss: 0.2,
+    bit_error_rate: [0.0, 0.001, 0.02, 0.5][rng.below(4)],
+    seed,
+  }
+
+  moorings = List.filled_by(5, _ => Place {
+    east: 150.0 * F64(rng.between(-25, 25)),
+    north: 0.0,
+    depth: 0.0,
+  })
+
+  pause = [3, 30, 100][rng.below(3)]
+  jitter = rng.between(1, 3)
+  var sea = Sea(water, moorings), plain = plain_sea.Sea(water, moorings)
+  var now = 0, flips = List<Size>()
+  for label in 0..300 {
+    start = now + tick * rng.below(40) + rng.below(jitter)
+    sending = Span { start, end: start + tick * [1, 1, 2, 30][rng.below(4)] }
+    instrument = rng.below(moorings.size)
+    zeros = List.filled(12, u8(0))
+    if rng.chance(0.5) {
+      sea.send_request(instrument, sending, Packet { label, size: 12 })
+      plain.transmit(:ship, :instrument(instrument), sending, zeros)
+    } else {
+      sea.send_reply(instrument, sending, Packet { label, size: 12 })
+      plain.transmit(:instrument(instrument), :ship, sending, zeros)
+    }
+
+    now += tick * rng.below(pause)
+    while plain.next_arrival(now) is some(expected) {
+      arrival = sea.next_arrival(now, edit flips) else panic("an arrival is missing")
+      expect arrival.time == expected.time and "{arrival.to}" == "{expected.to}"
+      var bytes = copy zeros
+      for bit in flips { bytes[bit / 8] ^= u8(1) << (bit % 8) }
+      expect bytes == expected.bytes
+    }
+
+    expect sea.next_arrival(now, edit flips) is none and sea.tally == plain.tally
+  }
 }

@@ -22,8 +22,8 @@ pub fn SortedQueue.first_key(self) -> Int {
   if @is_empty() { Int.max_value() } else { @slots[@left].key }
 }
 
-// The entry goes after any others of the same key.
-pub inline fn SortedQueue.add(edit self, key: Int, value: T) {
+// Returns the position of the entry, which is after any others of the same key.
+pub inline fn SortedQueue.add(edit self, key: Int, value: T) -> ignorable Size {
   if @left >= most_left { @clear_away() }
 
   var at = @slots.size
@@ -34,6 +34,7 @@ pub inline fn SortedQueue.add(edit self, key: Int, value: T) {
   }
 
   @slots[at] = Entry { key, value }
+  at - @left
 }
 
 pub inline fn SortedQueue.remove(edit self, at: Size) -> ignorable Entry<T> {

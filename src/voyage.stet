@@ -78,7 +78,7 @@ fn sail(instruments: [Instrument], settings: Settings, water: Water, goal: Int?)
 fn Voyage.step(edit self) -> Bool {
   while @ship.plan(@now) is some(order) {
     packet = Packet { label: order.exchange, size: order.size }
-    @ocean.transmit(:ship, :instrument(order.instrument), order.slot.request, packet)
+    @ocean.send_request(order.instrument, order.slot.request, packet)
   }
 
   wake = @ship.next_wake(@now) else return false
@@ -110,7 +110,7 @@ fn Voyage.answer(edit self, instrument: Size, exchange: Size) {
   }
 
   sending = Span { start: @now + hold, end: @now + hold + modem.air_time(size, @bit_rate) }
-  @ocean.transmit(:instrument(instrument), :ship, sending, Packet { label: exchange, size })
+  @ocean.send_reply(instrument, sending, Packet { label: exchange, size })
 }
 
 // Tells the ship what its modem would make of a reply.
