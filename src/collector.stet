@@ -64,6 +64,10 @@ pub data Record {
   received_size: Int = 0,
 }
 
+// Records in the order that they were planned. None that's still to come was sent before
+// `complete_until`.
+pub data Records { items: List<Record>, complete_until: Micros }
+
 // `member` is its instrument's place in the group, which only changes while nothing is under way.
 // `pieces` is where the pieces that it asks for are in the collector's list.
 type Exchange { record: Record, member: Size, pieces: Span, is_lone: Bool }
@@ -73,7 +77,8 @@ pub type Collector {
   full_reply: Micros,  // How long the most frames in one reply take.
   pub readonly contacts: List<Contact>,
   pub readonly progress: Progress = Progress {},
-  exchanges: List<Exchange> = [],
+  exchanges: List<Exchange> = [],  // All but those that have been forgotten.
+  forgotten: Size = 0,
   pieces: List<Piece> = [],
   under_way: SortedQueue<Size> = SortedQueue(),        // By the end of the reply's window.
   last_sends: [Micros; max_unsent] = [0; max_unsent],  // The latest send times, in order.
@@ -131,7 +136,7 @@ pub fn Collector.plan(edit self, now: Micros) -> Order? {
     asked_size: @pieces[first_piece..].sum(piece => Int(piece.size)),
   }
 
-  exchange = @exchanges.size
+  exchange = @exchange_count()
   @exchanges.push(Exchange {
     record,
     member,
@@ -157,17 +162,43 @@ fn Collector.note_send(edit self, time: Micros) {
   @last_sends[max_unsent - 1] = latest
 }
 
-pub fn Collector.history(self) -> List<Record> { @exchanges.map(exchange => exchange.record) }
+pub fn Collector.exchange_count(self) -> Size { @forgotten + @exchanges.size }
 
-pub fn Collector.record_of(self, exchange: Size) -> read Record { @exchanges[exchange].record }
+// Every exchange before the one that this returns is over.
+pub fn Collector.first_under_way(self) -> Size {
+  @under_way.entries().min_by(entry => entry.value)?.value else @exchange_count()
+}
+
+// Returns the records that `forget_before` would drop.
+pub fn Collector.records_before(self, exchange: Size, now: Micros) -> Records {
+  count = exchange - @forgotten
+  var complete_until = now
+  for later in @exchanges[count..] {
+    complete_until = min(complete_until, later.record.slot.request.start)
+  }
+
+  Records { items: @exchanges[..count].map(earlier => earlier.record), complete_until }
+}
+
+pub fn Collector.forget_before(edit self, exchange: Size) {
+  @exchanges.remove_range(0, exchange - @forgotten)
+  @forgotten = exchange
+  first_piece = @exchanges.first()?.pieces.start else @pieces.size
+  @pieces.remove_range(0, first_piece)
+  for edit kept in @exchanges { kept.pieces = kept.pieces.later(-first_piece) }
+}
+
+pub fn Collector.record_of(self, exchange: Size) -> read Record {
+  @exchanges[exchange - @forgotten].record
+}
 
 pub fn Collector.pieces_of(self, exchange: Size) -> [Piece] {
-  place = @exchanges[exchange].pieces
+  place = @exchanges[exchange - @forgotten].pieces
   @pieces[place.start..place.end]
 }
 
 pub fn Collector.request_of(self, exchange: Size) -> wire.Request {
-  record = @exchanges[exchange].record
+  record = @exchanges[exchange - @forgotten].record
   wire.Request {
     address: u8(record.instrument),
     tag: tag_of(exchange),
@@ -200,10 +231,10 @@ pub fn Collector.match_reply(edit self, head: wire.ReplyHead, time: Span) -> Siz
 
 // Takes in a reply that arrived during `time`. `lost` has the frames that failed their checks.
 pub fn Collector.hear(edit self, exchange: Size, time: Span, log_size: u32, lost: [Span]) {
-  edit record = @exchanges[exchange].record
+  edit record = @exchanges[exchange - @forgotten].record
 
   fix = Fix.from_round_trip(record.slot.request.end, record.slot.hold, time.start)
-  if edit @timetable is some(plan) { plan.set_fix(@exchanges[exchange].member, fix) }
+  if edit @timetable is some(plan) { plan.set_fix(@exchanges[exchange - @forgotten].member, fix) }
 
   edit contact = @contacts[record.instrument]
   contact.fix = fix
@@ -232,8 +263,10 @@ pub fn Collector.hear(edit self, exchange: Size, time: Span, log_size: u32, lost
 pub fn Collector.expire(edit self, now: Micros) {
   while not @under_way.is_empty() and @under_way.first_key() <= now {
     exchange = @under_way.remove(0).value
-    place = @exchanges[exchange].pieces
-    @contacts[@exchanges[exchange].record.instrument].ask_again(@pieces[place.start..place.end])
+    place = @exchanges[exchange - @forgotten].pieces
+    @contacts[@exchanges[exchange - @forgotten].record.instrument].ask_again(
+      @pieces[place.start..place.end]
+    )
     @close(exchange, is_fruitful: false, now: now)
   }
 }
@@ -244,8 +277,8 @@ fn Collector.close(edit self, exchange: Size, is_fruitful: Bool, now: Micros) {
   }
 
   // Many requests can be lost together for one cause, so only lone ones use up the tries.
-  is_lone = @exchanges[exchange].is_lone
-  edit contact = @contacts[@exchanges[exchange].record.instrument]
+  is_lone = @exchanges[exchange - @forgotten].is_lone
+  edit contact = @contacts[@exchanges[exchange - @forgotten].record.instrument]
   contact.misses = if is_fruitful { 0 } else { contact.misses + 1 }
   contact.lone_misses = if is_fruitful { 0 } else { contact.lone_misses + Int(is_lone) }
   contact.is_given_up = contact.lone_misses >= @settings.tries
@@ -338,7 +371,7 @@ fn Collector.next_turn(self) -> Size? {
 }
 
 fn Collector.is_answered_by(self, exchange: Size, head: wire.ReplyHead, time: Span) -> Bool {
-  record = @exchanges[exchange].record
+  record = @exchanges[exchange - @forgotten].record
   head.tag == tag_of(exchange)
     and head.address == record.instrument
     and time.start >= record.slot.request.end + record.slot.hold

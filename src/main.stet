@@ -5,11 +5,12 @@
 import cli
 import io
 import system
+import ./collector { Records }
 import ./options { Options }
 import ./report
 import ./results
 import ./site
-import ./voyage { Instrument, Outcome }
+import ./voyage { Instrument, Outcome, Voyage }
 import ./wire
 
 // Each case holds the message for the user.
@@ -27,8 +28,14 @@ fn read_site(folder: Path) -> (List<Instrument>, List<List<u8>>) {
   (instruments, logs)
 }
 
-fn save(folder: Path, instruments: [Instrument], logs: [List<u8>], outcome: Outcome) {
-  results.save(folder, instruments, logs, outcome) catch e {
+fn save(
+  folder: Path,
+  instruments: [Instrument],
+  logs: [List<u8>],
+  outcome: Outcome,
+  take history: Deque<Records>,
+) {
+  results.save(folder, instruments, logs, outcome, history) catch e {
     fail match e {
       results.NotEmpty(_) => Failure.bad_input("--out has to be a new or empty folder")
       io.Error(error) => Failure.not_written(error.unquoted().text())
@@ -45,14 +52,22 @@ fn run(options: Options) -> Bool {
     })
   }
 
-  outcome = voyage.collect(instruments, options.settings(), options.water())
+  var trip = Voyage(instruments, options.settings(), options.water()), history = Deque<Records>()
+  loop {
+    has_more = trip.sail_leg()
+    if options.out is not none { history.push_back(trip.leg_records()) }
+    if not has_more { break }
+  }
+
+  outcome = trip.outcome()
   if outcome.false_copy is some(index) {
     fail Failure.not_written("damage to {instruments[index].name}'s log got past its checksums")
   }
 
-  if options.out is some(out) { save(out.path(), instruments, logs, outcome) }
-  baseline =
-    voyage.baseline(instruments, options.settings(), options.water(), outcome.progress.size)
+  if options.out is some(out) { save(out.path(), instruments, logs, outcome, history) }
+  var patient = Voyage.baseline(instruments, options.settings(), options.water())
+  patient.sail_until(outcome.progress.size)
+  baseline = patient.ship.progress
   text = "{report.summary(instruments, outcome)}\n{report.comparison(outcome.progress, baseline)}"
   io.with_stdout(print => print(text)) catch e {
     fail Failure.not_written("the report is incomplete: {e.text()}")

@@ -1,6 +1,6 @@
 // What the crew reads at the end of a collection.
 import unicode
-import ./collector { Contact, Progress, Record }
+import ./collector { Contact, Progress }
 import ./ranging { Fix, Micros, second }
 import ./spans { Span }
 import ./voyage { Instrument, Outcome }
@@ -46,34 +46,6 @@ pub fn comparison(timetabled: Progress, baseline: Progress) -> Text {
   verdict = if saved >= 0 { "time saved" } else { "time lost " }
   text.add("  one at a time     {clock(baseline.time)}\n")
   text.add("  {verdict}        {clock(saved.abs())} ({percent}%)\n")
-  text
-}
-
-// Returns every exchange as CSV, in order of sending, with times in seconds. Names need no quotes.
-pub fn timetable(instruments: [Instrument], history: [Record]) -> Text {
-  var text = "instrument,send,hold,window_start,window_end,heard,range_age,margin,asked,received\n"
-  for record in history.sorted_by(each => each.slot.request.start) {
-    slot = record.slot
-    text.add(instruments[record.instrument].name)
-    times: [Micros?; 7] = [
-      slot.request.start,
-      slot.hold,
-      slot.reply.start,
-      slot.reply.end,
-      record.heard,
-      record.fix_age,
-      record.margin,
-    ]
-    for time in times {
-      text.push(',')
-      if time is some(micros) {
-        text.add("{micros / second}.{(micros % second).zero_pad(6)}")
-      }
-    }
-
-    text.add(",{record.asked_size},{record.received_size}\n")
-  }
-
   text
 }
 

@@ -1,14 +1,21 @@
 // Saves a collection. A whole log is NAME.log. One with holes is NAME.partial, with zeros in them,
 // and NAME.missing lists them. timetable.csv, which is saved last, has every exchange.
 import io
-import ./collector { Contact }
+import ./collector { Contact, Records }
 import ./report
 import ./voyage { Instrument, Outcome }
+import ./timetable_csv
 
 pub data NotEmpty {}
 
 // The folder has to be empty, so that no file of another collection can pass for part of this one.
-pub fn save(folder: Path, instruments: [Instrument], logs: [List<u8>], outcome: Outcome) {
+pub fn save(
+  folder: Path,
+  instruments: [Instrument],
+  logs: [List<u8>],
+  outcome: Outcome,
+  take history: Deque<Records>,
+) {
   // It only ever adds files.
   claim never uses files except [io.make_folders, io.lock, io.list_names, io.save_new]
 
@@ -20,7 +27,9 @@ pub fn save(folder: Path, instruments: [Instrument], logs: [List<u8>], outcome: 
     save_log(folder, instruments[index].name, logs[index], contact)
   }
 
-  io.save_new("{folder}/timetable.csv", report.timetable(instruments, outcome.history))
+  var text = List<u8>()
+  timetable_csv.write(instruments, () => history.pop_front(), rows => text.extend(rows))
+  io.save_new("{folder}/timetable.csv", text)
 }
 
 fn save_log(folder: Path, name: Str, take log: List<u8>, contact: Contact) {

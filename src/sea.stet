@@ -143,6 +143,11 @@ pub fn Sea.next_arrival(edit self, until: Micros, edit flips: List<Size>) -> Arr
   none
 }
 
+// Returns the lowest label of the packets that have yet to arrive.
+pub fn Sea.first_label(self) -> Size? {
+  @deliveries.unordered().map(next => @sounds[next.sound - @forgotten].packet.label).min()
+}
+
 fn ends_sooner(a: Delivery, b: Delivery) -> Bool { a.end < b.end }
 
 fn Sound.receiver(self) -> Station {

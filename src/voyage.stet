@@ -1,7 +1,7 @@
 // Runs a collection: the ship's collector and the instruments, with the simulated sea between them.
 // A packet is labelled with its exchange's number, and what it holds is looked up by that, so no
 // log's bytes are moved here (see wire.stet).
-import ./collector { Collector, Contact, Progress, Record, Settings }
+import ./collector { Collector, Contact, Progress, Records, Settings }
 import ./modem
 import ./places { Place }
 import ./ranging { Micros }
@@ -9,13 +9,15 @@ import ./sea { Arrival, Packet, Sea, Tally, Water }
 import ./spans { Span }
 import ./wire { ReplyHead, Request }
 
+// A voyage goes in legs of about this many exchanges, and remembers little more than the latest.
+const leg_size = 1024
+
 pub data Instrument { name: Text, place: Place, log_size: u32 }
 
 pub data Outcome {
   time: Micros,
   progress: Progress,
   contacts: List<Contact>,
-  history: List<Record>,
   tally: Tally,
 
   // The first instrument with damage to its log that passed a check, as about one in four billion
@@ -23,35 +25,20 @@ pub data Outcome {
   false_copy: Size?,
 }
 
-type Voyage {
-  ship: Collector,
+pub type Voyage {
+  pub readonly ship: Collector,
   ocean: Sea,
   log_sizes: List<u32>,
   bit_rate: modem.BitRate,
   now: Micros = 0,
+  is_over: Bool = false,
   misheard: Map<Size, Request> = Map(),  // Damaged requests that passed their checks, by exchange.
   false_copy: Size? = none,
   flips: List<Size> = [],        // Those of the latest arrival.
   lost_frames: List<Span> = [],  // Those of the latest reply.
 }
 
-pub fn collect(instruments: [Instrument], settings: Settings, water: Water) -> Outcome {
-  sail(instruments, settings, water, none)
-}
-
-// Collects `size` bytes one exchange at a time, in the same water, and stays as long as that takes.
-// It ends with fewer only if it gives an instrument up.
-pub fn baseline(
-  instruments: [Instrument],
-  settings: Settings,
-  water: Water,
-  size: Int,
-) -> Progress {
-  patient = Settings { ..settings, pacing: :one_at_a_time, ship_time: Int.max_value() }
-  sail(instruments, patient, water, size).progress
-}
-
-fn Voyage.new(instruments: [Instrument], settings: Settings, water: Water) -> Voyage {
+pub fn Voyage.new(instruments: [Instrument], settings: Settings, water: Water) -> Voyage {
   moorings = instruments.map(instrument => instrument.place)
   Voyage {
     ship: Collector(settings, moorings),
@@ -61,16 +48,45 @@ fn Voyage.new(instruments: [Instrument], settings: Settings, water: Water) -> Vo
   }
 }
 
-fn sail(instruments: [Instrument], settings: Settings, water: Water, goal: Int?) -> Outcome {
-  var voyage = Voyage(instruments, settings, water)
-  while voyage.ship.progress.size < (goal else Int.max_value()) and voyage.step() {}
+// Collects one exchange at a time, in the same water, and stays as long as that takes.
+pub fn Voyage.baseline(instruments: [Instrument], settings: Settings, water: Water) -> Voyage {
+  patient = Settings { ..settings, pacing: :one_at_a_time, ship_time: Int.max_value() }
+  Voyage(instruments, patient, water)
+}
+
+// Goes on until `goal` bytes have been collected in all, or the collection is over.
+pub fn Voyage.sail_until(edit self, goal: Int) {
+  while @sail_leg(goal) {}
+}
+
+// Returns false if the leg was cut short by the goal, or by the end of the collection.
+pub fn Voyage.sail_leg(edit self, goal: Int = Int.max_value(), size: Size = leg_size) -> Bool {
+  @ship.forget_before(@first_unfinished())
+  last = @ship.exchange_count() + size
+  while not @is_over and @ship.progress.size < goal {
+    if @ship.exchange_count() >= last { return true }
+    @is_over = not @step()
+  }
+
+  false
+}
+
+// Returns the records that the latest leg has finished with.
+pub fn Voyage.leg_records(self) -> Records { @ship.records_before(@first_unfinished(), @now) }
+
+// A late packet can still be in the water when the ship has given up on it.
+fn Voyage.first_unfinished(self) -> Size {
+  first = @ship.first_under_way()
+  if @is_over { first } else { min(first, @ocean.first_label() else first) }
+}
+
+pub fn Voyage.outcome(self) -> Outcome {
   Outcome {
-    time: voyage.now,
-    progress: voyage.ship.progress,
-    contacts: voyage.ship.contacts,
-    history: voyage.ship.history(),
-    tally: voyage.ocean.tally,
-    false_copy: voyage.false_copy,
+    time: @now,
+    progress: @ship.progress,
+    contacts: @ship.contacts,
+    tally: @ocean.tally,
+    false_copy: @false_copy,
   }
 }
 

@@ -1,4 +1,5 @@
 import random
+import ./collector { Record }
 import ./plain/plain_voyage
 import ./plain/plain_wire { encode_reply, flips_between }
 import ./ranging { millisecond, second }
@@ -36,6 +37,37 @@ fn three_instruments(log_size: Size) -> List<Instrument> {
     moored(-2000, 4000, 1500, log_size),
     moored(0, -900, 800, log_size),
   ]
+}
+
+// The legs are short, so that even a small test has several.
+fn collect_with_history(
+  instruments: [Instrument],
+  settings: Settings,
+  water: Water,
+) -> (Outcome, List<Record>) {
+  var voyage = Voyage(instruments, settings, water), history = List<Record>(), complete_until = 0
+  loop {
+    has_more = voyage.sail_leg(size: 20)
+    records = voyage.leg_records()
+    expect records.items.all(record => record.slot.request.start >= complete_until)
+    complete_until = max(complete_until, records.complete_until)
+    history.extend(records.items)
+    if not has_more { break }
+  }
+
+  expect history.all(record => record.slot.request.start <= complete_until)
+  (voyage.outcome(), history)
+}
+
+fn collect(instruments: [Instrument], settings: Settings, water: Water) -> Outcome {
+  collect_with_history(instruments, settings, water).0
+}
+
+// The goal is raised in stages, as it is when the two collections run side by side.
+fn baseline(instruments: [Instrument], settings: Settings, water: Water, size: Int) -> Progress {
+  var voyage = Voyage.baseline(instruments, settings, water)
+  for goal in [0, size / 2, size / 2, size] { voyage.sail_until(goal) }
+  voyage.ship.progress
 }
 
 fn Outcome.has_log(self, index: Int, size: u32) -> Bool {
@@ -78,8 +110,8 @@ fn expect_same_as_plain(instruments: [Instrument], settings: Settings, water: Wa
   })
 
   plain = plain_voyage.collect(originals, settings, water)
-  outcome = collect(instruments, settings, water)
-  expect outcome.history == plain.history
+  (outcome, history) = collect_with_history(instruments, settings, water)
+  expect history == plain.history
   expect outcome.false_copy == plain_voyage.find_false_copy(originals, plain)
   expect (outcome.time, outcome.progress, outcome.tally)
     == (plain.time, plain.progress, plain.tally)
@@ -227,8 +259,8 @@ test "instruments beyond the first group are collected, though their fixes have 
 }
 
 test "a reply's margin is at least four times the drift since its range was measured" {
-  outcome = collect(three_instruments(50_000), usual, noisy_water)
-  for record in outcome.history {
+  (_, history) = collect_with_history(three_instruments(50_000), usual, noisy_water)
+  for record in history {
     age = record.fix_age else continue
     expect record.margin >= 4 * age / 1000
   }
@@ -310,17 +342,17 @@ fn expect_rules_hold(trip: Trip) {
   expect_same_as_plain(instruments, settings, water)
   expect_same_as_plain(instruments, settings, Water { ..water, ship_speed: F64(trip.seed % 16) })
 
-  outcome = collect(instruments, settings, water)
+  (outcome, history) = collect_with_history(instruments, settings, water)
   expect outcome.tally.collisions == 0
   expect outcome.time <= settings.ship_time
-  for record in outcome.history {
+  for record in history {
     expect record.slot.reply.end <= settings.ship_time
     if record.heard is some(start) {
       expect record.slot.reply.start <= start < record.slot.reply.end
     }
   }
 
-  expect outcome.history.sum(record => record.received_size) == outcome.progress.size
+  expect history.sum(record => record.received_size) == outcome.progress.size
   expect_honest(outcome, instruments)
   if trip.ship_time == 0 {
     for index, contact in outcome.contacts {
