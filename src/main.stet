@@ -5,70 +5,65 @@
 import cli
 import io
 import system
-import ./collector { Records }
+import ./collector { Progress }
+import ./crew { Job }
 import ./options { Options }
+import ./originals { Original }
 import ./report
 import ./results
 import ./site
-import ./voyage { Instrument, Outcome, Voyage }
-import ./wire
+import ./voyage { Instrument, Outcome }
 
 // Each case holds the message for the user.
 type Failure = bad_input(Text) | not_written(Text)
 
-fn read_site(folder: Path) -> (List<Instrument>, List<List<u8>>) {
+fn read_job(options: Options) -> Job {
+  folder = options.site.path()
   entries = site.parse(io.read_text("{folder}/instruments.csv"))
-  logs = entries.map(entry => io.read("{folder}/{entry.name}.log", max_bytes: wire.max_log_size))
+  logs = entries.map(entry => Original.open("{folder}/{entry.name}.log"))
   instruments = List.filled_by(entries.size, i => Instrument {
     name: entries[i].name,
     place: entries[i].place(),
-    log_size: u32(logs[i].size),
+    log_size: logs[i].size(),
   })
 
-  (instruments, logs)
+  Job { instruments, logs, settings: options.settings(), water: options.water() }
 }
 
-fn save(
-  folder: Path,
-  instruments: [Instrument],
-  logs: [List<u8>],
-  outcome: Outcome,
-  take history: Deque<Records>,
-) {
-  results.save(folder, instruments, logs, outcome, history) catch e {
-    fail match e {
-      results.NotEmpty(_) => Failure.bad_input("--out has to be a new or empty folder")
-      io.Error(error) => Failure.not_written(error.unquoted().text())
-    }
+fn collect(job: Job, drafts: Path?) -> (Outcome, Progress) {
+  (outcome, baseline) = job.run(drafts)
+  if outcome.false_copy is some(index) {
+    fail Failure.not_written("damage to {job.instruments[index].name}'s log got past its checksums")
   }
+
+  (outcome, baseline)
+}
+
+fn collect_and_save(job: Job, out: Path?) -> (Outcome, Progress) {
+  folder = out else return collect(job, none)
+  results.save(folder, drafts => collect(job, drafts))
 }
 
 // Returns whether every log was collected.
 fn run(options: Options) -> Bool {
-  (instruments, logs) = read_site(options.site.path()) catch e {
+  job = read_job(options) catch e {
     fail Failure.bad_input(match e {
       site.Invalid(invalid) => "instruments.csv: {invalid.message()}"
       io.Error(error) => error.unquoted().text()
     })
   }
 
-  var trip = Voyage(instruments, options.settings(), options.water()), history = Deque<Records>()
-  loop {
-    has_more = trip.sail_leg()
-    if options.out is not none { history.push_back(trip.leg_records()) }
-    if not has_more { break }
+  (outcome, baseline) = collect_and_save(job, options.out?.path()) catch e {
+    fail match e {
+      Failure(failure) => failure
+      results.NotEmpty(_) => Failure.bad_input("--out has to be a new or empty folder")
+      originals.Unreadable(log) => Failure.bad_input(log.error.unquoted().text())
+      io.Error(error) => Failure.not_written(error.unquoted().text())
+    }
   }
 
-  outcome = trip.outcome()
-  if outcome.false_copy is some(index) {
-    fail Failure.not_written("damage to {instruments[index].name}'s log got past its checksums")
-  }
-
-  if options.out is some(out) { save(out.path(), instruments, logs, outcome, history) }
-  var patient = Voyage.baseline(instruments, options.settings(), options.water())
-  patient.sail_until(outcome.progress.size)
-  baseline = patient.ship.progress
-  text = "{report.summary(instruments, outcome)}\n{report.comparison(outcome.progress, baseline)}"
+  text =
+    "{report.summary(job.instruments, outcome)}\n{report.comparison(outcome.progress, baseline)}"
   io.with_stdout(print => print(text)) catch e {
     fail Failure.not_written("the report is incomplete: {e.text()}")
   }

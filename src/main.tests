@@ -187,3 +187,15 @@ test "a reader that goes away ends the tool with 141" with scenarios {
     expect process.wait_for_exit(1m) == 141
   })
 }
+
+test "a collection of many legs is saved whole, while the baseline keeps pace" with scenarios {
+  with_site(() => {
+    long_log = "0123456789\n".repeat(20_000)
+    write_file("site/far.log", long_log)
+    result = run_command("site --frames 1 --out got")
+    expect result == run_command("site --frames 1")
+    expect result.stdout.ends_with("  time saved        6:42:17 (94%)\n")
+    expect read_file("got/near.log") == near_log and read_file("got/far.log") == long_log
+    expect read_file("got/timetable.csv")?.count("\n") == 3982
+  })
+}

@@ -1,45 +1,92 @@
 // Saves a collection. A whole log is NAME.log. One with holes is NAME.partial, with zeros in them,
 // and NAME.missing lists them. timetable.csv, which is saved last, has every exchange.
+//
+// Each file is drafted in a subfolder while the collection runs, and moved into place after it.
 import io
 import ./collector { Contact, Records }
+import ./originals { Original }
 import ./report
-import ./voyage { Instrument, Outcome }
 import ./timetable_csv
+import ./voyage { Instrument, Outcome }
+
+const timetable_name = "timetable.csv"
 
 pub data NotEmpty {}
 
-// The folder has to be empty, so that no file of another collection can pass for part of this one.
-pub fn save(
-  folder: Path,
-  instruments: [Instrument],
-  logs: [List<u8>],
-  outcome: Outcome,
-  take history: Deque<Records>,
-) {
-  // It only ever adds files.
-  claim never uses files except [io.make_folders, io.lock, io.list_names, io.save_new]
+// Calls `collect` with a folder for drafts, and saves them unless it fails. `folder` has to be
+// empty, so that no file of another collection can pass for part of this one.
+pub fn save<T: Owned, E>(folder: Path, collect: fn(Path) -> T fails E | io.Error | NotEmpty) -> T {
+  // It only ever adds files, and removes its own drafts.
+  claim never uses files except [
+    io.make_folders,
+    io.lock,
+    io.list_names,
+    io.rename_new,
+    io.sync,
+    discard,
+    collect,
+  ]
 
   io.make_folders(folder)
   _lock = io.lock("{folder}/")
   if not io.list_names(folder).is_empty() { fail NotEmpty {} }
 
-  for index, contact in outcome.contacts {
-    save_log(folder, instruments[index].name, logs[index], contact)
+  io.make_folders(drafts_in(folder))
+  collected = {
+    drafted = collect(drafts_in(folder))
+    publish(folder)
+    drafted
+  } catch e {
+    discard(folder) catch _ {}  // The first failure is the one to report.
+    fail e
   }
 
-  var text = List<u8>()
-  timetable_csv.write(instruments, () => history.pop_front(), rows => text.extend(rows))
-  io.save_new("{folder}/timetable.csv", text)
+  discard(folder)
+  collected
 }
 
-fn save_log(folder: Path, name: Str, take log: List<u8>, contact: Contact) {
-  // The list comes first, so that a crash can't leave a partial log without it.
+fn drafts_in(folder: Path) -> Path { "{folder}/unfinished" }
+
+fn discard(folder: Path) { io.remove_tree(drafts_in(folder)) }
+
+fn publish(folder: Path) {
+  drafts = drafts_in(folder)
+  names = io.list_names(drafts).sorted_by(name => turn(name))
+  for together in names.chunks_by(name => turn(name)) {
+    for name in together {
+      io.rename_new("{drafts}/{name}", "{folder}/{name}", durable: false)
+    }
+
+    io.sync(folder)
+  }
+}
+
+// A crash mustn't leave a partial log without its list, or the timetable without all the logs.
+fn turn(name: Str) -> Int {
+  if name == timetable_name { 2 } else if name.ends_with(".partial") { 1 } else { 0 }
+}
+
+pub fn draft_log(drafts: Path, name: Str, original: Original, contact: Contact) {
   if not contact.is_complete() {
-    io.save_new("{folder}/{name}.missing", "{report.missing_ranges(contact).join("\n")}\n")
+    draft("{drafts}/{name}.missing", add => add("{report.missing_ranges(contact).join("\n")}\n"))
   }
 
-  download = contact.download else return
+  download = contact.download else return original.check()
   extension = if download.is_complete() { "log" } else { "partial" }
-  for hole in download.unasked().items { log[hole.start..hole.end].fill(0) }
-  io.save_new("{folder}/{name}.{extension}", log)
+  draft("{drafts}/{name}.{extension}", add => original.read(download.unasked().items, add))
+}
+
+pub fn draft_timetable(drafts: Path, instruments: [Instrument], next: fn() -> Records?) {
+  draft("{drafts}/{timetable_name}", add => timetable_csv.write(instruments, next, add))
+}
+
+fn draft<E>(path: Path, fill: fn(fn([u8]) fails io.Error) fails E | io.Error) {
+  file = io.create_new(path, replacing: none)
+  var size = 0
+  fill(bytes => {
+    file.write_at(size, bytes)
+    size += bytes.size
+  })
+
+  file.sync()
 }

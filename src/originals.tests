@@ -1,0 +1,44 @@
+import system { FakeDisk }
+
+with Fs, Disk, FileInfo, FileControl = FakeDisk.new()
+
+fn log_of(size: Size) -> List<u8> { List.filled_by(size, i => u8(1 + i % 251)) }
+
+fn Original.contents(self, holes: [Span]) -> List<u8> {
+  var contents = List<u8>()
+  @read(holes, chunk => contents.extend(chunk))
+  contents
+}
+
+test "a log is read with zeros in its holes, wherever its chunks end" {
+  size = each(10, chunk_size, chunk_size + 1, 2 * chunk_size, 3 * chunk_size + 5)
+  edges: List<Int> =
+    each([], [0, size], [1, size - 1], [0, 2, size / 2, size / 2 + 1, size - 2, size])
+  holes = edges.chunks(2).map(pair => Span { start: pair[0], end: pair[1] })
+  var expected = log_of(size)
+  io.save("a.log", expected)
+  for hole in holes { expected[hole.start..hole.end].fill(0) }
+
+  original = Original.open("a.log")
+  expect original.size() == size and original.contents(holes) == expected
+}
+
+test "a log that's added to during a run is collected as it was at the start" {
+  log = log_of(each(10, 2 * chunk_size + 1))
+  io.save("a.log", log)
+  original = Original.open("a.log")
+  io.open_to_write("a.log").add("more")
+  expect original.contents([]) == log
+}
+
+test "a large log that's cut, replaced or removed during a run is refused" {
+  io.save("a.log", log_of(2 * chunk_size))
+  original = Original.open("a.log")
+  match each(0..3) {
+    0 => io.open_to_write("a.log").resize(chunk_size)
+    1 => io.save("a.log", log_of(3 * chunk_size))
+    else => io.remove("a.log")
+  }
+
+  expect original.check() fails Unreadable { .. }
+}
