@@ -22,9 +22,6 @@ pub fn Calendar.new(grain: Micros) -> Calendar {
   Calendar { busy: List.filled(near + 1, long_ago), grain }
 }
 
-// Returns when the last busy time ends.
-pub fn Calendar.free_from(self) -> Micros { @busy[@busy.size - 1].end }
-
 // Returns how much later the span has to start to be clear.
 pub inline fn Calendar.wait_for_room(self, span: Span) -> Micros {
   var start = span.start

@@ -41,7 +41,8 @@ pub fn margin(drift: Drift, age: Micros) -> Micros {
   require age >= 0
   claim drift * age <= result * second < drift * age + second
 
-  (drift * age).ceil_div(second)
+  // This is `ceil_div`, without the branches that a signed number needs.
+  Int((u64(drift * age) + second - 1) / second)
 }
 
 // Returns bounds that hold at every moment from the measurement until this time.

@@ -2,8 +2,8 @@
 // packets can share the water. An instrument needs no clock of its own beyond that countdown.
 import ./calendar { Calendar }
 import ./modem
+import ./overheard { Footprint, Overheard }
 import ./ranging { Drift, Fix, Micros, millisecond }
-import ./sorted_queue { SortedQueue }
 import ./spans { Span }
 
 pub const max_members = 8
@@ -23,9 +23,6 @@ pub data Slot {
   reply: Span,    // The whole reply reaches the ship within this.
 }
 
-// A member may be sending this reply, or its echo be ringing, until `end`.
-data Reply { member: Size, end: Micros }
-
 // A timetable for a group of instruments, its members. A packet mustn't arrive during another sound
 // or its echo, or be heard anywhere so late before a wanted one that its own echo would reach it.
 // So the calendars hold sounds with an echo after them, and wanted arrivals with one before.
@@ -33,15 +30,14 @@ pub type Timetable {
   conditions: Conditions,
   shortest_packet: Micros,
   fixes: List<Fix>,
-  spacing: List<List<Micros>>,
+  spacing: List<[Micros; max_members]>,
   widest_spacing: Micros,
   ship_listening: Calendar,
   ship_busy: Calendar,  // When it's listening, or hears any sound.
   listening: [Calendar; max_members],
-  requests_heard: [Calendar; max_members],
-
-  // Replies reach each member in a different order, so they're kept once, by when they're sent.
-  replies: SortedQueue<Reply> = SortedQueue(),
+  listening_until: [Micros; max_members] = [0; max_members],
+  requests: Overheard,
+  replies: Overheard,
 } where fixes.size <= max_members
 
 // `spacing[a][b]` is the travel time between two members, either way. The water has to be quiet
@@ -58,13 +54,20 @@ pub fn Timetable.new(
     conditions,
     shortest_packet,
     fixes,
-    spacing,
+    spacing: spacing.map(row => padded(row)),
     widest_spacing,
     ship_listening: empty,
     ship_busy: empty,
     listening: [empty; max_members],
-    requests_heard: [empty; max_members],
+    requests: Overheard(conditions.echo),
+    replies: Overheard(conditions.echo),
   }
+}
+
+fn padded(times: [Micros]) -> [Micros; max_members] {
+  var row = [0; max_members]
+  row[..times.size].copy_from(times)
+  row
 }
 
 // Slots that are already booked keep the margins of the older fix, which still hold.
@@ -79,43 +82,43 @@ pub fn Timetable.book(edit self, member: Size, air: AirTimes, now: Micros) -> Sl
 
 // Margins only grow as a packet moves later, so a wait skips no time that would fit, but each new
 // time has to be tried again. The calendars that most often cause a wait are tried first.
-fn Timetable.book_request(edit self, member: Size, air_time: Micros, now: Micros) -> Span {
+simd fn Timetable.book_request(edit self, member: Size, air_time: Micros, now: Micros) -> Span {
   Conditions { drift, echo } = @conditions
-  while @replies.entries().first() is some(first) and first.value.end + @widest_spacing <= now {
-    @replies.remove(0)
-  }
+  @requests.advance_to(now, passed_by: now - echo - air_time)
+  @replies.advance_to(now, passed_by: now - echo - air_time)
 
-  var request = Span { start: now, end: now + air_time }
-  var windows = [request; max_members]
+  var request = Span { start: now, end: now + air_time }, footprint = Footprint {}
   loop {
     request = request.later(@ship_listening.wait_for_room(request))
     arrival = heard_at_instrument(request, @fixes[member], drift)
-    var wait = @requests_heard[member].wait_for_room(arrival)
-    if wait == 0 { wait = @wait_for_replies(member, arrival) }
+    var wait = @requests.wait_needed(member, arrival)
+    if wait == 0 { wait = @replies.wait_needed(member, arrival) }
     if wait > 0 {
       request = arriving_from(arrival.start + wait, request.later(wait), @fixes[member], drift)
       continue
     }
 
+    var last_heard = now
     for other, fix in @fixes {
-      windows[other] = heard_at_instrument(request, fix, drift)
-      wait = max(wait, @wait_for_listener(other, windows[other]))
+      window = heard_at_instrument(request, fix, drift)
+      (footprint.starts[other], footprint.ends[other]) = (window.start, window.end)
+      last_heard = max(last_heard, window.end)
     }
 
-    if wait == 0 { break }
+    wait = @wait_for_listeners(footprint)
+    if wait == 0 {
+      @ship_busy.add(request.widened(after: echo), now)
+      @listening[member].add(arrival.widened(before: echo), now)
+      @listening_until[member] = max(@listening_until[member], arrival.end)
+      @requests.add(request.end, footprint, Span { ..request, end: last_heard })
+      return request
+    }
+
     request = request.later(wait)
   }
-
-  @ship_busy.add(request.widened(after: echo), now)
-  @listening[member].add(windows[member].widened(before: echo), now)
-  for other in 0..@fixes.size {
-    @requests_heard[other].add(windows[other].widened(after: echo), now)
-  }
-
-  request
 }
 
-fn Timetable.book_reply(
+simd fn Timetable.book_reply(
   edit self,
   member: Size,
   request: Span,
@@ -125,21 +128,24 @@ fn Timetable.book_reply(
   Conditions { drift, echo } = @conditions
   fix = @fixes[member]
   unheld = reply_sending(request, 0, air_time, fix, drift)
-  var hold = @least_hold(fix, request, air_time)
+  var hold = @least_hold(fix, request, air_time), footprint = Footprint {}
   loop {
     sending = unheld.later(hold)
     reply = heard_at_ship(sending, fix, drift)
     var wait = @ship_busy.wait_for_room(reply)
     if wait == 0 {
       for other, travel in @spacing[member] {
-        wait = max(wait, @wait_for_listener(other, sending.later(travel)))
+        (footprint.starts[other], footprint.ends[other]) =
+          (sending.start + travel, sending.end + travel)
       }
+
+      wait = @wait_for_listeners(footprint)
     }
 
     if wait == 0 {
       @ship_listening.add(reply.widened(before: echo), now)
       @ship_busy.add(reply.widened(before: echo, after: echo), now)
-      @replies.add(sending.start, Reply { member, end: sending.end + echo })
+      @replies.add(reply.end, footprint, sending.widened(after: @widest_spacing))
       return Slot { request, hold, reply }
     }
 
@@ -147,22 +153,21 @@ fn Timetable.book_reply(
   }
 }
 
-// Returns a wait that a request needs at the least, or 0 if no reply is heard as it arrives.
-fn Timetable.wait_for_replies(self, member: Size, arrival: Span) -> Micros {
-  spacing = @spacing[member]
-  var start = arrival.start
-  for reply in @replies.entries() {
-    if reply.key >= start + arrival.size() { break }
-    noise = Span { start: reply.key, end: reply.value.end }.later(spacing[reply.value.member])
-    start = calendar.clear_of(noise, start, arrival.size())
+// Returns a wait that a packet needs at the least, or 0 if it would spoil no request.
+inline fn Timetable.wait_for_listeners(self, noise: Footprint) -> Micros {
+  var listeners: u64 = 0, wait = 0
+  for member in 0..max_members {
+    listeners |= if noise.starts[member] < @listening_until[member] { u64(1) << member } else { 0 }
   }
 
-  start - arrival.start
-}
+  while listeners != 0 {
+    member = listeners.trailing_zeros()
+    heard = Span { start: noise.starts[member], end: noise.ends[member] }
+    wait = max(wait, @listening[member].wait_for_room(heard))
+    listeners &= listeners - 1
+  }
 
-inline fn Timetable.wait_for_listener(self, member: Size, noise: Span) -> Micros {
-  listening = @listening[member]
-  if noise.start >= listening.free_from() { 0 } else { listening.wait_for_room(noise) }
+  wait
 }
 
 // Delays a request until its window, whose margin grows meanwhile, opens no sooner than `time`.

@@ -1,0 +1,81 @@
+// When packets, and their echoes, may be heard at each member of a group. They're kept once for all
+// the members, sorted by when they end at the ship, which is nearly the order everywhere.
+import ./calendar
+import ./ranging { Micros }
+import ./sorted_queue { SortedQueue }
+import ./spans { Span }
+import ./timetable { max_members }
+
+// When one packet may be heard at each member.
+pub data Footprint {
+  starts: [Micros; max_members] = [0; max_members],
+  ends: [Micros; max_members] = [0; max_members],
+}
+
+data Sound { footprint: Footprint, last_heard: Micros }
+
+pub type Overheard {
+  echo: Micros,
+  sounds: SortedQueue<Sound> = SortedQueue(),
+  // No sound starts anywhere longer than this before it ends at the ship.
+  longest_lead: Micros = 0,
+
+  // The first sounds have passed the ship, and a request seldom catches up with those. So they're
+  // only searched if it could arrive before the last of them has ended.
+  passed: Size = 0,
+  passed_ends: [Micros; max_members] = [Int.min_value(); max_members],
+}
+
+pub fn Overheard.new(echo: Micros) -> Overheard { Overheard { echo } }
+
+// `anywhere` covers the whole footprint.
+pub inline fn Overheard.add(edit self, end_at_ship: Micros, footprint: Footprint, anywhere: Span) {
+  @longest_lead = max(@longest_lead, end_at_ship - anywhere.start)
+  @sounds.add(end_at_ship, Sound { footprint, last_heard: anywhere.end })
+}
+
+// Nothing that's added or searched for later may start before `now`.
+pub inline fn Overheard.advance_to(edit self, now: Micros, passed_by: Micros) {
+  require passed_by <= now
+
+  while @sounds.entries().get(@passed) is some(sound) and sound.key < passed_by {
+    for i in 0..max_members {
+      @passed_ends[i] = max(@passed_ends[i], sound.value.footprint.ends[i])
+    }
+
+    @passed += 1
+  }
+
+  if @passed > max_members { @drop_past(now) }
+}
+
+fn Overheard.drop_past(edit self, now: Micros) {
+  while @passed > 0 and @sounds.entries()[0].value.last_heard <= now - @echo {
+    @sounds.remove(0)
+    @passed -= 1
+  }
+}
+
+// Returns a wait that an arrival at this member needs at the least, or 0 if it's clear.
+pub inline fn Overheard.wait_needed(self, member: Size, arrival: Span) -> Micros {
+  require member < max_members
+
+  exposed = arrival.widened(before: @echo)
+  length = exposed.size()
+  first = if exposed.start < @passed_ends[member] { 0 } else { @passed }
+
+  // This looks a little further than it has to, so that one search can pass a run of requests.
+  too_late = exposed.end + @longest_lead + 4 * length
+  var start = exposed.start
+  for sound in @sounds.entries()[first..] {
+    if sound.key >= too_late { break }
+    heard = sound.value.footprint
+    start = calendar.clear_of(
+      Span { start: heard.starts[member], end: heard.ends[member] },
+      start,
+      length,
+    )
+  }
+
+  start - exposed.start
+}
