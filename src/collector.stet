@@ -1,5 +1,6 @@
 // The ship's side of a collection: whom to ask for what, and what to do about losses. All that it
 // learns of the sea is what it hears, and when.
+import hint
 import ./download { Download }
 import ./modem
 import ./places { Place }
@@ -53,6 +54,9 @@ pub data Progress { size: Int = 0, time: Micros = 0 }
 // A request of `size` bytes, for the modem to transmit. Exchanges are numbered from 0.
 pub data Order { exchange: Size, instrument: Size, slot: Slot, size: Int }
 
+// What an instrument sends in answer to a request, and how long after hearing it.
+pub data Reply { hold: Micros, size: Int, air_time: Micros }
+
 // How an exchange was planned, and how it went.
 pub data Record {
   instrument: Size,
@@ -70,11 +74,12 @@ pub data Records { items: List<Record>, complete_until: Micros }
 
 // `member` is its instrument's place in the group, which only changes while nothing is under way.
 // `pieces` is where the pieces that it asks for are in the collector's list.
-type Exchange { record: Record, member: Size, pieces: Span, is_lone: Bool }
+type Exchange { record: Record, member: Size, pieces: Span, reply_size: Int, is_lone: Bool }
 
 pub type Collector {
   settings: Settings,
-  full_reply: Micros,  // How long the most frames in one reply take.
+  full_reply: Micros,       // How long the most frames in one reply take.
+  air_times: List<Micros>,  // For each size of packet.
   pub readonly contacts: List<Contact>,
   pub readonly progress: Progress = Progress {},
   exchanges: List<Exchange> = [],  // All but those that have been forgotten.
@@ -87,14 +92,18 @@ pub type Collector {
   last_asked: Int = -1,
   next_member: Size = 0,  // The first in the group after `last_asked`, or else the group's size.
   is_fetching: Bool = false,  // Whether the group was chosen from measured instruments.
+  // `plan` has nothing to send sooner, unless an exchange ends.
+  pub readonly room_from: Micros = 0,
   quiet_from: Micros = 0,  // When the water was last quiet, or will be.
 }
 
 pub fn Collector.new(settings: Settings, moorings: [Place]) -> Collector {
   require moorings.size <= wire.max_instruments
 
+  longest = wire.reply_size([Piece { offset: 0, size: u16(settings.frames) * wire.frame_size }])
   Collector {
     settings,
+    air_times: List.filled_by(longest + 1, size => modem.air_time(size, settings.bit_rate)),
     full_reply: modem.air_time(Int(settings.frames) * wire.frame_size, settings.bit_rate),
     contacts: moorings.map(place => Contact { place }),
   }
@@ -105,7 +114,8 @@ pub fn Collector.plan(edit self, now: Micros) -> Order? {
   // No reply is asked for that could end after the ship has to leave.
   claim if result is some(order) { order.slot.reply.end <= old @settings.ship_time }
 
-  if @under_way.is_empty() { @regroup() } else if not @has_room(now) { return none }
+  if now < @room_from { return none }
+  if @under_way.is_empty() { @regroup() }
   member = try @next_turn()
   instrument = @group[member]
   start = max(now, @quiet_from)
@@ -114,7 +124,11 @@ pub fn Collector.plan(edit self, now: Micros) -> Order? {
 
   first_piece = @pieces.size
   @contacts[instrument].ask(@settings.frames, edit @pieces)
-  air = @settings.air_times(@pieces[first_piece..])
+  pieces = @pieces[first_piece..]
+  request_size = wire.request_size(pieces)
+  reply_size = wire.reply_size(pieces)
+  asked_size = pieces.sum(piece => Int(piece.size))
+  air = AirTimes { request: @air_times[request_size], reply: @air_times[reply_size] }
   slot = if is_lone {
     fix = @contacts[instrument].lone_fix(@settings, start)
     timetable.lone_slot(@settings.conditions, fix, air, start)
@@ -133,7 +147,7 @@ pub fn Collector.plan(edit self, now: Micros) -> Order? {
     slot,
     fix_age: @contacts[instrument].fix.map(fix => slot.request.start - fix.taken),
     margin: slot.reply.size() - air.reply,
-    asked_size: @pieces[first_piece..].sum(piece => Int(piece.size)),
+    asked_size,
   }
 
   exchange = @exchange_count()
@@ -141,14 +155,17 @@ pub fn Collector.plan(edit self, now: Micros) -> Order? {
     record,
     member,
     pieces: Span { start: first_piece, end: @pieces.size },
+    reply_size,
     is_lone,
   })
 
   @under_way.add(slot.reply.end, exchange)
   @note_send(slot.request.start)
+  is_full = is_lone or @under_way.size() == max_under_way
+  @room_from = if is_full { Int.max_value() } else { @last_sends[0] }
   @last_asked = instrument
   @next_member = member + 1
-  Order { exchange, instrument, slot, size: wire.request_size(@pieces[first_piece..]) }
+  Order { exchange, instrument, slot, size: request_size }
 }
 
 // The earliest of the last sends has gone, or there would have been no room for this one.
@@ -207,6 +224,13 @@ pub fn Collector.request_of(self, exchange: Size) -> wire.Request {
   }
 }
 
+// Returns the reply that the exchange's request asks for.
+pub fn Collector.reply_of(self, exchange: Size) -> Reply {
+  record = @record_of(exchange)
+  size = @exchanges[exchange - @forgotten].reply_size
+  Reply { hold: record.slot.hold, size, air_time: record.slot.reply.size() - record.margin }
+}
+
 // Tags repeat, but only long after an exchange is over.
 pub fn tag_of(exchange: Size) -> u16 { u16.wrap(exchange) }
 
@@ -215,6 +239,7 @@ pub fn Collector.next_wake(self, now: Micros) -> Micros? {
   if @under_way.is_empty() { return none }
 
   var wake = @under_way.first_key()
+  if now < @room_from { return min(wake, @room_from) }
   for send in @last_sends {
     wake = min(wake, if send > now { send } else { wake })
   }
@@ -261,17 +286,20 @@ pub fn Collector.hear(edit self, exchange: Size, time: Span, log_size: u32, lost
 
 // Gives up on each reply whose window has passed, so that its frames are planned again.
 pub fn Collector.expire(edit self, now: Micros) {
-  while not @under_way.is_empty() and @under_way.first_key() <= now {
-    exchange = @under_way.remove(0).value
-    place = @exchanges[exchange - @forgotten].pieces
-    @contacts[@exchanges[exchange - @forgotten].record.instrument].ask_again(
-      @pieces[place.start..place.end]
-    )
-    @close(exchange, is_fruitful: false, now: now)
-  }
+  while not @under_way.is_empty() and @under_way.first_key() <= now { @expire_first(now) }
+}
+
+fn Collector.expire_first(edit self, now: Micros) {
+  hint.no_inline()
+  exchange = @under_way.remove(0).value
+  place = @exchanges[exchange - @forgotten].pieces
+  instrument = @record_of(exchange).instrument
+  @contacts[instrument].ask_again(@pieces[place.start..place.end])
+  @close(exchange, is_fruitful: false, now: now)
 }
 
 fn Collector.close(edit self, exchange: Size, is_fruitful: Bool, now: Micros) {
+  @room_from = @last_sends[0]
   if @under_way.is_empty() {
     @quiet_from = timetable.quiet_after(@settings.conditions, now)
   }
@@ -284,11 +312,6 @@ fn Collector.close(edit self, exchange: Size, is_fruitful: Bool, now: Micros) {
   contact.is_given_up = contact.lone_misses >= @settings.tries
 }
 
-// With exchanges under way and no timetable, one of them has the water to itself.
-fn Collector.has_room(self, now: Micros) -> Bool {
-  @last_sends[0] <= now and @under_way.size() < max_under_way and @timetable is not none
-}
-
 fn Collector.book(edit self, member: Size, air: AirTimes, now: Micros) -> Slot {
   if @timetable is none { @timetable = @group_timetable() }
   edit plan = @timetable else panic("it was just made")
@@ -299,8 +322,8 @@ fn Collector.group_timetable(self) -> Timetable {
   fixes = @group.map(member => @contacts[member].fix else panic("members are measured first"))
   moorings = @group.map(member => @contacts[member].place)
   spacing = moorings.map(from => moorings.map(to => places.travel_time(from, to)))
-  shortest = @settings.air_times([])
-  Timetable(@settings.conditions, fixes, spacing, min(shortest.request, shortest.reply))
+  shortest = @air_times[min(wire.request_size([]), wire.reply_size([]))]
+  Timetable(@settings.conditions, fixes, spacing, shortest)
 }
 
 // Every instrument is called before any log is fetched, so that the sizes are known even if time
@@ -375,13 +398,6 @@ fn Collector.is_answered_by(self, exchange: Size, head: wire.ReplyHead, time: Sp
   head.tag == tag_of(exchange)
     and head.address == record.instrument
     and time.start >= record.slot.request.end + record.slot.hold
-}
-
-fn Settings.air_times(self, pieces: [Piece]) -> AirTimes {
-  AirTimes {
-    request: modem.air_time(wire.request_size(pieces), @bit_rate),
-    reply: modem.air_time(wire.reply_size(pieces), @bit_rate),
-  }
 }
 
 pub fn Contact.is_complete(self) -> Bool { @download is some(download) and download.is_complete() }

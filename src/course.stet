@@ -74,7 +74,7 @@ fn Mooring.new(place: Place, first_bearing: F64, mach: F64) -> Mooring {
 }
 
 // Returns when a mooring hears what the ship sends.
-pub fn Course.at_mooring(self, index: Size, sending: Span) -> Span {
+pub inline fn Course.at_mooring(self, index: Size, sending: Span) -> Span {
   mooring = @moorings[index]
   tangent = @tangent(mooring, sending.end)
   length = F64(sending.size())
@@ -88,7 +88,7 @@ pub fn Course.at_mooring(self, index: Size, sending: Span) -> Span {
 
 // Returns when the ship hears what a mooring sends. Any guess at the travel time gives the same
 // answer, but a close one gives it sooner.
-pub fn Course.at_ship(self, index: Size, sending: Span, guess: Micros) -> Span {
+pub inline fn Course.at_ship(self, index: Size, sending: Span, guess: Micros) -> Span {
   mooring = @moorings[index]
   Span {
     start: @reaches_ship(mooring, sending.start, guess),

@@ -45,13 +45,19 @@ type Sound {
 // Sounds are numbered from 0, in the order that they're handed over.
 type Delivery { end: Micros, sound: Size }
 
+type Noise {
+  rng: random.Rng,
+  packet_loss: F64,
+  bit_error_rate: F64,
+  ln_clean_chance: F64,  // The logarithm of the chance that a bit isn't flipped.
+}
+
 pub type Sea {
   water: Water,
   moorings: List<Place>,
-  rng: random.Rng,
+  noise: Noise,
   course: Course,
   last_trips: List<Micros>,  // That of the latest request to each instrument.
-  ln_clean_chance: F64,      // The logarithm of the chance that a bit isn't flipped.
   lookout: Lookout,
   sounds: List<Sound> = [],  // The latest, including all that may yet overlap an arrival.
   forgotten: Size = 0,
@@ -65,19 +71,18 @@ pub fn Sea.new(water: Water, take moorings: List<Place>) -> Sea {
   var rng = random.new(water.seed)
   course = Course(water.ship_speed, tau * rng.float(), moorings)
   last_trips = List.filled(moorings.size, 0)
-  Sea {
-    water,
-    lookout: Lookout(water, moorings),
-    moorings,
+  noise = Noise {
     rng,
-    course,
-    last_trips,
+    packet_loss: water.packet_loss,
+    bit_error_rate: water.bit_error_rate,
     ln_clean_chance: (1.0 - water.bit_error_rate).ln(),
   }
+
+  Sea { water, lookout: Lookout(water, moorings), moorings, noise, course, last_trips }
 }
 
 // A transmission can be handed over early, but not after an arrival that ends later than it starts.
-pub fn Sea.send_request(edit self, instrument: Size, sending: Span, packet: Packet) {
+pub simd fn Sea.send_request(edit self, instrument: Size, sending: Span, packet: Packet) {
   arrival = @course.at_mooring(instrument, sending)
   @last_trips[instrument] = arrival.end - sending.end
   if @add(Sound { instrument, is_reply: false, packet, sending, arrival }) {
@@ -85,7 +90,7 @@ pub fn Sea.send_request(edit self, instrument: Size, sending: Span, packet: Pack
   }
 }
 
-pub fn Sea.send_reply(edit self, instrument: Size, sending: Span, packet: Packet) {
+pub simd fn Sea.send_reply(edit self, instrument: Size, sending: Span, packet: Packet) {
   arrival = @course.at_ship(instrument, sending, @last_trips[instrument])
   if @add(Sound { instrument, is_reply: true, packet, sending, arrival }) {
     @lookout.note_reply(instrument, sending, arrival)
@@ -117,30 +122,35 @@ fn Sea.forget(edit self) {
   @forgotten += count
 }
 
-// Returns the next packet that a receiver has picked up by this time.
-// `flips` gets the positions of its flipped bits, in order.
-pub fn Sea.next_arrival(edit self, until: Micros, edit flips: List<Size>) -> Arrival? {
-  while @deliveries.peek() is some(next) and next.end <= until {
-    at = (@deliveries.pop(ends_sooner) else panic("there was one to peek at")).sound - @forgotten
-    sound = @sounds[at]
-    @now = sound.arrival.end
-    is_clear = if sound.is_reply {
-      @lookout.is_clear_at_ship(sound.arrival)
-    } else {
-      @lookout.is_clear_at_mooring(sound.instrument, sound.arrival)
-    }
+// Whether a packet has reached its receiver by this time.
+pub inline fn Sea.is_due(self, time: Micros) -> Bool {
+  @deliveries.peek() is some(next) and next.end <= time
+}
 
-    arrival = Arrival { to: sound.receiver(), time: sound.arrival, packet: sound.packet }
-    if not is_clear or @deliveries.size >= @tally.most_in_water { @count_in_water(is_clear) }
-    if not is_clear and @collides(at) {
-      @tally.collisions += 1
-    } else if not @rng.chance(@water.packet_loss) {
-      @draw_flips(8 * arrival.packet.size, edit flips)
-      return arrival
-    }
+// Returns the next packet to reach its receiver, or none if that's lost. `flips` gets the positions
+// of its flipped bits, in order.
+pub simd fn Sea.deliver(edit self, edit flips: List<Size>) -> Arrival? {
+  at = (@deliveries.pop(ends_sooner) else panic("a packet is due")).sound - @forgotten
+  sound = @sounds[at]
+  @now = sound.arrival.end
+  is_clear = if sound.is_reply {
+    @lookout.is_clear_at_ship(sound.arrival)
+  } else {
+    @lookout.is_clear_at_mooring(sound.instrument, sound.arrival)
   }
 
-  none
+  if not is_clear or @deliveries.size >= @tally.most_in_water {
+    @tally.most_in_water = max(@tally.most_in_water, @count_in_water(is_clear))
+  }
+
+  if not is_clear and @collides(at) {
+    @tally.collisions += 1
+    return none
+  }
+
+  if @noise.loses_packet() { return none }
+  @noise.draw_flips(8 * sound.packet.size, edit flips)
+  Arrival { to: sound.receiver(), time: sound.arrival, packet: sound.packet }
 }
 
 // Returns the lowest label of the packets that have yet to arrive.
@@ -155,15 +165,14 @@ fn Sound.receiver(self) -> Station {
 }
 
 // With no alarm, every sound in the water is the one that has just arrived, or has yet to.
-fn Sea.count_in_water(edit self, is_clear: Bool) {
-  in_water = if is_clear {
+fn Sea.count_in_water(self, is_clear: Bool) -> Int {
+  hint.no_inline()
+  if is_clear {
     1 + @deliveries.unordered()
       .sum(next => Int(@sounds[next.sound - @forgotten].sending.start < @now))
   } else {
     @sounds.count(sound => sound.sending.start < @now <= @lands(sound))
   }
-
-  @tally.most_in_water = max(@tally.most_in_water, in_water)
 }
 
 fn Sea.lands(self, sound: Sound) -> Micros {
@@ -201,23 +210,29 @@ fn Sea.is_within_reach(self, sending: Span, heard: Span) -> Bool {
   max(heard.start - sending.start, heard.end - sending.end) <= @water.reach
 }
 
+fn Noise.loses_packet(edit self) -> Bool { @rng.chance(@packet_loss) }
+
 // Draws the distance to each flipped bit, which is much quicker than a draw for every bit.
-fn Sea.draw_flips(edit self, bits: Int, edit flips: List<Size>) {
+inline fn Noise.draw_flips(edit self, bits: Int, edit flips: List<Size>) {
   flips.clear()
-  rate = @water.bit_error_rate
-  if rate == 0.0 { return }
+  if @bit_error_rate == 0.0 { return }
 
   var bit = 0
   loop {
     // The chance of a flip in n bits is at most n times the rate, so most draws need no logarithm.
     // The extra bit allows for rounding.
     draw = @rng.float()
-    if draw > F64(bits - bit + 1) * rate { return }
+    if draw > F64(bits - bit + 1) * @bit_error_rate { return }
 
-    clean_bits = ((1.0 - draw).ln() / @ln_clean_chance).floor()
-    bit += clean_bits.to_int() else panic("a rate is at least one in a million")
+    bit += @clean_bits(draw)
     if bit >= bits { return }
     flips.push(bit)
     bit += 1
   }
+}
+
+fn Noise.clean_bits(self, draw: F64) -> Int {
+  hint.no_inline()
+  ((1.0 - draw).ln() / @ln_clean_chance).floor().to_int()
+    else panic("a rate is at least one in a million")
 }

@@ -19,6 +19,14 @@ fn ms(start: Int, end: Int) -> Span { Span { start: start * millisecond, end: en
 
 fn packet(label: Size) -> Packet { Packet { label, size: 125 } }
 
+fn Sea.next_arrival(edit self, until: Micros, edit flips: List<Size>) -> Arrival? {
+  while @is_due(until) {
+    if @deliver(edit flips) is some(arrival) { return arrival }
+  }
+
+  none
+}
+
 fn Sea.all_arrivals(edit self) -> List<Arrival> {
   var arrivals = List<Arrival>(), flips = List<Size>()
   while @next_arrival(Int.max_value(), edit flips) is some(arrival) { arrivals.push(arrival) }

@@ -1,7 +1,8 @@
 // Runs a collection: the ship's collector and the instruments, with the simulated sea between them.
 // A packet is labelled with its exchange's number, and what it holds is looked up by that, so no
 // log's bytes are moved here (see wire.stet).
-import ./collector { Collector, Contact, Progress, Records, Settings }
+import hint
+import ./collector { Collector, Contact, Progress, Records, Reply, Settings }
 import ./modem
 import ./places { Place }
 import ./ranging { Micros }
@@ -92,73 +93,123 @@ pub fn Voyage.outcome(self) -> Outcome {
 
 // Sends what there is to send, and handles the next event. Returns false if the collection is over.
 fn Voyage.step(edit self) -> Bool {
-  while @ship.plan(@now) is some(order) {
-    packet = Packet { label: order.exchange, size: order.size }
-    @ocean.send_request(order.instrument, order.slot.request, packet)
-  }
+  while @ship.room_from <= @now and @send_request() {}
 
   wake = @ship.next_wake(@now) else return false
-  if @ocean.next_arrival(wake, edit @flips) is some(arrival) {
+  while @ocean.is_due(wake) {
+    arrival = @ocean.deliver(edit @flips) else continue
     @now = arrival.time.end
-    match arrival.to {
-      :ship => @hear(arrival)
-      :instrument(index) => @answer(index, arrival.packet.label)
+    :instrument(index) = arrival.to else {
+      @hear(arrival)
+      return true
     }
-  } else {
-    @now = wake
-    @ship.expire(wake)
+
+    @answer(index, arrival.packet.label)
+    if @ship.room_from <= @now { return true }
   }
+
+  @now = wake
+  @ship.expire(wake)
+  true
+}
+
+// Returns false if the ship has none to send.
+fn Voyage.send_request(edit self) -> Bool {
+  hint.no_inline()
+  order = @ship.plan(@now) else return false
+  @ocean.send_request(order.instrument, order.slot.request, Packet {
+    label: order.exchange,
+    size: order.size,
+  })
 
   true
 }
 
-// This is all that an instrument does. It ignores a request that's damaged, or that it can't fill.
+// This is all that an instrument does.
 fn Voyage.answer(edit self, instrument: Size, exchange: Size) {
-  var hold = @ship.record_of(exchange).slot.hold, size = wire.reply_size(@ship.pieces_of(exchange))
-  if not @flips.is_empty() {
-    request = @ship.request_of(exchange).as_heard(@flips) else return
-    if request.address != instrument { return }
-    if request.pieces.any(piece => piece.span().end > @log_sizes[instrument]) { return }
-
-    hold = Int(request.hold_ms) * ranging.millisecond
-    size = wire.reply_size(request.pieces)
-    @misheard[exchange] = request
+  reply = if @flips.is_empty() {
+    @ship.reply_of(exchange)
+  } else {
+    @reply_to_damaged(instrument, exchange) else return
   }
 
-  sending = Span { start: @now + hold, end: @now + hold + modem.air_time(size, @bit_rate) }
-  @ocean.send_reply(instrument, sending, Packet { label: exchange, size })
+  sending = Span { start: 0, end: reply.air_time }.later(@now + reply.hold)
+  @ocean.send_reply(instrument, sending, Packet { label: exchange, size: reply.size })
+}
+
+// An instrument ignores a request that fails its check, or that it can't fill.
+fn Voyage.reply_to_damaged(edit self, instrument: Size, exchange: Size) -> Reply? {
+  hint.no_inline()
+  request = try @ship.request_of(exchange).as_heard(@flips)
+  if request.address != instrument { return none }
+  if request.pieces.any(piece => piece.span().end > @log_sizes[instrument]) { return none }
+
+  @misheard[exchange] = request
+  size = wire.reply_size(request.pieces)
+  Reply {
+    hold: Int(request.hold_ms) * ranging.millisecond,
+    size,
+    air_time: modem.air_time(size, @bit_rate),
+  }
 }
 
 // Tells the ship what its modem would make of a reply.
 fn Voyage.hear(edit self, reply: Arrival) {
   answered = reply.packet.label
   sender = @ship.record_of(answered).instrument
-  misheard = if @misheard.is_empty() { none } else { @misheard.get(answered) }
-  tag = misheard?.tag else collector.tag_of(answered)
-  sent_head = ReplyHead { address: u8(sender), tag, log_size: @log_sizes[sender] }
-  head = sent_head.as_heard(@flips) else return
+  var head = ReplyHead {
+    address: u8(sender),
+    tag: collector.tag_of(answered),
+    log_size: @log_sizes[sender],
+  }
+
+  is_misheard = not @misheard.is_empty() and @misheard.has(answered)
+  if is_misheard and @misheard.get(answered) is some(request) { head.tag = request.tag }
+  head = head.as_heard(@flips) else return
   exchange = @ship.match_reply(head, reply.time) else return
 
   @lost_frames.clear()
-  var is_false =
-    @ship.contacts[head.address].download is none and head.log_size != @log_sizes[head.address]
-  if exchange != answered or misheard is not none {
-    sent = if misheard is some(request) { request.pieces[..] } else { @ship.pieces_of(answered) }
-
-    // A frame's check covers its sender's address, so none of another instrument's passes.
-    own = if head.address == sender { sent } else { sent[..0] }
-    wire.each_wrong_frame(@ship.pieces_of(exchange), own, @flips, (frame, damage) => {
-      if damage is :noticed { @lost_frames.push(frame) } else { is_false = true }
-    })
+  if is_misheard or exchange != answered {
+    @check_wrong_reply(exchange, answered, is_own: head.address == sender)
   } else if not @flips.is_empty() {
-    wire.each_damaged_frame(@ship.pieces_of(exchange), @flips, (frame, damage) => {
-      if damage is :noticed { @lost_frames.push(frame) } else { is_false = true }
-    })
+    @check_frames(exchange)
   }
 
-  if is_false {
-    @false_copy = min(Size(head.address), @false_copy else head.address)
+  if head.log_size != @log_sizes[head.address] and @ship.contacts[head.address].download is none {
+    @note_false_copy(exchange)
   }
 
   @ship.hear(exchange, reply.time, head.log_size, @lost_frames)
+}
+
+fn Voyage.check_frames(edit self, exchange: Size) {
+  hint.no_inline()
+  var is_false = false
+  wire.each_damaged_frame(@ship.pieces_of(exchange), @flips, (frame, damage) => {
+    if damage is :noticed { @lost_frames.push(frame) } else { is_false = true }
+  })
+
+  if is_false { @note_false_copy(exchange) }
+}
+
+// A frame's check covers its sender's address, so none of another instrument's passes.
+fn Voyage.check_wrong_reply(edit self, exchange: Size, answered: Size, is_own: Bool) {
+  hint.no_inline()
+  sent = if is_own {
+    @misheard.get(answered)?.pieces else copy @ship.pieces_of(answered)
+  } else {
+    List<wire.Piece>()
+  }
+
+  var is_false = false
+  wire.each_wrong_frame(@ship.pieces_of(exchange), sent, @flips, (frame, damage) => {
+    if damage is :noticed { @lost_frames.push(frame) } else { is_false = true }
+  })
+
+  if is_false { @note_false_copy(exchange) }
+}
+
+fn Voyage.note_false_copy(edit self, exchange: Size) {
+  instrument = @ship.record_of(exchange).instrument
+  @false_copy = min(instrument, @false_copy else instrument)
 }

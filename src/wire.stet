@@ -24,6 +24,7 @@
 // not on what the frame held. So the simulation works from the flips, which are bit positions in a
 // packet in rising order, and only spells out a request or a head that has some.
 import crc
+import hint
 import ./spans { Span }
 
 pub const frame_size = 64
@@ -112,7 +113,11 @@ pub fn Request.as_heard(self, flips: [Size]) -> Request? {
 
 // Returns what the ship makes of the head of a reply with these flips.
 pub inline fn ReplyHead.as_heard(self, flips: [Size]) -> ReplyHead? {
-  if flips.is_empty() or flips[0] >= head_bits { return self }
+  if flips.is_empty() or flips[0] >= head_bits { self } else { @damaged(flips) }
+}
+
+fn ReplyHead.damaged(self, flips: [Size]) -> ReplyHead? {
+  hint.no_inline()
   decode_reply_head(flipped(encode_reply_head(self), flips[..flips.count(bit => bit < head_bits)]))
 }
 
