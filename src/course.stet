@@ -26,11 +26,11 @@ type Mooring {
   swing: F64,
   phase: F64,
   rounding: F64,  // The most that an estimate loses to rounding, and to the series for a cosine.
-  bend: F64,      // Times the square of a time, the most that the range strays from its tangent.
+  twist: F64,     // Times the cube of a time, the most that the range strays from a curve.
 }
 
-// An estimate of a range at one moment, and of how fast it's changing.
-type Tangent { range: F64, slope: F64, error: F64 }
+// A parabola that follows a range for a while before and after one moment.
+type Curve { range: F64, slope: F64, bend: F64, twist: F64, error: F64 }
 
 pub type Course {
   speed: F64,      // In metres a second.
@@ -69,20 +69,19 @@ fn Mooring.new(place: Place, first_bearing: F64, mach: F64) -> Mooring {
     swing: 2.0 * radius * from_centre,
     phase: (first_bearing - east.atan2(north)) / step,
     rounding: 0.0005 * (1.0 + radius / nearest),
-    bend: 0.55 * mach * mach * (1.0 / radius + 1.0 / nearest),
+    twist: 0.2 * mach.powi(3)
+      * (1.0 / (radius * radius) + 3.0 / (radius * nearest) + 3.0 / (nearest * nearest)),
   }
 }
 
 // Returns when a mooring hears what the ship sends.
 pub inline fn Course.at_mooring(self, index: Size, sending: Span) -> Span {
   mooring = @moorings[index]
-  tangent = @tangent(mooring, sending.end)
-  length = F64(sending.size())
-  first_trip = settled(
-    tangent.range - tangent.slope * length,
-    tangent.error + mooring.bend * length * length,
-  ) else @trip_from_ship(mooring.place, sending.start)
-  last_trip = settled(tangent.range, tangent.error) else @trip_from_ship(mooring.place, sending.end)
+  curve = @curve(mooring, sending.end)
+  earlier = -F64(sending.size())
+  first_trip = settled(curve.range_after(earlier), curve.error_after(earlier))
+    else @trip_from_ship(mooring.place, sending.start)
+  last_trip = settled(curve.range, curve.error) else @trip_from_ship(mooring.place, sending.end)
   Span { start: sending.start + first_trip, end: sending.end + last_trip }
 }
 
@@ -90,40 +89,58 @@ pub inline fn Course.at_mooring(self, index: Size, sending: Span) -> Span {
 // answer, but a close one gives it sooner.
 pub inline fn Course.at_ship(self, index: Size, sending: Span, guess: Micros) -> Span {
   mooring = @moorings[index]
-  Span {
-    start: @reaches_ship(mooring, sending.start, guess),
-    end: @reaches_ship(mooring, sending.end, guess),
-  }
+  curve = @curve(mooring, sending.end + guess)
+  last_trip = @meeting(curve, -F64(guess)) else @trip_to_ship(mooring.place, sending.end)
+  first_trip =
+    @meeting(curve, -F64(guess + sending.size())) else @trip_to_ship(mooring.place, sending.start)
+  Span { start: sending.start + first_trip, end: sending.end + last_trip }
 }
 
-// The ship moves while the sound travels, so this follows the tangent to where the two meet.
-inline fn Course.reaches_ship(self, mooring: Mooring, sent: Micros, guess: Micros) -> Micros {
-  tangent = @tangent(mooring, sent + guess)
-  gap = tangent.range - F64(guess)
-  trip = tangent.range + gap * tangent.slope * (1.0 + tangent.slope)
+// The ship moves while a sound travels, so this follows the curve to where the two meet. `sent`
+// counts from the curve's moment.
+inline fn Course.meeting(self, curve: Curve, sent: F64) -> Micros? {
+  roughly = sent + curve.range
+  trip = curve.slope.mul_add(curve.slope * roughly, curve.range_after(roughly))
 
-  // The last term is for the rest of that series, and for the rounded guesses of `trip_to_ship`.
-  error = tangent.error + mooring.bend * gap * gap + @mach * (2.0 * @mach * @mach * gap.abs() + 1.5)
-  sent + (settled(trip, error) else @trip_to_ship(mooring.place, sent))
+  // The last terms are for the later corrections, and for the rounded guesses of `trip_to_ship`.
+  rest = roughly.abs() * (2.0 * @mach * @mach + 4.0 * (curve.bend * roughly).abs())
+  settled(trip, curve.error_after(roughly) + @mach * (rest + 1.5))
 }
 
-inline fn Course.tangent(self, mooring: Mooring, time: Micros) -> Tangent {
-  turned = @turn_rate * F64(time)
-  steps = mooring.phase + turned * (1.0 / step)
+inline fn Course.curve(self, mooring: Mooring, time: Micros) -> Curve {
+  steps = (@turn_rate * (1.0 / step)).mul_add(F64(time), mooring.phase)
   whole_steps = steps.round_half_even()
   at = (whole_steps.to_int() else panic("a bearing is finite")) & (step_count - 1)
-  rest = (steps - whole_steps) * step
+  rest = steps - whole_steps
   square = rest * rest
-  rest_sine = rest - rest * (1.0 / 6.0) * square
-  rest_cosine = 1.0 - square * (0.5 - square * (1.0 / 24.0))
-  sine = sines[at] * rest_cosine + sines[at + step_count / 4] * rest_sine
-  cosine = sines[at + step_count / 4] * rest_cosine - sines[at] * rest_sine
-  range = (mooring.mean_square - mooring.swing * cosine).sqrt()
-  Tangent {
+  rest_sine = rest * square.mul_add(-step * step * step / 6.0, step)
+  rest_cosine =
+    square.mul_add(square.mul_add(step * step * step * step / 24.0, -step * step / 2.0), 1.0)
+  (whole_sine, whole_cosine) =
+    (mooring.swing * sines[at], mooring.swing * sines[at + step_count / 4])
+  sine = whole_sine.mul_add(rest_cosine, whole_cosine * rest_sine)
+  cosine = whole_cosine.mul_add(rest_cosine, -whole_sine * rest_sine)
+
+  range_squared = mooring.mean_square - cosine
+  range = range_squared.sqrt()
+  half_inverse = range * (0.5 / range_squared)  // The division needn't wait for the root.
+  slope = @turn_rate * sine * half_inverse
+  Curve {
     range,
-    slope: 0.5 * mooring.swing * @turn_rate * sine / range,
-    error: mooring.rounding + turned * (radius * 2e-15),  // A large angle has lost some digits.
+    slope,
+    bend: slope.mul_add(-slope, 0.5 * @turn_rate * @turn_rate * cosine) * half_inverse,
+    twist: mooring.twist,
+    // A large angle has lost digits.
+    error: steps.abs().mul_add(step * radius * 2e-15, mooring.rounding),
   }
+}
+
+inline fn Curve.range_after(self, time: F64) -> F64 {
+  time.mul_add(time.mul_add(@bend, @slope), @range)
+}
+
+inline fn Curve.error_after(self, time: F64) -> F64 {
+  (time * time).mul_add(@twist * time.abs(), @error)
 }
 
 // Returns what every number within `error` of the estimate rounds to, if they agree.
