@@ -6,6 +6,9 @@ import ./sorted_queue { SortedQueue }
 import ./spans { Span }
 import ./timetable { max_members }
 
+// Sounds that have died away are only dropped once this many have passed.
+const most_passed = 32
+
 // When one packet may be heard at each member.
 pub data Footprint {
   starts: [Micros; max_members] = [0; max_members],
@@ -46,7 +49,7 @@ pub inline fn Overheard.advance_to(edit self, now: Micros, passed_by: Micros) {
     @passed += 1
   }
 
-  if @passed > max_members { @drop_past(now) }
+  if @passed > most_passed { @drop_past(now) }
 }
 
 fn Overheard.drop_past(edit self, now: Micros) {

@@ -87,7 +87,12 @@ simd fn Timetable.book_request(edit self, member: Size, air_time: Micros, now: M
   @requests.advance_to(now, passed_by: now - echo - air_time)
   @replies.advance_to(now, passed_by: now - echo - air_time)
 
+  // The latest requests are nearly always in the way, so the search begins behind them.
   var request = Span { start: now, end: now + air_time }, footprint = Footprint {}
+  soonest = heard_at_instrument(request, @fixes[member], drift)
+  first_wait = @requests.wait_needed(member, soonest)
+  request =
+    arriving_from(soonest.start + first_wait, request.later(first_wait), @fixes[member], drift)
   loop {
     request = request.later(@ship_listening.wait_for_room(request))
     arrival = heard_at_instrument(request, @fixes[member], drift)
@@ -170,7 +175,8 @@ inline fn Timetable.wait_for_listeners(self, noise: Footprint) -> Micros {
   wait
 }
 
-// Delays a request until its window, whose margin grows meanwhile, opens no sooner than `time`.
+// Delays a request until its window, whose margin grows meanwhile, opens at `time` or just
+// short of it.
 inline fn arriving_from(time: Micros, request: Span, fix: Fix, drift: Drift) -> Span {
   var delayed = request
   for _ in 0..2 {
