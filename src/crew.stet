@@ -1,11 +1,11 @@
 // Runs a collection on one thread, and all that can go on beside it on others: the baseline, the
-// timetable's file, and reading and copying the logs.
+// watch for collisions, the timetable's file, and reading and copying the logs.
 import cores
 import queue { Queue }
 import ./collector { Contact, Progress, Records, Settings }
 import ./originals { Original }
 import ./results
-import ./sea { Water }
+import ./sea { Recording, Sea, Tally, Watch, Water }
 import ./voyage { Instrument, Outcome, Voyage }
 import ./wire
 
@@ -16,46 +16,57 @@ pub data Job {
   water: Water,
 }
 
-type Role = collection | baseline | timetable | logs
+type Role = collection | follower | timetable | logs
 
 // With two threads for the logs, one copies while the other waits for the disk.
-const saving_roles: List<Role> = [:collection, :baseline, :timetable, :logs, :logs]
-const unsaved_roles: List<Role> = [:collection, :baseline, :logs, :logs]
+const saving_roles: List<Role> = [:collection, :follower, :timetable, :logs, :logs]
+const unsaved_roles: List<Role> = [:collection, :follower, :logs, :logs]
+
+// The watch was kept later, and found a collision. The job has to be run again with it at once.
+pub data Collided {}
+
+// How many bytes the collection has after a leg, and that leg's sounds.
+data Milestone { size: Int, recording: Recording }
 
 // An instrument from which nothing more will come.
 data Finished { index: Size, contact: Contact }
 
-type Findings { outcome: Outcome? = none, baseline: Progress = Progress {} }
+type Findings { outcome: Outcome? = none, baseline: Progress = Progress {}, tally: Tally? = none }
 
 fn Findings.set_outcome(edit self, take outcome: Outcome) { @outcome = outcome }
 
 fn Findings.set_baseline(edit self, progress: Progress) { @baseline = progress }
 
+fn Findings.set_tally(edit self, tally: Tally) { @tally = tally }
+
 fn Findings.both(self) -> (Outcome, Progress) {
-  (@outcome else panic("the collection has ended"), @baseline)
+  outcome = @outcome else panic("the collection has ended")
+  (Outcome { ..outcome, tally: @tally else outcome.tally }, @baseline)
 }
 
-locked port Found = Findings { set_outcome, set_baseline, both }
-locked port Goals = Queue<Int> { handle }
+locked port Found = Findings { set_outcome, set_baseline, set_tally, both }
+locked port Milestones = Queue<Milestone> { handle }
 locked port Legs = Queue<Records> { handle }
 locked port Logs = Queue<Finished> { handle }
 
-fn goals(take request: queue.Request<Int>) -> queue.Response<Int> { Goals.handle(request) }
+fn milestones(take request: queue.Request<Milestone>) -> queue.Response<Milestone> {
+  Milestones.handle(request)
+}
 
 fn legs(take request: queue.Request<Records>) -> queue.Response<Records> { Legs.handle(request) }
 
 fn logs(take request: queue.Request<Finished>) -> queue.Response<Finished> { Logs.handle(request) }
 
 // Returns the collection's outcome, and how long one at a time took to collect as many bytes.
-pub fn Job.run(self, drafts: Path?) -> (Outcome, Progress) {
+pub fn Job.run(self, watch: Watch, drafts: Path?) -> (Outcome, Progress) {
   roles = if drafts is none { unsaved_roles[..] } else { saving_roles[..] }
   with Found = Findings {},
-      Goals = Queue<Int>.new(1024),
+      Milestones = Queue<Milestone>.new(16),
       Legs = Queue<Records>.new(16),
       Logs = Queue<Finished>.new(wire.max_instruments) {
     cores.each(roles.size, core => match roles[core] {
-      :collection => @collect(is_saving: drafts is not none)
-      :baseline => @follow_with_baseline()
+      :collection => @collect(watch, is_saving: drafts is not none)
+      :follower => @follow(watch)
       :timetable => if drafts is some(folder) {
         results.draft_timetable(folder, @instruments, next_leg)
       }
@@ -67,12 +78,13 @@ pub fn Job.run(self, drafts: Path?) -> (Outcome, Progress) {
 }
 
 // A queue only refuses an item if another thread has failed, and then there's no use in going on.
-fn Job.collect(self, is_saving: Bool) {
-  var trip = Voyage(@instruments, @settings, @water), has_more = true
+fn Job.collect(self, watch: Watch, is_saving: Bool) {
+  var trip = Voyage(@instruments, @settings, @water, watch), has_more = true
   var unfinished = List.filled_by(@instruments.size, index => Size(index))
   while has_more {
     has_more = trip.sail_leg()
-    if not queue.put(goals, trip.ship.progress.size) { return }
+    milestone = Milestone { size: trip.ship.progress.size, recording: trip.take_recording() }
+    if not queue.put(milestones, milestone) { return }
     if is_saving and not queue.put(legs, trip.leg_records()) { return }
 
     // A log that won't be saved is only checked, which needn't wait.
@@ -83,7 +95,7 @@ fn Job.collect(self, is_saving: Bool) {
     })
   }
 
-  queue.close(goals)
+  queue.close(milestones)
   queue.close(legs)
   queue.close(logs)
   Found.set_outcome(trip.outcome())
@@ -91,9 +103,16 @@ fn Job.collect(self, is_saving: Bool) {
 
 // The baseline never gets ahead of the collection, so it stops at the same number of bytes. It ends
 // with fewer only if it gives an instrument up.
-fn Job.follow_with_baseline(self) {
+fn Job.follow(self, watch: Watch) {
   var trip = Voyage.baseline(@instruments, @settings, @water)
-  while queue.pop(goals) is :ok(goal) { trip.sail_until(goal) }
+  var watcher = Sea(@water, @instruments.map(instrument => instrument.place))
+  while queue.pop(milestones) is :ok(milestone) {
+    watcher.check(milestone.recording)
+    if watcher.tally.collisions > 0 { fail Collided {} }
+    trip.sail_until(milestone.size)
+  }
+
+  if watch is :later { Found.set_tally(watcher.tally) }
   Found.set_baseline(trip.ship.progress)
 }
 

@@ -11,6 +11,7 @@ import ./options { Options }
 import ./originals { Original }
 import ./report
 import ./results
+import ./sea { Watch }
 import ./site
 import ./voyage { Instrument, Outcome }
 
@@ -30,8 +31,8 @@ fn read_job(options: Options) -> Job {
   Job { instruments, logs, settings: options.settings(), water: options.water() }
 }
 
-fn collect(job: Job, drafts: Path?) -> (Outcome, Progress) {
-  (outcome, baseline) = job.run(drafts)
+fn collect(job: Job, watch: Watch, drafts: Path?) -> (Outcome, Progress) {
+  (outcome, baseline) = job.run(watch, drafts)
   if outcome.false_copy is some(index) {
     fail Failure.not_written("damage to {job.instruments[index].name}'s log got past its checksums")
   }
@@ -39,9 +40,13 @@ fn collect(job: Job, drafts: Path?) -> (Outcome, Progress) {
   (outcome, baseline)
 }
 
-fn collect_and_save(job: Job, out: Path?) -> (Outcome, Progress) {
-  folder = out else return collect(job, none)
-  results.save(folder, drafts => collect(job, drafts))
+fn attempt(job: Job, watch: Watch, out: Path?) -> (Outcome, Progress) {
+  folder = out else return collect(job, watch, none)
+  results.save(folder, drafts => collect(job, watch, drafts))
+}
+
+fn collect_and_save(job: Job, watch: Watch, out: Path?) -> (Outcome, Progress) {
+  attempt(job, watch, out) catch crew.Collided(_) { collect_and_save(job, :at_once, out) }
 }
 
 // Returns whether every log was collected.
@@ -53,7 +58,7 @@ fn run(options: Options) -> Bool {
     })
   }
 
-  (outcome, baseline) = collect_and_save(job, options.out?.path()) catch e {
+  (outcome, baseline) = collect_and_save(job, options.watch(), options.out?.path()) catch e {
     fail match e {
       Failure(failure) => failure
       results.NotEmpty(_) => Failure.bad_input("--out has to be a new or empty folder")

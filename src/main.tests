@@ -10,11 +10,15 @@ const far_log: Text = "far!\n".repeat(1000)
 const calm = "--drift 0 --loss 0 --bit-errors 0"
 
 // The two instruments are 1 and 3 seconds from the ship.
+fn write_site() {
+  write_file("site/instruments.csv", "name,east,north,depth\nnear,1200,0,900\nfar,0,-3600,2700\n")
+  write_file("site/near.log", near_log)
+  write_file("site/far.log", far_log)
+}
+
 fn with_site(scene: fn()) {
   scenarios.run(main, autostart: false, files: [], () => {
-    write_file("site/instruments.csv", "name,east,north,depth\nnear,1200,0,900\nfar,0,-3600,2700\n")
-    write_file("site/near.log", near_log)
-    write_file("site/far.log", far_log)
+    write_site()
     scene()
   })
 }
@@ -197,5 +201,24 @@ test "a collection of many legs is saved whole, while the baseline keeps pace" w
     expect result.stdout.ends_with("  time saved        6:42:17 (94%)\n")
     expect read_file("got/near.log") == near_log and read_file("got/far.log") == long_log
     expect read_file("got/timetable.csv")?.count("\n") == 3982
+  })
+}
+
+// No known site has a collision within its stated drift, so this stands in for one.
+fn main_with_both_watches() -> u8 {
+  options = cli.read<Options>("timetable") catch _ { return 2 }
+  job = read_job(options) catch _ { return 2 }
+  (first, first_baseline) = collect_and_save(job, :at_once, "at_once") catch _ { return 3 }
+  (second, second_baseline) = collect_and_save(job, :later, "later") catch _ { return 3 }
+  is_same = first.tally == second.tally and first_baseline == second_baseline
+  if is_same and first.tally.collisions > 0 { 0 } else { 1 }
+}
+
+test "a collision that's found late starts the collection again" with scenarios {
+  scenarios.run(main_with_both_watches, autostart: false, files: [], () => {
+    write_site()
+    expect run_command("site --frames 1 --drift 0 --actual-drift 15") == CommandResult {}
+    expect read_file("later/timetable.csv") == read_file("at_once/timetable.csv")
+    expect read_file("later/far.log") == far_log
   })
 }

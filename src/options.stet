@@ -58,6 +58,11 @@ pub fn Options.water(self) -> Water {
   }
 }
 
+// Within the stated drift there should be no collisions, so the collection needn't wait to hear.
+pub fn Options.watch(self) -> sea.Watch {
+  if (@actual_drift else @drift) <= @drift { :later } else { :at_once }
+}
+
 // This rounds up, so that no margin is too narrow.
 fn drift_at(speed: Speed) -> ranging.Drift {
   (speed * F64(ranging.second) / F64(ranging.sound_speed)).ceil().to_int()

@@ -1,5 +1,8 @@
 // The simulated water. It works out every arrival from where things really are, and shares no
 // margin or calendar with the planner, so a mistake in a plan shows up here as a collision.
+//
+// A sea can also leave the watch for collisions to a second one, which hears the same sounds later
+// on another thread. The first one's arrivals are then right unless the second finds a collision.
 import hint
 import math { tau }
 import random
@@ -39,8 +42,14 @@ type Sound {
   is_reply: Bool,
   packet: Packet,
   sending: Span,
-  arrival: Span,  // At its receiver, if that's within reach.
+  arrival: Span,        // At its receiver, if that's within reach.
+  handed_over: Micros,  // When the latest arrival before that ended.
 }
+
+pub type Watch = at_once | later
+
+// Sounds that are still to be checked, and how far their sea has got.
+pub type Recording { sounds: List<Sound>, until: Micros }
 
 // Sounds are numbered from 0, in the order that they're handed over.
 type Delivery { end: Micros, sound: Size }
@@ -58,7 +67,8 @@ pub type Sea {
   noise: Noise,
   course: Course,
   last_trips: List<Micros>,  // That of the latest request to each instrument.
-  lookout: Lookout,
+  lookout: Lookout?,         // This is none if the watch is kept later.
+  unchecked: List<Sound> = [],
   sounds: List<Sound> = [],  // The latest, including all that may yet overlap an arrival.
   forgotten: Size = 0,
   deliveries: Heap<Delivery> = Heap(),
@@ -67,7 +77,7 @@ pub type Sea {
   pub readonly tally: Tally = Tally {},
 }
 
-pub fn Sea.new(water: Water, take moorings: List<Place>) -> Sea {
+pub fn Sea.new(water: Water, take moorings: List<Place>, watch: Watch = :at_once) -> Sea {
   var rng = random.new(water.seed)
   course = Course(water.ship_speed, tau * rng.float(), moorings)
   last_trips = List.filled(moorings.size, 0)
@@ -78,39 +88,58 @@ pub fn Sea.new(water: Water, take moorings: List<Place>) -> Sea {
     ln_clean_chance: (1.0 - water.bit_error_rate).ln(),
   }
 
-  Sea { water, lookout: Lookout(water, moorings), moorings, noise, course, last_trips }
+  lookout = if watch is :at_once { Lookout(water, moorings) } else { none }
+  Sea { water, lookout, moorings, noise, course, last_trips }
 }
 
 // A transmission can be handed over early, but not after an arrival that ends later than it starts.
 pub simd fn Sea.send_request(edit self, instrument: Size, sending: Span, packet: Packet) {
   arrival = @course.at_mooring(instrument, sending)
   @last_trips[instrument] = arrival.end - sending.end
-  if @add(Sound { instrument, is_reply: false, packet, sending, arrival }) {
-    @lookout.note_request(sending, arrival)
-  }
+  @add(Sound { instrument, is_reply: false, packet, sending, arrival, handed_over: @now })
 }
 
 pub simd fn Sea.send_reply(edit self, instrument: Size, sending: Span, packet: Packet) {
   arrival = @course.at_ship(instrument, sending, @last_trips[instrument])
-  if @add(Sound { instrument, is_reply: true, packet, sending, arrival }) {
-    @lookout.note_reply(instrument, sending, arrival)
-  }
+  @add(Sound { instrument, is_reply: true, packet, sending, arrival, handed_over: @now })
 }
 
-// Returns whether the sound will reach its receiver. If not, others may still hear it.
-inline fn Sea.add(edit self, sound: Sound) -> Bool {
+inline fn Sea.add(edit self, sound: Sound) {
   number = @tally.packets
   if number % forget_every == 0 { @forget() }
   @tally.packets += 1
   @sounds.push(sound)
-  if not @is_within_reach(sound.sending, sound.arrival) {
-    @lookout.raise_alarm(sound.sending.end)
-    return false
+  will_arrive = @is_within_reach(sound.sending, sound.arrival)
+  if will_arrive {
+    @longest_arrival = max(@longest_arrival, sound.arrival.size())
+    @deliveries.push(Delivery { end: sound.arrival.end, sound: number }, ends_sooner)
   }
 
-  @longest_arrival = max(@longest_arrival, sound.arrival.size())
-  @deliveries.push(Delivery { end: sound.arrival.end, sound: number }, ends_sooner)
-  true
+  edit watcher = @lookout else return @unchecked.push(sound)
+  if not will_arrive {
+    watcher.raise_alarm(sound.sending.end)  // Others may still hear it.
+  } else if sound.is_reply {
+    watcher.note_reply(sound.instrument, sound.sending, sound.arrival)
+  } else {
+    watcher.note_request(sound.sending, sound.arrival)
+  }
+}
+
+// Returns the sounds since the last call. There are none if the watch is kept at once.
+pub fn Sea.take_recording(edit self) -> Recording {
+  sounds = @unchecked.take()
+  @unchecked.reserve_exact(sounds.size + sounds.size / 8)
+  Recording { sounds, until: @now }
+}
+
+// Keeps the watch for another sea. What it finds is in this one's tally.
+pub simd fn Sea.check(edit self, recording: Recording) {
+  for sound in recording.sounds {
+    while @is_due(sound.handed_over) { _ = @is_drowned(@land()) }
+    @add(sound)
+  }
+
+  while @is_due(recording.until) { _ = @is_drowned(@land()) }
 }
 
 // Drops the first sounds, if they died away before any arrival that's still to end.
@@ -130,27 +159,39 @@ pub inline fn Sea.is_due(self, time: Micros) -> Bool {
 // Returns the next packet to reach its receiver, or none if that's lost. `flips` gets the positions
 // of its flipped bits, in order.
 pub simd fn Sea.deliver(edit self, edit flips: List<Size>) -> Arrival? {
-  at = (@deliveries.pop(ends_sooner) else panic("a packet is due")).sound - @forgotten
+  at = @land()
+  if (@lookout is not none and @is_drowned(at)) or @noise.loses_packet() { return none }
+
   sound = @sounds[at]
-  @now = sound.arrival.end
+  @noise.draw_flips(8 * sound.packet.size, edit flips)
+  Arrival { to: sound.receiver(), time: sound.arrival, packet: sound.packet }
+}
+
+// Moves on to the end of the next arrival, and returns its place among the sounds.
+inline fn Sea.land(edit self) -> Size {
+  delivery = @deliveries.pop(ends_sooner) else panic("a packet is due")
+  @now = delivery.end
+  delivery.sound - @forgotten
+}
+
+// Whether the sound that has just landed was lost under another. This also updates the tally.
+simd fn Sea.is_drowned(edit self, at: Size) -> Bool {
+  hint.no_inline()
+  edit watcher = @lookout else panic("this sea keeps the watch")
+  sound = @sounds[at]
   is_clear = if sound.is_reply {
-    @lookout.is_clear_at_ship(sound.arrival)
+    watcher.is_clear_at_ship(sound.arrival)
   } else {
-    @lookout.is_clear_at_mooring(sound.instrument, sound.arrival)
+    watcher.is_clear_at_mooring(sound.instrument, sound.arrival)
   }
 
   if not is_clear or @deliveries.size >= @tally.most_in_water {
     @tally.most_in_water = max(@tally.most_in_water, @count_in_water(is_clear))
   }
 
-  if not is_clear and @collides(at) {
-    @tally.collisions += 1
-    return none
-  }
-
-  if @noise.loses_packet() { return none }
-  @noise.draw_flips(8 * sound.packet.size, edit flips)
-  Arrival { to: sound.receiver(), time: sound.arrival, packet: sound.packet }
+  has_collided = not is_clear and @collides(at)
+  @tally.collisions += Int(has_collided)
+  has_collided
 }
 
 // Returns the lowest label of the packets that have yet to arrive.

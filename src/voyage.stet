@@ -11,7 +11,7 @@ import ./spans { Span }
 import ./wire { ReplyHead, Request }
 
 // A voyage goes in legs of about this many exchanges, and remembers little more than the latest.
-const leg_size = 1024
+const leg_size = 512
 
 pub data Instrument { name: Text, place: Place, log_size: u32 }
 
@@ -39,11 +39,16 @@ pub type Voyage {
   lost_frames: List<Span> = [],  // Those of the latest reply.
 }
 
-pub fn Voyage.new(instruments: [Instrument], settings: Settings, water: Water) -> Voyage {
+pub fn Voyage.new(
+  instruments: [Instrument],
+  settings: Settings,
+  water: Water,
+  watch: sea.Watch = :at_once,
+) -> Voyage {
   moorings = instruments.map(instrument => instrument.place)
   Voyage {
     ship: Collector(settings, moorings),
-    ocean: Sea(water, moorings),
+    ocean: Sea(water, moorings, watch),
     log_sizes: instruments.map(instrument => instrument.log_size),
     bit_rate: settings.bit_rate,
   }
@@ -74,6 +79,8 @@ pub fn Voyage.sail_leg(edit self, goal: Int = Int.max_value(), size: Size = leg_
 
 // Returns the records that the latest leg has finished with.
 pub fn Voyage.leg_records(self) -> Records { @ship.records_before(@first_unfinished(), @now) }
+
+pub fn Voyage.take_recording(edit self) -> sea.Recording { @ocean.take_recording() }
 
 // A late packet can still be in the water when the ship has given up on it.
 fn Voyage.first_unfinished(self) -> Size {

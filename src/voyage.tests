@@ -124,6 +124,20 @@ fn expect_same_as_plain(instruments: [Instrument], settings: Settings, water: Wa
 
   expect baseline(instruments, settings, water, plain.progress.size)
     == plain_voyage.baseline(originals, settings, water, plain.progress.size)
+
+  // A watch that's kept later finds a collision just when there's one, and otherwise changes
+  // nothing.
+  var unwatched = Voyage(instruments, settings, water, :later), has_more = true
+  var watcher = Sea(water, instruments.map(instrument => instrument.place))
+  while has_more and watcher.tally.collisions == 0 {
+    has_more = unwatched.sail_leg(size: 20)
+    watcher.check(unwatched.take_recording())
+  }
+
+  expect (watcher.tally.collisions == 0) == (plain.tally.collisions == 0)
+  if plain.tally.collisions == 0 {
+    expect unwatched.outcome().progress == plain.progress and watcher.tally == plain.tally
+  }
 }
 
 test "one exchange measures an instrument, and the next fetches its log" {
