@@ -186,15 +186,23 @@ pub fn Collector.first_under_way(self) -> Size {
   @under_way.entries().min_by(entry => entry.value)?.value else @exchange_count()
 }
 
-// Returns the records that `forget_before` would drop.
-pub fn Collector.records_before(self, exchange: Size, now: Micros) -> Records {
+// Returns the records that `forget_before` would drop, in the memory of `items`.
+pub fn Collector.records_before(
+  self,
+  exchange: Size,
+  now: Micros,
+  take items: List<Record>,
+) -> Records {
   count = exchange - @forgotten
   var complete_until = now
   for later in @exchanges[count..] {
     complete_until = min(complete_until, later.record.slot.request.start)
   }
 
-  Records { items: @exchanges[..count].map(earlier => earlier.record), complete_until }
+  items.clear()
+  items.reserve_exact(count.round_up(64))
+  for earlier in @exchanges[..count] { items.push(earlier.record) }
+  Records { items, complete_until }
 }
 
 pub fn Collector.forget_before(edit self, exchange: Size) {

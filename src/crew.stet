@@ -2,7 +2,7 @@
 // watch for collisions, the timetable's file, and reading and copying the logs.
 import cores
 import queue { Queue }
-import ./collector { Contact, Progress, Records, Settings }
+import ./collector { Contact, Progress, Record, Records, Settings }
 import ./originals { Original }
 import ./results
 import ./sea { Recording, Sea, Tally, Watch, Water }
@@ -15,6 +15,9 @@ pub data Job {
   settings: Settings,
   water: Water,
 }
+
+// How far the collection may get ahead of the other threads.
+const legs_ahead = 8
 
 type Role = collection | follower | timetable | logs
 
@@ -44,6 +47,19 @@ fn Findings.both(self) -> (Outcome, Progress) {
   (Outcome { ..outcome, tally: @tally else outcome.tally }, @baseline)
 }
 
+// Lists go back to the collection once they've been read, since memory that another thread frees is
+// slow to be used again.
+type SpareLists { recordings: List<Recording> = [], records: List<List<Record>> = [] }
+
+fn SpareLists.take_recording(edit self) -> Recording { @recordings.pop() else Recording() }
+
+fn SpareLists.put_recording(edit self, take spare: Recording) { @recordings.push(spare) }
+
+fn SpareLists.take_records(edit self) -> List<Record> { @records.pop() else [] }
+
+fn SpareLists.put_records(edit self, take spare: List<Record>) { @records.push(spare) }
+
+locked port Spares = SpareLists { take_recording, put_recording, take_records, put_records }
 locked port Found = Findings { set_outcome, set_baseline, set_tally, both }
 locked port Milestones = Queue<Milestone> { handle }
 locked port Legs = Queue<Records> { handle }
@@ -61,8 +77,9 @@ fn logs(take request: queue.Request<Finished>) -> queue.Response<Finished> { Log
 pub fn Job.run(self, watch: Watch, drafts: Path?) -> (Outcome, Progress) {
   roles = if drafts is none { unsaved_roles[..] } else { saving_roles[..] }
   with Found = Findings {},
-      Milestones = Queue<Milestone>.new(16),
-      Legs = Queue<Records>.new(16),
+      Spares = SpareLists {},
+      Milestones = Queue<Milestone>.new(legs_ahead),
+      Legs = Queue<Records>.new(legs_ahead),
       Logs = Queue<Finished>.new(wire.max_instruments) {
     cores.each(roles.size, core => match roles[core] {
       :collection => @collect(watch, is_saving: drafts is not none)
@@ -83,9 +100,13 @@ fn Job.collect(self, watch: Watch, is_saving: Bool) {
   var unfinished = List.filled_by(@instruments.size, index => Size(index))
   while has_more {
     has_more = trip.sail_leg()
-    milestone = Milestone { size: trip.ship.progress.size, recording: trip.take_recording() }
+    milestone = Milestone {
+      size: trip.ship.progress.size,
+      recording: trip.take_recording(Spares.take_recording()),
+    }
+
     if not queue.put(milestones, milestone) { return }
-    if is_saving and not queue.put(legs, trip.leg_records()) { return }
+    if is_saving and not queue.put(legs, trip.leg_records(Spares.take_records())) { return }
 
     // A log that won't be saved is only checked, which needn't wait.
     unfinished.retain(index => {
@@ -110,14 +131,17 @@ fn Job.follow(self, watch: Watch) {
     watcher.check(milestone.recording)
     if watcher.tally.collisions > 0 { fail Collided {} }
     trip.sail_until(milestone.size)
+    Spares.put_recording(milestone.recording)
   }
 
   if watch is :later { Found.set_tally(watcher.tally) }
   Found.set_baseline(trip.ship.progress)
 }
 
-fn next_leg() -> Records? {
-  if queue.pop(legs) is :ok(records) { records } else { none }
+fn next_leg(edit records: Records) -> Bool {
+  :ok(next) = queue.pop(legs) else return false
+  Spares.put_records(replace(edit records, next).items)
+  true
 }
 
 fn Job.read_logs(self, drafts: Path?) {

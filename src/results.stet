@@ -76,7 +76,7 @@ pub fn draft_log(drafts: Path, name: Str, original: Original, contact: Contact) 
   draft("{drafts}/{name}.{extension}", add => original.read(download.unasked().items, add))
 }
 
-pub fn draft_timetable(drafts: Path, instruments: [Instrument], next: fn() -> Records?) {
+pub fn draft_timetable(drafts: Path, instruments: [Instrument], next: fn(edit Records) -> Bool) {
   draft("{drafts}/{timetable_name}", add => timetable_csv.write(instruments, next, add))
 }
 

@@ -51,6 +51,8 @@ pub type Watch = at_once | later
 // Sounds that are still to be checked, and how far their sea has got.
 pub type Recording { sounds: List<Sound>, until: Micros }
 
+pub fn Recording.new() -> Recording { Recording { sounds: [], until: 0 } }
+
 // Sounds are numbered from 0, in the order that they're handed over.
 type Delivery { end: Micros, sound: Size }
 
@@ -125,10 +127,11 @@ inline fn Sea.add(edit self, sound: Sound) {
   }
 }
 
-// Returns the sounds since the last call. There are none if the watch is kept at once.
-pub fn Sea.take_recording(edit self) -> Recording {
-  sounds = @unchecked.take()
-  @unchecked.reserve_exact(sounds.size + sounds.size / 8)
+// Returns the sounds since the last call, and goes on in the memory of `spare`.
+// There are none if the watch is kept at once.
+pub fn Sea.take_recording(edit self, take spare: Recording) -> Recording {
+  spare.sounds.clear()
+  sounds = replace(edit @unchecked, take spare.sounds)
   Recording { sounds, until: @now }
 }
 

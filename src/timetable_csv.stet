@@ -15,12 +15,13 @@ const most_cells_size = 9 * "9223372036854.775807,".size
 // The digits of each number from 000 to 999, with the first in the lowest byte.
 const three_digits: List<u32> = List.filled_by(1000, n => "{n.zero_pad(3)}\0".bytes.load_le32(0))
 
-// Takes records from `next` until it returns none, and passes their rows to `add`.
-pub fn write<E>(instruments: [Instrument], next: fn() -> Records?, add: fn([u8]) fails E) {
+// Takes records from `next` until it returns false, and passes their rows to `add`.
+pub fn write<E>(instruments: [Instrument], next: fn(edit Records) -> Bool, add: fn([u8]) fails E) {
   longest_name = instruments.map(instrument => instrument.name.size).max() else 0
   var text = List.filled(chunk_size + longest_name + most_cells_size, u8(0))
   var end = put_text(edit text, 0, header), waiting = SortedQueue<Record>()
-  while next() is some(records) {
+  var records = Records { items: [], complete_until: 0 }
+  while next(edit records) {
     for record in records.items { waiting.add(record.slot.request.start, record) }
     for entry in waiting.entries() {
       if entry.key > records.complete_until { break }

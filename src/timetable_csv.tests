@@ -58,6 +58,13 @@ test "rows that come in batches are written as if all were sorted at once" (seed
   }
 
   var text = List<u8>()
-  write(instruments, () => batches.pop_front(), rows => text.extend(rows))
+  write(
+    instruments,
+    (edit records) => {
+      records = batches.pop_front() else return false
+      true
+    },
+    rows => text.extend(rows),
+  )
   expect text == plain_csv(instruments, history).bytes
 }

@@ -77,10 +77,14 @@ pub fn Voyage.sail_leg(edit self, goal: Int = Int.max_value(), size: Size = leg_
   false
 }
 
-// Returns the records that the latest leg has finished with.
-pub fn Voyage.leg_records(self) -> Records { @ship.records_before(@first_unfinished(), @now) }
+// Returns the records that the latest leg has finished with, in the memory of `spare`.
+pub fn Voyage.leg_records(self, take spare: List<collector.Record> = []) -> Records {
+  @ship.records_before(@first_unfinished(), @now, spare)
+}
 
-pub fn Voyage.take_recording(edit self) -> sea.Recording { @ocean.take_recording() }
+pub fn Voyage.take_recording(edit self, take spare: sea.Recording) -> sea.Recording {
+  @ocean.take_recording(spare)
+}
 
 // A late packet can still be in the water when the ship has given up on it.
 fn Voyage.first_unfinished(self) -> Size {

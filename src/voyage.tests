@@ -131,7 +131,7 @@ fn expect_same_as_plain(instruments: [Instrument], settings: Settings, water: Wa
   var watcher = Sea(water, instruments.map(instrument => instrument.place))
   while has_more and watcher.tally.collisions == 0 {
     has_more = unwatched.sail_leg(size: 20)
-    watcher.check(unwatched.take_recording())
+    watcher.check(unwatched.take_recording(sea.Recording()))
   }
 
   expect (watcher.tally.collisions == 0) == (plain.tally.collisions == 0)
