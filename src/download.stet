@@ -61,4 +61,7 @@ pub fn Download.ask_again(edit self, lost: Span) {
 }
 
 // Counts bytes that were asked for, and have come.
-pub fn Download.receive(edit self, size: Int) { @collected_size += size }
+pub fn Download.receive(edit self, size: Int) {
+  @collected_size += size
+  if @is_complete() { @lost = SortedQueue() }  // It was empty, and this frees its memory.
+}
