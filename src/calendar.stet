@@ -1,6 +1,5 @@
 // Times that a packet has to keep clear of, as sorted intervals. Nearly every booking and search is
 // among the last few, so both start from the end.
-import hint
 import ./ranging { Micros }
 import ./spans { Span }
 
@@ -58,7 +57,6 @@ pub inline fn Calendar.add(edit self, span: Span, now: Micros) {
 }
 
 fn Calendar.insert(edit self, span: Span) {
-  hint.no_inline()
   var after = @busy.size
   while after > 0 and @busy[after - 1].start >= span.end + @grain { after -= 1 }
   var first = after, joined = span
@@ -81,7 +79,6 @@ fn Calendar.insert(edit self, span: Span) {
 }
 
 fn Calendar.drop_past(edit self, now: Micros) {
-  hint.no_inline()
   past = @busy.partition_point(time => time.end <= now)
   if past > near + 1 { @busy.remove_range(near + 1, past) }
 }

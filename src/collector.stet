@@ -1,6 +1,5 @@
 // The ship's side of a collection: whom to ask for what, and what to do about losses. All that it
 // learns of the sea is what it hears, and when.
-import hint
 import ./download { Download }
 import ./modem
 import ./places { Place }
@@ -298,7 +297,6 @@ pub fn Collector.expire(edit self, now: Micros) {
 }
 
 fn Collector.expire_first(edit self, now: Micros) {
-  hint.no_inline()
   exchange = @under_way.remove(0).value
   place = @exchanges[exchange - @forgotten].pieces
   instrument = @record_of(exchange).instrument

@@ -2,7 +2,6 @@
 //
 // Times are whole microseconds. So each is first estimated, with a bound on its error, and is only
 // worked out in full if that error could change how it rounds.
-import hint
 import math { tau }
 import ./places { Place, travel_time }
 import ./ranging { Micros }
@@ -150,13 +149,11 @@ inline fn settled(estimate: F64, error: F64) -> Micros? {
 }
 
 fn Course.trip_from_ship(self, place: Place, sent: Micros) -> Micros {
-  hint.no_inline()
   travel_time(@ship_at(sent), place)
 }
 
 // Each guess is over a hundred times closer than the last.
 fn Course.trip_to_ship(self, place: Place, sent: Micros) -> Micros {
-  hint.no_inline()
   var guess = 0
   for _ in 0..6 {
     better = travel_time(place, @ship_at(sent + guess))

@@ -3,7 +3,6 @@
 //
 // A sea can also leave the watch for collisions to a second one, which hears the same sounds later
 // on another thread. The first one's arrivals are then right unless the second finds a collision.
-import hint
 import math { tau }
 import random
 import ./course { Course }
@@ -147,7 +146,6 @@ pub simd fn Sea.check(edit self, recording: Recording) {
 
 // Drops the first sounds, if they died away before any arrival that's still to end.
 fn Sea.forget(edit self) {
-  hint.no_inline()
   too_old = @now - @longest_arrival - @water.reach - @water.echo
   count = @sounds.find_where(sound => sound.sending.end > too_old) else @sounds.size
   @sounds.remove_range(0, count)
@@ -179,7 +177,6 @@ inline fn Sea.land(edit self) -> Size {
 
 // Whether the sound that has just landed was lost under another. This also updates the tally.
 simd fn Sea.is_drowned(edit self, at: Size) -> Bool {
-  hint.no_inline()
   edit watcher = @lookout else panic("this sea keeps the watch")
   sound = @sounds[at]
   is_clear = if sound.is_reply {
@@ -210,7 +207,6 @@ fn Sound.receiver(self) -> Station {
 
 // With no alarm, every sound in the water is the one that has just arrived, or has yet to.
 fn Sea.count_in_water(self, is_clear: Bool) -> Int {
-  hint.no_inline()
   if is_clear {
     1 + @deliveries.unordered()
       .sum(next => Int(@sounds[next.sound - @forgotten].sending.start < @now))
@@ -225,7 +221,6 @@ fn Sea.lands(self, sound: Sound) -> Micros {
 
 // A receiver's own transmission reaches it with no delay, so it collides like any other sound.
 fn Sea.collides(self, at: Size) -> Bool {
-  hint.no_inline()
   wanted = @sounds[at].arrival
   too_old = wanted.start - @water.reach - @water.echo
   for other, sound in @sounds {
@@ -276,7 +271,6 @@ inline fn Noise.draw_flips(edit self, bits: Int, edit flips: List<Size>) {
 }
 
 fn Noise.clean_bits(self, draw: F64) -> Int {
-  hint.no_inline()
   ((1.0 - draw).ln() / @ln_clean_chance).floor().to_int()
     else panic("a rate is at least one in a million")
 }

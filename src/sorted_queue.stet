@@ -1,6 +1,5 @@
 // A short queue that's kept in order of a key. Most entries join near its back and leave from its
 // front, and then hardly anything has to move.
-import hint
 
 // Entries that have left are only cleared away once there are this many.
 const most_left = 64
@@ -51,7 +50,4 @@ pub inline fn SortedQueue.remove_until(edit self, key: Int) {
   while not @is_empty() and @slots[@left].key <= key { @left += 1 }
 }
 
-fn SortedQueue.clear_away(edit self) {
-  hint.no_inline()
-  @slots.remove_range(0, replace(edit @left, 0))
-}
+fn SortedQueue.clear_away(edit self) { @slots.remove_range(0, replace(edit @left, 0)) }

@@ -1,7 +1,6 @@
 // Runs a collection: the ship's collector and the instruments, with the simulated sea between them.
 // A packet is labelled with its exchange's number, and what it holds is looked up by that, so no
 // log's bytes are moved here (see wire.stet).
-import hint
 import ./collector { Collector, Contact, Progress, Records, Reply, Settings }
 import ./modem
 import ./places { Place }
@@ -126,7 +125,6 @@ fn Voyage.step(edit self) -> Bool {
 
 // Returns false if the ship has none to send.
 fn Voyage.send_request(edit self) -> Bool {
-  hint.no_inline()
   order = @ship.plan(@now) else return false
   @ocean.send_request(order.instrument, order.slot.request, Packet {
     label: order.exchange,
@@ -150,7 +148,6 @@ fn Voyage.answer(edit self, instrument: Size, exchange: Size) {
 
 // An instrument ignores a request that fails its check, or that it can't fill.
 fn Voyage.reply_to_damaged(edit self, instrument: Size, exchange: Size) -> Reply? {
-  hint.no_inline()
   request = try @ship.request_of(exchange).as_heard(@flips)
   if request.address != instrument { return none }
   if request.pieces.any(piece => piece.span().end > @log_sizes[instrument]) { return none }
@@ -194,7 +191,6 @@ fn Voyage.hear(edit self, reply: Arrival) {
 }
 
 fn Voyage.check_frames(edit self, exchange: Size) {
-  hint.no_inline()
   var is_false = false
   wire.each_damaged_frame(@ship.pieces_of(exchange), @flips, (frame, damage) => {
     if damage is :noticed { @lost_frames.push(frame) } else { is_false = true }
@@ -205,7 +201,6 @@ fn Voyage.check_frames(edit self, exchange: Size) {
 
 // A frame's check covers its sender's address, so none of another instrument's passes.
 fn Voyage.check_wrong_reply(edit self, exchange: Size, answered: Size, is_own: Bool) {
-  hint.no_inline()
   sent = if is_own {
     @misheard.get(answered)?.pieces else copy @ship.pieces_of(answered)
   } else {

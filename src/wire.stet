@@ -24,7 +24,6 @@
 // not on what the frame held. So the simulation works from the flips, which are bit positions in a
 // packet in rising order, and only spells out a request or a head that has some.
 import crc
-import hint
 import ./spans { Span }
 
 pub const frame_size = 64
@@ -117,7 +116,6 @@ pub inline fn ReplyHead.as_heard(self, flips: [Size]) -> ReplyHead? {
 }
 
 fn ReplyHead.damaged(self, flips: [Size]) -> ReplyHead? {
-  hint.no_inline()
   decode_reply_head(flipped(encode_reply_head(self), flips[..flips.count(bit => bit < head_bits)]))
 }
 
