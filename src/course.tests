@@ -35,3 +35,14 @@ test "an estimate never changes a time" (seed: Int) {
     }
   }
 }
+
+// Two neighbouring microseconds can both fit a fast ship, and the estimate mustn't choose.
+test "an estimate gives way when the trip is close to half a microsecond" {
+  place = Place { east: 3000.0, north: 1000.0, depth: 500.0 }
+  course = Course(15.0, 1.0, [place])
+  for i in 0..10_000 {
+    reply = Span { start: 0, end: 1000 }.later(i * second)
+    guess = course.trip_from_ship(place, reply.end + 2 * second)
+    expect course.at_ship(0, reply, guess).end == reply.end + course.trip_to_ship(place, reply.end)
+  }
+}

@@ -75,6 +75,8 @@ fn logs(take request: queue.Request<Finished>) -> queue.Response<Finished> { Log
 
 // Returns the collection's outcome, and how long one at a time took to collect as many bytes.
 pub fn Job.run(self, watch: Watch, drafts: Path?) -> (Outcome, Progress) {
+  claim never uses files except [files.read, results.draft]
+
   roles = if drafts is none { unsaved_roles[..] } else { saving_roles[..] }
   with Found = Findings {},
       Spares = SpareLists {},

@@ -80,7 +80,10 @@ pub fn draft_timetable(drafts: Path, instruments: [Instrument], next: fn(edit Re
   draft("{drafts}/{timetable_name}", add => timetable_csv.write(instruments, next, add))
 }
 
-fn draft<E>(path: Path, fill: fn(fn([u8]) fails io.Error) fails E | io.Error) {
+pub fn draft<E>(path: Path, fill: fn(fn([u8]) fails io.Error) fails E | io.Error) {
+  // It only writes to a file that it has just made.
+  claim never uses files except [io.create_new, io.File.write_at, io.File.sync, fill]
+
   file = io.create_new(path, replacing: none)
   var size = 0
   fill(bytes => {

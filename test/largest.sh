@@ -16,3 +16,6 @@ grep -qF 'Time to collect 32,000,000 bytes' report
 grep -qE 'time saved .*\([67][0-9]%\)' report
 test "$(wc -l < got/timetable.csv)" -gt 65537
 for i in $(seq 0 255); do cmp "site/n$i.log" "got/n$i.log"; done
+
+# The plain version's report and timetable have this checksum.
+test "$(cat report got/timetable.csv | cksum)" = '3683256048 7325703'
