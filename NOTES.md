@@ -8,6 +8,8 @@
   request or reply in the water at a time, and runs until it has as many bytes.
 - **Who goes short when the ship time runs out?** Instruments are served eight at a time, in the
   order of the list, so the last on the list do.
+- **Do the logs' bytes have to pass through the simulated sea?** They don't. The sea decides which
+  frames arrive, and those ranges are copied from the originals.
 
 ## Rules that must always hold
 1. While the ship drifts no faster than stated, no packet reaches its receiver during another
@@ -39,4 +41,11 @@
 - The report's range is the last one measured, in a straight line from the ship.
 - The two times that are compared each end at their last byte, so they leave out later calls to
   silent instruments. If one at a time gives up with fewer bytes, no saving is reported.
+- Files are drafted in the `--out` folder's unfinished/ during the run, and then moved out of it. A
+  run that fails removes the drafts, but one that's killed leaves them.
 - timetable.csv is saved last, so a folder without it is from a run that was cut short.
+- A log is collected at the size that it had at the start. One of over 64 KiB is read later in the
+  run, which stops with code 2 if it has been cut, rewritten or replaced by then. One that has grown
+  is taken to have been added to.
+- If damage gets past the checksum of a request or a reply's head, a frame that it moves is taken to
+  fail its own.

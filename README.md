@@ -44,32 +44,40 @@ folder, and 3 if the results weren't written.
 ## How it works
 A request tells its instrument how long to hold the reply, so instruments need no common clock, and
 each reply measures the range again. src/timetable.stet works out when a packet may be heard at
-each modem, and src/calendars.stet finds room for it by binary search in sorted intervals.
-src/collector.stet chooses whom to ask for what, and src/wire.stet has the packet format.
-src/sea.stet finds collisions from true positions, and sees nothing of the plan.
+each modem, and finds room for it in the sorted intervals of src/calendar.stet and
+src/overheard.stet. src/collector.stet chooses whom to ask for what, and src/wire.stet has the
+packet format. src/sea.stet finds collisions from true positions, and sees nothing of the plan.
 
-Planning and simulating 256 MiB from 256 instruments, both ways, takes about 4 seconds. Memory is
-about three times the size of the logs.
+The simulation doesn't move the logs' bytes. Whether a frame passes its CRC depends only on which
+bits were flipped, so it works from those, and saves a log by copying the collected ranges from the
+original. src/crew.stet runs the baseline, the watch for collisions and the saving on other threads.
+The tests keep a plain version in src/plain/, which sends and checks every byte.
+
+With 256 deep-water instruments and 270 MB of logs, a whole collection on four cores takes about
+0.3 s and 5 MB, or 0.4 s and 6 MB with `--out`. src/main.counts is a profile of such a run, to be
+taken again with `stet build --profile` if the busiest code is rewritten.
 
 ## What's proved
-- No two packets in a timetable are booked so that one's window, with its echo, overlaps the other's
-  at its receiver. That includes the receiver's own transmissions.
 - The bounds on a measured range widen with age, and contain the true range for as long as the ship
   keeps to its drift.
-- Storing a frame changes just its own bytes, and takes just those off the missing list.
 - No reply is asked for whose window ends after the ship time.
 - No bytes can crash the decoding of a request, or of a reply's head.
 
-The compiler also checks that saving only adds files, and never replaces one.
+The compiler also checks that saving never replaces a file. It only adds files, and removes its own
+drafts.
 
 ## What's checked on every run
-- Before anything is saved, each collected byte is compared with its original. If damage ever got
-  past a checksum, the run would stop with code 3.
+- Each damaged frame's flips are tried against its checksum. If damage to a log ever got past one,
+  the run would stop with code 3, and save nothing.
 - The sea counts each packet that's lost under another sound, and the report gives the count.
 
 ## What's only tested
+- That no two packets are booked so that one's window, with its echo, overlaps the other's at its
+  receiver. That includes the receiver's own transmissions.
 - That the windows made from the range bounds cover the real arrivals, and that it's safe to start a
   new timetable, or to send alone, once the water is quiet. Generated trips at the full stated drift
   have no collisions.
-- That a packet that fits is booked, and that lost frames are asked for again until the log is whole.
+- That a packet that fits is booked, that lost frames are asked for again until the log is whole,
+  and that just the bytes that didn't come are listed as missing.
+- That every exchange, loss and collision is the same as in the plain version, to the microsecond.
 - The packet format, the simulated sea, the report, and the names and contents of the saved files.
