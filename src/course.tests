@@ -42,7 +42,7 @@ test "an estimate gives way when the trip is close to half a microsecond" {
   course = Course(15.0, 1.0, [place])
   for i in 0..10_000 {
     reply = Span { start: 0, end: 1000 }.later(i * second)
-    guess = course.trip_from_ship(place, reply.end + 2 * second)
-    expect course.at_ship(0, reply, guess).end == reply.end + course.trip_to_ship(place, reply.end)
+    trip = course.trip_to_ship(place, reply.end)
+    expect course.at_ship(0, reply, guess: trip).end == reply.end + trip
   }
 }
