@@ -7,10 +7,23 @@ const most_left = 64
 pub data Entry<T: Plain> { key: Int, value: T }
 
 pub type SortedQueue<T: Plain> { slots: List<Entry<T>>, left: Size } where left <= slots.size
+  claim every j in @left..@slots.size {
+    every i in @left..j { @slots[i].key <= @slots[j].key }
+  }
 
-pub fn SortedQueue.new<T: Plain>() -> SortedQueue<T> { SortedQueue { slots: [], left: 0 } }
+pub fn SortedQueue.new<T: Plain>() -> SortedQueue<T> {
+  claim result.entries().is_empty()
 
-pub fn SortedQueue.entries(self) -> [Entry<T>] { @slots[@left..] }
+  SortedQueue { slots: [], left: 0 }
+}
+
+pub fn SortedQueue.entries(self) -> [Entry<T>] {
+  claim every j in 0..result.size {
+    every i in 0..j { result[i].key <= result[j].key }
+  }
+
+  @slots[@left..]
+}
 
 pub fn SortedQueue.size(self) -> Size { @slots.size - @left }
 
@@ -23,6 +36,11 @@ pub fn SortedQueue.first_key(self) -> Int {
 
 // Returns the position of the entry, which is after any others of the same key.
 pub inline fn SortedQueue.add(edit self, key: Int, value: T) -> ignorable Size {
+  spec before = (old self).entries()
+  claim result <= before.size
+  claim identical(@entries(), before[..result] + [Entry { key, value }] + before[result..])
+  claim every i, entry in before { (i < result) == (entry.key <= key) }
+
   if @left >= most_left { @clear_away() }
 
   var at = @slots.size
@@ -38,6 +56,8 @@ pub inline fn SortedQueue.add(edit self, key: Int, value: T) -> ignorable Size {
 
 pub inline fn SortedQueue.remove(edit self, at: Size) -> ignorable Entry<T> {
   require at < @size()
+  claim identical(result, (old self).entries()[at])
+  claim identical(@entries(), (old self).entries().without(at))
 
   entry = @slots[@left + at]
   for i in reverse @left..@left + at { @slots[i + 1] = @slots[i] }
@@ -47,6 +67,10 @@ pub inline fn SortedQueue.remove(edit self, at: Size) -> ignorable Entry<T> {
 
 // Removes the entries up to and including this key.
 pub inline fn SortedQueue.remove_until(edit self, key: Int) {
+  spec before = (old self).entries()
+  claim @size() <= before.size and identical(@entries(), before[before.size - @size()..])
+  claim every i, entry in before { (i < before.size - @size()) == (entry.key <= key) }
+
   while not @is_empty() and @slots[@left].key <= key { @left += 1 }
 }
 
