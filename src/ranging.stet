@@ -40,6 +40,7 @@ pub fn Fix.within_reach(now: Micros, reach: Micros) -> Fix {
 pub fn margin(drift: Drift, age: Micros) -> Micros {
   require age >= 0
   claim drift * age <= result * second < drift * age + second
+  claim result == most_change(drift, age)
 
   // This is `ceil_div`, without the branches that a signed number needs.
   Int((u64(drift * age) + second - 1) / second)
@@ -48,9 +49,37 @@ pub fn margin(drift: Drift, age: Micros) -> Micros {
 // Returns bounds that hold at every moment from the measurement until this time.
 pub fn Fix.travel_until(self, time: Micros, drift: Drift) -> Travel {
   require time >= @taken
+  claim result.shortest == @shortest_until(time, drift)
+  claim result.longest == @longest_until(time, drift)
 
   slack = margin(drift, time - @taken)
   Travel { shortest: max(@travel.shortest - slack, 0), longest: @travel.longest + slack }
+}
+
+// These three say the same for any time, however large.
+pub spec fn most_change(drift: Drift, age: Micros) -> Micros {
+  opaque
+
+  claim drift * age <= result * second < drift * age + second
+  claim if age >= 0 { result >= 0 }
+
+  (drift * age).ceil_div(second)
+}
+
+pub spec fn Fix.shortest_until(self, time: Micros, drift: Drift) -> Micros {
+  max(@travel.shortest - most_change(drift, time - @taken), 0)
+}
+
+pub spec fn Fix.longest_until(self, time: Micros, drift: Drift) -> Micros {
+  @travel.longest + most_change(drift, time - @taken)
+}
+
+pub proof fn change_grows_with_age(drift: Drift, younger: Micros, older: Micros) {
+  about most_change(drift, younger), most_change(drift, older)
+
+  require younger <= older
+
+  claim most_change(drift, younger) <= most_change(drift, older)
 }
 
 // Whether a ship that keeps to its drift could see these two travel times, this long apart. Each

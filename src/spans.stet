@@ -14,6 +14,10 @@ pub fn Span.widened(self, before: Int = 0, after: Int = 0) -> Span {
 
 pub spec fn Span.has(self, point: Int) -> Bool { @start <= point < @end }
 
+pub spec fn Span.covers(self, start: Int, end: Int) -> Bool { @start <= start and end <= @end }
+
+pub spec fn Span.overlaps(self, start: Int, end: Int) -> Bool { @start < end and start < @end }
+
 pub type Spans { pub readonly items: List<Span> = [] }
   claim every span in @items { span.start < span.end }
 

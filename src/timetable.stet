@@ -1,6 +1,6 @@
 // Picks when to send each request, and how long its instrument should hold the reply, so that many
 // packets can share the water. An instrument needs no clock of its own beyond that countdown.
-import ./calendar { Calendar }
+import ./calendar { Calendar, is_covered }
 import ./modem
 import ./overheard { Footprint, Overheard }
 import ./ranging { Drift, Fix, Micros, millisecond }
@@ -23,14 +23,38 @@ pub data Slot {
   reply: Span,    // The whole reply reaches the ship within this.
 }
 
+// A request to a member, or its reply, and when each modem may hear it. Its sender hears it for as
+// long as it may be transmitting.
+pub spec data Booking { member: Size, is_reply: Bool, at_ship: Span, at_members: Footprint }
+  where member < max_members
+
+// Whether one packet, or its echo, may be heard at another's receiver while that one is arriving.
+pub spec fn Booking.spoils(self, wanted: Booking, echo: Micros) -> Bool {
+  if wanted.is_reply {
+    return wanted.at_ship.overlaps(@at_ship.start, @at_ship.end + echo)
+  }
+
+  wanted.is_drowned_by(@at_members, echo)
+}
+
+pub spec fn Booking.is_drowned_by(self, noise: Footprint, echo: Micros) -> Bool {
+  not @is_reply
+    and noise.starts[@member] < @at_members.ends[@member]
+    and @at_members.starts[@member] < noise.ends[@member] + echo
+}
+
+pub spec fn Booking.misses(self, other: Booking, echo: Micros) -> Bool {
+  not @spoils(other, echo) and not other.spoils(self, echo)
+}
+
 // A timetable for a group of instruments, its members. A packet mustn't arrive during another sound
 // or its echo, or be heard anywhere so late before a wanted one that its own echo would reach it.
 // So the calendars hold sounds with an echo after them, and wanted arrivals with one before.
 pub type Timetable {
-  conditions: Conditions,
+  pub readonly conditions: Conditions,
   shortest_packet: Micros,
-  fixes: List<Fix>,
-  spacing: List<[Micros; max_members]>,
+  pub readonly fixes: List<Fix>,
+  pub readonly spacing: List<[Micros; max_members]>,
   widest_spacing: Micros,
   ship_listening: Calendar,
   ship_busy: Calendar,  // When it's listening, or hears any sound.
@@ -38,7 +62,43 @@ pub type Timetable {
   listening_until: [Micros; max_members] = [0; max_members],
   requests: Overheard,
   replies: Overheard,
+  pub readonly booked: ProofOnly<List<Booking>> = proof_only([]),
+  pub readonly now: Micros = 0,
 } where fixes.size <= max_members
+  // No packet that was ever booked spoils another.
+  claim every j, later in @booked {
+    every i in 0..j { @booked[i].misses(later, @conditions.echo) }
+  }
+
+  // The calendars hold every booking.
+  claim every packet in @booked {
+    echo = @conditions.echo
+    Span { start, end } = packet.at_ship
+    packet.member < @fixes.size
+      and if packet.is_reply {
+        is_covered(@ship_listening.added, start - echo, end)
+          and is_covered(@ship_busy.added, start - echo, end + echo)
+          and @replies.added.has(packet.at_members)
+      } else {
+        Footprint { starts, ends } = packet.at_members
+        at = packet.member
+        is_covered(@listening[at].added, starts[at] - echo, ends[at])
+          and ends[at] <= @listening_until[at]
+          and is_covered(@ship_busy.added, start, end + echo)
+          and @requests.added.has(packet.at_members)
+      }
+  }
+
+  // None of them has dropped anything that's still to come.
+  claim @ship_listening.now <= @now, @ship_busy.now <= @now
+  claim @requests.now <= @now, @replies.now <= @now
+  claim every member in 0..max_members { @listening[member].now <= @now }
+
+  claim @requests.echo == @conditions.echo, @replies.echo == @conditions.echo
+  claim @requests.members == @fixes.size, @replies.members == @fixes.size
+  claim every row in @spacing {
+    every travel in row { 0 <= travel <= @widest_spacing }
+  }
 
 // `spacing[a][b]` is the travel time between two members, either way. The water has to be quiet
 // from the first booking on.
@@ -48,26 +108,50 @@ pub fn Timetable.new(
   take spacing: List<List<Micros>>,
   shortest_packet: Micros = 1,
 ) -> Timetable {
+  require spacing.all(row => row.all(travel => travel >= 0))
+  claim result.conditions == conditions, result.fixes == fixes
+  claim result.booked.is_empty(), result.now == 0
+  claim result.spacing.size == spacing.size
+  claim every a, row in spacing { row.is_prefix_of(result.spacing[a]) }
+
   empty = Calendar(shortest_packet)
-  widest_spacing = spacing.flatten().max() else 0
+  rows = spacing.map(row => padded(row))
+  widest_spacing = widest(rows)
+  silent = Overheard(conditions.echo, fixes.size)
   Timetable {
     conditions,
     shortest_packet,
     fixes,
-    spacing: spacing.map(row => padded(row)),
+    spacing: rows,
     widest_spacing,
     ship_listening: empty,
     ship_busy: empty,
     listening: [empty; max_members],
-    requests: Overheard(conditions.echo),
-    replies: Overheard(conditions.echo),
+    requests: silent,
+    replies: silent,
   }
 }
 
 fn padded(times: [Micros]) -> [Micros; max_members] {
+  claim times.is_prefix_of(result)
+  claim every i in times.size..max_members { result[i] == 0 }
+
   var row = [0; max_members]
   row[..times.size].copy_from(times)
   row
+}
+
+fn widest(spacing: [[Micros; max_members]]) -> Micros {
+  claim every row in spacing {
+    every travel in row { travel <= result }
+  }
+
+  var most = 0
+  for row in spacing {
+    for travel in row { most = max(most, travel) }
+  }
+
+  most
 }
 
 // Slots that are already booked keep the margins of the older fix, which still hold.
@@ -75,7 +159,7 @@ pub fn Timetable.set_fix(edit self, member: Size, fix: Fix) { @fixes[member] = f
 
 // Books the earliest request that fits, and then the earliest reply after the least hold.
 pub fn Timetable.book(edit self, member: Size, air: AirTimes, now: Micros) -> Slot {
-  require min(air.request, air.reply) >= @shortest_packet
+  require min(air.request, air.reply) >= @shortest_packet, now >= @now
 
   @book_reply(member, @book_request(member, air.request, now), air.reply, now)
 }
@@ -83,7 +167,11 @@ pub fn Timetable.book(edit self, member: Size, air: AirTimes, now: Micros) -> Sl
 // Margins only grow as a packet moves later, so a wait skips no time that would fit, but each new
 // time has to be tried again. The calendars that most often cause a wait are tried first.
 simd fn Timetable.book_request(edit self, member: Size, air_time: Micros, now: Micros) -> Span {
+  proved require now >= @now, air_time > 0
+  claim @now == now, result.start >= now, result.size() == air_time
+
   Conditions { drift, echo } = @conditions
+  @now = now
   @requests.advance_to(now, passed_by: now - echo - air_time)
   @replies.advance_to(now, passed_by: now - echo - air_time)
 
@@ -94,6 +182,8 @@ simd fn Timetable.book_request(edit self, member: Size, air_time: Micros, now: M
   request =
     arriving_from(soonest.start + first_wait, request.later(first_wait), @fixes[member], drift)
   loop {
+    invariant request.start >= now and request.end == request.start + air_time
+
     request = request.later(@ship_listening.wait_for_room(request))
     arrival = heard_at_instrument(request, @fixes[member], drift)
     var wait = @requests.wait_needed(member, arrival)
@@ -112,10 +202,13 @@ simd fn Timetable.book_request(edit self, member: Size, air_time: Micros, now: M
 
     wait = @wait_for_listeners(footprint)
     if wait == 0 {
+      spec packet = Booking { member, is_reply: false, at_ship: request, at_members: footprint }
+      prove every other in @booked { other.misses(packet, echo) }
       @ship_busy.add(request.widened(after: echo), now)
       @listening[member].add(arrival.widened(before: echo), now)
       @listening_until[member] = max(@listening_until[member], arrival.end)
       @requests.add(request.end, footprint, Span { ..request, end: last_heard })
+      @booked = proof_only(@booked + [packet])
       return request
     }
 
@@ -130,11 +223,15 @@ simd fn Timetable.book_reply(
   air_time: Micros,
   now: Micros,
 ) -> Slot {
+  proved require now == @now, now <= request.start < request.end, air_time > 0
+
   Conditions { drift, echo } = @conditions
   fix = @fixes[member]
   unheld = reply_sending(request, 0, air_time, fix, drift)
   var hold = @least_hold(fix, request, air_time), footprint = Footprint {}
   loop {
+    invariant hold >= 0
+
     sending = unheld.later(hold)
     reply = heard_at_ship(sending, fix, drift)
     var wait = @ship_busy.wait_for_room(reply)
@@ -148,9 +245,12 @@ simd fn Timetable.book_reply(
     }
 
     if wait == 0 {
+      spec packet = Booking { member, is_reply: true, at_ship: reply, at_members: footprint }
+      prove every other in @booked { other.misses(packet, echo) }
       @ship_listening.add(reply.widened(before: echo), now)
       @ship_busy.add(reply.widened(before: echo, after: echo), now)
       @replies.add(reply.end, footprint, sending.widened(after: @widest_spacing))
+      @booked = proof_only(@booked + [packet])
       return Slot { request, hold, reply }
     }
 
@@ -160,24 +260,54 @@ simd fn Timetable.book_reply(
 
 // Returns a wait that a packet needs at the least, or 0 if it would spoil no request.
 inline fn Timetable.wait_for_listeners(self, noise: Footprint) -> Micros {
+  proved require every member in 0..@fixes.size { noise.starts[member] >= @now }
+  claim result >= 0
+  claim if result == 0 {
+    every packet in @booked { not packet.is_drowned_by(noise, @conditions.echo) }
+  }
+
   var listeners: u64 = 0, wait = 0
   for member in 0..max_members {
+    invariant every i in 0..member {
+      has_bit(listeners, i) or noise.starts[i] >= @listening_until[i]
+    }
+
     listeners |= if noise.starts[member] < @listening_until[member] { u64(1) << member } else { 0 }
   }
 
   while listeners != 0 {
+    invariant wait >= 0
+    invariant wait > 0 or every packet in @booked {
+      has_bit(listeners, packet.member) or not packet.is_drowned_by(noise, @conditions.echo)
+    }
+
     member = listeners.trailing_zeros()
     heard = Span { start: noise.starts[member], end: noise.ends[member] }
     wait = max(wait, @listening[member].wait_for_room(heard))
+    prove every i in 0..max_members {
+      i == member or has_bit(listeners & (listeners - 1), i) == has_bit(listeners, i)
+    } by bits
+
     listeners &= listeners - 1
   }
 
   wait
 }
 
+spec fn has_bit(bits: u64, at: Int) -> Bool {
+  require 0 <= at < max_members
+
+  (bits & (u64(1) << at)) != 0
+}
+
 // Delays a request until its window, whose margin grows meanwhile, opens at `time` or just
 // short of it.
 inline fn arriving_from(time: Micros, request: Span, fix: Fix, drift: Drift) -> Span {
+  claim result.end - result.start == request.end - request.start
+  claim if request.start + fix.shortest_until(request.end, drift) <= time {
+    result.start >= request.start
+  }
+
   var delayed = request
   for _ in 0..2 {
     delayed = delayed.later(time - heard_at_instrument(delayed, fix, drift).start)
