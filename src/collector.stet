@@ -6,7 +6,8 @@ import ./places { Place }
 import ./ranging { Fix, Micros }
 import ./spans { Span }
 import ./sorted_queue { SortedQueue }
-import ./timetable { AirTimes, Conditions, Slot, Timetable }
+import ./timetable { Timetable }
+import ./windows { AirTimes, Conditions, Slot }
 import ./wire { Piece }
 
 // Instruments take turns in a group of this many. In a larger one, fixes would grow old between
@@ -130,7 +131,7 @@ pub fn Collector.plan(edit self, now: Micros) -> Order? {
   air = AirTimes { request: @air_times[request_size], reply: @air_times[reply_size] }
   slot = if is_lone {
     fix = @contacts[instrument].lone_fix(@settings, start)
-    timetable.lone_slot(@settings.conditions, fix, air, start)
+    windows.lone_slot(@settings.conditions, fix, air, start)
   } else {
     @book(member, air, start)
   }
@@ -306,9 +307,7 @@ fn Collector.expire_first(edit self, now: Micros) {
 
 fn Collector.close(edit self, exchange: Size, is_fruitful: Bool, now: Micros) {
   @room_from = @last_sends[0]
-  if @under_way.is_empty() {
-    @quiet_from = timetable.quiet_after(@settings.conditions, now)
-  }
+  if @under_way.is_empty() { @quiet_from = windows.quiet_after(@settings.conditions, now) }
 
   // Many requests can be lost together for one cause, so only lone ones use up the tries.
   is_lone = @exchanges[exchange - @forgotten].is_lone

@@ -5,7 +5,7 @@ import ./modem
 import ./places
 import ./ranging
 import ./sea { Water }
-import ./timetable { Conditions }
+import ./windows { Conditions }
 
 type ShipTime = Duration where it > 0s, "has to be more than 0s"
 type Speed = F64 where 0.0 <= it <= 15.0, "has to be from 0 to 15 metres a second"

@@ -1,6 +1,7 @@
 import random
 import ./plain/plain_timetable
-import ./ranging { Travel, second }
+import ./ranging { Drift, Travel, second }
+import ./windows { lone_slot, quiet_after }
 
 const calm = Conditions { drift: 0, echo: 50 * millisecond }
 const usual_air = AirTimes { request: 100 * millisecond, reply: second }

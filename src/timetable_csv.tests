@@ -1,6 +1,6 @@
 import random
 import ./spans { Span }
-import ./timetable { Slot }
+import ./windows { Slot }
 import ./places
 
 fn plain_csv(instruments: [Instrument], history: [Record]) -> Text {

@@ -3,7 +3,7 @@ import ./collector { Record }
 import ./plain/plain_voyage
 import ./plain/plain_wire { encode_reply, flips_between }
 import ./ranging { millisecond, second }
-import ./timetable { Conditions }
+import ./windows { Conditions }
 
 const usual = Settings {
   pacing: :interleaved,

@@ -6,7 +6,7 @@ import /src/places { Place }
 import /src/ranging { Fix, Micros }
 import /src/spans { Span }
 import ./plain_timetable { Timetable }
-import /src/timetable { AirTimes, Slot }
+import /src/windows { AirTimes, Slot }
 import /src/collector { FrameCount, Progress, Record, Settings }
 import ./plain_wire
 import /src/wire { Piece, ReplyHead, Request }

@@ -4,7 +4,7 @@ import ./plain_calendars { Calendars, Footprint }
 import /src/modem
 import /src/ranging { Drift, Fix, Micros, millisecond }
 import /src/spans { Span }
-import /src/timetable { AirTimes, Conditions, Slot }
+import /src/windows { AirTimes, Conditions, Slot }
 
 // How many more requests a long reply leaves room for, before it begins.
 const followers = 3
