@@ -3,7 +3,7 @@
 import ./calendar { Calendar, is_covered }
 import ./modem
 import ./overheard { Footprint, Overheard }
-import ./ranging { Fix, Micros, millisecond }
+import ./ranging { Drift, Fix, Micros, millisecond }
 import ./spans { Span }
 import ./windows {
   AirTimes, Conditions, Slot, arriving_from, heard_at_instrument, heard_at_ship, reply_sending,
@@ -36,6 +36,32 @@ pub spec fn Booking.is_drowned_by(self, noise: Footprint, echo: Micros) -> Bool 
 
 pub spec fn Booking.misses(self, other: Booking, echo: Micros) -> Bool {
   not @spoils(other, echo) and not other.spoils(self, echo)
+}
+
+// Whether this is that request, with the margins that each member's fix calls for.
+pub spec fn Booking.is_request_of(self, request: Span, fixes: [Fix], drift: Drift) -> Bool {
+  not @is_reply
+    and @at_ship == request
+    and fixes.size <= max_members
+    and every other, fix in fixes {
+      @at_members.starts[other] == request.start + fix.shortest_until(request.end, drift)
+        and @at_members.ends[other] == request.end + fix.longest_until(request.end, drift)
+    }
+}
+
+// Whether this is the slot's reply. `spacing` has the travel time from its sender to each member.
+pub spec fn Booking.is_reply_of(
+  self,
+  slot: Slot,
+  air_time: Micros,
+  fix: Fix,
+  drift: Drift,
+  spacing: [Micros; max_members],
+) -> Bool {
+  @is_reply and @at_ship == slot.reply and every other, travel in spacing {
+    @at_members.starts[other] == slot.first_sent(fix, drift) + travel
+      and @at_members.ends[other] == slot.last_sent(air_time, fix, drift) + travel
+  }
 }
 
 // A timetable for a group of instruments, its members. A packet mustn't arrive during another sound
@@ -151,6 +177,17 @@ pub fn Timetable.set_fix(edit self, member: Size, fix: Fix) { @fixes[member] = f
 // Books the earliest request that fits, and then the earliest reply after the least hold.
 pub fn Timetable.book(edit self, member: Size, air: AirTimes, now: Micros) -> Slot {
   require min(air.request, air.reply) >= @shortest_packet, now >= @now
+  spec count = old @booked.size
+  spec drift = old @conditions.drift
+  claim member < @fixes.size, member < @spacing.size, @now == now
+  claim result.request.start >= now, result.request.end == result.request.start + air.request
+  claim result.has_margins(air.reply, @fixes[member], drift)
+
+  // What's booked is the slot that's returned.
+  claim @booked.size == count + 2, @booked[..count] == old @booked
+  claim @booked[count].member == member, @booked[count + 1].member == member
+  claim @booked[count].is_request_of(result.request, @fixes, drift)
+  claim @booked[count + 1].is_reply_of(result, air.reply, @fixes[member], drift, @spacing[member])
 
   @book_reply(member, @book_request(member, air.request, now), air.reply, now)
 }
@@ -159,7 +196,11 @@ pub fn Timetable.book(edit self, member: Size, air: AirTimes, now: Micros) -> Sl
 // time has to be tried again. The calendars that most often cause a wait are tried first.
 simd fn Timetable.book_request(edit self, member: Size, air_time: Micros, now: Micros) -> Span {
   proved require now >= @now, air_time > 0
-  claim @now == now, result.start >= now, result.size() == air_time
+  claim @now == now, result.start >= now, result.end == result.start + air_time
+  claim @booked.last() is some(packet)
+    and @booked == old @booked + [packet]
+    and packet.member == member
+    and packet.is_request_of(result, @fixes, @conditions.drift)
 
   Conditions { drift, echo } = @conditions
   @now = now
@@ -215,13 +256,19 @@ simd fn Timetable.book_reply(
   now: Micros,
 ) -> Slot {
   proved require now == @now, now <= request.start < request.end, air_time > 0
+  claim member < @fixes.size, member < @spacing.size, result.request == request
+  claim result.has_margins(air_time, @fixes[member], @conditions.drift)
+  claim @booked.last() is some(packet)
+    and @booked == old @booked + [packet]
+    and packet.member == member
+    and packet.is_reply_of(result, air_time, @fixes[member], @conditions.drift, @spacing[member])
 
   Conditions { drift, echo } = @conditions
   fix = @fixes[member]
   unheld = reply_sending(request, 0, air_time, fix, drift)
   var hold = @least_hold(fix, request, air_time), footprint = Footprint {}
   loop {
-    invariant hold >= 0
+    invariant hold > 0
 
     sending = unheld.later(hold)
     reply = heard_at_ship(sending, fix, drift)

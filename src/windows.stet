@@ -1,6 +1,6 @@
 // When a packet may be heard, given how old its instrument's range is.
 import ./modem
-import ./ranging { Drift, Fix, Micros, millisecond }
+import ./ranging { Drift, Fix, Micros, millisecond, second }
 import ./spans { Span }
 
 // What the margins have to allow for. Each arrival is followed by echoes for as long as `echo`.
@@ -13,6 +13,52 @@ pub data Slot {
   request: Span,  // When the ship transmits.
   hold: Micros,   // This is whole milliseconds, as the request has to carry it.
   reply: Span,    // The whole reply reaches the ship within this.
+}
+
+// The first and last moments at which an instrument with this fix may be sending the reply.
+pub spec fn Slot.first_sent(self, fix: Fix, drift: Drift) -> Micros {
+  @request.end + fix.shortest_until(@request.end, drift) + @hold
+}
+
+pub spec fn Slot.last_sent(self, air_time: Micros, fix: Fix, drift: Drift) -> Micros {
+  @request.end + fix.longest_until(@request.end, drift) + @hold + air_time
+}
+
+// Whether the reply's window has just the margins that this fix calls for.
+pub spec fn Slot.has_margins(self, air_time: Micros, fix: Fix, drift: Drift) -> Bool {
+  last_sent = @last_sent(air_time, fix, drift)
+  caught_up = last_sent + 2 * fix.longest_until(last_sent, drift)
+  @request.start < @request.end
+    and fix.taken <= @request.end
+    and @hold > 0
+    and air_time > 0
+    and @reply.start == @first_sent(fix, drift) + fix.shortest_until(caught_up, drift)
+    and @reply.end == last_sent + fix.longest_until(caught_up, drift)
+}
+
+// A window leaves room for the ship to have drifted on both legs, ever since the fix was taken.
+pub proof fn window_allows_for_age(slot: Slot, air_time: Micros, fix: Fix, drift: Drift) {
+  require slot.has_margins(air_time, fix, drift)
+  claim (slot.reply.end - slot.reply.start - air_time) * second
+    >= 2 * (drift * (slot.request.end - fix.taken))
+}
+
+// Of two exchanges that go by one fix, the later never has the narrower window. It has a wider one
+// if the ship could have changed the range by a microsecond between their requests.
+pub proof fn window_widens_with_age(
+  sooner: Slot,
+  later: Slot,
+  air_time: Micros,
+  fix: Fix,
+  drift: Drift,
+) {
+  require sooner.has_margins(air_time, fix, drift), later.has_margins(air_time, fix, drift)
+  require sooner.request.end <= later.request.end
+  require sooner.request.end + sooner.hold <= later.request.end + later.hold
+
+  spec growth = (later.reply.end - later.reply.start) - (sooner.reply.end - sooner.reply.start)
+  claim growth >= 0
+  claim if drift * (later.request.end - sooner.request.end) >= second { growth > 0 }
 }
 
 pub fn heard_at_instrument(sending: Span, fix: Fix, drift: Drift) -> Span {
@@ -60,6 +106,9 @@ pub inline fn arriving_from(time: Micros, request: Span, fix: Fix, drift: Drift)
 
 // Returns the slot for an exchange that has the water to itself, and so needs no booking.
 pub fn lone_slot(conditions: Conditions, fix: Fix, air: AirTimes, now: Micros) -> Slot {
+  claim result.request.start == now, result.request.end == now + air.request
+  claim result.has_margins(air.reply, fix, conditions.drift), result.hold >= conditions.echo
+
   request = Span { start: now, end: now + air.request }
 
   // A nearby instrument mustn't answer into the echo of the request.
@@ -72,6 +121,12 @@ pub fn lone_slot(conditions: Conditions, fix: Fix, air: AirTimes, now: Micros) -
 // That reply may still be on its way to other instruments, but nothing sent after it can overtake
 // it.
 pub fn quiet_after(conditions: Conditions, now: Micros) -> Micros {
+  claim result == now + conditions.settling_time()
+
   rounding = 2
   now + conditions.echo + ranging.margin(conditions.drift, 2 * conditions.echo) + rounding
+}
+
+pub spec fn Conditions.settling_time(self) -> Micros {
+  @echo + ranging.most_change(@drift, 2 * @echo) + 2
 }
