@@ -21,6 +21,7 @@ pub data Fix { taken: Micros, travel: Travel }
 // Measures a range from the time between the end of a request and the start of its reply.
 pub fn Fix.from_round_trip(asked: Micros, hold: Micros, heard: Micros) -> Fix {
   require 0 <= asked, 0 <= hold, asked + hold <= heard
+  claim result.is_from_round_trip(asked, hold, heard)
 
   // The ship moves between the two legs, so this is their mean, and dates from halfway between
   // them. The clock's rounding adds a microsecond on each side.
@@ -29,11 +30,24 @@ pub fn Fix.from_round_trip(asked: Micros, hold: Micros, heard: Micros) -> Fix {
   Fix { taken: (asked + heard) / 2, travel }
 }
 
+pub spec fn Fix.is_from_round_trip(self, asked: Micros, hold: Micros, heard: Micros) -> Bool {
+  both_legs = heard - asked - hold
+  both_legs >= 0
+    and asked + heard - 1 <= 2 * @taken <= asked + heard
+    and both_legs - 3 <= 2 * @travel.shortest <= max(both_legs - 2, 0)
+    and both_legs + 2 <= 2 * @travel.longest <= both_legs + 3
+}
+
 // All that's known with no measurement: an instrument that hears the ship is within its reach.
 pub fn Fix.within_reach(now: Micros, reach: Micros) -> Fix {
   require reach >= 0
+  claim result.is_within_reach(now, reach)
 
   Fix { taken: now, travel: Travel { shortest: 0, longest: reach + 1 } }
+}
+
+pub spec fn Fix.is_within_reach(self, now: Micros, reach: Micros) -> Bool {
+  @taken == now and @travel.shortest == 0 and @travel.longest == reach + 1
 }
 
 // Returns the most that a travel time can change in this long.
