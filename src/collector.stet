@@ -5,8 +5,8 @@ import ./modem
 import ./places { Place }
 import ./ranging { Fix, Micros }
 import ./spans { Span }
-import ./sorted_queue { SortedQueue }
-import ./timetable { Timetable }
+import ./timetable
+import ./traffic { Limits, Traffic }
 import ./windows { AirTimes, Conditions, Slot }
 import ./wire { Piece }
 
@@ -40,7 +40,6 @@ pub data Settings {
 
 // What the ship knows of one instrument. It has a fix and a download from its first reply on.
 pub data Contact {
-  place: Place,
   fix: Fix? = none,
   download: Download? = none,
   misses: Int = 0,       // Exchanges in a row that brought nothing.
@@ -56,6 +55,9 @@ pub data Order { exchange: Size, instrument: Size, slot: Slot, size: Int }
 
 // What an instrument sends in answer to a request, and how long after hearing it.
 pub data Reply { hold: Micros, size: Int, air_time: Micros }
+
+// An exchange, and its place among those that are under way.
+pub data Match { exchange: Size, at: Size }
 
 // How an exchange was planned, and how it went.
 pub data Record {
@@ -85,27 +87,34 @@ pub type Collector {
   exchanges: List<Exchange> = [],  // All but those that have been forgotten.
   forgotten: Size = 0,
   pieces: List<Piece> = [],
-  under_way: SortedQueue<Size> = SortedQueue(),        // By the end of the reply's window.
+  traffic: Traffic,
   last_sends: [Micros; max_unsent] = [0; max_unsent],  // The latest send times, in order.
-  group: List<Size> = [],
-  timetable: Timetable? = none,  // The group's, from its first booking until the water is quiet.
   last_asked: Int = -1,
   next_member: Size = 0,  // The first in the group after `last_asked`, or else the group's size.
   is_fetching: Bool = false,  // Whether the group was chosen from measured instruments.
   // `plan` has nothing to send sooner, unless an exchange ends.
   pub readonly room_from: Micros = 0,
-  quiet_from: Micros = 0,  // When the water was last quiet, or will be.
 }
+  claim @traffic.limits.ship_time == @settings.ship_time
 
 pub fn Collector.new(settings: Settings, moorings: [Place]) -> Collector {
   require moorings.size <= wire.max_instruments
 
   longest = wire.reply_size([Piece { offset: 0, size: u16(settings.frames) * wire.frame_size }])
+  air_times = List.filled_by(longest + 1, size => modem.air_time(size, settings.bit_rate))
+  limits = Limits {
+    conditions: settings.conditions,
+    reach: settings.reach,
+    shortest_packet: air_times[min(wire.request_size([]), wire.reply_size([]))],
+    ship_time: settings.ship_time,
+  }
+
   Collector {
     settings,
-    air_times: List.filled_by(longest + 1, size => modem.air_time(size, settings.bit_rate)),
+    air_times,
     full_reply: modem.air_time(Int(settings.frames) * wire.frame_size, settings.bit_rate),
-    contacts: moorings.map(place => Contact { place }),
+    contacts: moorings.map(_ => Contact {}),
+    traffic: Traffic(limits, moorings),
   }
 }
 
@@ -115,12 +124,11 @@ pub fn Collector.plan(edit self, now: Micros) -> Order? {
   claim if result is some(order) { order.slot.reply.end <= old @settings.ship_time }
 
   if now < @room_from { return none }
-  if @under_way.is_empty() { @regroup() }
+  if @traffic.is_idle() { @regroup() }
   member = try @next_turn()
-  instrument = @group[member]
-  start = max(now, @quiet_from)
-  is_lone = @needs_lone_exchange(@contacts[instrument], start)
-  if is_lone and not @under_way.is_empty() { return none }
+  instrument = @traffic.group[member]
+  is_lone = @needs_lone_exchange(@contacts[instrument], @traffic.earliest_send(now))
+  if is_lone and not @traffic.is_idle() { return none }
 
   first_piece = @pieces.size
   @contacts[instrument].ask(@settings.frames, edit @pieces)
@@ -129,14 +137,14 @@ pub fn Collector.plan(edit self, now: Micros) -> Order? {
   reply_size = wire.reply_size(pieces)
   asked_size = pieces.sum(piece => Int(piece.size))
   air = AirTimes { request: @air_times[request_size], reply: @air_times[reply_size] }
-  slot = if is_lone {
-    fix = @contacts[instrument].lone_fix(@settings, start)
-    windows.lone_slot(@settings.conditions, fix, air, start)
+  exchange = @exchange_count()
+  sent = if is_lone {
+    @traffic.send_alone(member, @contacts[instrument].is_in_doubt(), air, now)
   } else {
-    @book(member, air, start)
+    @traffic.send_booked(member, air, now)
   }
 
-  if slot.reply.end > @settings.ship_time {
+  slot = sent else {
     @contacts[instrument].ask_again(@pieces[first_piece..])
     @pieces.truncate(first_piece)
     return none
@@ -150,7 +158,6 @@ pub fn Collector.plan(edit self, now: Micros) -> Order? {
     asked_size,
   }
 
-  exchange = @exchange_count()
   @exchanges.push(Exchange {
     record,
     member,
@@ -159,9 +166,8 @@ pub fn Collector.plan(edit self, now: Micros) -> Order? {
     is_lone,
   })
 
-  @under_way.add(slot.reply.end, exchange)
   @note_send(slot.request.start)
-  is_full = is_lone or @under_way.size() == max_under_way
+  is_full = is_lone or @traffic.under_way.size() == max_under_way
   @room_from = if is_full { Int.max_value() } else { @last_sends[0] }
   @last_asked = instrument
   @next_member = member + 1
@@ -179,11 +185,11 @@ fn Collector.note_send(edit self, time: Micros) {
   @last_sends[max_unsent - 1] = latest
 }
 
-pub fn Collector.exchange_count(self) -> Size { @forgotten + @exchanges.size }
+pub fn Collector.exchange_count(self) -> Size { @traffic.exchange_count }
 
 // Every exchange before the one that this returns is over.
 pub fn Collector.first_under_way(self) -> Size {
-  @under_way.entries().min_by(entry => entry.value)?.value else @exchange_count()
+  @traffic.under_way.entries().min_by(entry => entry.value)?.value else @exchange_count()
 }
 
 // Returns the records that `forget_before` would drop, in the memory of `items`.
@@ -244,9 +250,9 @@ pub fn tag_of(exchange: Size) -> u16 { u16.wrap(exchange) }
 
 // Returns when to call `expire` and `plan` if nothing is heard, or none if the collection is over.
 pub fn Collector.next_wake(self, now: Micros) -> Micros? {
-  if @under_way.is_empty() { return none }
+  if @traffic.is_idle() { return none }
 
-  var wake = @under_way.first_key()
+  var wake = @traffic.under_way.first_key()
   if now < @room_from { return min(wake, @room_from) }
   for send in @last_sends {
     wake = min(wake, if send > now { send } else { wake })
@@ -255,22 +261,21 @@ pub fn Collector.next_wake(self, now: Micros) -> Micros? {
   wake
 }
 
-// Returns the exchange that a reply seems to answer, which is then no longer under way. Pass it to
-// `hear`. A reply that can't be matched to a request is dropped.
-pub fn Collector.match_reply(edit self, head: wire.ReplyHead, time: Span) -> Size? {
-  at = try @under_way.entries().find_where(entry => @is_answered_by(entry.value, head, time))
-  @under_way.remove(at).value
+// Returns the exchange that a reply seems to answer, to pass to `hear`. A reply that can't be
+// matched to a request is dropped.
+pub fn Collector.match_reply(self, head: wire.ReplyHead, time: Span) -> Match? {
+  waiting = @traffic.under_way.entries()
+  at = try waiting.find_where(entry => @is_answered_by(entry.value, head, time))
+  Match { exchange: waiting[at].value, at }
 }
 
 // Takes in a reply that arrived during `time`. `lost` has the frames that failed their checks.
-pub fn Collector.hear(edit self, exchange: Size, time: Span, log_size: u32, lost: [Span]) {
+pub fn Collector.hear(edit self, matched: Match, time: Span, log_size: u32, lost: [Span]) {
+  Match { exchange, at } = matched
+  member = @exchanges[exchange - @forgotten].member
   edit record = @exchanges[exchange - @forgotten].record
-
-  fix = Fix.from_round_trip(record.slot.request.end, record.slot.hold, time.start)
-  if edit @timetable is some(plan) { plan.set_fix(@exchanges[exchange - @forgotten].member, fix) }
-
   edit contact = @contacts[record.instrument]
-  contact.fix = fix
+  contact.fix = @traffic.hear(at, member, record.slot, time)
   var received = record.asked_size
   if edit contact.download is some(download) {
     for frame in lost {
@@ -289,25 +294,24 @@ pub fn Collector.hear(edit self, exchange: Size, time: Span, log_size: u32, lost
     @progress = Progress { size: @progress.size + received, time: time.end }
   }
 
-  @close(exchange, is_fruitful: received > 0 or record.asked_size == 0, now: time.end)
+  @close(exchange, is_fruitful: received > 0 or record.asked_size == 0)
 }
 
 // Gives up on each reply whose window has passed, so that its frames are planned again.
 pub fn Collector.expire(edit self, now: Micros) {
-  while not @under_way.is_empty() and @under_way.first_key() <= now { @expire_first(now) }
+  while @traffic.is_overdue(now) { @expire_first(now) }
 }
 
 fn Collector.expire_first(edit self, now: Micros) {
-  exchange = @under_way.remove(0).value
+  exchange = @traffic.expire(now)
   place = @exchanges[exchange - @forgotten].pieces
   instrument = @record_of(exchange).instrument
   @contacts[instrument].ask_again(@pieces[place.start..place.end])
-  @close(exchange, is_fruitful: false, now: now)
+  @close(exchange, is_fruitful: false)
 }
 
-fn Collector.close(edit self, exchange: Size, is_fruitful: Bool, now: Micros) {
+fn Collector.close(edit self, exchange: Size, is_fruitful: Bool) {
   @room_from = @last_sends[0]
-  if @under_way.is_empty() { @quiet_from = windows.quiet_after(@settings.conditions, now) }
 
   // Many requests can be lost together for one cause, so only lone ones use up the tries.
   is_lone = @exchanges[exchange - @forgotten].is_lone
@@ -317,38 +321,22 @@ fn Collector.close(edit self, exchange: Size, is_fruitful: Bool, now: Micros) {
   contact.is_given_up = contact.lone_misses >= @settings.tries
 }
 
-fn Collector.book(edit self, member: Size, air: AirTimes, now: Micros) -> Slot {
-  if @timetable is none { @timetable = @group_timetable() }
-  edit plan = @timetable else panic("it was just made")
-  plan.book(member, air, now)
-}
-
-fn Collector.group_timetable(self) -> Timetable {
-  fixes = @group.map(member => @contacts[member].fix else panic("members are measured first"))
-  moorings = @group.map(member => @contacts[member].place)
-  spacing = moorings.map(from => moorings.map(to => places.travel_time(from, to)))
-  shortest = @air_times[min(wire.request_size([]), wire.reply_size([]))]
-  Timetable(@settings.conditions, fixes, spacing, shortest)
-}
-
 // Every instrument is called before any log is fetched, so that the sizes are known even if time
 // runs out. One that stays silent gets the rest of its tries last, where they hold up no other.
 fn Collector.regroup(edit self) {
-  @timetable = none
-
   // Only the members have changed since they were chosen, so they would be chosen again.
-  if @is_fetching and @group.all(member => @contacts[member].has_work()) { return }
+  if @is_fetching and @traffic.group.all(member => @contacts[member].has_work()) { return }
 
   @is_fetching = false
-  @group =
-    @first_with_work(1, contact => contact.fix is none and contact.misses < misses_before_doubt)
-  if @group.is_empty() {
-    @group = @first_with_work(group_size, contact => contact.fix is not none)
-    @is_fetching = not @group.is_empty()
+  var group = @first_with_work(1, contact => contact.fix is none and not contact.is_in_doubt())
+  if group.is_empty() {
+    group = @first_with_work(group_size, contact => contact.fix is not none)
+    @is_fetching = not group.is_empty()
   }
 
-  if @group.is_empty() { @group = @first_with_work(1, _ => true) }
-  @next_member = @group.count(instrument => instrument <= @last_asked)
+  if group.is_empty() { group = @first_with_work(1, _ => true) }
+  @next_member = group.count(instrument => instrument <= @last_asked)
+  @traffic.set_group(group)
 }
 
 fn Collector.first_with_work(self, count: Size, is_chosen: fn(Contact) -> Bool) -> List<Size> {
@@ -365,10 +353,10 @@ fn Collector.first_with_work(self, count: Size, is_chosen: fn(Contact) -> Bool) 
 // to renew a fix whose margin would waste much of the group's longest round trip.
 fn Collector.needs_lone_exchange(self, contact: Contact, now: Micros) -> Bool {
   fix = contact.fix else return true
-  if @settings.pacing is :one_at_a_time or contact.misses >= misses_before_doubt { return true }
+  if @settings.pacing is :one_at_a_time or contact.is_in_doubt() { return true }
 
   // The reply may come after all that are booked, and booking it only pays if another can follow.
-  turn = max(now, @under_way.entries().last()?.key else now)
+  turn = max(now, @traffic.under_way.entries().last()?.key else now)
   age = turn + 2 * @full_reply - fix.taken
 
   // A window has a margin at both ends, for each of two legs. The instrument's own trip is usually
@@ -379,7 +367,7 @@ fn Collector.needs_lone_exchange(self, contact: Contact, now: Micros) -> Bool {
 
 fn Collector.longest_round_trip(self) -> Micros {
   var longest = 0
-  for member in @group {
+  for member in @traffic.group {
     if @contacts[member].fix is some(fix) { longest = max(longest, 2 * fix.travel.longest) }
   }
 
@@ -389,9 +377,9 @@ fn Collector.longest_round_trip(self) -> Micros {
 // Returns the member of the group to ask next.
 fn Collector.next_turn(self) -> Size? {
   var member = @next_member
-  for _ in @group {
-    if member == @group.size { member = 0 }
-    if @contacts[@group[member]].has_work() { return member }
+  for _ in @traffic.group {
+    if member == @traffic.group.size { member = 0 }
+    if @contacts[@traffic.group[member]].has_work() { return member }
     member += 1
   }
 
@@ -407,6 +395,8 @@ fn Collector.is_answered_by(self, exchange: Size, head: wire.ReplyHead, time: Sp
 
 pub fn Contact.is_complete(self) -> Bool { @download is some(download) and download.is_complete() }
 
+fn Contact.is_in_doubt(self) -> Bool { @misses >= misses_before_doubt }
+
 fn Contact.has_work(self) -> Bool {
   not @is_given_up
     and (@download is none or (@download is some(download) and download.has_unasked()))
@@ -420,16 +410,5 @@ fn Contact.ask(edit self, frames: FrameCount, edit pieces: List<Piece>) {
 fn Contact.ask_again(edit self, pieces: [Piece]) {
   if edit @download is some(download) {
     for piece in pieces { download.ask_again(piece.span()) }
-  }
-}
-
-// Returns the fix to wait by, for an exchange that has the water to itself.
-fn Contact.lone_fix(self, settings: Settings, now: Micros) -> Fix {
-  if @fix is some(fix)
-      and @misses < misses_before_doubt
-      and fix.travel_until(now, settings.conditions.drift).longest < settings.reach {
-    fix
-  } else {
-    Fix.within_reach(now, settings.reach)
   }
 }

@@ -174,7 +174,8 @@ fn Voyage.hear(edit self, reply: Arrival) {
   is_misheard = not @misheard.is_empty() and @misheard.has(answered)
   if is_misheard and @misheard.get(answered) is some(request) { head.tag = request.tag }
   head = head.as_heard(@flips) else return
-  exchange = @ship.match_reply(head, reply.time) else return
+  matched = @ship.match_reply(head, reply.time) else return
+  exchange = matched.exchange
 
   @lost_frames.clear()
   if is_misheard or exchange != answered {
@@ -187,7 +188,7 @@ fn Voyage.hear(edit self, reply: Arrival) {
     @note_false_copy(exchange)
   }
 
-  @ship.hear(exchange, reply.time, head.log_size, @lost_frames)
+  @ship.hear(matched, reply.time, head.log_size, @lost_frames)
 }
 
 fn Voyage.check_frames(edit self, exchange: Size) {
