@@ -56,12 +56,15 @@ pub spec fn Booking.is_reply_of(
   air_time: Micros,
   fix: Fix,
   drift: Drift,
-  spacing: [Micros; max_members],
+  spacing: [Micros],
 ) -> Bool {
-  @is_reply and @at_ship == slot.reply and every other, travel in spacing {
-    @at_members.starts[other] == slot.first_sent(fix, drift) + travel
-      and @at_members.ends[other] == slot.last_sent(air_time, fix, drift) + travel
-  }
+  @is_reply
+    and @at_ship == slot.reply
+    and spacing.size == max_members
+    and every other, travel in spacing {
+      @at_members.starts[other] == slot.first_sent(fix, drift) + travel
+        and @at_members.ends[other] == slot.last_sent(air_time, fix, drift) + travel
+    }
 }
 
 // A timetable for a group of instruments, its members. A packet mustn't arrive during another sound
