@@ -1,6 +1,7 @@
 // The ship's side of a collection: whom to ask for what, and what to do about losses. All that it
 // learns of the sea is what it hears, and when.
 import ./download { Download }
+import ./logbook { Plan }
 import ./modem
 import ./places { Place }
 import ./ranging { Fix, Micros }
@@ -87,7 +88,7 @@ pub type Collector {
   exchanges: List<Exchange> = [],  // All but those that have been forgotten.
   forgotten: Size = 0,
   pieces: List<Piece> = [],
-  traffic: Traffic,
+  pub readonly traffic: Traffic,
   last_sends: [Micros; max_unsent] = [0; max_unsent],  // The latest send times, in order.
   last_asked: Int = -1,
   next_member: Size = 0,  // The first in the group after `last_asked`, or else the group's size.
@@ -97,8 +98,22 @@ pub type Collector {
 }
   claim @traffic.limits.ship_time == @settings.ship_time
 
+  // The records, which the requests are made from, are of the exchanges in the logbook.
+  claim @forgotten + @exchanges.size == @traffic.log.plans.size
+  claim every i, exchange in @exchanges { exchange.follows(@traffic.log.plans[@forgotten + i]) }
+
+spec fn Exchange.follows(self, plan: Plan) -> Bool {
+  @member == plan.member
+    and @record.instrument == plan.instrument()
+    and @record.slot == plan.slot
+    and @record.margin == plan.slot.reply.end - plan.slot.reply.start - plan.air_time
+}
+
 pub fn Collector.new(settings: Settings, moorings: [Place]) -> Collector {
   require moorings.size <= wire.max_instruments
+  claim result.traffic.log.conditions == settings.conditions,
+    result.traffic.log.reach == settings.reach
+  claim identical(result.traffic.log.moorings, moorings)
 
   longest = wire.reply_size([Piece { offset: 0, size: u16(settings.frames) * wire.frame_size }])
   air_times = List.filled_by(longest + 1, size => modem.air_time(size, settings.bit_rate))
@@ -122,6 +137,14 @@ pub fn Collector.new(settings: Settings, moorings: [Place]) -> Collector {
 pub fn Collector.plan(edit self, now: Micros) -> Order? {
   // No reply is asked for that could end after the ship has to leave.
   claim if result is some(order) { order.slot.reply.end <= old @settings.ship_time }
+
+  // Whatever is to be sent is in the logbook, where it's clear of all the rest.
+  claim if result is some(order) {
+    order.exchange == old @traffic.log.plans.size
+      and @traffic.log.plans.get(order.exchange) is some(plan)
+      and plan.slot == order.slot
+      and plan.instrument() == order.instrument
+  }
 
   if now < @room_from { return none }
   if @traffic.is_idle() { @regroup() }
@@ -240,6 +263,10 @@ pub fn Collector.request_of(self, exchange: Size) -> wire.Request {
 
 // Returns the reply that the exchange's request asks for.
 pub fn Collector.reply_of(self, exchange: Size) -> Reply {
+  claim @traffic.log.plans.get(exchange) is some(plan)
+    and result.hold == plan.slot.hold
+    and result.air_time == plan.air_time
+
   record = @record_of(exchange)
   size = @exchanges[exchange - @forgotten].reply_size
   Reply { hold: record.slot.hold, size, air_time: record.slot.reply.size() - record.margin }
@@ -264,13 +291,21 @@ pub fn Collector.next_wake(self, now: Micros) -> Micros? {
 // Returns the exchange that a reply seems to answer, to pass to `hear`. A reply that can't be
 // matched to a request is dropped.
 pub fn Collector.match_reply(self, head: wire.ReplyHead, time: Span) -> Match? {
+  claim if result is some(matched) { @is_waiting_for(matched) }
+
   waiting = @traffic.under_way.entries()
   at = try waiting.find_where(entry => @is_answered_by(entry.value, head, time))
   Match { exchange: waiting[at].value, at }
 }
 
+pub spec fn Collector.is_waiting_for(self, matched: Match) -> Bool {
+  @traffic.under_way.entries().get(matched.at) is some(entry) and entry.value == matched.exchange
+}
+
 // Takes in a reply that arrived during `time`. `lost` has the frames that failed their checks.
 pub fn Collector.hear(edit self, matched: Match, time: Span, log_size: u32, lost: [Span]) {
+  proved require @is_waiting_for(matched)
+
   Match { exchange, at } = matched
   member = @exchanges[exchange - @forgotten].member
   edit record = @exchanges[exchange - @forgotten].record
@@ -303,6 +338,8 @@ pub fn Collector.expire(edit self, now: Micros) {
 }
 
 fn Collector.expire_first(edit self, now: Micros) {
+  proved require @traffic.is_overdue(now)
+
   exchange = @traffic.expire(now)
   place = @exchanges[exchange - @forgotten].pieces
   instrument = @record_of(exchange).instrument

@@ -3,7 +3,7 @@
 import ./places { Place }
 import ./ranging { Fix, Micros }
 import ./spans { Span }
-import ./timetable { Booking, max_members }
+import ./timetable { Booking, Timetable, max_members }
 import ./truth { Sound, Truth, spacing }
 import ./windows { Conditions, Slot }
 
@@ -38,6 +38,13 @@ pub spec fn Plan.is_booked_around(self, other: Plan, echo: Micros) -> Bool {
     and ours.reply.misses(theirs.reply, echo)
 }
 
+pub spec fn Plan.is_in(self, current: Timetable, group: [Size]) -> Bool {
+  @group == group
+    and @share is some(share)
+    and current.booked.has(share.request)
+    and current.booked.has(share.reply)
+}
+
 pub spec data Logbook {
   conditions: Conditions,
   reach: Micros,
@@ -48,6 +55,8 @@ pub spec data Logbook {
 
 // This is what the ship sees to, and it says nothing of where the ship really is.
 pub spec fn Logbook.is_orderly(self) -> Bool {
+  opaque
+
   (every plan in @plans { @is_careful(plan) })
     and (every later, plan in @plans {
       every sooner in 0..later { @is_out_of_the_way(sooner, plan) }
@@ -106,6 +115,23 @@ pub spec fn Logbook.is_over_by(self, exchange: Int, time: Micros) -> Bool {
 
   @plans[exchange].slot.reply.end <= time or any hearing in @heard {
     hearing.exchange == exchange and hearing.reply.at_ship.end <= time
+  }
+}
+
+pub spec fn Logbook.with_plan(self, plan: Plan) -> Logbook {
+  spec has_room = every exchange in 0..@plans.size { @is_out_of_the_way(exchange, plan) }
+  claim if @is_orderly() and @is_careful(plan) and has_room { result.is_orderly() }
+
+  Logbook { ..self, plans: @plans + [plan] }
+}
+
+pub spec fn Logbook.with_reply(self, exchange: Size, time: Span) -> Logbook {
+  require exchange < @plans.size
+  claim if @is_orderly() and time.start < time.end { result.is_orderly() }
+
+  Logbook {
+    ..self,
+    heard: @heard + [Hearing { exchange, reply: @plans[exchange].sound(true, time) }],
   }
 }
 

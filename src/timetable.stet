@@ -175,7 +175,11 @@ fn widest(spacing: [[Micros; max_members]]) -> Micros {
 }
 
 // Slots that are already booked keep the margins of the older fix, which still hold.
-pub fn Timetable.set_fix(edit self, member: Size, fix: Fix) { @fixes[member] = fix }
+pub fn Timetable.set_fix(edit self, member: Size, fix: Fix) {
+  claim member < @fixes.size and @fixes == (old @fixes).with_item_at(member, fix)
+
+  @fixes[member] = fix
+}
 
 // Books the earliest request that fits, and then the earliest reply after the least hold.
 pub fn Timetable.book(edit self, member: Size, air: AirTimes, now: Micros) -> Slot {
