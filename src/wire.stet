@@ -54,6 +54,21 @@ pub data ReplyHead { address: u8, tag: u16, log_size: u32 }
 
 pub fn Piece.span(self) -> Span { Span { start: @offset, end: Int(@offset) + @size } }
 
+pub spec fn Piece.end(self) -> Int { Int(@offset) + @size }
+
+pub spec fn Piece.has(self, offset: Int) -> Bool { @offset <= offset < @end() }
+
+pub spec fn is_among(pieces: [Piece], offset: Int) -> Bool {
+  any piece in pieces { piece.has(offset) }
+}
+
+// None is empty, and none starts before another that's ahead of it has ended.
+pub spec fn are_in_order(pieces: [Piece]) -> Bool {
+  every j, later in pieces {
+    later.size > 0 and every i in 0..j { pieces[i].end() <= later.offset }
+  }
+}
+
 fn Piece.framed_size(self) -> Int { @size + check_size * Int(@size).ceil_div(frame_size) }
 
 pub fn request_size(pieces: [Piece]) -> Int { head_size + piece_size * pieces.size + check_size }

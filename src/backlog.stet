@@ -1,0 +1,139 @@
+// The parts of one log that are still to be asked for.
+import ./sorted_queue { SortedQueue }
+import ./spans { Span, Spans }
+import ./wire { Piece, are_in_order, is_among }
+
+pub type Backlog {
+  pub readonly size: u32,                  // The whole log's.
+  fresh: u32 = 0,                          // Nothing from this offset on has been asked for yet.
+  lost: SortedQueue<Int> = SortedQueue(),  // The end of each part to ask for again, by its start.
+} where fresh <= size
+  claim every part in @lost.entries() { 0 <= part.key < part.value <= @fresh }
+  claim every j, later in @lost.entries() {
+    every i in 0..j { @lost.entries()[i].value <= later.key }
+  }
+
+pub fn Backlog.new(size: u32) -> Backlog {
+  claim result.size == size, every offset in 0..Int(size) { result.has(offset) }
+
+  Backlog { size }
+}
+
+pub spec fn Backlog.has(self, offset: Int) -> Bool {
+  @fresh <= offset < @size or any part in @lost.entries() { part.key <= offset < part.value }
+}
+
+pub fn Backlog.is_empty(self) -> Bool {
+  claim result == every offset in 0..Int(@size) { not @has(offset) }
+
+  prove @fresh == @size or @has(@fresh)
+  prove @lost.is_empty() or @has(@lost.entries()[0].key)
+  @fresh == @size and @lost.is_empty()
+}
+
+pub fn Backlog.spans(self) -> Spans {
+  claim every offset: Int { result.has(offset) == @has(offset) }
+
+  var all = Spans()
+  for done, part in @lost.entries() {
+    invariant every offset: Int {
+      all.has(offset)
+        == any i in 0..done { @lost.entries()[i].key <= offset < @lost.entries()[i].value }
+    }
+
+    all.add(Span { start: part.key, end: part.value })
+  }
+
+  if @fresh < @size { all.add(Span { start: @fresh, end: @size }) }
+  all
+}
+
+// Moves the earliest frames to `pieces`, so a loss is mended before new ground.
+pub fn Backlog.take_frames(edit self, max_frames: u8, edit pieces: List<Piece>) {
+  claim (old pieces).is_prefix_of(pieces), @has_given(old self, pieces[old pieces.size..])
+  claim if max_frames > 0 and not (old self).is_empty() { pieces.size > old pieces.size }
+
+  first_piece = pieces.size
+  var room = Int(max_frames) * wire.frame_size
+  while room > 0 and not @lost.is_empty() {
+    invariant (old pieces).is_prefix_of(pieces), @has_given(old self, pieces[first_piece..])
+    invariant pieces.size > first_piece
+      or (room == max_frames * wire.frame_size and self == old self)
+
+    piece = @take_lost(room)
+    add_piece(edit pieces, first_piece, piece)
+    room -= Int(piece.size).round_up(wire.frame_size)
+  }
+
+  size = u16(min(Int(@size - @fresh), room))
+  if size > 0 {
+    add_piece(edit pieces, first_piece, Piece { offset: @fresh, size })
+  }
+
+  @fresh += size
+}
+
+// Whether just these pieces have left the backlog, and they were the first in it.
+pub spec fn Backlog.has_given(self, before: Backlog, given: [Piece]) -> Bool {
+  are_in_order(given)
+    and (every piece in given { piece.end() <= @fresh })
+    and (every piece in given {
+      every part in @lost.entries() { piece.end() <= part.key }
+    })
+    and every offset: Int {
+      before.has(offset) == (@has(offset) or is_among(given, offset))
+    }
+}
+
+inline fn Backlog.take_lost(edit self, room: Int) -> Piece {
+  proved require room > 0
+  claim result.size > 0, result.end() <= @fresh, result.offset == (old self).lost.entries()[0].key
+  claim every part in @lost.entries() { result.end() <= part.key }
+  claim every offset: Int {
+    (old self).has(offset) == (@has(offset) or result.has(offset))
+  }
+
+  part = @lost.remove(0)
+  size = min(part.value - part.key, room)
+  if part.key + size < part.value { @lost.add(part.key + size, part.value) }
+  Piece { offset: u32(part.key), size: u16(size) }
+}
+
+// Pieces of one request that touch are joined.
+inline fn add_piece(edit pieces: List<Piece>, first_piece: Size, piece: Piece) {
+  spec before = (old pieces)[first_piece..]
+  proved require first_piece <= pieces.size, are_in_order(before), piece.size > 0
+  proved require every earlier in before { earlier.end() <= piece.offset }
+  claim pieces.size > first_piece, pieces[..first_piece] == (old pieces)[..first_piece]
+  claim are_in_order(pieces[first_piece..])
+  claim every each in pieces[first_piece..] { each.end() <= piece.end() }
+  claim every offset: Int {
+    is_among(pieces[first_piece..], offset) == (is_among(before, offset) or piece.has(offset))
+  }
+
+  if pieces.size > first_piece and pieces[pieces.size - 1].span().end == piece.offset {
+    pieces[pieces.size - 1].size += piece.size
+  } else {
+    pieces.push(piece)
+  }
+}
+
+pub fn Backlog.put_back(edit self, part: Span) {
+  proved require 0 <= part.start < part.end <= @size
+  proved require every offset in part.start..part.end { not @has(offset) }
+  claim every offset: Int { @has(offset) == ((old self).has(offset) or part.has(offset)) }
+
+  // Two parts that overlapped would share the later one's start.
+  prove not @has(part.end - 1)
+  prove every other in @lost.entries() { not part.overlaps(other.key, other.value) } by {
+    prove not (part.has(max(part.start, other.key)) and @has(max(part.start, other.key)))
+  }
+
+  @lost.add(part.start, part.end)
+}
+
+pub fn Backlog.free_memory(edit self) {
+  claim every offset: Int { @has(offset) == (old self).has(offset) }
+
+  if @lost.is_empty() { @lost = SortedQueue() }
+}
