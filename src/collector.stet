@@ -102,6 +102,42 @@ pub type Collector {
   claim @forgotten + @exchanges.size == @traffic.log.plans.size
   claim every i, exchange in @exchanges { exchange.follows(@traffic.log.plans[@forgotten + i]) }
 
+  // The bytes that a download has under way are just those of the exchanges that are under way.
+  claim every entry in @traffic.under_way.entries() {
+    @exchanges.get(entry.value - @forgotten) is some(exchange)
+      and exchange.is_awaited(entry.value, @contacts, @pieces)
+  }
+
+  claim every instrument, contact in @contacts {
+    every exchange: Size {
+      contact.asked_by(exchange).is_empty()
+        or (@traffic.is_under_way(exchange)
+          and @traffic.log.plans[exchange].instrument() == instrument)
+    }
+  }
+
+  claim every j, later in @exchanges {
+    0 <= later.pieces.start <= later.pieces.end <= @pieces.size
+      and every i in 0..j { @exchanges[i].pieces.start <= later.pieces.start }
+  }
+
+  // Only a reply can change which bytes have been collected.
+  claim every pub method except [hear] {
+    @contacts.size == old @contacts.size and every instrument, was in old @contacts {
+      every offset: Int {
+        @contacts[instrument].has_byte(offset) == was.has_byte(offset)
+      }
+    }
+  }
+
+spec fn Exchange.is_awaited(self, number: Size, contacts: [Contact], pieces: [Piece]) -> Bool {
+  contact = contacts.get(@record.instrument) else return false
+  asked = contact.asked_by(number)
+  0 <= @pieces.start <= @pieces.end <= pieces.size
+    and asked == pieces[@pieces.start..@pieces.end]
+    and @record.asked_size == asked.sum(piece => Int(piece.size))
+}
+
 spec fn Exchange.follows(self, plan: Plan) -> Bool {
   @member == plan.member
     and @record.instrument == plan.instrument()
@@ -153,14 +189,14 @@ pub fn Collector.plan(edit self, now: Micros) -> Order? {
   is_lone = @needs_lone_exchange(@contacts[instrument], @traffic.earliest_send(now))
   if is_lone and not @traffic.is_idle() { return none }
 
+  exchange = @exchange_count()
   first_piece = @pieces.size
-  @contacts[instrument].ask(@settings.frames, edit @pieces)
+  @contacts[instrument].ask(proof_only(exchange), @settings.frames, edit @pieces)
   pieces = @pieces[first_piece..]
   request_size = wire.request_size(pieces)
   reply_size = wire.reply_size(pieces)
   asked_size = pieces.sum(piece => Int(piece.size))
   air = AirTimes { request: @air_times[request_size], reply: @air_times[reply_size] }
-  exchange = @exchange_count()
   sent = if is_lone {
     @traffic.send_alone(member, @contacts[instrument].is_in_doubt(), air, now)
   } else {
@@ -168,7 +204,7 @@ pub fn Collector.plan(edit self, now: Micros) -> Order? {
   }
 
   slot = sent else {
-    @contacts[instrument].ask_again(@pieces[first_piece..])
+    @contacts[instrument].ask_again(proof_only(exchange), @pieces[first_piece..])
     @pieces.truncate(first_piece)
     return none
   }
@@ -212,6 +248,8 @@ pub fn Collector.exchange_count(self) -> Size { @traffic.exchange_count }
 
 // Every exchange before the one that this returns is over.
 pub fn Collector.first_under_way(self) -> Size {
+  claim every entry in @traffic.under_way.entries() { result <= entry.value }
+
   @traffic.under_way.entries().min_by(entry => entry.value)?.value else @exchange_count()
 }
 
@@ -235,6 +273,8 @@ pub fn Collector.records_before(
 }
 
 pub fn Collector.forget_before(edit self, exchange: Size) {
+  proved require every entry in @traffic.under_way.entries() { exchange <= entry.value }
+
   @exchanges.remove_range(0, exchange - @forgotten)
   @forgotten = exchange
   first_piece = @exchanges.first()?.pieces.start else @pieces.size
@@ -304,21 +344,29 @@ pub spec fn Collector.is_waiting_for(self, matched: Match) -> Bool {
 
 // Takes in a reply that arrived during `time`. `lost` has the frames that failed their checks.
 pub fn Collector.hear(edit self, matched: Match, time: Span, log_size: u32, lost: [Span]) {
+  require wire.are_parts_of(lost, @pieces_of(matched.exchange))
   proved require @is_waiting_for(matched)
+
+  // Just the bytes that were asked for, and weren't lost, are added to those that were collected.
+  spec answered = (old @exchanges)[matched.exchange - old @forgotten]
+  spec asked = (old @pieces)[answered.pieces.start..answered.pieces.end]
+  claim @contacts.size == old @contacts.size and every instrument, was in old @contacts {
+    every offset: Int {
+      has_come = instrument == answered.record.instrument
+        and wire.is_among(asked, offset)
+        and not any frame in lost { frame.has(offset) }
+      @contacts[instrument].has_byte(offset) == (was.has_byte(offset) or has_come)
+    }
+  }
 
   Match { exchange, at } = matched
   member = @exchanges[exchange - @forgotten].member
   edit record = @exchanges[exchange - @forgotten].record
   edit contact = @contacts[record.instrument]
   contact.fix = @traffic.hear(at, member, record.slot, time)
-  var received = record.asked_size
+  var received = 0
   if edit contact.download is some(download) {
-    for frame in lost {
-      download.ask_again(frame)
-      received -= frame.size()
-    }
-
-    download.receive(received)
+    received = download.receive(proof_only(exchange), record.asked_size, lost)
   } else {
     contact.download = Download(log_size)
   }
@@ -342,8 +390,8 @@ fn Collector.expire_first(edit self, now: Micros) {
 
   exchange = @traffic.expire(now)
   place = @exchanges[exchange - @forgotten].pieces
-  instrument = @record_of(exchange).instrument
-  @contacts[instrument].ask_again(@pieces[place.start..place.end])
+  instrument = @exchanges[exchange - @forgotten].record.instrument
+  @contacts[instrument].ask_again(proof_only(exchange), @pieces[place.start..place.end])
   @close(exchange, is_fruitful: false)
 }
 
@@ -432,6 +480,32 @@ fn Collector.is_answered_by(self, exchange: Size, head: wire.ReplyHead, time: Sp
 
 pub fn Contact.is_complete(self) -> Bool { @download is some(download) and download.is_complete() }
 
+pub spec fn Contact.has_byte(self, offset: Int) -> Bool {
+  @download is some(download) and download.has_byte(offset)
+}
+
+pub spec fn Contact.is_settled(self) -> Bool {
+  if @download is some(download) { download.is_settled() }
+}
+
+pub proof fn idle_collector_is_settled(ship: Collector) {
+  require ship.traffic.is_idle()
+  claim every contact in ship.contacts { contact.is_settled() } by {
+    prove every exchange: Size { contact.asked_by(exchange).is_empty() }
+    if contact.download is some(log) { download.is_settled_with_no_requests(log) }
+  }
+}
+
+spec fn Contact.asked_by(self, exchange: Size) -> [Piece] {
+  if @download is some(download) { download.asked_by(exchange) } else { [] }
+}
+
+spec fn Contact.keeps_other_requests(self, before: Contact, exchange: Size) -> Bool {
+  every other: Size {
+    other == exchange or @asked_by(other) == before.asked_by(other)
+  }
+}
+
 fn Contact.is_in_doubt(self) -> Bool { @misses >= misses_before_doubt }
 
 fn Contact.has_work(self) -> Bool {
@@ -440,12 +514,16 @@ fn Contact.has_work(self) -> Bool {
 }
 
 // Until its log's size is known, an instrument is asked for no pieces, which just measures it.
-fn Contact.ask(edit self, frames: FrameCount, edit pieces: List<Piece>) {
-  if edit @download is some(download) { download.ask(frames, edit pieces) }
+fn Contact.ask(edit self, exchange: ProofOnly<Size>, frames: FrameCount, edit pieces: List<Piece>) {
+  proved require @asked_by(exchange).is_empty()
+  claim pieces == old pieces + @asked_by(exchange), @keeps_other_requests(old self, exchange)
+
+  if edit @download is some(download) { download.ask(exchange, frames, edit pieces) }
 }
 
-fn Contact.ask_again(edit self, pieces: [Piece]) {
-  if edit @download is some(download) {
-    for piece in pieces { download.ask_again(piece.span()) }
-  }
+fn Contact.ask_again(edit self, exchange: ProofOnly<Size>, pieces: [Piece]) {
+  proved require pieces == @asked_by(exchange)
+  claim @asked_by(exchange).is_empty(), @keeps_other_requests(old self, exchange)
+
+  if edit @download is some(download) { download.ask_again(exchange, pieces) }
 }

@@ -32,7 +32,8 @@ pub data Collided {}
 data Milestone { size: Int, recording: Recording }
 
 // An instrument from which nothing more will come.
-data Finished { index: Size, contact: Contact }
+type Finished { index: Size, contact: Contact }
+  claim @contact.is_settled()
 
 type Findings { outcome: Outcome? = none, baseline: Progress = Progress {}, tally: Tally? = none }
 
@@ -43,8 +44,9 @@ fn Findings.set_baseline(edit self, progress: Progress) { @baseline = progress }
 fn Findings.set_tally(edit self, tally: Tally) { @tally = tally }
 
 fn Findings.both(self) -> (Outcome, Progress) {
-  outcome = @outcome else panic("the collection has ended")
-  (Outcome { ..outcome, tally: @tally else outcome.tally }, @baseline)
+  var outcome = @outcome else panic("the collection has ended")
+  if @tally is some(tally) { outcome.tally = tally }
+  (outcome, @baseline)
 }
 
 // Lists go back to the collection once they've been read, since memory that another thread frees is
@@ -98,10 +100,10 @@ pub fn Job.run(self, watch: Watch, drafts: Path?) -> (Outcome, Progress) {
 
 // A queue only refuses an item if another thread has failed, and then there's no use in going on.
 fn Job.collect(self, watch: Watch, is_saving: Bool) {
-  var trip = Voyage(@instruments, @settings, @water, watch), has_more = true
+  var trip = Voyage(@instruments, @settings, @water, watch)
   var unfinished = List.filled_by(@instruments.size, index => Size(index))
-  while has_more {
-    has_more = trip.sail_leg()
+  while not trip.is_over {
+    _ = trip.sail_leg()
     milestone = Milestone {
       size: trip.ship.progress.size,
       recording: trip.take_recording(Spares.take_recording()),
@@ -112,8 +114,13 @@ fn Job.collect(self, watch: Watch, is_saving: Bool) {
 
     // A log that won't be saved is only checked, which needn't wait.
     unfinished.retain(index => {
+      if not is_saving {
+        return not queue.put(logs, Finished { index, contact: Contact {} })
+      }
+
+      proof if trip.is_over { collector.idle_collector_is_settled(trip.ship) }
       contact = trip.ship.contacts[index]
-      is_ready = contact.is_complete() or not has_more or not is_saving
+      is_ready = contact.is_complete() or trip.is_over
       not (is_ready and queue.put(logs, Finished { index, contact }))
     })
   }

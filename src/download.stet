@@ -1,28 +1,172 @@
 // How much of one log the ship has, and which parts of it are still to be asked for.
 import ./backlog { Backlog }
+import ./byte_states { State, marked }
 import ./spans { Span, Spans }
-import ./wire { Piece }
+import ./wire { Piece, are_in_order, are_parts_of, is_among }
 
-pub type Download { pub readonly size: u32, pub readonly collected_size: Int = 0, backlog: Backlog }
+pub type Download {
+  pub readonly size: u32,
+  pub readonly collected_size: Int = 0,
+  backlog: Backlog,
+  pub readonly states: ProofOnly<List<State>>,
+  // What each exchange that's under way has asked for.
+  requests: ProofOnly<SpecMap<Size, List<Piece>>> = proof_only(SpecMap()),
+}
+  // Each byte is in just one state, and the count, the backlog and the requests all agree with it.
+  claim @states.size == @size, @backlog.size == @size
+  claim @collected_size == @states.count(state => state is :collected)
+  claim every offset, state in @states { (state is :unasked) == @backlog.has(offset) }
+  claim every exchange: Size {
+    pieces = @asked_by(exchange)
+    are_in_order(pieces)
+      and (every piece in pieces { piece.end() <= @size })
+      and every offset, state in @states {
+        (state == :under_way(exchange)) == is_among(pieces, offset)
+      }
+  }
 
-pub fn Download.new(size: u32) -> Download { Download { size, backlog: Backlog(size) } }
+pub spec fn Download.asked_by(self, exchange: Size) -> [Piece] { @requests.get(exchange) else [] }
 
-pub fn Download.is_complete(self) -> Bool { @collected_size == @size }
+pub spec fn Download.has_byte(self, offset: Int) -> Bool { @states.get(offset) is some(:collected) }
 
-pub fn Download.has_unasked(self) -> Bool { not @backlog.is_empty() }
-
-// Once no exchange is under way, this is all that's missing.
-pub fn Download.unasked(self) -> Spans { @backlog.spans() }
-
-pub fn Download.ask(edit self, max_frames: u8, edit pieces: List<Piece>) {
-  @backlog.take_frames(max_frames, edit pieces)
+// Whether no byte is under way.
+pub spec fn Download.is_settled(self) -> Bool {
+  every state in @states { state is not :under_way(_) }
 }
 
-// Takes back a part that was asked for and didn't come.
-pub fn Download.ask_again(edit self, lost: Span) { @backlog.put_back(lost) }
+pub proof fn is_settled_with_no_requests(download: Download) {
+  require every exchange: Size { download.asked_by(exchange).is_empty() }
+  claim download.is_settled()
 
-// Counts bytes that were asked for, and have come.
-pub fn Download.receive(edit self, size: Int) {
-  @collected_size += size
+  prove every state in download.states { state is not :under_way(_) } by {
+    if state is :under_way(exchange) { prove download.asked_by(exchange).is_empty() }
+  }
+}
+
+pub fn Download.new(size: u32) -> Download {
+  claim result.size == size, every state in result.states { state is :unasked }
+  claim every exchange: Size { result.asked_by(exchange).is_empty() }
+
+  Download {
+    size,
+    backlog: Backlog(size),
+    states: proof_only(range_list(0, size).map(_ => State.unasked)),
+  }
+}
+
+pub fn Download.is_complete(self) -> Bool {
+  claim result == every state in @states { state is :collected }
+
+  @collected_size == @size
+}
+
+pub fn Download.has_unasked(self) -> Bool {
+  claim result == any state in @states { state is :unasked }
+
+  not @backlog.is_empty()
+}
+
+pub fn Download.unasked(self) -> Spans {
+  claim every offset: Int {
+    result.has(offset) == (@states.get(offset) is some(:unasked))
+  }
+
+  @backlog.spans()
+}
+
+pub fn Download.missing(self) -> Spans {
+  proved require @is_settled()
+  claim every offset: Int {
+    result.has(offset) == (0 <= offset < @size and not @has_byte(offset))
+  }
+
+  @unasked()
+}
+
+// Adds the earliest frames that haven't been asked for.
+pub fn Download.ask(
+  edit self,
+  exchange: ProofOnly<Size>,
+  max_frames: u8,
+  edit pieces: List<Piece>,
+) {
+  proved require @asked_by(exchange).is_empty()
+  claim pieces == old pieces + @asked_by(exchange), @keeps_other_requests(old self, exchange)
+  claim if max_frames > 0 and (old self).has_unasked() { pieces.size > old pieces.size }
+  claim every offset, state in old @states {
+    if is_among(@asked_by(exchange), offset) { state is :unasked } else { @states[offset] == state }
+  }
+
+  @backlog.take_frames(max_frames, edit pieces)
+
+  spec asked = pieces[old pieces.size..]
+  prove every piece in asked { piece.end() <= @size } by { prove is_among(asked, piece.end() - 1) }
+  @states = proof_only(marked(@states, asked, :under_way(exchange)))
+  @requests = proof_only(@requests.with_entry(exchange, asked))
+}
+
+pub spec fn Download.keeps_other_requests(self, before: Download, exchange: Size) -> Bool {
+  every other: Size {
+    other == exchange or @asked_by(other) == before.asked_by(other)
+  }
+}
+
+// Takes back all the pieces of an exchange that brought nothing.
+pub fn Download.ask_again(edit self, exchange: ProofOnly<Size>, pieces: [Piece]) {
+  proved require pieces == @asked_by(exchange)
+  claim @asked_by(exchange).is_empty(), @keeps_other_requests(old self, exchange)
+  claim every offset, state in old @states {
+    @states[offset] == if is_among(pieces, offset) { :unasked } else { state }
+  }
+
+  for done, piece in pieces {
+    invariant every offset: Int {
+      @backlog.has(offset) == ((old self).backlog.has(offset) or is_among(pieces[..done], offset))
+    }
+
+    @backlog.put_back(piece.span())
+  }
+
+  @states = proof_only(marked(@states, pieces, :unasked))
+  @requests = proof_only(@requests.without(exchange))
+}
+
+// Takes in a reply, apart from its lost frames. Returns how many bytes it brought.
+pub fn Download.receive(
+  edit self,
+  exchange: ProofOnly<Size>,
+  asked_size: Int,
+  lost: [Span],
+) -> Int {
+  spec asked = (old self).asked_by(exchange)
+  proved require asked_size == asked.sum(piece => Int(piece.size)), are_parts_of(lost, asked)
+  claim @asked_by(exchange).is_empty(), @keeps_other_requests(old self, exchange)
+  claim result == @collected_size - old @collected_size
+
+  // Just the bytes that came are collected, and the lost ones are to be asked for again.
+  claim every offset, state in old @states {
+    @states[offset] == state.after_reply(asked, lost, offset)
+  }
+
+  var received = asked_size
+  spec var states = marked(@states, asked, :collected)
+  for done, frame in lost {
+    invariant states.size == @size
+    invariant @collected_size + received == states.count(state => state is :collected)
+    invariant every offset, state in states {
+      state == @states[offset].after_reply(asked, lost[..done], offset)
+        and (state is :unasked) == @backlog.has(offset)
+    }
+
+    prove every offset in frame.start..frame.end { states[offset] is :collected }
+    @backlog.put_back(frame)
+    received -= frame.size()
+    spec states = byte_states.filled(states, frame.start, frame.end, :unasked)
+  }
+
+  @collected_size += received
+  @states = proof_only(states)
+  @requests = proof_only(@requests.without(exchange))
   if @is_complete() { @backlog.free_memory() }
+  received
 }

@@ -1,54 +1,77 @@
-fn Download.asked(edit self, max_frames: u8) -> List<Piece> {
+fn Download.asked(edit self, exchange: Size, max_frames: u8) -> List<Piece> {
   var pieces = List<Piece>()
-  @ask(max_frames, edit pieces)
+  @ask(proof_only(exchange), max_frames, edit pieces)
   pieces
 }
 
 test "lost frames are asked for first, in the same request as new ones" {
   var download = Download(1000)
-  expect download.asked(4) == [Piece { offset: 0, size: 256 }]
-  expect download.asked(4) == [Piece { offset: 256, size: 256 }]
+  expect download.asked(0, 4) == [Piece { offset: 0, size: 256 }]
+  expect download.asked(1, 4) == [Piece { offset: 256, size: 256 }]
 
-  download.ask_again(Span { start: 64, end: 128 })
-  expect download.asked(4) == [Piece { offset: 64, size: 64 }, Piece { offset: 512, size: 192 }]
-  expect download.asked(8) == [Piece { offset: 704, size: 296 }]
-  expect not download.has_unasked() and download.collected_size == 0
+  expect download.receive(proof_only(0), 256, [Span { start: 64, end: 128 }]) == 192
+  expect download.asked(2, 4) == [Piece { offset: 64, size: 64 }, Piece { offset: 512, size: 192 }]
+  expect download.asked(3, 8) == [Piece { offset: 704, size: 296 }]
+  expect not download.has_unasked() and download.collected_size == 192
 }
 
 test "an empty log is complete at once" {
   var download = Download(0)
-  expect download.is_complete() and download.asked(8).is_empty()
+  expect download.is_complete() and download.asked(0, 8).is_empty()
 }
 
 type LogSize = u32 where it <= 700
 type FrameCount = u8 where 1 <= it <= 4
-type Step = ask(FrameCount) | arrives(u8) | is_lost(u8)
+
+// Each bit of `damage` says whether one frame of the reply is lost.
+type Step = ask(FrameCount) | arrives(u8, damage: u8) | is_lost(u8)
 
 test "each byte is collected, under way or still to be asked for, and just one of those" (
   size: LogSize,
   steps: List<Step>,
 ) {
-  var download = Download(size), under_way = List<Span>(), arrived = List.filled(size, false)
-  for step in steps {
+  var download = Download(size), arrived = List.filled(size, false)
+  var under_way = List<(Size, List<Piece>)>()
+  for number, step in steps {
     match step {
-      :ask(frames) => under_way.append(download.asked(frames).map(piece => piece.span()))
-      :arrives(which) if under_way.size > 0 => {
-        span = under_way.remove(which % under_way.size)
-        download.receive(span.size())
-        arrived[span.start..span.end].fill(true)
+      :ask(frames) => under_way.push((number, download.asked(number, frames)))
+      :arrives(which, damage) if under_way.size > 0 => {
+        (_exchange, pieces) = under_way.remove(which % under_way.size)
+        frames = frames_of(pieces)
+        var lost = List<Span>()
+        for i, frame in frames {
+          if (damage >> i) & 1 == 1 {
+            lost.push(frame)
+          } else {
+            arrived[frame.start..frame.end].fill(true)
+          }
+        }
+
+        _ = download.receive(proof_only(_exchange), frames.sum(frame => frame.size()), lost)
       }
       :is_lost(which) if under_way.size > 0 => {
-        download.ask_again(under_way.remove(which % under_way.size))
+        (_exchange, pieces) = under_way.remove(which % under_way.size)
+        download.ask_again(proof_only(_exchange), pieces)
       }
       else => {}
     }
   }
 
-  missing = under_way + download.unasked().items
+  missing = under_way.flat_map(((_, pieces)) => frames_of(pieces)) + download.unasked().items
   for offset, has_arrived in arrived { expect times_in(missing, offset) == Int(not has_arrived) }
 
   expect download.collected_size == arrived.count(has_arrived => has_arrived)
   expect download.is_complete() == not arrived.has(false)
+}
+
+fn frames_of(pieces: [Piece]) -> List<Span> {
+  var frames = List<Span>()
+  for piece in pieces {
+    Span { start, end } = piece.span()
+    for at in start..end by 64 { frames.push(Span { start: at, end: min(at + 64, end) }) }
+  }
+
+  frames
 }
 
 fn times_in(list: [Span], offset: Int) -> Int {

@@ -36,11 +36,32 @@ pub fn Original.check(self) {
 
 // Passes on the whole log, with zeros in the holes, which have to be in order.
 pub fn Original.read(self, holes: [Span], add: fn([u8]) fails io.Error) {
+  proved require are_in_order(holes)
+
+  // The chunks follow one another, from the log's first byte to its last.
+  claim before pass_on(offset, _, _) { has_passed_on(offset) }
+  claim if succeeds {
+    match self {
+      :held(bytes) => has_passed_on(bytes.size)
+      :on_disk(_, first_seen) => has_passed_on(first_seen.size)
+    }
+  }
+
+  // Each chunk has the original's bytes, if nothing changes the file meanwhile.
+  claim before pass_on(offset, chunk, _) {
+    match self {
+      :held(bytes) => is_copied(chunk, bytes, offset, holes)
+      :on_disk(path, _) => every contents: List<u8> {
+        if io.holds(path.display(), contents) { is_copied(chunk, contents, offset, holes) }
+      }
+    }
+  }
+
   match self {
     :held(bytes) => {
       var chunk = copy bytes
       blank(edit chunk, 0, holes)
-      add(chunk)
+      pass_on(0, chunk, add)
     }
     :on_disk(path, first_seen) => {
       file = io.open(path) catch error { fail Unreadable { error } }
@@ -50,12 +71,36 @@ pub fn Original.read(self, holes: [Span], add: fn([u8]) fails io.Error) {
         size = file.read_at(offset, edit chunk) catch error { fail Unreadable { error } }
         if size < chunk.size { fail Unreadable { error: file.error(:changed) } }
         blank(edit chunk, offset, holes)
-        add(chunk)
+        pass_on(offset, chunk, add)
       }
 
       stat = file.stat() catch error { fail Unreadable { error } }
       if has_changed(first_seen, stat) { fail Unreadable { error: file.error(:changed) } }
     }
+  }
+}
+
+// A claim can't name the calls of `add`, but it can name these.
+fn pass_on(_offset: Int, chunk: [u8], add: fn([u8]) fails io.Error) { add(chunk) }
+
+spec fn has_passed_on(size: Int) -> Bool {
+  (size == 0 and not pass_on called)
+    or (last pass_on(offset, chunk, _) returned _ and offset + chunk.size == size)
+}
+
+spec fn is_copied(chunk: [u8], log: [u8], offset: Int, holes: [Span]) -> Bool {
+  0 <= offset and offset + chunk.size <= log.size and every i, byte in chunk {
+    byte == if is_in_a_hole(holes, offset + i) { 0 } else { log[offset + i] }
+  }
+}
+
+pub spec fn is_in_a_hole(holes: [Span], offset: Int) -> Bool {
+  any hole in holes { hole.has(offset) }
+}
+
+spec fn are_in_order(holes: [Span]) -> Bool {
+  every j, later in holes {
+    later.start <= later.end and every i in 0..j { holes[i].end <= later.start }
   }
 }
 
@@ -65,6 +110,11 @@ fn has_changed(before: io.Stat, after: io.Stat) -> Bool {
 }
 
 fn blank(edit chunk: [u8], offset: Int, holes: [Span]) {
+  proved require are_in_order(holes)
+  claim every i, byte in old chunk {
+    chunk[i] == if is_in_a_hole(holes, offset + i) { 0 } else { byte }
+  }
+
   for hole in holes[holes.partition_point(passed => passed.end <= offset)..] {
     if hole.start >= offset + chunk.size { break }
     chunk[max(hole.start - offset, 0)..min(hole.end - offset, chunk.size)].fill(0)

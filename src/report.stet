@@ -51,8 +51,10 @@ pub fn comparison(timetabled: Progress, baseline: Progress) -> Text {
 
 // A range has its first and last offsets. If the log's size was never heard, it has no last.
 pub fn missing_ranges(contact: Contact) -> List<Text> {
+  proved require contact.is_settled()
+
   download = contact.download else return ["0-"]
-  download.unasked().items.map(span => byte_range(span))
+  download.missing().items.map(span => byte_range(span))
 }
 
 fn byte_range(span: Span) -> Text { "{span.start}-{span.end - 1}" }

@@ -4,7 +4,7 @@
 // Each file is drafted in a subfolder while the collection runs, and moved into place after it.
 import io
 import ./collector { Contact, Records }
-import ./originals { Original }
+import ./originals { Original, is_in_a_hole }
 import ./report
 import ./timetable_csv
 import ./voyage { Instrument, Outcome }
@@ -67,14 +67,39 @@ fn turn(name: Str) -> Int {
 }
 
 pub fn draft_log(drafts: Path, name: Str, original: Original, contact: Contact) {
+  proved require contact.is_settled()
+
+  // Only a log that has every byte is named as a whole one.
+  claim before draft(path, _) {
+    path == log_file(drafts, name, "missing")
+      or path == log_file(drafts, name, "partial")
+      or (contact.download is some(download)
+        and every offset in 0..Int(download.size) { download.has_byte(offset) })
+  }
+
+  // Just the bytes that never came are left out of the copy.
+  claim before Original.read(_, holes, _) {
+    if contact.download is some(download) {
+      every offset in 0..Int(download.size) {
+        is_in_a_hole(holes, offset) != download.has_byte(offset)
+      }
+    }
+  }
+
   if not contact.is_complete() {
-    draft("{drafts}/{name}.missing", add => add("{report.missing_ranges(contact).join("\n")}\n"))
+    draft(
+      log_file(drafts, name, "missing"),
+      add => add("{report.missing_ranges(contact).join("\n")}\n"),
+    )
   }
 
   download = contact.download else return original.check()
   extension = if download.is_complete() { "log" } else { "partial" }
-  draft("{drafts}/{name}.{extension}", add => original.read(download.unasked().items, add))
+  missing = download.missing()
+  draft(log_file(drafts, name, extension), add => original.read(missing.items, add))
 }
+
+fn log_file(drafts: Path, name: Str, extension: Str) -> Path { "{drafts}/{name}.{extension}" }
 
 pub fn draft_timetable(drafts: Path, instruments: [Instrument], next: fn(edit Records) -> Bool) {
   draft("{drafts}/{timetable_name}", add => timetable_csv.write(instruments, next, add))

@@ -45,6 +45,10 @@ pub type Traffic {
       and plan.group == @group
   }
 
+  claim every j, entry in @under_way.entries() {
+    every i in 0..j { @under_way.entries()[i].value != entry.value }
+  }
+
   claim every exchange in 0..@log.plans.size {
     @is_under_way(exchange) or @log.is_over_by(exchange, @now)
   }

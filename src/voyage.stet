@@ -14,16 +14,17 @@ const leg_size = 512
 
 pub data Instrument { name: Text, place: Place, log_size: u32 }
 
-pub data Outcome {
-  time: Micros,
-  progress: Progress,
-  contacts: List<Contact>,
-  tally: Tally,
+pub type Outcome {
+  pub time: Micros,
+  pub progress: Progress,
+  pub readonly contacts: List<Contact>,
+  pub tally: Tally,
 
   // The first instrument with damage to its log that passed a check, as about one in four billion
   // does.
-  false_copy: Size?,
+  pub false_copy: Size?,
 }
+  claim every contact in @contacts { contact.is_settled() }
 
 pub type Voyage {
   pub readonly ship: Collector,
@@ -31,12 +32,13 @@ pub type Voyage {
   log_sizes: List<u32>,
   bit_rate: modem.BitRate,
   now: Micros = 0,
-  is_over: Bool = false,
+  pub readonly is_over: Bool = false,
   misheard: Map<Size, Request> = Map(),  // Damaged requests that passed their checks, by exchange.
   false_copy: Size? = none,
   flips: List<Size> = [],        // Those of the latest arrival.
   lost_frames: List<Span> = [],  // Those of the latest reply.
 }
+  claim if @is_over { @ship.traffic.is_idle() }
 
 pub fn Voyage.new(
   instruments: [Instrument],
@@ -92,6 +94,9 @@ fn Voyage.first_unfinished(self) -> Size {
 }
 
 pub fn Voyage.outcome(self) -> Outcome {
+  proved require @is_over
+
+  proof collector.idle_collector_is_settled(@ship)
   Outcome {
     time: @now,
     progress: @ship.progress,
@@ -103,6 +108,9 @@ pub fn Voyage.outcome(self) -> Outcome {
 
 // Sends what there is to send, and handles the next event. Returns false if the collection is over.
 fn Voyage.step(edit self) -> Bool {
+  proved require not @is_over
+  claim result or @ship.traffic.is_idle()
+
   while @ship.room_from <= @now and @send_request() {}
 
   wake = @ship.next_wake(@now) else return false
@@ -125,6 +133,8 @@ fn Voyage.step(edit self) -> Bool {
 
 // Returns false if the ship has none to send.
 fn Voyage.send_request(edit self) -> Bool {
+  proved require not @is_over
+
   order = @ship.plan(@now) else return false
   @ocean.send_request(order.instrument, order.slot.request, Packet {
     label: order.exchange,

@@ -69,6 +69,23 @@ pub spec fn are_in_order(pieces: [Piece]) -> Bool {
   }
 }
 
+// Whether each frame is inside one of the pieces, and they're in order with none repeated.
+pub fn are_parts_of(frames: [Span], pieces: [Piece]) -> Bool {
+  claim if result {
+    every j, frame in frames {
+      every i in 0..j { frames[i].end <= frame.start }
+    }
+  }
+
+  every j, frame in frames {
+    frame.start < frame.end
+      and (j == 0 or frames[j - 1].end <= frame.start)
+      and any k in 0..pieces.size {
+        pieces[k].offset <= frame.start and frame.end <= pieces[k].span().end
+      }
+  }
+}
+
 fn Piece.framed_size(self) -> Int { @size + check_size * Int(@size).ceil_div(frame_size) }
 
 pub fn request_size(pieces: [Piece]) -> Int { head_size + piece_size * pieces.size + check_size }
