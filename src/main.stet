@@ -15,6 +15,9 @@ import ./sea { Watch }
 import ./site
 import ./voyage { Instrument, Outcome }
 
+// Nothing else writes or removes a file.
+claim never uses files except [files.read, results.save, results.draft]
+
 // Each case holds the message for the user.
 type Failure = bad_input(Text) | not_written(Text)
 
@@ -32,6 +35,8 @@ fn read_job(options: Options) -> Job {
 }
 
 fn collect(job: Job, watch: Watch, drafts: Path?) -> (Outcome, Progress) {
+  claim if succeeds { result.0.false_copy is none }
+
   (outcome, baseline) = job.run(watch, drafts)
   if outcome.false_copy is some(index) {
     fail Failure.not_written("damage to {job.instruments[index].name}'s log got past its checksums")

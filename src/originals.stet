@@ -6,7 +6,8 @@ import ./wire
 
 const chunk_size = 64 * 1024
 
-pub type Original = held(List<u8>) | on_disk(path: Path, first_seen: io.Stat)
+pub type LargeFile = io.Stat where it.size > chunk_size
+pub type Original = held(List<u8>) | on_disk(path: Path, first_seen: LargeFile)
 
 // This tells a log that can't be read from a copy that can't be written.
 pub data Unreadable { error: io.Error }

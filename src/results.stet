@@ -16,19 +16,36 @@ pub data NotEmpty {}
 // Calls `collect` with a folder for drafts, and saves them unless it fails. `folder` has to be
 // empty, so that no file of another collection can pass for part of this one.
 pub fn save<T: Owned, E>(folder: Path, collect: fn(Path) -> T fails E | io.Error | NotEmpty) -> T {
-  // It only ever adds files, and removes its own drafts.
+  // It never replaces a file.
   claim never uses files except [
     io.make_folders,
     io.lock,
     io.list_names,
     io.rename_new,
     io.sync,
-    discard,
+    io.remove_tree,
     collect,
   ]
 
+  // All that it removes is the folder of drafts. It has made that itself, after locking the folder
+  // above and finding it empty.
+  claim before io.remove_tree(path, _) {
+    path == drafts_in(folder) and io.make_folders(path) returned _
+  }
+
+  claim before io.make_folders(path, _) {
+    path == folder
+      or any io.list_names(listed) returned names { listed == folder and names.is_empty() }
+  }
+
+  claim before io.remove_tree(_, _) {
+    any io.list_names(listed) returned names { listed == folder and names.is_empty() }
+  }
+
+  claim before io.list_names(_) { io.lock(lock_of(folder)) returned _ }
+
   io.make_folders(folder)
-  _lock = io.lock("{folder}/")
+  _lock = io.lock(lock_of(folder))
   if not io.list_names(folder).is_empty() { fail NotEmpty {} }
 
   io.make_folders(drafts_in(folder))
@@ -44,6 +61,8 @@ pub fn save<T: Owned, E>(folder: Path, collect: fn(Path) -> T fails E | io.Error
   discard(folder)
   collected
 }
+
+fn lock_of(folder: Path) -> Path { "{folder}/" }
 
 fn drafts_in(folder: Path) -> Path { "{folder}/unfinished" }
 

@@ -34,6 +34,14 @@ test "a collection that fails saves nothing" {
   expect io.list_names("got").is_empty()
 }
 
+test "a folder of drafts that was there before is refused, and left as it is" {
+  io.make_folders("got/unfinished")
+  io.save("got/unfinished/a.log", "earlier")
+  expect save("got", draft_all) fails NotEmpty {}
+  expect io.list_names("got") == ["unfinished"] and io.list_names("got/unfinished") == ["a.log"]
+  expect io.read_text("got/unfinished/a.log") == "earlier"
+}
+
 test "whatever fails, a file is whole, a partial log has its list, and the timetable is last" {
   always(is_in_order, () => {
     simulate(() => sim.with_crashes(() => {
