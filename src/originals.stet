@@ -1,7 +1,7 @@
 // The instruments' own logs. The simulation needs only their sizes, so a large one is left on the
 // disk, and read a chunk at a time.
 import io
-import ./spans { Span }
+import ./spans { Spans }
 import ./wire
 
 const chunk_size = 64 * 1024
@@ -32,13 +32,11 @@ pub fn Original.size(self) -> u32 {
 
 // Fails unless the whole log can be read.
 pub fn Original.check(self) {
-  @read([], _ => {})
+  @read(Spans(), _ => {})
 }
 
-// Passes on the whole log, with zeros in the holes, which have to be in order.
-pub fn Original.read(self, holes: [Span], add: fn([u8]) fails io.Error) {
-  proved require are_in_order(holes)
-
+// Passes on the whole log, with zeros in the holes.
+pub fn Original.read(self, holes: Spans, add: fn([u8]) fails io.Error) {
   // The chunks follow one another, from the log's first byte to its last.
   claim before pass_on(offset, _, _) { has_passed_on(offset) }
   claim if succeeds {
@@ -89,19 +87,9 @@ spec fn has_passed_on(size: Int) -> Bool {
     or (last pass_on(offset, chunk, _) returned _ and offset + chunk.size == size)
 }
 
-spec fn is_copied(chunk: [u8], log: [u8], offset: Int, holes: [Span]) -> Bool {
+spec fn is_copied(chunk: [u8], log: [u8], offset: Int, holes: Spans) -> Bool {
   0 <= offset and offset + chunk.size <= log.size and every i, byte in chunk {
-    byte == if is_in_a_hole(holes, offset + i) { 0 } else { log[offset + i] }
-  }
-}
-
-pub spec fn is_in_a_hole(holes: [Span], offset: Int) -> Bool {
-  any hole in holes { hole.has(offset) }
-}
-
-spec fn are_in_order(holes: [Span]) -> Bool {
-  every j, later in holes {
-    later.start <= later.end and every i in 0..j { holes[i].end <= later.start }
+    byte == if holes.has(offset + i) { 0 } else { log[offset + i] }
   }
 }
 
@@ -110,13 +98,12 @@ fn has_changed(before: io.Stat, after: io.Stat) -> Bool {
   not after.is_same_file(before) or (after.size <= before.size and after != before)
 }
 
-fn blank(edit chunk: [u8], offset: Int, holes: [Span]) {
-  proved require are_in_order(holes)
+fn blank(edit chunk: [u8], offset: Int, holes: Spans) {
   claim every i, byte in old chunk {
-    chunk[i] == if is_in_a_hole(holes, offset + i) { 0 } else { byte }
+    chunk[i] == if holes.has(offset + i) { 0 } else { byte }
   }
 
-  for hole in holes[holes.partition_point(passed => passed.end <= offset)..] {
+  for hole in holes.items[holes.items.partition_point(passed => passed.end <= offset)..] {
     if hole.start >= offset + chunk.size { break }
     chunk[max(hole.start - offset, 0)..min(hole.end - offset, chunk.size)].fill(0)
   }

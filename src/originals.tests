@@ -1,12 +1,14 @@
 import system { FakeDisk }
+import ./spans { Span }
 
 with Fs, Disk, FileInfo, FileControl = FakeDisk.new()
 
 fn log_of(size: Size) -> List<u8> { List.filled_by(size, i => u8(1 + i % 251)) }
 
 fn Original.contents(self, holes: [Span]) -> List<u8> {
-  var contents = List<u8>()
-  @read(holes, chunk => contents.extend(chunk))
+  var contents = List<u8>(), missing = Spans()
+  for hole in holes { missing.add(hole) }
+  @read(missing, chunk => contents.extend(chunk))
   contents
 }
 

@@ -4,7 +4,7 @@
 // Each file is drafted in a subfolder while the collection runs, and moved into place after it.
 import io
 import ./collector { Contact, Records }
-import ./originals { Original, is_in_a_hole }
+import ./originals { Original }
 import ./report
 import ./timetable_csv
 import ./voyage { Instrument, Outcome }
@@ -99,9 +99,7 @@ pub fn draft_log(drafts: Path, name: Str, original: Original, contact: Contact) 
   // Just the bytes that never came are left out of the copy.
   claim before Original.read(_, holes, _) {
     if contact.download is some(download) {
-      every offset in 0..Int(download.size) {
-        is_in_a_hole(holes, offset) != download.has_byte(offset)
-      }
+      every offset in 0..Int(download.size) { holes.has(offset) != download.has_byte(offset) }
     }
   }
 
@@ -115,7 +113,7 @@ pub fn draft_log(drafts: Path, name: Str, original: Original, contact: Contact) 
   download = contact.download else return original.check()
   extension = if download.is_complete() { "log" } else { "partial" }
   missing = download.missing()
-  draft(log_file(drafts, name, extension), add => original.read(missing.items, add))
+  draft(log_file(drafts, name, extension), add => original.read(missing, add))
 }
 
 fn log_file(drafts: Path, name: Str, extension: Str) -> Path { "{drafts}/{name}.{extension}" }
