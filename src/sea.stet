@@ -177,6 +177,9 @@ inline fn Sea.land(edit self) -> Size {
 
 // Whether the sound that has just landed was lost under another. This also updates the tally.
 simd fn Sea.is_drowned(edit self, at: Size) -> Bool {
+  // The lookout's shortcut gives the answer that a search of every sound would.
+  tested claim result == @collides(at)
+
   edit watcher = @lookout else panic("this sea keeps the watch")
   sound = @sounds[at]
   is_clear = if sound.is_reply {
