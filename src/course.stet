@@ -56,6 +56,11 @@ pub fn Course.new(speed: F64, first_bearing: F64, moorings: [Place]) -> Course {
   }
 }
 
+spec fn Course.is_as_made(self) -> Bool {
+  0.0 <= @speed <= 15.0
+    and identical(self, Course(@speed, @first_bearing, @moorings.map(mooring => mooring.place)))
+}
+
 fn Mooring.new(place: Place, first_bearing: F64, mach: F64) -> Mooring {
   east = place.east * metre + radius * first_bearing.sin()
   north = place.north * metre + radius * first_bearing.cos()
@@ -75,6 +80,12 @@ fn Mooring.new(place: Place, first_bearing: F64, mach: F64) -> Mooring {
 
 // Returns when a mooring hears what the ship sends.
 pub inline fn Course.at_mooring(self, index: Size, sending: Span) -> Span {
+  tested claim if @is_as_made() {
+    place = @moorings[index].place
+    result.start == sending.start + @trip_from_ship(place, sending.start)
+      and result.end == sending.end + @trip_from_ship(place, sending.end)
+  }
+
   mooring = @moorings[index]
   curve = @curve(mooring, sending.end)
   earlier = -F64(sending.size())
@@ -87,6 +98,12 @@ pub inline fn Course.at_mooring(self, index: Size, sending: Span) -> Span {
 // Returns when the ship hears what a mooring sends. Any guess at the travel time gives the same
 // answer, but a close one gives it sooner.
 pub inline fn Course.at_ship(self, index: Size, sending: Span, guess: Micros) -> Span {
+  tested claim if @is_as_made() {
+    place = @moorings[index].place
+    result.start == sending.start + @trip_to_ship(place, sending.start)
+      and result.end == sending.end + @trip_to_ship(place, sending.end)
+  }
+
   mooring = @moorings[index]
   curve = @curve(mooring, sending.end + guess)
   last_trip = @meeting(curve, -F64(guess)) else @trip_to_ship(mooring.place, sending.end)

@@ -46,3 +46,34 @@ test "an estimate gives way when the trip is close to half a microsecond" {
     expect course.at_ship(0, reply, guess: trip).end == reply.end + trip
   }
 }
+
+// The proof that nothing collides assumes these of any sea (see truth.stet).
+test "the ship keeps to its drift, sound takes no shortcut, and a reply meets the ship" (
+  seed: Int,
+) {
+  var rng = random.new(seed)
+  metres = [0.01, 300.0, 7000.0, 1e5][rng.below(4)]
+  moorings = List.filled_by(2, _ => Place {
+    east: metres * (2.0 * rng.float() - 1.0),
+    north: metres * F64(rng.below(2)) * rng.float(),
+    depth: [0.0, 4000.0][rng.below(2)],
+  })
+
+  drift = [0, 1, 334, 10_000][rng.below(4)]
+  course = Course(F64(drift) * 0.0015, tau * rng.float(), moorings)
+  between = travel_time(moorings[0], moorings[1])
+  expect travel_time(moorings[0], moorings[0]) == 0
+  for _ in 0..300 {
+    time = rng.below(Int(10).pow(rng.between(0, 14)))
+    elapsed = rng.below(Int(10).pow(rng.between(1, 9)))
+    range = course.trip_from_ship(moorings[0], time)
+    change = (course.trip_from_ship(moorings[0], time + elapsed) - range).abs()
+    expect (change - 1) * second <= drift * elapsed
+
+    other_range = course.trip_from_ship(moorings[1], time)
+    expect between <= range + other_range + 1 and other_range <= range + between + 1
+
+    trip = course.trip_to_ship(moorings[0], time)
+    expect [-1, 0, 1].any(slip => course.trip_from_ship(moorings[0], time + trip + slip) == trip)
+  }
+}

@@ -141,6 +141,26 @@ pub spec fn Truth.is_inside(self, instrument: Int, fix: Fix, time: Micros) -> Bo
   fix.shortest_until(time, drift) <= @range(instrument, time) <= fix.longest_until(time, drift)
 }
 
+// The assumptions can be met, and don't rule a collision out by themselves. Here the ship lies a
+// second from its one instrument, and calls it again just as the reply comes in.
+pub proof fn a_careless_ship_has_collisions(truth: Truth, reply: Sound, request: Sound) {
+  spec call = Span { start: 0, end: 100 }
+  spec answer = Span { start: 2_000_200, end: 2_000_700 }
+
+  require truth.moorings.size == 1, spacing(truth.moorings, 0, 0) == 0
+  require truth.ranges == [[second]], truth.reach == second
+  require reply.is_reply, reply.instrument == 0, reply.at_ship == answer
+  require reply.slot.request == call, reply.slot.hold == 100, reply.air_time == 500
+  require not request.is_reply, request.instrument == 0
+  require request.slot.request == answer, request.at_ship == answer
+
+  claim truth.is_as_stated(), truth.carries(reply), truth.carries(request)
+  claim truth.drowns(request, reply)
+
+  prove every time: Int { truth.range(0, time) == second } by { unfold truth.range(0, time) }
+  prove truth.range(0, answer.start) == second, truth.range(0, answer.end) == second
+}
+
 proof fn range_drifts(truth: Truth, instrument: Size, sooner: Micros, later: Micros) {
   require truth.keeps_to_drift(), instrument < truth.moorings.size
   require Int.min_value() <= sooner <= later <= Int.max_value()
