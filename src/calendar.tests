@@ -1,4 +1,5 @@
 import random
+import ./plain/plain_spans
 import ./spans { Spans }
 
 test "a calendar finds the same room as a set that keeps every gap and all of the past" (
@@ -14,6 +15,6 @@ test "a calendar finds the same room as a set that keeps every gap and all of th
     set.add(busy)
 
     packet = Span { start: 0, end: grain + rng.below(8) }.later(now + rng.below(100))
-    expect calendar.wait_for_room(packet) == set.wait_for_room(packet)
+    expect calendar.wait_for_room(packet) == plain_spans.wait_for_room(set, packet)
   }
 }

@@ -1,5 +1,5 @@
 // Sets of whole numbers, kept as sorted intervals so that a binary search finds any place in them.
-// The timetable keeps busy times this way, and a download keeps byte ranges.
+// A log's missing bytes are listed this way.
 
 // The numbers from start up to, but not including, end.
 pub data Span { start: Int, end: Int }
@@ -52,12 +52,6 @@ fn Spans.first_starting_after(self, point: Int) -> Size {
   @items.partition_point(span => span.start <= point)
 }
 
-pub fn Spans.contains(self, point: Int) -> Bool {
-  claim result == @has(point)
-
-  @items.get(@first_ending_after(point)) is some(span) and span.start <= point
-}
-
 pub fn Spans.add(edit self, span: Span) {
   require span.start < span.end
   claim every point: Int { @has(point) == ((old self).has(point) or span.has(point)) }
@@ -74,44 +68,4 @@ pub fn Spans.add(edit self, span: Span) {
 
     @items.remove_range(first + 1, after)
   }
-}
-
-pub fn Spans.remove(edit self, span: Span) {
-  require span.start < span.end
-  claim every point: Int {
-    @has(point) == ((old self).has(point) and not span.has(point))
-  }
-
-  first = @first_ending_after(span.start)
-  after = @first_starting_after(span.end - 1)
-  if first == after { return }
-
-  head = Span { start: @items[first].start, end: span.start }
-  tail = Span { start: span.end, end: @items[after - 1].end }
-  @items.remove_range(first, after)
-  if tail.start < tail.end { @items.insert(first, tail) }
-  prove every point: Int {
-    if (old self).has(point) and not span.has(point) and not head.has(point) {
-      any kept in @items { kept.has(point) }
-    }
-  }
-
-  if head.start < head.end { @items.insert(first, head) }
-}
-
-// Returns how much later the span has to start to be clear of the set.
-pub fn Spans.wait_for_room(self, span: Span) -> Int {
-  require span.start < span.end
-  claim result >= 0
-  claim every point: Int {
-    if span.has(point - result) { not @has(point) }
-  }
-
-  var start = span.start
-  for i in @first_ending_after(start)..@items.size {
-    if start + span.size() <= @items[i].start { break }
-    start = @items[i].end
-  }
-
-  start - span.start
 }

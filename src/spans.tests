@@ -1,3 +1,5 @@
+import ./plain/plain_spans
+
 type Point = Int where 0 <= it < 40
 type Length = Int where 1 <= it <= 8
 type Step = add(Point, Length) | remove(Point, Length) | find_room(Point, Length)
@@ -26,27 +28,27 @@ test "a set agrees with a plain list of flags" (steps: List<Step>) {
         flags[start..start + length].fill(true)
       }
       :remove(start, length) => {
-        set.remove(Span { start, end: start + length })
+        plain_spans.remove(edit set, Span { start, end: start + length })
         flags[start..start + length].fill(false)
       }
       :find_room(start, length) => {
         var wait = 0
         while flags[start + wait..start + wait + length].has(true) { wait += 1 }
-        expect set.wait_for_room(Span { start, end: start + length }) == wait
+        expect plain_spans.wait_for_room(set, Span { start, end: start + length }) == wait
       }
     }
 
     expect set.items == runs(flags)
   }
 
-  for point, is_set in flags { expect set.contains(point) == is_set }
+  for point, is_set in flags { expect plain_spans.contains(set, point) == is_set }
 }
 
 test "a span fits a gap of just its size, and skips a smaller one" {
   var set = Spans()
   for start in [0, 14, 29] { set.add(Span { start, end: start + 10 }) }
 
-  expect set.wait_for_room(Span { start: 0, end: 4 }) == 10
-  expect set.wait_for_room(Span { start: 0, end: 5 }) == 24
-  expect set.wait_for_room(Span { start: 0, end: 6 }) == 39
+  expect plain_spans.wait_for_room(set, Span { start: 0, end: 4 }) == 10
+  expect plain_spans.wait_for_room(set, Span { start: 0, end: 5 }) == 24
+  expect plain_spans.wait_for_room(set, Span { start: 0, end: 6 }) == 39
 }

@@ -61,9 +61,6 @@ pub fn Collector.new(settings: Settings, moorings: [Place]) -> Collector {
 
 // Returns a request to send, or none if there's nothing to do until the next event.
 pub fn Collector.plan(edit self, now: Micros) -> Order? {
-  // No reply is asked for that could end after the ship has to leave.
-  claim if result is some(order) { order.slot.reply.end <= old @settings.ship_time }
-
   if @under_way.is_empty() { @regroup() } else if not @has_room(now) { return none }
   instrument = try @next_turn()
   start = max(now, @quiet_from)

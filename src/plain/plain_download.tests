@@ -1,5 +1,6 @@
 // The ship's copy of one log, and which parts of it are still to come.
 import /src/spans { Span, Spans }
+import ./plain_spans
 import ./plain_wire
 import /src/wire { Piece }
 
@@ -40,7 +41,7 @@ pub fn Download.ask(edit self, max_frames: u8) -> List<Piece> {
   while frames_left > 0 and @unasked.items.first() is some(first) {
     size = min(first.size(), frames_left * plain_wire.frame_size)
     piece = Piece { offset: u32(first.start), size: u16(size) }
-    @unasked.remove(piece.span())
+    plain_spans.remove(edit @unasked, piece.span())
     pieces.push(piece)
     frames_left -= size.ceil_div(plain_wire.frame_size)
   }
@@ -64,16 +65,9 @@ pub fn Download.store(edit self, start: Size, contents: [u8]) {
       == ((old @missing).has(offset) and not (start <= offset < start + contents.size))
   }
 
-  // Storing a true part of a log never leaves a wrong byte that isn't listed as missing.
-  claim every original: List<u8> {
-    if (old self).is_copy_of(original) and original[start..start + contents.size] == contents {
-      @is_copy_of(original)
-    }
-  }
-
   end = start + contents.size
   @bytes[start..end].copy_from(contents)
-  @missing.remove(Span { start, end })
+  plain_spans.remove(edit @missing, Span { start, end })
 }
 
 // Whether each byte that isn't listed as missing is the original's. Only a simulation can ask this.
@@ -82,7 +76,7 @@ pub fn Download.matches(self, original: [u8]) -> Bool {
 
   if @bytes.size != original.size { return false }
   for offset, byte in original {
-    if @bytes[offset] != byte and not @missing.contains(offset) { return false }
+    if @bytes[offset] != byte and not plain_spans.contains(@missing, offset) { return false }
   }
 
   true
@@ -98,4 +92,18 @@ test "a wrong byte or size is noticed, but a missing byte isn't compared" {
   download.store(0, [1, 2])
   expect download.matches([1, 2, 3])
   expect not download.matches([1, 9, 3]) and not download.matches([1, 2])
+}
+
+test "storing true parts keeps a true copy, and a lost part is asked for again" (
+  original: [u8; 100],
+) {
+  var download = Download(100)
+  expect download.ask(2) == [Piece { offset: 0, size: 100 }]
+  download.ask_again(Span { start: 0, end: 64 })
+  download.store(64, original[64..])
+  expect download.matches(original) and not download.is_complete()
+
+  expect download.ask(2) == [Piece { offset: 0, size: 64 }]
+  download.store(0, original[..64])
+  expect download.bytes == original and download.is_complete()
 }

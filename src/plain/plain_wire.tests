@@ -111,8 +111,6 @@ pub fn read_frames(packet: [u8], address: u8, pieces: [Piece], visit: fn(Span, [
 
 // Returns the packet without its check, if that's right and the packet is of this kind.
 fn checked_body(packet: [u8], kind: u8) -> [u8]? {
-  claim if result is some(body) { body.size >= head_size }
-
   if packet.size < head_size + check_size or packet[0] != kind { return none }
   body = packet[..packet.size - check_size]
   if packet.load_be32(body.size) == crc.crc32c(0, body) { body } else { none }

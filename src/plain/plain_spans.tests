@@ -1,0 +1,27 @@
+// What only the plain version asks of a set of spans.
+import /src/spans { Span, Spans }
+
+pub fn contains(set: Spans, point: Int) -> Bool {
+  set.items.any(span => span.start <= point < span.end)
+}
+
+pub fn remove(edit set: Spans, gap: Span) {
+  var kept = Spans()
+  for span in set.items {
+    if span.start < gap.start { kept.add(Span { ..span, end: min(span.end, gap.start) }) }
+    if span.end > gap.end { kept.add(Span { ..span, start: max(span.start, gap.end) }) }
+  }
+
+  set = kept
+}
+
+// Returns how much later the span has to start to be clear of the set.
+pub fn wait_for_room(set: Spans, span: Span) -> Int {
+  var start = span.start
+  for busy in set.items {
+    if start + span.size() <= busy.start { break }
+    start = max(start, busy.end)
+  }
+
+  start - span.start
+}
