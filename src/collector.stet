@@ -287,7 +287,14 @@ pub fn Collector.record_of(self, exchange: Size) -> read Record {
 }
 
 pub fn Collector.pieces_of(self, exchange: Size) -> [Piece] {
+  claim result == @asked_in(exchange)
+
   place = @exchanges[exchange - @forgotten].pieces
+  @pieces[place.start..place.end]
+}
+
+pub spec fn Collector.asked_in(self, exchange: Size) -> [Piece] {
+  place = @exchanges.get(exchange - @forgotten)?.pieces else return []
   @pieces[place.start..place.end]
 }
 
@@ -331,7 +338,9 @@ pub fn Collector.next_wake(self, now: Micros) -> Micros? {
 // Returns the exchange that a reply seems to answer, to pass to `hear`. A reply that can't be
 // matched to a request is dropped.
 pub fn Collector.match_reply(self, head: wire.ReplyHead, time: Span) -> Match? {
-  claim if result is some(matched) { @is_waiting_for(matched) }
+  claim if result is some(matched) {
+    @is_waiting_for(matched) and wire.are_in_order(@asked_in(matched.exchange))
+  }
 
   waiting = @traffic.under_way.entries()
   at = try waiting.find_where(entry => @is_answered_by(entry.value, head, time))
@@ -344,12 +353,11 @@ pub spec fn Collector.is_waiting_for(self, matched: Match) -> Bool {
 
 // Takes in a reply that arrived during `time`. `lost` has the frames that failed their checks.
 pub fn Collector.hear(edit self, matched: Match, time: Span, log_size: u32, lost: [Span]) {
-  require wire.are_parts_of(lost, @pieces_of(matched.exchange))
-  proved require @is_waiting_for(matched)
+  proved require @is_waiting_for(matched), wire.are_parts_of(lost, @asked_in(matched.exchange))
 
   // Just the bytes that were asked for, and weren't lost, are added to those that were collected.
   spec answered = (old @exchanges)[matched.exchange - old @forgotten]
-  spec asked = (old @pieces)[answered.pieces.start..answered.pieces.end]
+  spec asked = (old self).asked_in(matched.exchange)
   claim @contacts.size == old @contacts.size and every instrument, was in old @contacts {
     every offset: Int {
       has_come = instrument == answered.record.instrument

@@ -35,8 +35,8 @@ pub type Voyage {
   pub readonly is_over: Bool = false,
   misheard: Map<Size, Request> = Map(),  // Damaged requests that passed their checks, by exchange.
   false_copy: Size? = none,
-  flips: List<Size> = [],        // Those of the latest arrival.
-  lost_frames: List<Span> = [],  // Those of the latest reply.
+  flips: List<Size> = [],                // Those of the latest arrival.
+  damage: wire.Damage = wire.Damage {},  // That of the latest reply.
 }
   claim if @is_over { @ship.traffic.is_idle() }
 
@@ -187,43 +187,24 @@ fn Voyage.hear(edit self, reply: Arrival) {
   matched = @ship.match_reply(head, reply.time) else return
   exchange = matched.exchange
 
-  @lost_frames.clear()
   if is_misheard or exchange != answered {
-    @check_wrong_reply(exchange, answered, is_own: head.address == sender)
-  } else if not @flips.is_empty() {
-    @check_frames(exchange)
+    sent = @pieces_sent(answered, is_own: head.address == sender)
+    @damage.find_in_wrong_reply(@ship.pieces_of(exchange), sent, @flips)
+  } else {
+    @damage.find(@ship.pieces_of(exchange), @flips)
   }
 
-  if head.log_size != @log_sizes[head.address] and @ship.contacts[head.address].download is none {
-    @note_false_copy(exchange)
-  }
+  has_false_size =
+    head.log_size != @log_sizes[head.address] and @ship.contacts[head.address].download is none
+  if has_false_size or not @damage.unnoticed.is_empty() { @note_false_copy(exchange) }
 
-  @ship.hear(matched, reply.time, head.log_size, @lost_frames)
-}
-
-fn Voyage.check_frames(edit self, exchange: Size) {
-  var is_false = false
-  wire.each_damaged_frame(@ship.pieces_of(exchange), @flips, (frame, damage) => {
-    if damage is :noticed { @lost_frames.push(frame) } else { is_false = true }
-  })
-
-  if is_false { @note_false_copy(exchange) }
+  @ship.hear(matched, reply.time, head.log_size, @damage.noticed)
 }
 
 // A frame's check covers its sender's address, so none of another instrument's passes.
-fn Voyage.check_wrong_reply(edit self, exchange: Size, answered: Size, is_own: Bool) {
-  sent = if is_own {
-    @misheard.get(answered)?.pieces else copy @ship.pieces_of(answered)
-  } else {
-    List<wire.Piece>()
-  }
-
-  var is_false = false
-  wire.each_wrong_frame(@ship.pieces_of(exchange), sent, @flips, (frame, damage) => {
-    if damage is :noticed { @lost_frames.push(frame) } else { is_false = true }
-  })
-
-  if is_false { @note_false_copy(exchange) }
+fn Voyage.pieces_sent(self, answered: Size, is_own: Bool) -> List<wire.Piece> {
+  if not is_own { return [] }
+  @misheard.get(answered)?.pieces else copy @ship.pieces_of(answered)
 }
 
 fn Voyage.note_false_copy(edit self, exchange: Size) {

@@ -45,8 +45,8 @@ const flip_effects: List<u32> = List.filled_by(8 * (frame_size + check_size), bi
     ^ frame.load_be32(frame_size)
 })
 
-// What became of a frame that didn't come intact. An unnoticed one passed its check all the same.
-pub type Damage = noticed | unnoticed
+// The frames of a reply that didn't come intact. An unnoticed one passed its check all the same.
+pub data Damage { noticed: List<Span> = [], unnoticed: List<Span> = [] }
 
 pub data Piece { offset: u32, size: u16 }
 pub data Request { address: u8, tag: u16, hold_ms: u32, pieces: List<Piece> }
@@ -70,19 +70,11 @@ pub spec fn are_in_order(pieces: [Piece]) -> Bool {
 }
 
 // Whether each frame is inside one of the pieces, and they're in order with none repeated.
-pub fn are_parts_of(frames: [Span], pieces: [Piece]) -> Bool {
-  claim if result {
-    every j, frame in frames {
-      every i in 0..j { frames[i].end <= frame.start }
-    }
-  }
-
+pub spec fn are_parts_of(frames: [Span], pieces: [Piece]) -> Bool {
   every j, frame in frames {
     frame.start < frame.end
-      and (j == 0 or frames[j - 1].end <= frame.start)
-      and any k in 0..pieces.size {
-        pieces[k].offset <= frame.start and frame.end <= pieces[k].span().end
-      }
+      and (every i in 0..j { frames[i].end <= frame.start })
+      and any piece in pieces { piece.offset <= frame.start and frame.end <= piece.end() }
   }
 }
 
@@ -151,14 +143,36 @@ fn ReplyHead.damaged(self, flips: [Size]) -> ReplyHead? {
   decode_reply_head(flipped(encode_reply_head(self), flips[..flips.count(bit => bit < head_bits)]))
 }
 
-// Calls visit for each frame of a reply that has any of these flips.
-pub inline fn each_damaged_frame(pieces: [Piece], flips: [Size], visit: fn(Span, Damage)) {
+// Lists each frame of a reply that has any of these flips.
+pub inline fn Damage.find(edit self, pieces: [Piece], flips: [Size]) {
+  claim if are_in_order(pieces) { are_parts_of(@noticed, pieces) }
+
+  @noticed.clear()
+  @unnoticed.clear()
+  if flips.is_empty() { return }
+
   full_bits = 8 * (frame_size + check_size)
   var next: Size = 0, piece_start = head_bits
   while next < flips.size and flips[next] < head_bits { next += 1 }
-  for piece in pieces {
+  for done, piece in pieces {
+    invariant next >= flips.size or flips[next] >= piece_start
+    invariant if are_in_order(pieces) {
+      are_parts_of(@noticed, pieces)
+        and every earlier in @noticed { done > 0 and earlier.end <= pieces[done - 1].end() }
+    }
+
     piece_end = piece_start + 8 * piece.framed_size()
     while next < flips.size and flips[next] < piece_end {
+      invariant next >= flips.size or flips[next] >= piece_start
+      invariant if are_in_order(pieces) {
+        are_parts_of(@noticed, pieces) and every earlier in @noticed {
+          earlier.end <= piece.end()
+            and if next < flips.size and flips[next] < piece_end {
+              earlier.end <= piece.offset + (flips[next] - piece_start) / full_bits * frame_size
+            }
+        }
+      }
+
       frame = (flips[next] - piece_start) / full_bits
       frame_end = min(piece_start + (frame + 1) * full_bits, piece_end)
       var difference: u32 = 0
@@ -169,7 +183,8 @@ pub inline fn each_damaged_frame(pieces: [Piece], flips: [Size], visit: fn(Span,
 
       start = Int(piece.offset) + frame * frame_size
       end = min(start + frame_size, piece.span().end)
-      visit(Span { start, end }, if difference == 0 { :unnoticed } else { :noticed })
+      edit list = if difference == 0 { @unnoticed } else { @noticed }
+      list.push(Span { start, end })
     }
 
     piece_start = piece_end
@@ -178,24 +193,46 @@ pub inline fn each_damaged_frame(pieces: [Piece], flips: [Size], visit: fn(Span,
 
 // The same, for a reply to other pieces than were asked for, as follows unnoticed damage to a
 // request or a head. A frame is taken to fail its check unless it's where the ship looks for it.
-pub fn each_wrong_frame(asked: [Piece], sent: [Piece], flips: [Size], visit: fn(Span, Damage)) {
+pub fn Damage.find_in_wrong_reply(edit self, asked: [Piece], sent: [Piece], flips: [Size]) {
+  claim if are_in_order(asked) { are_parts_of(@noticed, asked) }
+
+  self = Damage {}
   sent_frames = placed_frames(sent)
-  for (at, frame) in placed_frames(asked) {
-    if sent_frames.has((at, frame)) {
-      end = at + frame.size() + check_size
-      each_damaged_frame(asked, flips.filter(bit => at <= bit / 8 < end), visit)
-    } else {
-      visit(frame, :noticed)
+  asked_frames = placed_frames(asked)
+  for done, (at, frame) in asked_frames {
+    invariant if are_in_order(asked) {
+      are_parts_of(@noticed, asked)
+        and every earlier in @noticed { done > 0 and earlier.end <= asked_frames[done - 1].1.end }
+    }
+
+    var own = Damage {}
+    own.find(asked, flips.filter(bit => at <= bit / 8 < at + frame.size() + check_size))
+    if not sent_frames.has((at, frame)) or not own.noticed.is_empty() {
+      @noticed.push(frame)
+    } else if not own.unnoticed.is_empty() {
+      @unnoticed.push(frame)
     }
   }
 }
 
 // Returns each frame's place in a reply, and in the log.
 fn placed_frames(pieces: [Piece]) -> List<(Int, Span)> {
+  claim if are_in_order(pieces) { are_parts_of(result.map(placed => placed.1), pieces) }
+
   var frames = List<(Int, Span)>(), at = head_size + check_size
-  for piece in pieces {
+  for done, piece in pieces {
+    invariant if are_in_order(pieces) {
+      are_parts_of(frames.map(placed => placed.1), pieces)
+        and every earlier in frames { done > 0 and earlier.1.end <= pieces[done - 1].end() }
+    }
+
     whole = piece.span()
     for start in whole.start..whole.end by frame_size {
+      invariant if are_in_order(pieces) {
+        are_parts_of(frames.map(placed => placed.1), pieces)
+          and every earlier in frames { earlier.1.end <= min(start, whole.end) }
+      }
+
       frame = Span { start, end: min(start + frame_size, whole.end) }
       frames.push((at, frame))
       at += frame.size() + check_size

@@ -83,18 +83,22 @@ test "neither kind of packet passes for the other" {
 // The flips alone have to give what the plain version finds by checking the damaged bytes.
 fn expect_same_as_plain(asked: [Piece], sent: [Piece], flips: [Size]) {
   reply = flipped(encode_reply(Request { ..request, pieces: sent }, log), flips)
-  var expected = List<(Span, Damage)>(), found = List<(Span, Damage)>()
+  var expected = Damage {}, found = Damage {}
   read_frames(reply, 3, asked, (frame, contents) => {
     if contents is some(bytes) {
-      if bytes != log[frame.start..frame.end] { expected.push((frame, :unnoticed)) }
+      if bytes != log[frame.start..frame.end] { expected.unnoticed.push(frame) }
     } else {
-      expected.push((frame, :noticed))
+      expected.noticed.push(frame)
     }
   })
 
-  each_wrong_frame(asked, sent, flips, (frame, damage) => found.push((frame, damage)))
-
+  found.find_in_wrong_reply(asked, sent, flips)
   expect found == expected
+  if asked == sent {
+    found.find(asked, flips)
+    expect found == expected
+  }
+
   head = ReplyHead { address: 3, tag: 0x0102, log_size: 300 }
   expect head.as_heard(flips) == plain_wire.decode_reply_head(reply)
 }
@@ -116,9 +120,10 @@ test "damage that gets past a frame's check is found, in a full frame or a short
   offset = each(0, 63, 200, 256, 299)
   forged = encode_reply(request, flipped(log, [8 * offset]))
   flips = flips_between(encode_reply(request, log), forged)
-  var found = List<(Int, Damage)>()
-  each_damaged_frame(pieces, flips, (frame, damage) => found.push((frame.start, damage)))
-  expect found == [(offset / 64 * 64, Damage.unnoticed)]
+  start = offset / 64 * 64
+  var found = Damage {}
+  found.find(pieces, flips)
+  expect found == Damage { unnoticed: [Span { start, end: min(start + 64, log.size) }] }
   expect_same_as_plain(pieces, pieces, flips)
 }
 
