@@ -96,6 +96,10 @@ pub fn draft_log(drafts: Path, name: Str, original: Original, contact: Contact) 
         and every offset in 0..Int(download.size) { download.has_byte(offset) })
   }
 
+  claim if succeeds and not contact.is_complete() {
+    any draft(path, _) returned _ { path == log_file(drafts, name, "missing") }
+  }
+
   // Just the bytes that never came are left out of the copy.
   claim before Original.read(_, holes, _) {
     if contact.download is some(download) {
