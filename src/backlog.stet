@@ -26,7 +26,6 @@ pub spec fn Backlog.has(self, offset: Int) -> Bool {
 pub fn Backlog.is_empty(self) -> Bool {
   claim result == every offset in 0..Int(@size) { not @has(offset) }
 
-  prove @fresh == @size or @has(@fresh)
   prove @lost.is_empty() or @has(@lost.entries()[0].key)
   @fresh == @size and @lost.is_empty()
 }

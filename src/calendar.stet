@@ -98,7 +98,6 @@ fn Calendar.insert(edit self, span: Span) {
   while after > 0 and @busy[after - 1].start >= span.end + @grain { after -= 1 }
   var first = after, joined = span
   while first > 0 and @busy[first - 1].end + @grain > span.start {
-    invariant joined.covers(span.start, span.end)
     invariant every i in after..@busy.size { joined.end <= @busy[i].start }
     invariant joined.start == span.start or (first < after and joined.start == @busy[first].start)
 
@@ -109,8 +108,6 @@ fn Calendar.insert(edit self, span: Span) {
     }
   }
 
-  spec before = @busy
-  prove every i in 0..first { before[i].end <= joined.start }
   if first == after {
     @busy.push(joined)
     for i in reverse first + 1..@busy.size { @busy[i] = @busy[i - 1] }
@@ -119,7 +116,6 @@ fn Calendar.insert(edit self, span: Span) {
   }
 
   @busy[first] = joined
-  prove @busy == before[..first] + [joined] + before[after..]
 }
 
 fn Calendar.drop_past(edit self, now: Micros) {

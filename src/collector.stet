@@ -499,7 +499,6 @@ pub spec fn Contact.is_settled(self) -> Bool {
 pub proof fn idle_collector_is_settled(ship: Collector) {
   require ship.traffic.is_idle()
   claim every contact in ship.contacts { contact.is_settled() } by {
-    prove every exchange: Size { contact.asked_by(exchange).is_empty() }
     if contact.download is some(log) { download.is_settled_with_no_requests(log) }
   }
 }

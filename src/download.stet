@@ -37,10 +37,6 @@ pub spec fn Download.is_settled(self) -> Bool {
 pub proof fn is_settled_with_no_requests(download: Download) {
   require every exchange: Size { download.asked_by(exchange).is_empty() }
   claim download.is_settled()
-
-  prove every state in download.states { state is not :under_way(_) } by {
-    if state is :under_way(exchange) { prove download.asked_by(exchange).is_empty() }
-  }
 }
 
 pub fn Download.new(size: u32) -> Download {
@@ -100,7 +96,6 @@ pub fn Download.ask(
   @backlog.take_frames(max_frames, edit pieces)
 
   spec asked = pieces[old pieces.size..]
-  prove every piece in asked { piece.end() <= @size } by { prove is_among(asked, piece.end() - 1) }
   @states = proof_only(marked(@states, asked, :under_way(exchange)))
   @requests = proof_only(@requests.with_entry(exchange, asked))
 }
@@ -148,6 +143,7 @@ pub fn Download.receive(
     @states[offset] == state.after_reply(asked, lost, offset)
   }
 
+  // The proof takes the whole reply to have come, and then takes back each lost frame.
   var received = asked_size
   spec var states = marked(@states, asked, :collected)
   for done, frame in lost {

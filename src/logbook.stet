@@ -200,7 +200,6 @@ pub proof fn no_reply_misses_its_window(
   claim reply.slot.reply.covers(reply.at_ship.start, reply.at_ship.end)
 
   plan = log.plans[exchange]
-  prove log.is_careful(plan), actual.carries(reply)
   if is_measured(log.heard, reply.instrument, plan.fix, plan.slot.request.start) {
     fix_holds(log, actual, replies, reply.instrument, plan.fix, plan.slot.request.start)
   } else {
@@ -224,7 +223,6 @@ proof fn fix_holds(
   claim actual.bears_out(instrument, fix, from)
 
   if log.heard.first_where(each => each.measures(instrument, fix, from)) is some(hearing) {
-    prove log.is_careful(log.plans[hearing.exchange])
     truth.measured_fix_holds(actual, hearing.reply, fix)
   }
 }
@@ -295,8 +293,6 @@ proof fn booking_covers_its_sound(
       prove actual.is_inside(sound.instrument, plan.fix, request.end)
     } else {
       fix_holds(log, actual, replies, listener, share.fixes[member], request.start)
-      prove actual.is_inside(listener, share.fixes[member], request.start)
-      prove actual.is_inside(listener, share.fixes[member], request.end)
     }
   }
 }

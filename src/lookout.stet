@@ -179,11 +179,7 @@ pub inline fn Lookout.is_clear_at_mooring(edit self, index: Size, arrival: Span)
   spacing = @spacing[index]
   exposed = arrival.widened(before: @echo)
   too_late = arrival.end + @longest_flight
-  for done, reply in @replies.entries() {
-    invariant every i in 0..done {
-      not @replies.entries()[i].value.is_heard_during(arrival, spacing, @reach, @echo)
-    }
-
+  for reply in @replies.entries() {
     if reply.key >= too_late { break }
     travel = Int(spacing[reply.value.sender])
     noise = reply.value.sending.later(travel)

@@ -70,7 +70,7 @@ pub fn Fix.travel_until(self, time: Micros, drift: Drift) -> Travel {
   Travel { shortest: max(@travel.shortest - slack, 0), longest: @travel.longest + slack }
 }
 
-// These three say the same for any time, however large.
+// These are `margin` and `travel_until` for proofs, where no number can overflow.
 pub spec fn most_change(drift: Drift, age: Micros) -> Micros {
   opaque
 

@@ -291,7 +291,6 @@ simd fn Timetable.book_reply(
 
     if wait == 0 {
       spec packet = Booking { member, is_reply: true, at_ship: reply, at_members: footprint }
-      prove every other in @booked { other.misses(packet, echo) }
       @ship_listening.add(reply.widened(before: echo), now)
       @ship_busy.add(reply.widened(before: echo, after: echo), now)
       @replies.add(reply.end, footprint, sending.widened(after: @widest_spacing))
@@ -321,7 +320,6 @@ inline fn Timetable.wait_for_listeners(self, noise: Footprint) -> Micros {
   }
 
   while listeners != 0 {
-    invariant wait >= 0
     invariant wait > 0 or every packet in @booked {
       has_bit(listeners, packet.member) or not packet.is_drowned_by(noise, @conditions.echo)
     }
@@ -329,10 +327,6 @@ inline fn Timetable.wait_for_listeners(self, noise: Footprint) -> Micros {
     member = listeners.trailing_zeros()
     heard = Span { start: noise.starts[member], end: noise.ends[member] }
     wait = max(wait, @listening[member].wait_for_room(heard))
-    prove every i in 0..max_members {
-      i == member or has_bit(listeners & (listeners - 1), i) == has_bit(listeners, i)
-    } by bits
-
     listeners &= listeners - 1
   }
 

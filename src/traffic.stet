@@ -247,7 +247,6 @@ pub fn Traffic.hear(edit self, at: Size, member: Size, slot: Slot, time: Span) -
   @advance_to(time.end)
   fix = Fix.from_round_trip(slot.request.end, slot.hold, time.start)
   @log = proof_only(@log.with_reply(exchange, time))
-  prove is_measured(@log.heard, @group[member], fix, @now)
   @fixes[@group[member]] = fix
   if edit @timetable is some(current) { current.set_fix(member, fix) }
   @end(at)

@@ -157,7 +157,6 @@ pub proof fn a_careless_ship_has_collisions(truth: Truth, reply: Sound, request:
   claim truth.is_as_stated(), truth.carries(reply), truth.carries(request)
   claim truth.drowns(request, reply)
 
-  prove every time: Int { truth.range(0, time) == second } by { unfold truth.range(0, time) }
   prove truth.range(0, answer.start) == second, truth.range(0, answer.end) == second
 }
 
@@ -168,16 +167,12 @@ proof fn range_drifts(truth: Truth, instrument: Size, sooner: Micros, later: Mic
   spec first = truth.range(instrument, sooner)
   spec last = truth.range(instrument, later)
   claim first >= 0, last >= 0, is_within_drift(first, last, later - sooner, truth.conditions.drift)
-
-  unfold truth.keeps_to_drift()
 }
 
 proof fn sound_goes_straight(truth: Truth, a: Size, b: Size, time: Micros) {
   require truth.has_no_shortcut(), a < truth.moorings.size, b < truth.moorings.size
   require Int.min_value() <= time <= Int.max_value()
   claim truth.is_triangle(a, b, time)
-
-  unfold truth.has_no_shortcut()
 }
 
 // The moment that `meets_ship` speaks of.
@@ -203,6 +198,7 @@ pub proof fn measured_fix_holds(truth: Truth, reply: Sound, fix: Fix) {
   require fix.is_from_round_trip(reply.slot.request.end, reply.slot.hold, reply.at_ship.start)
   claim truth.bears_out(reply.instrument, fix, reply.at_ship.start + 1)
 
+  // The range has drifted from each leg's, and the fix is the mean of the two.
   (asked, heard) = (reply.slot.request.end, reply.at_ship.start)
   met = truth.meeting(reply.instrument, truth.reply_start(reply), heard)
   prove every time: Int {
@@ -218,13 +214,6 @@ pub proof fn reach_fix_holds(truth: Truth, reply: Sound, fix: Fix) {
   require truth.is_as_stated(), reply.is_reply, truth.carries(reply)
   require fix.is_within_reach(reply.slot.request.start, truth.reach)
   claim truth.bears_out(reply.instrument, fix, reply.slot.request.start)
-
-  range_drifts(truth, reply.instrument, fix.taken, fix.taken)
-  prove every time: Int {
-    if time >= fix.taken { truth.is_inside(reply.instrument, fix, time) }
-  } by {
-    range_drifts(truth, reply.instrument, fix.taken, time)
-  }
 }
 
 pub proof fn reply_keeps_to_its_window(truth: Truth, reply: Sound, fix: Fix) {
@@ -236,15 +225,13 @@ pub proof fn reply_keeps_to_its_window(truth: Truth, reply: Sound, fix: Fix) {
   (drift, sent) = (truth.conditions.drift, truth.reply_start(reply))
   first = truth.meeting(reply.instrument, sent, reply.at_ship.start)
   last = truth.meeting(reply.instrument, sent + reply.air_time, reply.at_ship.end)
-  range_drifts(truth, reply.instrument, first, first)
-  range_drifts(truth, reply.instrument, last, last)
   prove truth.is_inside(reply.instrument, fix, reply.slot.request.end)
   prove truth.is_inside(reply.instrument, fix, first), truth.is_inside(reply.instrument, fix, last)
 
   // The ship is too slow to double the trip.
   last_sent = reply.slot.last_sent(reply.air_time, fix, drift)
   longest = fix.longest_until(last_sent, drift)
-  prove last <= last_sent + 2 * longest by { cases drift == 0 }
+  prove last <= last_sent + 2 * longest
 }
 
 // Nothing that's sent once the water has settled meets a sound that had passed the ship before.
@@ -254,6 +241,7 @@ pub proof fn quiet_water_is_clear(truth: Truth, past: Sound, next: Sound) {
   require past.at_ship.end + truth.conditions.settling_time() <= next.slot.request.start
   claim not truth.drowns(past, next), not truth.drowns(next, past)
 
+  // The past sound is over first at the ship, and at each one's instrument.
   follows_its_request(truth, next)
   nothing_overtakes(truth, past, next, past.instrument)
   nothing_overtakes(truth, past, next, next.instrument)
@@ -264,13 +252,6 @@ pub proof fn follows_its_request(truth: Truth, sound: Sound) {
   claim spacing(truth.moorings, sound.instrument, sound.instrument) >= 0
   claim if sound.is_reply {
     sound.at_ship.start >= sound.slot.request.end + sound.slot.hold
-  }
-
-  sound_goes_straight(truth, sound.instrument, sound.instrument, 0)
-  if sound.is_reply {
-    met = truth.meeting(sound.instrument, truth.reply_start(sound), sound.at_ship.start)
-    range_drifts(truth, sound.instrument, met, met)
-    range_drifts(truth, sound.instrument, sound.slot.request.end, sound.slot.request.end)
   }
 }
 
@@ -292,10 +273,4 @@ proof fn nothing_overtakes(truth: Truth, past: Sound, next: Sound, listener: Siz
   sound_goes_straight(truth, past.instrument, listener, passed)
   sound_goes_straight(truth, next.instrument, listener, sent)
   range_drifts(truth, listener, passed, sent)
-  settling_outlasts_drift(truth.conditions, sent - past.at_ship.end, sent - passed)
-}
-
-proof fn settling_outlasts_drift(conditions: Conditions, wait: Micros, elapsed: Micros) {
-  require wait >= conditions.settling_time(), elapsed <= wait + 1
-  claim conditions.drift * elapsed < (wait - conditions.echo - 1) * second
 }

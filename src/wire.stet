@@ -154,13 +154,7 @@ pub inline fn Damage.find(edit self, pieces: [Piece], flips: [Size]) {
   full_bits = 8 * (frame_size + check_size)
   var next: Size = 0, piece_start = head_bits
   while next < flips.size and flips[next] < head_bits { next += 1 }
-  for done, piece in pieces {
-    invariant next >= flips.size or flips[next] >= piece_start
-    invariant if are_in_order(pieces) {
-      are_parts_of(@noticed, pieces)
-        and every earlier in @noticed { done > 0 and earlier.end <= pieces[done - 1].end() }
-    }
-
+  for piece in pieces {
     piece_end = piece_start + 8 * piece.framed_size()
     while next < flips.size and flips[next] < piece_end {
       invariant next >= flips.size or flips[next] >= piece_start
