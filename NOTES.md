@@ -48,4 +48,4 @@
   run, which stops with code 2 if it has been cut, rewritten or replaced by then. One that has grown
   is taken to have been added to.
 - If damage gets past the checksum of a request or a reply's head, a frame that it moves is taken to
-  fail its own.
+  fail its own. Such damage can also change a hold or a measured range, and so cause a collision.

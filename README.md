@@ -43,10 +43,11 @@ folder, and 3 if the results weren't written.
 
 ## How it works
 A request tells its instrument how long to hold the reply, so instruments need no common clock, and
-each reply measures the range again. src/timetable.stet works out when a packet may be heard at
-each modem, and finds room for it in the sorted intervals of src/calendar.stet and
-src/overheard.stet. src/collector.stet chooses whom to ask for what, and src/wire.stet has the
-packet format. src/sea.stet finds collisions from true positions, and sees nothing of the plan.
+each reply measures the range again. src/windows.stet works out when a packet may be heard at each
+modem, and src/timetable.stet finds room for it in the sorted intervals of src/calendar.stet and
+src/overheard.stet. src/traffic.stet waits for quiet water before a new timetable or a lone
+exchange. src/collector.stet chooses whom to ask for what, and src/wire.stet has the packet format.
+src/sea.stet finds collisions from true positions, and sees nothing of the plan.
 
 The simulation doesn't move the logs' bytes. Whether a frame passes its CRC depends only on which
 bits were flipped, so it works from those, and saves a log by copying the collected ranges from the
@@ -58,26 +59,58 @@ With 256 deep-water instruments and 270 MB of logs, a whole collection on four c
 taken again with `stet build --profile` if the busiest code is rewritten.
 
 ## What's proved
-- The bounds on a measured range widen with age, and contain the true range for as long as the ship
-  keeps to its drift.
-- No reply is asked for whose window ends after the ship time.
-- No bytes can crash the decoding of a request, or of a reply's head.
+These are about the code that the command runs. They don't say that a run ends, or can't crash.
 
-The compiler also checks that saving never replaces a file. It only adds files, and removes its own
-drafts.
+**No packet is drowned.** In a whole collection, no packet reaches its receiver during another
+arrival, an echo or the receiver's own transmission, and every reply arrives inside its window
+(src/logbook.stet). That covers booked and lone exchanges, and any pattern of losses. It assumes:
+- The ship keeps to the stated drift, on any course, sound takes no shortcut, the instruments lie
+  where they're listed, and none answers from beyond the reach (src/truth.stet).
+- Each packet is sent when it was planned, for as long, and no reply is taken for another. Damage
+  that got past the checksum of a request or of a reply's head could break that.
+
+**Margins widen with age.** A reply's window allows for the drift on both legs since its range was
+measured. Of two replies of one length that go by the same measurement, the one that's asked for
+and sent later never has the narrower window (src/windows.stet). Within the stated drift, the true
+range stays inside a measurement's bounds.
+
+**No hole is forgotten** (src/download.stet, src/collector.stet and src/results.stet).
+- Each byte of a log is collected, under way or still to be asked for, and just one of those.
+- Only a reply collects bytes: just those that it was asked for, less the frames found damaged.
+  Those frames go back to be asked for again, as does all of a reply that never comes.
+- A log counts as complete exactly when it has every byte, and only then is it drafted as NAME.log.
+  Otherwise it gets a NAME.missing. The missing ranges are just the bytes that weren't collected.
+- What's handed over to be saved is the original from first byte to last, with zeros in just those
+  ranges, provided that the file doesn't change while it's read.
+
+**Saving harms no other file.** All that it removes is the unfinished/ folder, with whatever is in
+it, and it has made that itself, after locking `--out` and finding it empty. The compiler checks
+that the program otherwise only makes folders and new files, and renames files to free names.
+
+**The sea's quick check for collisions errs on the safe side** (src/lookout.stet). It never calls an
+arrival clear if a reply that it was told of overlaps it within reach, or at the ship, a request.
+Nor does it call a request clear unless that was sent a set gap apart from every other.
+
+No reply is asked for whose window ends after the ship time, and no bytes can crash the decoding of
+a request, or of a reply's head.
 
 ## What's checked on every run
 - Each damaged frame's flips are tried against its checksum. If damage to a log ever got past one,
   the run would stop with code 3, and save nothing.
 - The sea counts each packet that's lost under another sound, and the report gives the count.
+- The planner's clock never runs backward, nothing is booked during a lone exchange or for an
+  instrument that hasn't been measured, and a group only changes while nothing is under way. The
+  first proof rests on these checks, which would crash the run.
 
 ## What's only tested
-- That no two packets are booked so that one's window, with its echo, overlaps the other's at its
-  receiver. That includes the receiver's own transmissions.
-- That the windows made from the range bounds cover the real arrivals, and that it's safe to start a
-  new timetable, or to send alone, once the water is quiet. Generated trips at the full stated drift
-  have no collisions.
-- That a packet that fits is booked, that lost frames are asked for again until the log is whole,
-  and that just the bytes that didn't come are listed as missing.
+- That the simulation meets the first proof's assumptions, and that the options reach the planner.
+  Generated trips at the full stated drift have no collisions.
+- That the count of collisions is right: the sea tells its quick check of every sound, the gap keeps
+  requests apart at each instrument, and an estimated travel time is the exact one. Three
+  `tested claim`s, in src/sea.stet and src/course.stet, compare the shortcuts with the long way.
+- That a packet that fits is booked, that the latest measurement is used, and that the ship goes on
+  asking until a log is whole, its instrument is given up or time runs out.
+- Which frames are found damaged, and that the size that the ship hears is the original's.
 - That every exchange, loss and collision is the same as in the plain version, to the microsecond.
-- The packet format, the simulated sea, the report, and the names and contents of the saved files.
+  The few claims in src/plain/ are only tried on samples.
+- The packet format, the text of the report and of NAME.missing, and writing and moving the files.
