@@ -44,3 +44,11 @@ test "a large log that's cut, replaced or removed during a run is refused" {
 
   expect original.check() fails Unreadable { .. }
 }
+
+test "a large log that's rewritten with a longer one while it's copied is refused" {
+  io.save("a.log", "old!".repeat(chunk_size))
+  original = Original.open("a.log")
+  expect original.read(Spans(), _ => {
+    io.open_to_write("a.log").write_at(0, "newer".repeat(chunk_size))
+  }) fails Unreadable { .. }
+}
