@@ -52,3 +52,33 @@ test "a large log that's rewritten with a longer one while it's copied is refuse
     io.open_to_write("a.log").write_at(0, "newer".repeat(chunk_size))
   }) fails Unreadable { .. }
 }
+
+// One byte is written, before the copy or between its chunks, and the log may then change its size.
+test "whatever is done to a large log, its copy is the log at the start, or is refused" {
+  size = 2 * chunk_size + 5
+  changed_at = each(0, chunk_size - 1, chunk_size, size - 1, size)
+  new_size = each(size - 1, size, size + 1, 2 * size)
+  copied_by_then = each(0, chunk_size, 2 * chunk_size, size)
+
+  log = log_of(size)
+  io.save("a.log", log)
+  original = Original.open("a.log")
+  var copied = List<u8>()
+  if copied_by_then == 0 { tamper(changed_at, new_size) }
+  original.read(Spans(), chunk => {
+    copied.extend(chunk)
+    if copied.size == copied_by_then { tamper(changed_at, new_size) }
+  }) catch Unreadable(_) {
+    is_only_added_to = changed_at == size and new_size > size
+    expect not is_only_added_to
+    return
+  }
+
+  expect copied == log
+}
+
+fn tamper(changed_at: Size, new_size: Size) {
+  file = io.open_to_write("a.log")
+  file.write_at(changed_at, "\0")
+  file.resize(new_size)
+}
