@@ -44,8 +44,7 @@
 - Files are drafted in the `--out` folder's unfinished/ during the run, and then moved out of it. A
   run that fails removes the drafts, but one that's killed leaves them.
 - timetable.csv is saved last, so a folder without it is from a run that was cut short.
-- A log is collected at the size that it had at the start. One of over 64 KiB is read later in the
-  run, which stops with code 2 if it has been cut, rewritten or replaced by then. One that has grown
-  is taken to have been added to.
+- A log is collected as it was at the start, without what's added later. One of over 64 KiB is read
+  again later in the run, which stops with code 2 if it has been cut, rewritten or replaced by then.
 - If damage gets past the checksum of a request or a reply's head, a frame that it moves is taken to
   fail its own. Such damage can also change a hold or a measured range, and so cause a collision.

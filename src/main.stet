@@ -3,6 +3,7 @@
 // Exits with 0 if every log was collected, 1 if bytes are missing, 2 if the options or the site
 // can't be used, and 3 if the results couldn't be written.
 import cli
+import cores
 import io
 import system
 import ./collector { Progress }
@@ -24,7 +25,7 @@ type Failure = bad_input(Text) | not_written(Text)
 fn read_job(options: Options) -> Job {
   folder = options.site.path()
   entries = site.parse(io.read_text("{folder}/instruments.csv"))
-  logs = entries.map(entry => Original.open("{folder}/{entry.name}.log"))
+  logs = cores.map(entries, entry => Original.open("{folder}/{entry.name}.log"))
   instruments = List.filled_by(entries.size, i => Instrument {
     name: entries[i].name,
     place: entries[i].place(),

@@ -1,13 +1,17 @@
 // The instruments' own logs. The simulation needs only their sizes, so a large one is left on the
 // disk, and read a chunk at a time.
 import io
+import xxh
 import ./spans { Spans }
 import ./wire
 
 const chunk_size = 64 * 1024
 
 pub type LargeFile = io.Stat where it.size > chunk_size
-pub type Original = held(List<u8>) | on_disk(path: Path, first_seen: LargeFile)
+
+// A file's size and time can't tell a log that was added to from one that was rewritten, so
+// `checksum` is of the bytes that it had at first.
+pub type Original = held(List<u8>) | on_disk(path: Path, first_seen: LargeFile, checksum: u64)
 
 // This tells a log that can't be read from a copy that can't be written.
 pub data Unreadable { error: io.Error }
@@ -16,8 +20,9 @@ pub data Unreadable { error: io.Error }
 pub fn Original.open(path: Path) -> Original {
   stat = io.stat(path)
   if stat is some(file) and file.kind is :file and chunk_size < file.size <= wire.max_log_size {
-    _ = io.open(path)
-    :on_disk(path, file)
+    var hash = xxh.Xxh64()
+    io.open(path).read_with(0, file.size, chunk => hash.add(chunk))
+    :on_disk(path, file, hash.digest())
   } else {
     :held(io.read(path, max_bytes: wire.max_log_size))
   }
@@ -26,7 +31,7 @@ pub fn Original.open(path: Path) -> Original {
 pub fn Original.size(self) -> u32 {
   match self {
     :held(bytes) => u32(bytes.size)
-    :on_disk(_, first_seen) => u32(first_seen.size)
+    :on_disk(_, first_seen, _) => u32(first_seen.size)
   }
 }
 
@@ -42,7 +47,7 @@ pub fn Original.read(self, holes: Spans, add: fn([u8]) fails io.Error) {
   claim if succeeds {
     match self {
       :held(bytes) => has_passed_on(bytes.size)
-      :on_disk(_, first_seen) => has_passed_on(first_seen.size)
+      :on_disk(_, first_seen, _) => has_passed_on(first_seen.size)
     }
   }
 
@@ -50,7 +55,7 @@ pub fn Original.read(self, holes: Spans, add: fn([u8]) fails io.Error) {
   claim before pass_on(offset, chunk, _) {
     match self {
       :held(bytes) => is_copied(chunk, bytes, offset, holes)
-      :on_disk(path, _) => every contents: List<u8> {
+      :on_disk(path, _, _) => every contents: List<u8> {
         if io.holds(path.display(), contents) { is_copied(chunk, contents, offset, holes) }
       }
     }
@@ -62,19 +67,22 @@ pub fn Original.read(self, holes: Spans, add: fn([u8]) fails io.Error) {
       blank(edit chunk, 0, holes)
       pass_on(0, chunk, add)
     }
-    :on_disk(path, first_seen) => {
+    :on_disk(path, first_seen, checksum) => {
       file = io.open(path) catch error { fail Unreadable { error } }
-      var buffer = List.filled(chunk_size, u8(0))
+      var buffer = List.filled(chunk_size, u8(0)), hash = xxh.Xxh64()
       for offset in 0..first_seen.size by chunk_size {
         edit chunk = buffer.first_items(first_seen.size - offset)
         size = file.read_at(offset, edit chunk) catch error { fail Unreadable { error } }
         if size < chunk.size { fail Unreadable { error: file.error(:changed) } }
+        hash.add(chunk)
         blank(edit chunk, offset, holes)
         pass_on(offset, chunk, add)
       }
 
       stat = file.stat() catch error { fail Unreadable { error } }
-      if has_changed(first_seen, stat) { fail Unreadable { error: file.error(:changed) } }
+      if hash.digest() != checksum or has_changed(first_seen, stat) {
+        fail Unreadable { error: file.error(:changed) }
+      }
     }
   }
 }
@@ -93,7 +101,7 @@ spec fn is_copied(chunk: [u8], log: [u8], offset: Int, holes: Spans) -> Bool {
   }
 }
 
-// As in `io.read`, a file that has grown is taken to have been added to.
+// A file that has grown may only have been added to.
 fn has_changed(before: io.Stat, after: io.Stat) -> Bool {
   not after.is_same_file(before) or (after.size <= before.size and after != before)
 }
