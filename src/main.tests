@@ -73,6 +73,14 @@ test "what time or reach leaves out is listed, and the exit code is 1" with scen
   })
 }
 
+test "a timetable that loses less than a second doesn't call that a saving" with scenarios {
+  with_site(() => {
+    write_file("site/instruments.csv", "name,east,north,depth\nnear,0,0,30\n")
+    expect run_command("site {calm} --frames 64").stdout
+      .ends_with("  time lost         0:00:00 (8%)\n")
+  })
+}
+
 test "each option changes the collection, and the same ones repeat it" with scenarios {
   with_site(() => {
     usual = run_command("site")
