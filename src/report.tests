@@ -18,6 +18,13 @@ test "a timetable that was slower says so" {
   expect last_line(took(110), took(100)) == "  time lost         0:00:10 (10%)"
 }
 
+test "time is called saved just when the timetable wasn't slower, however the times round" {
+  times = [1, 499_999, 500_000, second, 1_499_999, 1_500_000, 3600 * second]
+  timetabled = Progress { size: 1000, time: each(times) }
+  baseline = Progress { size: 1000, time: each(times) }
+  expect last_line(timetabled, baseline).contains("saved") == (timetabled.time <= baseline.time)
+}
+
 test "no saving is claimed without two times to compare" {
   expect last_line(took(100), Progress { size: 64, time: 900 * second })
     == "  one at a time     gave up after 64 bytes"
