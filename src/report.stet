@@ -43,7 +43,7 @@ pub fn comparison(timetabled: Progress, baseline: Progress) -> Text {
   // The difference is of the times as they're shown, so that the lines add up.
   saved = (whole_seconds(baseline.time) - whole_seconds(timetabled.time)) * second
   percent = (100 * (baseline.time - timetabled.time).abs() + baseline.time / 2) / baseline.time
-  verdict = if saved >= 0 { "time saved" } else { "time lost " }
+  verdict = if timetabled.time <= baseline.time { "time saved" } else { "time lost " }
   text.add("  one at a time     {clock(baseline.time)}\n")
   text.add("  {verdict}        {clock(saved.abs())} ({percent}%)\n")
   text
