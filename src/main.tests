@@ -73,6 +73,12 @@ test "what time or reach leaves out is listed, and the exit code is 1" with scen
   })
 }
 
+test "calls that nobody hears are still counted as in the water" with scenarios {
+  with_site(() => {
+    expect run_command("site --reach 100").stdout.contains("20 packets, up to 1 in the water")
+  })
+}
+
 test "a timetable that loses less than a second doesn't call that a saving" with scenarios {
   with_site(() => {
     write_file("site/instruments.csv", "name,east,north,depth\nnear,0,0,30\n")
