@@ -84,6 +84,26 @@ test "an instrument out of reach is neither heard nor in the way" {
   expect sea.all_arrivals().map(arrival => arrival.packet.label) == [2]
 }
 
+// The third instrument is out of reach, so its packets only count while they're being sent.
+test "the most in the water is the most that are on their way at any moment" (seed: Int) {
+  var rng = random.new(seed), sea = line_of_three(still), flights = List<Span>()
+  for label in 0..rng.below(12) {
+    instrument = rng.below(3)
+    start = 500 * rng.below(20)
+    sending = ms(start, start + 500)
+    flights.push(sending.widened(after: [second, 2 * second, 0][instrument]))
+    if rng.chance(0.5) {
+      sea.send_request(instrument, sending, packet(label))
+    } else {
+      sea.send_reply(instrument, sending, packet(label))
+    }
+  }
+
+  _ = sea.all_arrivals()
+  counts = flights.map(flight => flights.count(other => other.start <= flight.start < other.end))
+  expect sea.tally.most_in_water == (counts.max() else 0)
+}
+
 test "packets are lost and bits are flipped at about their rates" {
   var sea = line_of_three(Water { ..still, packet_loss: 0.2, bit_error_rate: 0.001 })
   var heard = 0, flipped = 0, flips = List<Size>()
