@@ -39,6 +39,7 @@
 - The collection ends when the next exchange's window wouldn't fit in the ship time. A first call's
   window allows for the whole reach.
 - The report's range is the last one measured, in a straight line from the ship.
+- A packet whose receiver is out of reach only counts as in the water while it's being sent.
 - The two times that are compared each end at their last byte, so they leave out later calls to
   silent instruments. If one at a time gives up with fewer bytes, no saving is reported.
 - Files are drafted in the `--out` folder's unfinished/ during the run, and then moved out of it. A

@@ -52,7 +52,8 @@ pub type Recording { sounds: List<Sound>, until: Micros }
 
 pub fn Recording.new() -> Recording { Recording { sounds: [], until: 0 } }
 
-// Sounds are numbered from 0, in the order that they're handed over.
+// Sounds are numbered from 0, in the order that they're handed over. One whose receiver is out of
+// reach is lost as soon as it has been sent.
 type Delivery { end: Micros, sound: Size }
 
 type Noise {
@@ -110,11 +111,13 @@ inline fn Sea.add(edit self, sound: Sound) {
   if number % forget_every == 0 { @forget() }
   @tally.packets += 1
   @sounds.push(sound)
-  will_arrive = @is_within_reach(sound.sending, sound.arrival)
+  will_arrive = @arrives(sound)
   if will_arrive {
     @longest_arrival = max(@longest_arrival, sound.arrival.size())
-    @deliveries.push(Delivery { end: sound.arrival.end, sound: number }, ends_sooner)
   }
+
+  end = if will_arrive { sound.arrival.end } else { sound.sending.end }
+  @deliveries.push(Delivery { end, sound: number }, ends_sooner)
 
   edit watcher = @lookout else return @unchecked.push(sound)
   if not will_arrive {
@@ -152,7 +155,7 @@ fn Sea.forget(edit self) {
   @forgotten += count
 }
 
-// Whether a packet has reached its receiver by this time.
+// Whether a packet has reached its receiver, or been lost, by this time.
 pub inline fn Sea.is_due(self, time: Micros) -> Bool {
   @deliveries.peek() is some(next) and next.end <= time
 }
@@ -161,9 +164,11 @@ pub inline fn Sea.is_due(self, time: Micros) -> Bool {
 // of its flipped bits, in order.
 pub simd fn Sea.deliver(edit self, edit flips: List<Size>) -> Arrival? {
   at = @land()
-  if (@lookout is not none and @is_drowned(at)) or @noise.loses_packet() { return none }
+  if @lookout is not none and @is_drowned(at) { return none }
 
   sound = @sounds[at]
+  if not @arrives(sound) or @noise.loses_packet() { return none }
+
   @noise.draw_flips(8 * sound.packet.size, edit flips)
   Arrival { to: sound.receiver(), time: sound.arrival, packet: sound.packet }
 }
@@ -178,18 +183,20 @@ inline fn Sea.land(edit self) -> Size {
 // Whether the sound that has just landed was lost under another. This also updates the tally.
 simd fn Sea.is_drowned(edit self, at: Size) -> Bool {
   // The lookout's shortcut gives the answer that a search of every sound would.
-  tested claim result == @collides(at)
+  tested claim result == (@arrives(@sounds[at]) and @collides(at))
+
+  if @deliveries.size >= @tally.most_in_water {
+    @tally.most_in_water = max(@tally.most_in_water, @count_in_water())
+  }
+
+  sound = @sounds[at]
+  if not @arrives(sound) { return false }
 
   edit watcher = @lookout else panic("this sea keeps the watch")
-  sound = @sounds[at]
   is_clear = if sound.is_reply {
     watcher.is_clear_at_ship(sound.arrival)
   } else {
     watcher.is_clear_at_mooring(sound.instrument, sound.arrival)
-  }
-
-  if not is_clear or @deliveries.size >= @tally.most_in_water {
-    @tally.most_in_water = max(@tally.most_in_water, @count_in_water(is_clear))
   }
 
   has_collided = not is_clear and @collides(at)
@@ -208,19 +215,13 @@ fn Sound.receiver(self) -> Station {
   if @is_reply { :ship } else { :instrument(@instrument) }
 }
 
-// With no alarm, every sound in the water is the one that has just arrived, or has yet to.
-fn Sea.count_in_water(self, is_clear: Bool) -> Int {
-  if is_clear {
-    1 + @deliveries.unordered()
-      .sum(next => Int(@sounds[next.sound - @forgotten].sending.start < @now))
-  } else {
-    @sounds.count(sound => sound.sending.start < @now <= @lands(sound))
-  }
+// Every sound in the water is the one that has just landed, or has yet to.
+fn Sea.count_in_water(self) -> Int {
+  1 + @deliveries.unordered()
+    .sum(next => Int(@sounds[next.sound - @forgotten].sending.start < @now))
 }
 
-fn Sea.lands(self, sound: Sound) -> Micros {
-  if @is_within_reach(sound.sending, sound.arrival) { sound.arrival.end } else { sound.sending.end }
-}
+fn Sea.arrives(self, sound: Sound) -> Bool { @is_within_reach(sound.sending, sound.arrival) }
 
 // A receiver's own transmission reaches it with no delay, so it collides like any other sound.
 fn Sea.collides(self, at: Size) -> Bool {

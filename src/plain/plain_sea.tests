@@ -23,7 +23,8 @@ type Sound {
   lands: Micros,  // When its end reaches its receiver.
 }
 
-type Delivery { id: Int, arrival: Arrival }
+// There's no arrival if the receiver is out of reach.
+type Delivery { id: Int, lands: Micros, arrival: Arrival? }
 
 pub type Sea {
   water: Water,
@@ -65,32 +66,35 @@ pub fn Sea.transmit(edit self, from: Station, to: Station, sending: Span, take b
   }
 
   @tally.packets += 1
+  var arrival: Arrival? = none
   if @heard_at(sound, to) is some(time) {
     sound.lands = time.end
     @longest_arrival = max(@longest_arrival, time.size())
-    @deliveries.push(Delivery { id: sound.id, arrival: Arrival { to, time, bytes } }, ends_sooner)
+    arrival = Arrival { to, time, bytes }
   }
 
+  @deliveries.push(Delivery { id: sound.id, lands: sound.lands, arrival }, ends_sooner)
   @sounds.push(sound)
 }
 
 // Returns the next packet that a receiver has picked up by this time. It may have flipped bits.
 pub fn Sea.next_arrival(edit self, until: Micros) -> Arrival? {
-  while @deliveries.peek() is some(next) and next.arrival.time.end <= until {
-    var delivery = @deliveries.pop(ends_sooner) else panic("there was one to peek at")
-    @take_stock(delivery.arrival.time.end)
-    if @collides(delivery) {
+  while @deliveries.peek() is some(next) and next.lands <= until {
+    delivery = @deliveries.pop(ends_sooner) else panic("there was one to peek at")
+    @take_stock(delivery.lands)
+    var arrival = delivery.arrival else continue
+    if @collides(delivery.id, arrival) {
       @tally.collisions += 1
     } else if not @rng.chance(@water.packet_loss) {
-      flip_bits(edit delivery.arrival.bytes, @water.bit_error_rate, edit @rng)
-      return take delivery.arrival
+      flip_bits(edit arrival.bytes, @water.bit_error_rate, edit @rng)
+      return arrival
     }
   }
 
   none
 }
 
-fn ends_sooner(a: Delivery, b: Delivery) -> Bool { a.arrival.time.end < b.arrival.time.end }
+fn ends_sooner(a: Delivery, b: Delivery) -> Bool { a.lands < b.lands }
 
 // Forgets the sounds that died away before any arrival that's still to end, and counts the rest.
 fn Sea.take_stock(edit self, now: Micros) {
@@ -101,12 +105,12 @@ fn Sea.take_stock(edit self, now: Micros) {
 }
 
 // A receiver's own transmission reaches it with no delay, so it collides like any other sound.
-fn Sea.collides(self, delivery: Delivery) -> Bool {
-  wanted = delivery.arrival.time
+fn Sea.collides(self, id: Int, arrival: Arrival) -> Bool {
+  wanted = arrival.time
   @sounds.any(
     sound => sound.sending.start < wanted.end
-      and sound.id != delivery.id
-      and @heard_at(sound, delivery.arrival.to) is some(noise)
+      and sound.id != id
+      and @heard_at(sound, arrival.to) is some(noise)
       and noise.start < wanted.end
       and wanted.start < noise.end + @water.echo
   )
