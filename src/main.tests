@@ -185,6 +185,13 @@ test "neither the originals nor an earlier collection is overwritten" with scena
   })
 }
 
+test "an --out that's a file is refused as a bad option" with scenarios {
+  with_site(() => {
+    expect run_command("site --out site/far.log")
+      == refusal("--out has to be a new or empty folder")
+  })
+}
+
 test "two collections into one folder aren't mixed" with scenarios {
   with_site(() => check_concurrent("site --out got", "site --out got --ship-time 20s"))
 }
