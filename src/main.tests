@@ -185,10 +185,13 @@ test "neither the originals nor an earlier collection is overwritten" with scena
   })
 }
 
-test "an --out that's a file is refused as a bad option" with scenarios {
+test "a file at, above or below --out gets it refused as a bad option, and is kept" with scenarios {
+  in_the_way = each("a", "a/b", "a/b/c", "a/b/c/d", "a/b/c/d/e")
+  out = each("a/b/c", "a/b/c/")
   with_site(() => {
-    expect run_command("site --out site/far.log")
-      == refusal("--out has to be a new or empty folder")
+    write_file(in_the_way, "mine")
+    expect run_command("site --out {out}") == refusal("--out has to be a new or empty folder")
+    expect read_file(in_the_way) == "mine"
   })
 }
 
