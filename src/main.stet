@@ -67,7 +67,7 @@ fn run(options: Options) -> Bool {
   (outcome, baseline) = collect_and_save(job, options.watch(), options.out?.path()) catch e {
     fail match e {
       Failure(failure) => failure
-      results.NotEmpty(_) => Failure.bad_input("--out has to be a new or empty folder")
+      results.Occupied(_) => Failure.bad_input("--out has to be a new or empty folder")
       originals.Unreadable(log) => Failure.bad_input(log.error.unquoted().text())
       io.Error(error) => Failure.not_written(error.unquoted().text())
     }

@@ -11,11 +11,12 @@ import ./voyage { Instrument, Outcome }
 
 const timetable_name = "timetable.csv"
 
-pub data NotEmpty {}
+// The folder isn't empty, or a file is in its way.
+pub data Occupied {}
 
 // Calls `collect` with a folder for drafts, and saves them unless it fails. `folder` has to be
 // empty, so that no file of another collection can pass for part of this one.
-pub fn save<T: Owned, E>(folder: Path, collect: fn(Path) -> T fails E | io.Error | NotEmpty) -> T {
+pub fn save<T: Owned, E>(folder: Path, collect: fn(Path) -> T fails E | io.Error | Occupied) -> T {
   // It never replaces a file.
   claim never uses files except [
     io.make_folders,
@@ -44,9 +45,9 @@ pub fn save<T: Owned, E>(folder: Path, collect: fn(Path) -> T fails E | io.Error
 
   claim before io.list_names(_) { io.lock(lock_of(folder)) returned _ }
 
-  io.make_folders(folder)
+  io.make_folders(folder) catch io.Error { reason: :not_folder, .. } { fail Occupied {} }
   _lock = io.lock(lock_of(folder))
-  if not io.list_names(folder).is_empty() { fail NotEmpty {} }
+  if not io.list_names(folder).is_empty() { fail Occupied {} }
 
   io.make_folders(drafts_in(folder))
   collected = {

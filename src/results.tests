@@ -37,7 +37,7 @@ test "a collection that fails saves nothing" {
 test "a folder of drafts that was there before is refused, and left as it is" {
   io.make_folders("got/unfinished")
   io.save("got/unfinished/a.log", "earlier")
-  expect save("got", draft_all) fails NotEmpty {}
+  expect save("got", draft_all) fails Occupied {}
   expect io.list_names("got") == ["unfinished"] and io.list_names("got/unfinished") == ["a.log"]
   expect io.read_text("got/unfinished/a.log") == "earlier"
 }
