@@ -486,7 +486,17 @@ fn Collector.is_answered_by(self, exchange: Size, head: wire.ReplyHead, time: Sp
     and time.start >= record.slot.request.end + record.slot.hold
 }
 
-pub fn Contact.is_complete(self) -> Bool { @download is some(download) and download.is_complete() }
+pub fn Contact.is_complete(self) -> Bool {
+  claim result == @has_every_byte()
+
+  @download is some(download) and download.is_complete()
+}
+
+// An instrument that was never heard may have any number of bytes.
+pub spec fn Contact.has_every_byte(self) -> Bool {
+  @download is some(download)
+    and every offset in 0..Int(download.size) { download.has_byte(offset) }
+}
 
 pub spec fn Contact.has_byte(self, offset: Int) -> Bool {
   @download is some(download) and download.has_byte(offset)

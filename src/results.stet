@@ -93,12 +93,17 @@ pub fn draft_log(drafts: Path, name: Str, original: Original, contact: Contact) 
   claim before draft(path, _) {
     path == log_file(drafts, name, "missing")
       or path == log_file(drafts, name, "partial")
-      or (contact.download is some(download)
-        and every offset in 0..Int(download.size) { download.has_byte(offset) })
+      or contact.has_every_byte()
   }
 
-  claim if succeeds and not contact.is_complete() {
-    any draft(path, _) returned _ { path == log_file(drafts, name, "missing") }
+  // Whatever was collected gets its file, and so does the list of what wasn't.
+  claim if succeeds {
+    if contact.has_every_byte() {
+      has_drafted(log_file(drafts, name, "log"))
+    } else {
+      has_drafted(log_file(drafts, name, "missing"))
+        and (contact.download is none or has_drafted(log_file(drafts, name, "partial")))
+    }
   }
 
   // Just the bytes that never came are left out of the copy.
@@ -119,6 +124,10 @@ pub fn draft_log(drafts: Path, name: Str, original: Original, contact: Contact) 
   extension = if download.is_complete() { "log" } else { "partial" }
   missing = download.missing()
   draft(log_file(drafts, name, extension), add => original.read(missing, add))
+}
+
+spec fn has_drafted(file: Path) -> Bool {
+  any draft(path, _) returned _ { path == file }
 }
 
 fn log_file(drafts: Path, name: Str, extension: Str) -> Path { "{drafts}/{name}.{extension}" }
