@@ -1,4 +1,5 @@
 // These tests run the real main on a simulated machine.
+import random
 import server/scenarios {
   CommandResult, check_concurrent, read_file, remove_file, run_command, start_command, write_file,
 }
@@ -109,6 +110,14 @@ test "the planner allows for the stated drift, and isn't told the actual one" wi
   })
 }
 
+// This drift moves a packet into an echo, but never as far as another packet.
+test "the sea has the stated echo too" with scenarios {
+  with_site(() => {
+    result = run_command("site --frames 1 --echo 500ms --drift 0 --actual-drift 1")
+    expect result.exit_code == 0 and not result.stdout.contains(" 0 lost to collisions")
+  })
+}
+
 test "a number out of range is refused" with scenarios {
   with_site(() => {
     expect run_command("site --drift 16")
@@ -158,6 +167,49 @@ test "a log with holes is saved under another name, with a list of them" with sc
     expect read_file("got/near.partial") == near_log[..1536] + "\0".repeat(464)
     expect read_file("got/near.missing") == "1536-1999\n" and read_file("got/far.missing") == "0-\n"
     for name in ["near.log", "far.log", "far.partial"] { expect read_file("got/{name}") is none }
+  })
+}
+
+// Checks one log's files against its original, and returns whether it was saved as whole.
+fn expect_saved(name: Str, log: Str) -> Bool {
+  whole = read_file("got/{name}.log")
+  partial = read_file("got/{name}.partial")
+  match read_file("got/{name}.missing") {
+    none => expect whole == log and partial is none
+    some("0-\n") => expect whole is none and partial is none
+    some(holes) => expect whole is none and partial == with_holes(log, holes)
+  }
+
+  whole is not none
+}
+
+fn with_holes(log: Str, holes: Str) -> Text {
+  var bytes = copy log.bytes
+  for hole in holes.lines() {
+    ends = hole.split('-').map(offset => offset.to_int() else panic("a hole has two offsets"))
+    bytes[ends[0]..ends[1] + 1].fill(0)
+  }
+
+  bytes.into_text() else panic("the logs are ASCII")
+}
+
+test "whatever the options, nothing collides, and the files and the exit code are true" (seed: Int)
+    with scenarios {
+  var rng = random.new(seed)
+  logs = List.filled_by(2, i => "{i}-record".repeat([0, 1, 500, 10_000][rng.below(4)]))
+  options = [
+    "--seed {rng.below(1000)} --drift {rng.below(16)} --echo {rng.below(500)}ms",
+    "--reach {rng.between(3000, 9000)} --ship-time {rng.between(1, 900)}s",
+    "--loss {rng.below(30)} --bit-errors {rng.below(1000)}",
+  ].join(" ")
+
+  with_site(() => {
+    write_file("site/near.log", logs[0])
+    write_file("site/far.log", logs[1])
+    result = run_command("site --out got {options}")
+    are_whole = [expect_saved("near", logs[0]), expect_saved("far", logs[1])]
+    expect result.exit_code == if are_whole.has(false) { 1 } else { 0 }
+    expect result.stdout.contains(" 0 lost to collisions")
   })
 }
 
