@@ -10,6 +10,17 @@
   order of the list, so the last on the list do.
 - **Do the logs' bytes have to pass through the simulated sea?** They don't. The sea decides which
   frames arrive, and those ranges are copied from the originals.
+- **Should the last of the ship time be used?** The collection ends at the first exchange whose
+  window doesn't fit, though a shorter one might. So `example --reach 100000 --ship-time 2m` sends
+  nothing. It could ask for fewer frames, try another instrument, or listen until it has to leave.
+- **Should an instrument that was given up be called again?** It isn't, even if hours are left and
+  the ship has drifted back within its reach. Only a larger `--tries` keeps it going.
+- **Is a 32-bit checksum enough for a request or a reply's head?** About one in four billion badly
+  damaged ones passes it, and can then break rule 1. A longer one would lengthen every packet.
+- **May other programs put files in unfinished/ during a run?** They're taken not to. Such a file is
+  moved into `--out` with the results, or removed with the drafts if the run fails.
+- **Should a name of over 247 letters be refused?** It's accepted if NAME.log can be read. But
+  NAME.missing is then too long for most disks, so a run with holes in that log saves nothing.
 
 ## Rules that must always hold
 1. While the ship drifts no faster than stated, no packet reaches its receiver during another

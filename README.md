@@ -78,8 +78,9 @@ range stays inside a measurement's bounds.
 - Each byte of a log is collected, under way or still to be asked for, and just one of those.
 - Only a reply collects bytes: just those that it was asked for, less the frames found damaged.
   Those frames go back to be asked for again, as does all of a reply that never comes.
-- A log counts as complete exactly when it has every byte, and only then is it drafted as NAME.log.
-  Otherwise it gets a NAME.missing. The missing ranges are just the bytes that weren't collected.
+- A log counts as complete, and is drafted as NAME.log, exactly when it has every byte. Otherwise it
+  gets a NAME.missing, and a NAME.partial if its instrument was heard. The missing ranges are just
+  the bytes that weren't collected.
 - What's handed over to be saved is the original from first byte to last, with zeros in just those
   ranges, provided that the file doesn't change while it's read.
 
@@ -97,6 +98,8 @@ a request, or of a reply's head.
 ## What's checked on every run
 - Each damaged frame's flips are tried against its checksum. If damage to a log ever got past one,
   the run would stop with code 3, and save nothing.
+- A log of over 64 KiB is hashed at the start, and again as it's copied. If the two differ, the run
+  stops with code 2, and saves nothing.
 - The sea counts each packet that's lost under another sound, and the report gives the count.
 - The planner's clock never runs backward, nothing is booked during a lone exchange or for an
   instrument that hasn't been measured, and a group only changes while nothing is under way. The
@@ -113,4 +116,7 @@ a request, or of a reply's head.
 - Which frames are found damaged, and that the size that the ship hears is the original's.
 - That every exchange, loss and collision is the same as in the plain version, to the microsecond.
   The few claims in src/plain/ are only tried on samples.
-- The packet format, the text of the report and of NAME.missing, and writing and moving the files.
+- The packet format, how long a packet takes to send, the exit code, and the text of the report and
+  of NAME.missing.
+- Writing and moving the files, that each gets its own instrument's log, and that `--out` stays
+  locked meanwhile.
