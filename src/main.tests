@@ -110,11 +110,17 @@ test "the planner allows for the stated drift, and isn't told the actual one" wi
   })
 }
 
-// This drift moves a packet into an echo, but never as far as another packet.
-test "the sea has the stated echo too" with scenarios {
-  with_site(() => {
-    result = run_command("site --frames 1 --echo 500ms --drift 0 --actual-drift 1")
-    expect result.exit_code == 0 and not result.stdout.contains(" 0 lost to collisions")
+fn main_that_prints_echoes() -> u8 {
+  options = cli.read<Options>("timetable") catch _ { return 2 }
+  job = read_job(options) catch _ { return 2 }
+  Console.print("{job.settings.conditions.echo} {job.water.echo}")
+  0
+}
+
+test "the planner and the sea both have the stated echo" with scenarios {
+  scenarios.run(main_that_prints_echoes, autostart: false, files: [], () => {
+    write_site()
+    expect run_command("site --echo 500ms") == CommandResult { stdout: "500000 500000\n" }
   })
 }
 
