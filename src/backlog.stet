@@ -3,31 +3,38 @@ import ./sorted_queue { SortedQueue }
 import ./spans { Span, Spans }
 import ./wire { Piece, are_in_order, is_among }
 
+// The gaps may be many, so they're kept apart from `lost`, which is only quick while it's short.
 pub type Backlog {
   pub readonly size: u32,                  // The whole log's.
-  fresh: u32 = 0,                          // Nothing from this offset on has been asked for yet.
+  gaps: Spans,                             // All that was to be asked for at first.
+  pub readonly fresh: u32 = 0,             // Nothing from this offset on has been asked for yet.
+  next_gap: Size = 0,                      // The first that ends after `fresh`.
   lost: SortedQueue<Int> = SortedQueue(),  // The end of each part to ask for again, by its start.
 } where fresh <= size
+  claim @gaps.is_within(@size), @next_gap <= @gaps.items.size
+  claim every i, gap in @gaps.items { (i < @next_gap) == (gap.end <= @fresh) }
   claim every part in @lost.entries() { 0 <= part.key < part.value <= @fresh }
   claim every j, later in @lost.entries() {
     every i in 0..j { @lost.entries()[i].value <= later.key }
   }
 
-pub fn Backlog.new(size: u32) -> Backlog {
-  claim result.size == size, every offset in 0..Int(size) { result.has(offset) }
+pub fn Backlog.new(size: u32, take gaps: Spans) -> Backlog {
+  proved require gaps.is_within(size)
+  claim result.size == size, every offset: Int { result.has(offset) == gaps.has(offset) }
 
-  Backlog { size }
+  Backlog { size, gaps }
 }
 
 pub spec fn Backlog.has(self, offset: Int) -> Bool {
-  @fresh <= offset < @size or any part in @lost.entries() { part.key <= offset < part.value }
+  (@fresh <= offset and @gaps.has(offset))
+    or any part in @lost.entries() { part.key <= offset < part.value }
 }
 
 pub fn Backlog.is_empty(self) -> Bool {
   claim result == every offset in 0..Int(@size) { not @has(offset) }
 
   prove @lost.is_empty() or @has(@lost.entries()[0].key)
-  @fresh == @size and @lost.is_empty()
+  @next_gap == @gaps.items.size and @lost.is_empty()
 }
 
 pub fn Backlog.spans(self) -> Spans {
@@ -43,7 +50,7 @@ pub fn Backlog.spans(self) -> Spans {
     all.add(Span { start: part.key, end: part.value })
   }
 
-  if @fresh < @size { all.add(Span { start: @fresh, end: @size }) }
+  for gap in @gaps.items[@next_gap..] { all.add(Span { ..gap, start: max(gap.start, @fresh) }) }
   all
 }
 
@@ -54,27 +61,21 @@ pub fn Backlog.take_frames(edit self, max_frames: u8, edit pieces: List<Piece>) 
 
   first_piece = pieces.size
   var room = Int(max_frames) * wire.frame_size
-  while room > 0 and not @lost.is_empty() {
+  while room > 0 and not @is_empty() {
     invariant (old pieces).is_prefix_of(pieces), @has_given(old self, pieces[first_piece..])
     invariant pieces.size > first_piece
       or (room == max_frames * wire.frame_size and self == old self)
 
-    piece = @take_lost(room)
+    piece = if @lost.is_empty() { @take_fresh(room) } else { @take_lost(room) }
     add_piece(edit pieces, first_piece, piece)
     room -= Int(piece.size).round_up(wire.frame_size)
   }
-
-  size = u16(min(Int(@size - @fresh), room))
-  if size > 0 {
-    add_piece(edit pieces, first_piece, Piece { offset: @fresh, size })
-  }
-
-  @fresh += size
 }
 
 // Whether just these pieces have left the backlog, and they were the first in it.
 pub spec fn Backlog.has_given(self, before: Backlog, given: [Piece]) -> Bool {
   are_in_order(given)
+    and before.fresh <= @fresh
     and (every piece in given { piece.end() <= @fresh })
     and (every piece in given {
       every part in @lost.entries() { piece.end() <= part.key }
@@ -98,6 +99,21 @@ inline fn Backlog.take_lost(edit self, room: Int) -> Piece {
   Piece { offset: u32(part.key), size: u16(size) }
 }
 
+inline fn Backlog.take_fresh(edit self, room: Int) -> Piece {
+  proved require room > 0
+  claim result.size > 0, old @fresh <= result.offset, result.end() == @fresh
+  claim every offset: Int {
+    (old self).has(offset) == (@has(offset) or result.has(offset))
+  }
+
+  gap = @gaps.items[@next_gap]
+  start = max(gap.start, @fresh)
+  size = min(gap.end - start, room)
+  @fresh = u32(start + size)
+  if @fresh == gap.end { @next_gap += 1 }
+  Piece { offset: u32(start), size: u16(size) }
+}
+
 // Pieces of one request that touch are joined.
 inline fn add_piece(edit pieces: List<Piece>, first_piece: Size, piece: Piece) {
   spec before = (old pieces)[first_piece..]
@@ -118,7 +134,7 @@ inline fn add_piece(edit pieces: List<Piece>, first_piece: Size, piece: Piece) {
 }
 
 pub fn Backlog.put_back(edit self, part: Span) {
-  proved require 0 <= part.start < part.end <= @size
+  proved require 0 <= part.start < part.end <= @fresh
   proved require every offset in part.start..part.end { not @has(offset) }
   claim every offset: Int { @has(offset) == ((old self).has(offset) or part.has(offset)) }
 

@@ -1,6 +1,7 @@
 // How much of one log the ship has, and which parts of it are still to be asked for.
 import ./backlog { Backlog }
 import ./byte_states { State, marked }
+import ./held { Held }
 import ./spans { Span, Spans }
 import ./wire { Piece, are_in_order, are_parts_of, is_among }
 
@@ -19,7 +20,7 @@ pub type Download {
   claim every exchange: Size {
     pieces = @asked_by(exchange)
     are_in_order(pieces)
-      and (every piece in pieces { piece.end() <= @size })
+      and (every piece in pieces { piece.end() <= @backlog.fresh })
       and every offset, state in @states {
         (state == :under_way(exchange)) == is_among(pieces, offset)
       }
@@ -39,14 +40,25 @@ pub proof fn is_settled_with_no_requests(download: Download) {
   claim download.is_settled()
 }
 
-pub fn Download.new(size: u32) -> Download {
-  claim result.size == size, every state in result.states { state is :unasked }
+// The bytes that are held count as collected from the start.
+pub fn Download.new(size: u32, held: Held = Held.nothing()) -> Download {
+  proved require held.size <= size
+  claim result.size == size,
+    every offset, state in result.states {
+      state == if held.has(offset) { :collected } else { :unasked }
+    }
+
   claim every exchange: Size { result.asked_by(exchange).is_empty() }
 
+  gaps = held.gaps(size)
   Download {
     size,
-    backlog: Backlog(size),
-    states: proof_only(range_list(0, size).map(_ => State.unasked)),
+    collected_size: size - gaps.items.sum(gap => gap.size()),
+    backlog: Backlog(size, gaps),
+    states: proof_only(
+      range_list(0, size)
+        .map(offset => if held.has(offset) { State.collected } else { State.unasked })
+    ),
   }
 }
 

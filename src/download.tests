@@ -1,3 +1,5 @@
+import ./plain/plain_spans
+
 fn Download.asked(edit self, exchange: Size, max_frames: u8) -> List<Piece> {
   var pieces = List<Piece>()
   @ask(proof_only(exchange), max_frames, edit pieces)
@@ -15,6 +17,18 @@ test "lost frames are asked for first, in the same request as new ones" {
   expect not download.has_unasked() and download.collected_size == 192
 }
 
+test "holes are asked for earliest first, and one that touches the growth shares its frames" {
+  var holes = Spans()
+  for (start, end) in [(3, 4), (10, 80), (290, 300)] { holes.add(Span { start, end }) }
+  var download = Download(400, Held(300, holes))
+  expect download.collected_size == 219
+
+  expect download.asked(0, 2) == [Piece { offset: 3, size: 1 }, Piece { offset: 10, size: 64 }]
+  expect download.asked(1, 2) == [Piece { offset: 74, size: 6 }, Piece { offset: 290, size: 64 }]
+  expect download.asked(2, 2) == [Piece { offset: 354, size: 46 }]
+  expect not download.has_unasked()
+}
+
 test "an empty log is complete at once" {
   var download = Download(0)
   expect download.is_complete() and download.asked(0, 8).is_empty()
@@ -27,10 +41,12 @@ type FrameCount = u8 where 1 <= it <= 4
 type Step = ask(FrameCount) | arrives(u8, damage: u8) | is_lost(u8)
 
 test "each byte is collected, under way or still to be asked for, and just one of those" (
-  size: LogSize,
+  is_held: List<Bool>,
+  growth: LogSize,
   steps: List<Step>,
 ) {
-  var download = Download(size), arrived = List.filled(size, false)
+  var arrived = is_held + List.filled(growth, false)
+  var download = Download(u32(arrived.size), plain_spans.held_where(is_held))
   var under_way = List<(Size, List<Piece>)>()
   for number, step in steps {
     match step {

@@ -36,6 +36,10 @@ pub spec fn Spans.has(self, point: Int) -> Bool {
   any span in @items { span.has(point) }
 }
 
+pub spec fn Spans.is_within(self, size: Int) -> Bool {
+  every span in @items { 0 <= span.start and span.end <= size }
+}
+
 // Returns the index of the first span that ends after this point.
 fn Spans.first_ending_after(self, point: Int) -> Size {
   claim result <= @items.size

@@ -1,4 +1,5 @@
 // What only the plain version asks of a set of spans.
+import /src/held { Held }
 import /src/spans { Span, Spans }
 
 pub fn contains(set: Spans, point: Int) -> Bool {
@@ -24,4 +25,14 @@ pub fn wait_for_room(set: Spans, span: Span) -> Int {
   }
 
   start - span.start
+}
+
+// The plain version has a flag for each byte of an earlier file.
+pub fn held_where(is_held: [Bool]) -> Held {
+  var holes = Spans()
+  for offset, flag in is_held {
+    if not flag { holes.add(Span { start: offset, end: offset + 1 }) }
+  }
+
+  Held(u32(is_held.size), holes)
 }
