@@ -1,6 +1,7 @@
 // The ship's side of a collection: whom to ask for what, and what to do about losses. All that it
 // learns of the sea is what it hears, and when.
 import ./download { Download }
+import ./held { Held }
 import ./logbook { Plan }
 import ./modem
 import ./places { Place }
@@ -43,8 +44,10 @@ pub data Settings {
 pub data Contact {
   fix: Fix? = none,
   download: Download? = none,
-  misses: Int = 0,       // Exchanges in a row that brought nothing.
-  lone_misses: Int = 0,  // Those of them that had the water to themselves.
+  held: Held = Held.nothing(),
+  is_restarted: Bool = false,  // Its log had changed, so nothing is held any more.
+  misses: Int = 0,             // Exchanges in a row that brought nothing.
+  lone_misses: Int = 0,        // Those of them that had the water to themselves.
   is_given_up: Bool = false,
 }
 
@@ -56,6 +59,9 @@ pub data Order { exchange: Size, instrument: Size, slot: Slot, size: Int }
 
 // What an instrument sends in answer to a request, and how long after hearing it.
 pub data Reply { hold: Micros, size: Int, air_time: Micros }
+
+// What an instrument's first reply reveals of its log.
+pub data LogStatus { size: u32, has_changed: Bool }
 
 // An exchange, and its place among those that are under way.
 pub data Match { exchange: Size, at: Size }
@@ -145,11 +151,17 @@ spec fn Exchange.follows(self, plan: Plan) -> Bool {
     and @record.margin == plan.slot.reply.end - plan.slot.reply.start - plan.air_time
 }
 
-pub fn Collector.new(settings: Settings, moorings: [Place]) -> Collector {
-  require moorings.size <= wire.max_instruments
+pub fn Collector.new(settings: Settings, moorings: [Place], holdings: [Held]) -> Collector {
+  require moorings.size <= wire.max_instruments, holdings.size == moorings.size
   claim result.traffic.log.conditions == settings.conditions,
     result.traffic.log.reach == settings.reach
   claim identical(result.traffic.log.moorings, moorings)
+
+  // The ship starts with just the bytes that are held.
+  claim result.contacts.size == holdings.size and every instrument, contact in result.contacts {
+    not contact.is_restarted
+      and every offset: Int { contact.has_byte(offset) == holdings[instrument].has(offset) }
+  }
 
   longest = wire.reply_size([Piece { offset: 0, size: u16(settings.frames) * wire.frame_size }])
   air_times = List.filled_by(longest + 1, size => modem.air_time(size, settings.bit_rate))
@@ -164,7 +176,7 @@ pub fn Collector.new(settings: Settings, moorings: [Place]) -> Collector {
     settings,
     air_times,
     full_reply: modem.air_time(Int(settings.frames) * wire.frame_size, settings.bit_rate),
-    contacts: moorings.map(_ => Contact {}),
+    contacts: holdings.map(held => Contact { held }),
     traffic: Traffic(limits, moorings),
   }
 }
@@ -180,6 +192,13 @@ pub fn Collector.plan(edit self, now: Micros) -> Order? {
       and @traffic.log.plans.get(order.exchange) is some(plan)
       and plan.slot == order.slot
       and plan.instrument() == order.instrument
+  }
+
+  // No byte is asked for that the ship has, from this visit or an earlier one.
+  claim if result is some(order) {
+    @contacts.get(order.instrument) is some(contact) and every offset: Int {
+      not (wire.is_among(@asked_in(order.exchange), offset) and contact.has_byte(offset))
+    }
   }
 
   if now < @room_from { return none }
@@ -352,18 +371,23 @@ pub spec fn Collector.is_waiting_for(self, matched: Match) -> Bool {
 }
 
 // Takes in a reply that arrived during `time`. `lost` has the frames that failed their checks.
-pub fn Collector.hear(edit self, matched: Match, time: Span, log_size: u32, lost: [Span]) {
+pub fn Collector.hear(edit self, matched: Match, time: Span, log: LogStatus, lost: [Span]) {
   proved require @is_waiting_for(matched), wire.are_parts_of(lost, @asked_in(matched.exchange))
 
   // Just the bytes that were asked for, and weren't lost, are added to those that were collected.
+  // None is dropped, unless this reply restarts its log.
   spec answered = (old @exchanges)[matched.exchange - old @forgotten]
   spec asked = (old self).asked_in(matched.exchange)
   claim @contacts.size == old @contacts.size and every instrument, was in old @contacts {
-    every offset: Int {
+    restarts = instrument == answered.record.instrument
+      and was.download is none
+      and (log.has_changed or log.size < was.held.size)
+    @contacts[instrument].is_restarted == (was.is_restarted or restarts) and every offset: Int {
       has_come = instrument == answered.record.instrument
         and wire.is_among(asked, offset)
         and not any frame in lost { frame.has(offset) }
-      @contacts[instrument].has_byte(offset) == (was.has_byte(offset) or has_come)
+      @contacts[instrument].has_byte(offset)
+        == ((was.has_byte(offset) and not restarts) or has_come)
     }
   }
 
@@ -376,7 +400,7 @@ pub fn Collector.hear(edit self, matched: Match, time: Span, log_size: u32, lost
   if edit contact.download is some(download) {
     received = download.receive(proof_only(exchange), record.asked_size, lost)
   } else {
-    contact.download = Download(log_size)
+    contact.start_download(log)
   }
 
   record.heard = time.start
@@ -499,7 +523,7 @@ pub spec fn Contact.has_every_byte(self) -> Bool {
 }
 
 pub spec fn Contact.has_byte(self, offset: Int) -> Bool {
-  @download is some(download) and download.has_byte(offset)
+  if @download is some(download) { download.has_byte(offset) } else { @held.has(offset) }
 }
 
 pub spec fn Contact.is_settled(self) -> Bool {
@@ -521,6 +545,15 @@ spec fn Contact.keeps_other_requests(self, before: Contact, exchange: Size) -> B
   every other: Size {
     other == exchange or @asked_by(other) == before.asked_by(other)
   }
+}
+
+fn Contact.start_download(edit self, log: LogStatus) {
+  if log.has_changed or log.size < @held.size {
+    @held = Held.nothing()
+    @is_restarted = true
+  }
+
+  @download = Download(log.size, @held)
 }
 
 fn Contact.is_in_doubt(self) -> Bool { @misses >= misses_before_doubt }

@@ -15,6 +15,8 @@ pub fn Held.nothing() -> Held { Held(0, Spans()) }
 
 pub spec fn Held.has(self, offset: Int) -> Bool { 0 <= offset < @size and not @holes.has(offset) }
 
+pub fn Held.count(self) -> Int { @size - @holes.items.sum(hole => hole.size()) }
+
 // What's left to fetch of a log that now has this size: the holes, and its growth.
 pub fn Held.gaps(self, log_size: u32) -> Spans {
   proved require @size <= log_size

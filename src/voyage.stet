@@ -1,7 +1,8 @@
 // Runs a collection: the ship's collector and the instruments, with the simulated sea between them.
 // A packet is labelled with its exchange's number, and what it holds is looked up by that, so no
 // log's bytes are moved here (see wire.stet).
-import ./collector { Collector, Contact, Progress, Records, Reply, Settings }
+import ./collector { Collector, Contact, LogStatus, Progress, Records, Reply, Settings }
+import ./held { Held }
 import ./modem
 import ./places { Place }
 import ./ranging { Micros }
@@ -12,7 +13,13 @@ import ./wire { ReplyHead, Request }
 // A voyage goes in legs of about this many exchanges, and remembers little more than the latest.
 const leg_size = 512
 
-pub data Instrument { name: Text, place: Place, log_size: u32 }
+pub data Instrument {
+  name: Text,
+  place: Place,
+  log_size: u32,
+  held: Held = Held.nothing(),
+  has_changed: Bool = false,  // Whether its log is no longer the one that those bytes are from.
+}
 
 pub type Outcome {
   pub time: Micros,
@@ -29,7 +36,7 @@ pub type Outcome {
 pub type Voyage {
   pub readonly ship: Collector,
   ocean: Sea,
-  log_sizes: List<u32>,
+  logs: List<LogStatus>,
   bit_rate: modem.BitRate,
   now: Micros = 0,
   pub readonly is_over: Bool = false,
@@ -48,9 +55,12 @@ pub fn Voyage.new(
 ) -> Voyage {
   moorings = instruments.map(instrument => instrument.place)
   Voyage {
-    ship: Collector(settings, moorings),
+    ship: Collector(settings, moorings, instruments.map(instrument => instrument.held)),
     ocean: Sea(water, moorings, watch),
-    log_sizes: instruments.map(instrument => instrument.log_size),
+    logs: instruments.map(instrument => LogStatus {
+      size: instrument.log_size,
+      has_changed: instrument.has_changed,
+    }),
     bit_rate: settings.bit_rate,
   }
 }
@@ -160,7 +170,7 @@ fn Voyage.answer(edit self, instrument: Size, exchange: Size) {
 fn Voyage.reply_to_damaged(edit self, instrument: Size, exchange: Size) -> Reply? {
   request = try @ship.request_of(exchange).as_heard(@flips)
   if request.address != instrument { return none }
-  if request.pieces.any(piece => piece.span().end > @log_sizes[instrument]) { return none }
+  if request.pieces.any(piece => piece.span().end > @logs[instrument].size) { return none }
 
   @misheard[exchange] = request
   size = wire.reply_size(request.pieces)
@@ -178,7 +188,7 @@ fn Voyage.hear(edit self, reply: Arrival) {
   var head = ReplyHead {
     address: u8(sender),
     tag: collector.tag_of(answered),
-    log_size: @log_sizes[sender],
+    log_size: @logs[sender].size,
   }
 
   is_misheard = not @misheard.is_empty() and @misheard.has(answered)
@@ -195,10 +205,12 @@ fn Voyage.hear(edit self, reply: Arrival) {
   }
 
   has_false_size =
-    head.log_size != @log_sizes[head.address] and @ship.contacts[head.address].download is none
+    head.log_size != @logs[head.address].size and @ship.contacts[head.address].download is none
   if has_false_size or not @damage.unnoticed.is_empty() { @note_false_copy(exchange) }
 
-  @ship.hear(matched, reply.time, head.log_size, @damage.noticed)
+  // A reply is taken to reveal a changed log, though no byte of the packet says so.
+  log = LogStatus { size: head.log_size, has_changed: @logs[head.address].has_changed }
+  @ship.hear(matched, reply.time, log, @damage.noticed)
 }
 
 // A frame's check covers its sender's address, so none of another instrument's passes.

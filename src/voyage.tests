@@ -1,5 +1,6 @@
 import random
 import ./collector { Record }
+import ./plain/plain_spans
 import ./plain/plain_voyage
 import ./plain/plain_wire { encode_reply, flips_between }
 import ./ranging { millisecond, second }
@@ -94,21 +95,27 @@ fn expect_honest(outcome: Outcome, instruments: [Instrument]) {
     expect download.size == instruments[index].log_size
     expect download.collected_size + download.unasked().items.sum(hole => hole.size())
       == download.size
-    collected += download.collected_size
+    collected += download.collected_size - contact.held.count()
   }
 
   expect outcome.progress.size == collected and outcome.false_copy is none
 }
 
+fn Instrument.with_log(self, take log: List<u8>) -> plain_voyage.Instrument {
+  var earlier = List<u8?>()
+  for byte in log.first_items(@held.size) {
+    earlier.push(if @has_changed { ~byte } else { byte })
+  }
+
+  earlier.grow_to(@held.size, 0)
+  for hole in @held.holes.items { earlier[hole.start..hole.end].fill(none) }
+  plain_voyage.Instrument { name: @name, place: @place, log, earlier }
+}
+
 // The plain version has to have every exchange at the same microsecond, and with the same result.
 fn expect_same_as_plain(instruments: [Instrument], settings: Settings, water: Water) {
   var rng = random.new(water.seed)
-  originals = instruments.map(it => plain_voyage.Instrument {
-    name: it.name,
-    place: it.place,
-    log: rng.bytes(it.log_size),
-  })
-
+  originals = instruments.map(it => it.with_log(rng.bytes(it.log_size)))
   plain = plain_voyage.collect(originals, settings, water)
   (outcome, history) = collect_with_history(instruments, settings, water)
   expect history == plain.history
@@ -118,6 +125,7 @@ fn expect_same_as_plain(instruments: [Instrument], settings: Settings, water: Wa
   for index, contact in outcome.contacts {
     expected = plain.contacts[index]
     expect contact.fix == expected.fix and contact.is_given_up == expected.is_given_up
+    expect contact.is_restarted == expected.is_restarted
     expect contact.download?.unasked() == expected.download?.missing
     expect contact.download?.collected_size == expected.download?.collected_size()
   }
@@ -304,9 +312,57 @@ test "an instrument that the ship drifts away from keeps what it had sent" {
   expect_honest(outcome, instruments)
 }
 
+// The earlier file has runs of these sizes, which are held and missing by turns.
+fn Instrument.resumed(self, runs: [u8], has_changed: Bool = false) -> Instrument {
+  var is_held = List<Bool>()
+  for i, size in runs { is_held.grow_by(size, i % 2 == 0) }
+  Instrument {
+    ..self,
+    held: plain_spans.held_where(is_held),
+    has_changed: has_changed and is_held.has(true),
+  }
+}
+
+test "only what isn't held is fetched, unless the log has changed or is shorter" {
+  instruments = [
+    moored(1000, 0, 0, 500).resumed([100, 7, 200]),
+    moored(2000, 0, 0, 200).resumed([200]),
+    moored(3000, 0, 0, 500).resumed([100, 7, 200], has_changed: true),
+    moored(4000, 0, 0, 106).resumed([100, 7]),
+  ]
+
+  (outcome, history) = collect_with_history(instruments, usual, clear_water)
+  expect outcome.has_all(instruments)
+  expect outcome.contacts.map(contact => contact.is_restarted) == [false, false, true, true]
+  expect history.map(record => record.asked_size) == [0, 0, 0, 0, 200, 500, 106]
+  expect baseline(instruments, usual, clear_water, 10_000).size == 806
+}
+
+test "an instrument that isn't heard keeps its held bytes, though its log has changed" {
+  instruments = [moored(9000, 0, 0, 100).resumed([100], has_changed: each(false, true))]
+  contact = collect(instruments, usual, clear_water).contacts[0]
+  expect contact.held.count() == 100 and not contact.is_restarted and not contact.is_complete()
+}
+
+test "holes of one byte, whose requests outlast their replies, are fetched without collisions" {
+  instruments = three_instruments(700).map(it => it.resumed(List.filled(600, u8(1))))
+  settings = Settings { ..usual, frames: each(1, 8, 64) }
+  outcome = collect(instruments, settings, noisy_water)
+  expect outcome.has_all(instruments) and outcome.tally.collisions == 0
+  expect_same_as_plain(instruments, settings, noisy_water)
+}
+
 type Step = Int where -10 <= it <= 10
 type Scale = Int where 0 <= it <= 3
-data Mooring { east: Step, north: Step, depth: Step, log_size: u16 }
+
+data Mooring {
+  east: Step,
+  north: Step,
+  depth: Step,
+  log_size: u16,
+  earlier_runs: List<u8> = [],
+  has_changed: Bool = false,
+}
 
 data Trip {
   moorings: List<Mooring>,
@@ -331,7 +387,7 @@ fn expect_rules_hold(trip: Trip) {
       at.north * metres,
       at.depth.abs() * metres / 2,
       at.log_size % 6000,
-    )
+    ).resumed(at.earlier_runs, at.has_changed)
   )
   drift = [0, 200, 2000, 10_000][trip.speed]
   echo = [0, 1500, 50_000, 2_000_000][trip.echo]
@@ -381,13 +437,16 @@ test "the rules hold on any trip" (trip: Trip) { expect_rules_hold(trip) }
 // Generated trips tend to be small, so these have many instruments, with long logs.
 test "the rules hold on busy trips" {
   set_time_limit(120s)
-  var rng = random.new(1)
+  most_runs = each(0, 20)
+  var rng = random.new(1), earlier = random.new(2)
   for seed in 0..256 {
     moorings = List.filled_by(1 + rng.below(12), _ => Mooring {
       east: rng.between(-10, 10),
       north: rng.between(-10, 10),
       depth: rng.between(0, 10),
       log_size: u16(rng.below(6000)),
+      earlier_runs: earlier.bytes(earlier.below(most_runs + 1)),
+      has_changed: earlier.chance(0.2),
     })
 
     expect_rules_hold(Trip {

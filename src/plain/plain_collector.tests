@@ -28,6 +28,8 @@ const misses_before_doubt = 3
 // What the ship knows of one instrument. It has a fix and a download from its first reply on.
 pub data Contact {
   place: Place,
+  earlier: List<u8?>,
+  is_restarted: Bool = false,
   fix: Fix? = none,
   download: Download? = none,
   misses: Int = 0,       // Exchanges in a row that brought nothing.
@@ -53,10 +55,11 @@ pub type Collector {
   quiet_from: Micros = 0,  // When the water was last quiet, or will be.
 }
 
-pub fn Collector.new(settings: Settings, moorings: [Place]) -> Collector {
+pub fn Collector.new(settings: Settings, moorings: [Place], earlier: [List<u8?>]) -> Collector {
   require moorings.size <= plain_wire.max_instruments
 
-  Collector { settings, contacts: moorings.map(place => Contact { place }) }
+  contacts = List.filled_by(moorings.size, i => Contact { place: moorings[i], earlier: earlier[i] })
+  Collector { settings, contacts }
 }
 
 // Returns a request to send, or none if there's nothing to do until the next event.
@@ -102,7 +105,7 @@ pub fn Collector.next_wake(self, now: Micros) -> Micros? {
 }
 
 // Takes in a packet that arrived during `time`. One that can't be matched to a request is dropped.
-pub fn Collector.hear(edit self, time: Span, packet: [u8]) {
+pub fn Collector.hear(edit self, time: Span, packet: [u8], has_changed: [Bool]) {
   head = plain_wire.decode_reply_head(packet) else return
   at = @under_way.find_where(exchange => exchange.is_answered_by(head, time)) else return
   exchange = @under_way.remove(at)
@@ -123,7 +126,13 @@ pub fn Collector.hear(edit self, time: Span, packet: [u8]) {
       }
     })
   } else {
-    contact.download = Download(head.log_size)
+    contact.is_restarted = has_changed[exchange.instrument]
+    var download = Download(head.log_size)
+    for offset, held in contact.earlier {
+      if held is some(byte) and not contact.is_restarted { download.hold(offset, byte) }
+    }
+
+    contact.download = download
   }
 
   @history[exchange.record].heard = time.start

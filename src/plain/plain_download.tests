@@ -70,6 +70,12 @@ pub fn Download.store(edit self, start: Size, contents: [u8]) {
   plain_spans.remove(edit @missing, Span { start, end })
 }
 
+// Takes a byte from an earlier visit.
+pub fn Download.hold(edit self, offset: Size, byte: u8) {
+  @store(offset, [byte])
+  plain_spans.remove(edit @unasked, Span { start: offset, end: offset + 1 })
+}
+
 // Whether each byte that isn't listed as missing is the original's. Only a simulation can ask this.
 pub fn Download.matches(self, original: [u8]) -> Bool {
   claim result == @is_copy_of(original)

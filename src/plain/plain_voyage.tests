@@ -10,7 +10,17 @@ import /src/sea { Tally, Water }
 import /src/spans { Span }
 import ./plain_wire
 
-pub data Instrument { name: Text, place: Place, log: List<u8> }
+// `earlier` is an earlier visit's file, with none for each byte that it missed.
+pub data Instrument { name: Text, place: Place, log: List<u8>, earlier: List<u8?> }
+
+fn Instrument.has_changed(self) -> Bool {
+  if @log.size < @earlier.size { return true }
+  for offset, held in @earlier {
+    if held is some(byte) and byte != @log[offset] { return true }
+  }
+
+  false
+}
 
 pub data Outcome {
   time: Micros,
@@ -51,7 +61,9 @@ pub fn find_false_copy(instruments: [Instrument], outcome: Outcome) -> Size? {
 
 fn sail(instruments: [Instrument], settings: Settings, water: Water, goal: Int?) -> Outcome {
   moorings = instruments.map(instrument => instrument.place)
-  var ship = Collector(settings, moorings), ocean = Sea(water, moorings), now = 0
+  has_changed = instruments.map(instrument => instrument.has_changed())
+  var ship = Collector(settings, moorings, instruments.map(instrument => instrument.earlier))
+  var ocean = Sea(water, moorings), now = 0
   loop {
     if goal is some(size) and ship.progress.size >= size { break }
     while ship.plan(now) is some(order) {
@@ -62,7 +74,7 @@ fn sail(instruments: [Instrument], settings: Settings, water: Water, goal: Int?)
     if ocean.next_arrival(wake) is some(arrival) {
       now = arrival.time.end
       match arrival.to {
-        :ship => ship.hear(arrival.time, arrival.bytes)
+        :ship => ship.hear(arrival.time, arrival.bytes, has_changed)
         :instrument(index) =>
           answer(index, instruments[index].log, arrival, settings.bit_rate, edit ocean)
       }
