@@ -1,8 +1,8 @@
 // What the crew reads at the end of a collection.
 import unicode
 import ./collector { Contact, Progress }
+import ./missing
 import ./ranging { Fix, Micros, second }
-import ./spans { Span }
 import ./voyage { Instrument, Outcome }
 
 pub fn summary(instruments: [Instrument], outcome: Outcome) -> Text {
@@ -49,15 +49,11 @@ pub fn comparison(timetabled: Progress, baseline: Progress) -> Text {
   text
 }
 
-// A range has its first and last offsets. If the log's size was never heard, it has no last.
 pub fn missing_ranges(contact: Contact) -> List<Text> {
   proved require contact.is_settled()
 
-  download = contact.download else return ["0-"]
-  download.missing().items.map(span => byte_range(span))
+  missing.ranges_of(contact).map(range => range.text())
 }
-
-fn byte_range(span: Span) -> Text { "{span.start}-{span.end - 1}" }
 
 fn row(name: Str, contact: Contact) -> List<Text> {
   state = if contact.is_complete() {
