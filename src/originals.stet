@@ -1,5 +1,5 @@
-// The instruments' own logs. The simulation needs only their sizes, so a large one is left on the
-// disk, and read a chunk at a time.
+// The instruments' own logs, and an earlier visit's copies. The simulation needs only their sizes,
+// so a large one is left on the disk, and read a chunk at a time.
 import io
 import xxh
 import ./spans { Spans }
@@ -11,7 +11,7 @@ pub type LargeFile = io.Stat where it.size > chunk_size
 
 // A file's size and time can't tell a log that was added to from one that was rewritten, so
 // `checksum` is of the bytes that it had at first.
-pub type Original = held(List<u8>) | on_disk(path: Path, first_seen: LargeFile, checksum: u64)
+pub type Original = in_memory(List<u8>) | on_disk(path: Path, first_seen: LargeFile, checksum: u64)
 
 // This tells a log that can't be read from a copy that can't be written.
 pub data Unreadable { error: io.Error }
@@ -24,13 +24,13 @@ pub fn Original.open(path: Path) -> Original {
     io.open(path).read_with(0, file.size, chunk => hash.add(chunk))
     :on_disk(path, file, hash.digest())
   } else {
-    :held(io.read(path, max_bytes: wire.max_log_size))
+    :in_memory(io.read(path, max_bytes: wire.max_log_size))
   }
 }
 
 pub fn Original.size(self) -> u32 {
   match self {
-    :held(bytes) => u32(bytes.size)
+    :in_memory(bytes) => u32(bytes.size)
     :on_disk(_, first_seen, _) => u32(first_seen.size)
   }
 }
@@ -40,13 +40,53 @@ pub fn Original.check(self) {
   @read(Spans(), _ => {})
 }
 
+// Whether this log is at least as long as an earlier copy, and the same outside that one's holes.
+pub fn Original.continues(self, earlier: Original, holes: Spans) -> Bool {
+  claim never uses files except [files.read]
+  claim every log: List<u8>, saved: List<u8> {
+    if succeeds and @holds(log) and earlier.holds(saved) {
+      result
+        == (log.size >= saved.size
+          and every offset, byte in saved { holes.has(offset) or byte == log[offset] })
+    }
+  }
+
+  if @size() < earlier.size() { return false }
+
+  for offset in 0..Int(earlier.size()) by chunk_size {
+    size = min(earlier.size() - offset, chunk_size)
+    if @excerpt(offset, size, holes) != earlier.excerpt(offset, size, holes) { return false }
+  }
+
+  true
+}
+
+spec fn Original.holds(self, contents: [u8]) -> Bool {
+  match self {
+    :in_memory(bytes) => contents == bytes
+    :on_disk(path, first_seen, _) =>
+      contents.size == first_seen.size and io.holds(path.display(), contents)
+  }
+}
+
+fn Original.excerpt(self, offset: Int, size: Size, holes: Spans) -> List<u8> {
+  var chunk = match self {
+    :in_memory(bytes) => copy bytes[offset..offset + size]
+    :on_disk(path, _, _) =>
+      io.open(path).read_exact(offset, size) else fail io.error(path, :changed)
+  }
+
+  blank(edit chunk, offset, holes)
+  chunk
+}
+
 // Passes on the whole log, with zeros in the holes.
 pub fn Original.read(self, holes: Spans, add: fn([u8]) fails io.Error) {
   // The chunks follow one another, from the log's first byte to its last.
   claim before pass_on(offset, _, _) { has_passed_on(offset) }
   claim if succeeds {
     match self {
-      :held(bytes) => has_passed_on(bytes.size)
+      :in_memory(bytes) => has_passed_on(bytes.size)
       :on_disk(_, first_seen, _) => has_passed_on(first_seen.size)
     }
   }
@@ -54,7 +94,7 @@ pub fn Original.read(self, holes: Spans, add: fn([u8]) fails io.Error) {
   // Each chunk has the original's bytes, if nothing changes the file meanwhile.
   claim before pass_on(offset, chunk, _) {
     match self {
-      :held(bytes) => is_copied(chunk, bytes, offset, holes)
+      :in_memory(bytes) => is_copied(chunk, bytes, offset, holes)
       :on_disk(path, _, _) => every contents: List<u8> {
         if io.holds(path.display(), contents) { is_copied(chunk, contents, offset, holes) }
       }
@@ -62,7 +102,7 @@ pub fn Original.read(self, holes: Spans, add: fn([u8]) fails io.Error) {
   }
 
   match self {
-    :held(bytes) => {
+    :in_memory(bytes) => {
       var chunk = copy bytes
       blank(edit chunk, 0, holes)
       pass_on(0, chunk, add)

@@ -82,3 +82,21 @@ fn tamper(changed_at: Size, new_size: Size) {
   file.write_at(changed_at, "\0")
   file.resize(new_size)
 }
+
+fn opened(path: Path, contents: [u8]) -> Original {
+  io.save(path, contents)
+  Original.open(path)
+}
+
+test "a log continues a copy unless it's shorter, or differs outside the copy's holes" {
+  size = each(10, chunk_size, chunk_size + 1, 2 * chunk_size + 5)
+  log_size = each(size - 1, size, size + chunk_size)
+  hole = Span { start: size - 8, end: size - 3 }
+  changed_at = each(0, hole.start - 1, hole.start, hole.end - 1, hole.end, size - 1, size)
+  var log = log_of(log_size), holes = Spans()
+  if changed_at < log_size { log[changed_at] = 0 }
+  holes.add(hole)
+
+  expect opened("a.log", log).continues(opened("a.partial", log_of(size)), holes)
+    == (log_size >= size and (hole.start <= changed_at < hole.end or changed_at == size))
+}
