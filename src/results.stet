@@ -9,7 +9,7 @@ import ./report
 import ./timetable_csv
 import ./voyage { Instrument, Outcome }
 
-const timetable_name = "timetable.csv"
+pub const timetable_name = "timetable.csv"
 
 // The folder isn't empty, or a file is in its way.
 pub data Occupied {}
@@ -130,7 +130,7 @@ spec fn has_drafted(file: Path) -> Bool {
   any draft(path, _) returned _ { path == file }
 }
 
-fn log_file(drafts: Path, name: Str, extension: Str) -> Path { "{drafts}/{name}.{extension}" }
+pub fn log_file(folder: Path, name: Str, extension: Str) -> Path { "{folder}/{name}.{extension}" }
 
 pub fn draft_timetable(drafts: Path, instruments: [Instrument], next: fn(edit Records) -> Bool) {
   draft("{drafts}/{timetable_name}", add => timetable_csv.write(instruments, next, add))
