@@ -12,6 +12,7 @@ import ./wire
 pub data Job {
   instruments: List<Instrument>,
   logs: List<Original>,
+  earlier_files: List<Original?>,  // Those that the instruments' held bytes are in.
   settings: Settings,
   water: Water,
 }
@@ -156,7 +157,13 @@ fn next_leg(edit records: Records) -> Bool {
 fn Job.read_logs(self, drafts: Path?) {
   while queue.pop(logs) is :ok(Finished { index, contact }) {
     if drafts is some(folder) {
-      results.draft_log(folder, @instruments[index].name, @logs[index], contact)
+      results.draft_log(
+        folder,
+        @instruments[index].name,
+        @logs[index],
+        @earlier_files[index],
+        contact,
+      )
     } else {
       @logs[index].check()
     }

@@ -1,13 +1,14 @@
 // timetable SITE [OPTIONS]
 //
-// Exits with 0 if every log was collected, 1 if bytes are missing, 2 if the options or the site
-// can't be used, and 3 if the results couldn't be written.
+// Exits with 0 if every log was collected, 1 if bytes are missing, 2 if the options, the site or
+// the earlier visit can't be used, and 3 if the results couldn't be written.
 import cli
 import cores
 import io
 import system
 import ./collector { Progress }
 import ./crew { Job }
+import ./earlier { Visit }
 import ./options { Options }
 import ./originals { Original }
 import ./report
@@ -32,7 +33,40 @@ fn read_job(options: Options) -> Job {
     log_size: logs[i].size(),
   })
 
-  Job { instruments, logs, settings: options.settings(), water: options.water() }
+  var job = Job {
+    instruments,
+    logs,
+    earlier_files: List.filled(entries.size, none),
+    settings: options.settings(),
+    water: options.water(),
+  }
+
+  if options.resume is some(visit) { resume(edit job, visit.path(), options.out?.path()) }
+  job
+}
+
+fn resume(edit job: Job, folder: Path, out: Path?) {
+  claim never uses files except [files.read]
+
+  visit = Visit.open(folder)
+  if out is some(path) and io.is_within(path, folder) {
+    fail earlier.Invalid {
+      message: "--out has to be a new or empty folder outside {folder.display()}",
+    }
+  }
+
+  found = cores.map(List.filled_by(job.logs.size, index => index), index => {
+    saved = try visit.log_of(job.instruments[index].name)
+    has_changed = not job.logs[index].continues(saved.file, saved.held.holes)
+    some((saved, has_changed))
+  })
+
+  for index, each in found {
+    (saved, has_changed) = each else continue
+    job.instruments[index].held = saved.held
+    job.instruments[index].has_changed = has_changed
+    job.earlier_files[index] = saved.file
+  }
 }
 
 fn collect(job: Job, watch: Watch, drafts: Path?) -> (Outcome, Progress) {
@@ -60,6 +94,7 @@ fn run(options: Options) -> Bool {
   job = read_job(options) catch e {
     fail Failure.bad_input(match e {
       site.Invalid(invalid) => "instruments.csv: {invalid.message()}"
+      earlier.Invalid(invalid) => invalid.message
       io.Error(error) => error.unquoted().text()
     })
   }
@@ -73,8 +108,8 @@ fn run(options: Options) -> Bool {
     }
   }
 
-  text =
-    "{report.summary(job.instruments, outcome)}\n{report.comparison(outcome.progress, baseline)}"
+  summary = report.summary(job.instruments, outcome, is_resumed: options.resume is not none)
+  text = "{summary}\n{report.comparison(outcome.progress, baseline)}"
   io.with_stdout(print => print(text)) catch e {
     fail Failure.not_written("the report is incomplete: {e.text()}")
   }

@@ -20,6 +20,7 @@ type PerMillion = Int where 0 <= it <= 500_000
 pub data Options {
   site: cli.File,
   out: cli.File?,                    // a new or empty folder for the collected logs
+  resume: cli.File?,                 // an earlier visit's --out folder, to go on from
   ship_time: ShipTime = 4h,          // how long the ship can stay
   drift: Speed = 0.5,                // the fastest drift to plan for, in metres a second
   actual_drift: Speed?,              // how fast the ship really drifts, if not at --drift
@@ -33,7 +34,9 @@ pub data Options {
   seed: Int = 1,                     // chooses the ship's course and the losses
 }
 
-pub Options is cli.Cli { site as "SITE", out as "-o --out DIR" }
+pub Options is cli.Cli {
+  site as "SITE", out as "-o --out DIR", resume as "--resume DIR"
+}
 
 pub fn Options.settings(self) -> Settings {
   Settings {

@@ -5,19 +5,34 @@ import ./missing
 import ./ranging { Fix, Micros, second }
 import ./voyage { Instrument, Outcome }
 
-pub fn summary(instruments: [Instrument], outcome: Outcome) -> Text {
-  var rows: List<List<Text>> = [["instrument", "range (m)", "collected", "log size", "state"]]
-  var holes = ""
+// This column is only shown for a visit that goes on from another.
+const new_column = 3
+
+pub fn summary(instruments: [Instrument], outcome: Outcome, is_resumed: Bool) -> Text {
+  var rows: List<List<Text>> = [
+    ["instrument", "range (m)", "collected", "new", "log size", "state"],
+  ]
+  var alignments: List<unicode.Align> = [:left, :right, :right, :right, :right, :left]
+  var remarks = ""
   for index, contact in outcome.contacts {
     name = instruments[index].name
     rows.push(row(name, contact))
+    if contact.is_restarted {
+      remarks.add("Restarted {name}: its log has changed since the earlier visit\n")
+    }
+
     if not contact.is_complete() {
-      holes.add("Missing from {name}: bytes {missing_ranges(contact).join(", ")}\n")
+      remarks.add("Missing from {name}: bytes {missing_ranges(contact).join(", ")}\n")
     }
   }
 
-  var text = unicode.format_table(rows, [:left, :right, :right, :right, :left])
-  if not holes.is_empty() { text.add("\n{holes}") }
+  if not is_resumed {
+    for edit cells in rows { cells.remove(new_column) }
+    alignments.remove(new_column)
+  }
+
+  var text = unicode.format_table(rows, alignments)
+  if not remarks.is_empty() { text.add("\n{remarks}") }
 
   tally = outcome.tally
   text.add("\n{tally.packets.with_noun("packet", "packets")}, ")
@@ -64,16 +79,18 @@ fn row(name: Str, contact: Contact) -> List<Text> {
     "out of time"
   }
 
+  held_size = contact.held.count()
   if contact.fix is some(fix) and contact.download is some(download) {
     [
       name,
       metres(fix).with_commas(),
       download.collected_size.with_commas(),
+      (download.collected_size - held_size).with_commas(),
       Int(download.size).with_commas(),
       state,
     ]
   } else {
-    [name, "?", "0", "?", state]
+    [name, "?", held_size.with_commas(), "0", "?", state]
   }
 }
 

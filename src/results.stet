@@ -6,6 +6,7 @@ import io
 import ./collector { Contact, Records }
 import ./originals { Original }
 import ./report
+import ./spans { Spans }
 import ./timetable_csv
 import ./voyage { Instrument, Outcome }
 
@@ -86,7 +87,13 @@ fn turn(name: Str) -> Int {
   if name == timetable_name { 2 } else if name.ends_with(".partial") { 1 } else { 0 }
 }
 
-pub fn draft_log(drafts: Path, name: Str, original: Original, contact: Contact) {
+pub fn draft_log(
+  drafts: Path,
+  name: Str,
+  original: Original,
+  earlier_file: Original?,
+  contact: Contact,
+) {
   proved require contact.is_settled()
 
   // Only a log that has every byte is named as a whole one.
@@ -102,14 +109,24 @@ pub fn draft_log(drafts: Path, name: Str, original: Original, contact: Contact) 
       has_drafted(log_file(drafts, name, "log"))
     } else {
       has_drafted(log_file(drafts, name, "missing"))
-        and (contact.download is none or has_drafted(log_file(drafts, name, "partial")))
+        and ((contact.download is none and earlier_file is none)
+          or has_drafted(log_file(drafts, name, "partial")))
     }
   }
 
-  // Just the bytes that never came are left out of the copy.
-  claim before Original.read(_, holes, _) {
+  // Just the bytes that never came are left out of the copy. If the instrument was heard, even its
+  // held bytes are copied from its present log, so two logs can't be mixed.
+  claim before Original.read(source, holes, _) {
     if contact.download is some(download) {
-      every offset in 0..Int(download.size) { holes.has(offset) != download.has_byte(offset) }
+      identical(source, original)
+        and every offset in 0..Int(download.size) { holes.has(offset) != download.has_byte(offset) }
+    }
+  }
+
+  // If it wasn't, the copy is of the earlier file, with the same holes.
+  claim before draft_copy(_, source, holes) {
+    if contact.download is none {
+      identical(earlier_file, source) and holes == contact.held.holes
     }
   }
 
@@ -120,10 +137,19 @@ pub fn draft_log(drafts: Path, name: Str, original: Original, contact: Contact) 
     )
   }
 
-  download = contact.download else return original.check()
-  extension = if download.is_complete() { "log" } else { "partial" }
-  missing = download.missing()
-  draft(log_file(drafts, name, extension), add => original.read(missing, add))
+  if contact.download is some(download) {
+    extension = if download.is_complete() { "log" } else { "partial" }
+    draft_copy(log_file(drafts, name, extension), original, download.missing())
+  } else {
+    original.check()
+    if earlier_file is some(file) {
+      draft_copy(log_file(drafts, name, "partial"), file, contact.held.holes)
+    }
+  }
+}
+
+fn draft_copy(path: Path, source: Original, holes: Spans) {
+  draft(path, add => source.read(holes, add))
 }
 
 spec fn has_drafted(file: Path) -> Bool {
