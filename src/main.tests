@@ -518,3 +518,108 @@ test "nothing is saved inside the earlier visit's folder" with scenarios {
     expect run_command("site --resume v1 --out v10").exit_code == 0
   })
 }
+
+// Returns the saved log's bytes, with none for each that's listed as missing.
+fn saved_bytes(folder: Str, name: Str) -> List<u8?> {
+  file = read_file("{folder}/{name}.log") else read_file("{folder}/{name}.partial") else ""
+  var bytes = file.bytes.map(byte => some(byte))
+  for hole in (read_file("{folder}/{name}.missing") else "").lines() {
+    ends = hole.split('-').map(offset => offset.to_int())
+    first = ends[0] else panic("a hole has a start")
+    bytes[first..(ends[1] else file.size - 1) + 1].fill(none)
+  }
+
+  bytes
+}
+
+fn files_in(folder: Str) -> List<Text?> {
+  var files: List<Text?> = [read_file("{folder}/timetable.csv")]
+  for name in ["near", "far"] {
+    for kind in ["log", "partial", "missing"] { files.push(read_file("{folder}/{name}.{kind}")) }
+  }
+
+  files
+}
+
+fn is_part_of(part: [u8?], whole: [u8?]) -> Bool {
+  if part.size > whole.size { return false }
+  for offset, byte in part {
+    if byte is not none and byte != whole[offset] { return false }
+  }
+
+  true
+}
+
+fn count_held(bytes: [u8?]) -> Int { bytes.count(byte => byte is not none) }
+
+// Checks what a visit saved and reported of one log, and returns whether it's whole.
+fn expect_resumed(visit: Int, name: Str, log: [u8], report_text: Str) -> Bool {
+  before = saved_bytes("v{visit - 1}", name)
+  after = saved_bytes("v{visit}", name)
+  present = log.map(byte => some(byte))
+  timetable = read_file("v{visit}/timetable.csv") else panic("the visit was saved")
+  rows = timetable.lines().map(line => line.split(',').list()).filter(cells => cells[0] == name)
+  received = rows.sum(cells => cells[9].to_int() else panic("a row ends with a count"))
+  is_heard = rows.any(cells => cells[5] != "")
+
+  is_restarted = is_heard and not is_part_of(before, present)
+  kept = if is_restarted { before[..0] } else { before[..] }
+  expect report_text.contains("Restarted {name}:") == is_restarted
+  expect is_part_of(kept, after) and count_held(after) == count_held(kept) + received
+  expect if is_heard {
+    after.size == log.size and is_part_of(after, present)
+  } else {
+    after == before
+  }
+
+  row = report_text.lines().first_where(line => line.starts_with(name)) else panic("it's listed")
+  expect row.words().list()[2..4].join(" ")
+    == "{count_held(after).with_commas()} {received.with_commas()}"
+
+  is_whole = is_heard and after == present
+  expect (read_file("v{visit}/{name}.log") is not none) == is_whole
+  expect (read_file("v{visit}/{name}.missing") else "").ends_with("-\n") != is_heard
+  is_whole
+}
+
+test "over a chain of visits, held bytes are kept and not fetched again, or else restarted" (
+  seed: Int,
+) with scenarios {
+  var rng = random.new(seed), logs = [List<u8>(), List<u8>()]
+  with_site(() => {
+    write_file("v0/timetable.csv", "")
+    for visit in 1..=5 {
+      for edit log in logs {
+        match rng.below(8) {
+          0 => log.truncate(rng.below(log.size + 1))
+          1 if log.size > 0 => {
+            at = rng.below(log.size)
+            log[at] ^= 1
+          }
+          2 => {}
+          else => log.extend(rng.bytes(rng.below(2000)).map(byte => byte / 2))
+        }
+      }
+
+      write_file("site/near.log", logs[0])
+      write_file("site/far.log", logs[1])
+      earlier_files = files_in("v{visit - 1}")
+      result = run_command(
+        [
+          "site --resume v{visit - 1} --out v{visit} --seed {rng.below(1000)}",
+          "--reach {rng.between(1000, 9000)} --ship-time {rng.between(1, 90)}s",
+          "--frames {rng.between(1, 8)} --loss {rng.below(30)} --bit-errors {rng.below(1000)}",
+        ].join(" ")
+      )
+
+      are_whole = [
+        expect_resumed(visit, "near", logs[0], result.stdout),
+        expect_resumed(visit, "far", logs[1], result.stdout),
+      ]
+
+      expect result.exit_code == if are_whole.has(false) { 1 } else { 0 }
+      expect result.stdout.contains(" 0 lost to collisions")
+      expect files_in("v{visit - 1}") == earlier_files
+    }
+  })
+}
