@@ -34,6 +34,7 @@ pub fn Backlog.is_empty(self) -> Bool {
   claim result == every offset in 0..Int(@size) { not @has(offset) }
 
   prove @lost.is_empty() or @has(@lost.entries()[0].key)
+  prove if @gaps.items.get(@next_gap) is some(gap) { @has(gap.end - 1) }
   @next_gap == @gaps.items.size and @lost.is_empty()
 }
 

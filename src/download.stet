@@ -51,15 +51,20 @@ pub fn Download.new(size: u32, held: Held = Held.nothing()) -> Download {
   claim every exchange: Size { result.asked_by(exchange).is_empty() }
 
   gaps = held.gaps(size)
-  Download {
-    size,
-    collected_size: size - gaps.items.sum(gap => gap.size()),
-    backlog: Backlog(size, gaps),
-    states: proof_only(
-      range_list(0, size)
-        .map(offset => if held.has(offset) { State.collected } else { State.unasked })
-    ),
+  var collected_size = Int(size)
+  spec var states = range_list(0, size).map(_ => State.collected)
+  for done, gap in gaps.items {
+    invariant states.size == size, collected_size == states.count(state => state is :collected)
+    invariant every offset, state in states {
+      state == if any i in 0..done { gaps.items[i].has(offset) } { :unasked } else { :collected }
+    }
+
+    prove every offset in gap.start..gap.end { states[offset] is :collected }
+    collected_size -= gap.size()
+    spec states = byte_states.filled(states, gap.start, gap.end, :unasked)
   }
+
+  Download { size, collected_size, backlog: Backlog(size, gaps), states: proof_only(states) }
 }
 
 pub fn Download.is_complete(self) -> Bool {

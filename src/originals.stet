@@ -53,9 +53,18 @@ pub fn Original.continues(self, earlier: Original, holes: Spans) -> Bool {
 
   if @size() < earlier.size() { return false }
 
-  for offset in 0..Int(earlier.size()) by chunk_size {
-    size = min(earlier.size() - offset, chunk_size)
-    if @excerpt(offset, size, holes) != earlier.excerpt(offset, size, holes) { return false }
+  var done = 0
+  while done < earlier.size() {
+    invariant 0 <= done <= earlier.size()
+    invariant every log: List<u8>, saved: List<u8> {
+      if @holds(log) and earlier.holds(saved) {
+        every offset in 0..done { holes.has(offset) or saved[offset] == log[offset] }
+      }
+    }
+
+    size = min(earlier.size() - done, chunk_size)
+    if @excerpt(done, size, holes) != earlier.excerpt(done, size, holes) { return false }
+    done += size
   }
 
   true

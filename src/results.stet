@@ -149,6 +149,8 @@ pub fn draft_log(
 }
 
 fn draft_copy(path: Path, source: Original, holes: Spans) {
+  claim before Original.read(copied, blanked, _) { identical(copied, source) and blanked == holes }
+
   draft(path, add => source.read(holes, add))
 }
 
