@@ -42,14 +42,7 @@ pub fn Backlog.spans(self) -> Spans {
   claim every offset: Int { result.has(offset) == @has(offset) }
 
   var all = Spans()
-  for done, part in @lost.entries() {
-    invariant every offset: Int {
-      all.has(offset)
-        == any i in 0..done { @lost.entries()[i].key <= offset < @lost.entries()[i].value }
-    }
-
-    all.add(Span { start: part.key, end: part.value })
-  }
+  for part in @lost.entries() { all.add(Span { start: part.key, end: part.value }) }
 
   for gap in @gaps.items[@next_gap..] { all.add(Span { ..gap, start: max(gap.start, @fresh) }) }
   all
@@ -64,8 +57,6 @@ pub fn Backlog.take_frames(edit self, max_frames: u8, edit pieces: List<Piece>) 
   var room = Int(max_frames) * wire.frame_size
   while room > 0 and not @is_empty() {
     invariant (old pieces).is_prefix_of(pieces), @has_given(old self, pieces[first_piece..])
-    invariant pieces.size > first_piece
-      or (room == max_frames * wire.frame_size and self == old self)
 
     piece = if @lost.is_empty() { @take_fresh(room) } else { @take_lost(room) }
     add_piece(edit pieces, first_piece, piece)

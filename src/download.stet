@@ -59,7 +59,6 @@ pub fn Download.new(size: u32, held: Held = Held.nothing()) -> Download {
       state == if any i in 0..done { gaps.items[i].has(offset) } { :unasked } else { :collected }
     }
 
-    prove every offset in gap.start..gap.end { states[offset] is :collected }
     collected_size -= gap.size()
     spec states = byte_states.filled(states, gap.start, gap.end, :unasked)
   }

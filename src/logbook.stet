@@ -290,7 +290,6 @@ proof fn booking_covers_its_sound(
     if sound.is_reply {
       no_reply_misses_its_window(log, actual, replies, exchange, sound)
       fix_holds(log, actual, replies, sound.instrument, plan.fix, request.start)
-      prove actual.is_inside(sound.instrument, plan.fix, request.end)
     } else {
       fix_holds(log, actual, replies, listener, share.fixes[member], request.start)
     }

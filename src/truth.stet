@@ -204,8 +204,8 @@ pub proof fn measured_fix_holds(truth: Truth, reply: Sound, fix: Fix) {
   prove every time: Int {
     if time > heard { truth.is_inside(reply.instrument, fix, time) }
   } by {
-    range_drifts(truth, reply.instrument, asked, time)
-    range_drifts(truth, reply.instrument, met, time)
+    range_drifts(truth, reply.instrument, asked, time)  // Since the request's leg.
+    range_drifts(truth, reply.instrument, met, time)    // Since the reply's.
   }
 }
 
@@ -244,7 +244,7 @@ pub proof fn quiet_water_is_clear(truth: Truth, past: Sound, next: Sound) {
   // The past sound is over first at the ship, and at each one's instrument.
   follows_its_request(truth, next)
   nothing_overtakes(truth, past, next, past.instrument)
-  nothing_overtakes(truth, past, next, next.instrument)
+  nothing_overtakes(truth, past, next, next.instrument)  // The same goes for the other's.
 }
 
 pub proof fn follows_its_request(truth: Truth, sound: Sound) {
