@@ -35,11 +35,33 @@ instruments first. `--help` has the options, such as these:
 |-|-|
 | NAME.log | A whole log |
 | NAME.partial | A log with holes, which are filled with zeros |
-| NAME.missing | The holes, one `first-last` pair of offsets a line. `0-` means that the instrument was never heard |
+| NAME.missing | The holes, one `first-last` pair of offsets a line. If the instrument wasn't heard, the last is open, as in `0-` or `12-` |
 | timetable.csv | Each exchange, in seconds: its send time, how long the reply was held, the reply's window, when it began to arrive, the range's age and the margin. Then the bytes asked for and received |
 
-The exit code is 0 if every log is whole, 1 if bytes are missing, 2 for a bad option, site or `--out`
-folder, and 3 if the results weren't written.
+The exit code is 0 if every log is whole, 1 if bytes are missing, 2 for a bad option, site, `--out`
+or `--resume` folder, and 3 if the results weren't written.
+
+To be sure of saving, keep names to 247 letters. A longer one is accepted, but NAME.missing is then
+too long for most disks, so a run that leaves that log unfinished exits with 3 and saves nothing.
+
+## Going on from an earlier visit
+    $ tmp/main example --ship-time 1m --out tmp/first
+    $ tmp/main example --resume tmp/first --out tmp/second
+
+`--resume` names an earlier visit's `--out` folder, which is only read. An instrument's *held* bytes
+are all of its NAME.log there, or those of NAME.partial outside NAME.missing's ranges. Every
+instrument is called, and then asked just for its holes and its growth, earliest first. The new
+`--out` has to be outside that folder. It gets held and new bytes together, and can be resumed from
+in turn. The report's `collected` includes held bytes, while its extra column `new` and the time
+comparison count only this visit's.
+
+- **A log that has changed** is restarted from byte 0, and the report says so. That's one that's
+  shorter than its earlier file, or differs in any held byte. The simulation takes the instrument's
+  first reply to reveal this, with no extra or longer packets. It really compares the two files.
+- **An instrument that isn't heard** keeps its held bytes, unchecked until it's next heard. Its log
+  may have grown, so it's saved as NAME.partial, and its last missing range is open.
+- **The folder is refused** if it has no timetable.csv, or if a listed instrument's files can't be
+  read, don't belong together or have bad ranges. The message names the folder or file at fault.
 
 ## How it works
 A request tells its instrument how long to hold the reply, so instruments need no common clock, and
@@ -52,6 +74,7 @@ src/sea.stet finds collisions from true positions, and sees nothing of the plan.
 The simulation doesn't move the logs' bytes. Whether a frame passes its CRC depends only on which
 bits were flipped, so it works from those, and saves a log by copying the collected ranges from the
 original. src/crew.stet runs the baseline, the watch for collisions and the saving on other threads.
+src/earlier.stet reads an earlier visit, whose large files stay on the disk, as the originals do.
 The tests keep a plain version in src/plain/, which sends and checks every byte.
 
 With 256 deep-water instruments and 270 MB of logs, a whole collection on four cores takes about
@@ -76,13 +99,24 @@ range stays inside a measurement's bounds.
 
 **No hole is forgotten** (src/download.stet, src/collector.stet and src/results.stet).
 - Each byte of a log is collected, under way or still to be asked for, and just one of those.
-- Only a reply collects bytes: just those that it was asked for, less the frames found damaged.
-  Those frames go back to be asked for again, as does all of a reply that never comes.
+- Held bytes count as collected. Only a reply adds to them: just those that it was asked for, less
+  the frames found damaged. Those frames go back to be asked for again, as does all of a reply that
+  never comes.
 - A log counts as complete, and is drafted as NAME.log, exactly when it has every byte. Otherwise it
-  gets a NAME.missing, and a NAME.partial if its instrument was heard. The missing ranges are just
-  the bytes that weren't collected.
+  gets a NAME.missing, and a NAME.partial if its instrument was heard or has an earlier file. The
+  missing ranges are just the bytes that weren't collected.
 - What's handed over to be saved is the original from first byte to last, with zeros in just those
   ranges, provided that the file doesn't change while it's read.
+
+**A visit keeps what's held** (src/collector.stet, src/missing.stet, src/originals.stet and
+src/results.stet).
+- The ship starts with just the held bytes, and never asks for a byte that it has. It drops them
+  only if the instrument's first reply shows a changed or shorter log, and then drops them all.
+- A list of ranges that's accepted leaves just the file's other bytes held.
+- The comparison calls a log changed exactly when it's shorter than the earlier file, or differs
+  outside the holes, provided that neither file changes while it's read.
+- A heard instrument's file is copied from its present log alone, and an unheard one's from its
+  earlier file alone, with the same holes. So no file mixes two logs.
 
 **Saving harms no other file.** All that it removes is the unfinished/ folder, with whatever is in
 it, and it has made that itself, after locking `--out` and finding it empty. The compiler checks
@@ -98,8 +132,8 @@ a request, or of a reply's head.
 ## What's checked on every run
 - Each damaged frame's flips are tried against its checksum. If damage to a log ever got past one,
   the run would stop with code 3, and save nothing.
-- A log of over 64 KiB is hashed at the start, and again as it's copied. If the two differ, the run
-  stops with code 2, and saves nothing.
+- A log or an earlier file of over 64 KiB is hashed at the start, and again as it's copied. If the
+  two differ, the run stops with code 2, and saves nothing.
 - The sea counts each packet that's lost under another sound, and the report gives the count.
 - The planner's clock never runs backward, nothing is booked during a lone exchange or for an
   instrument that hasn't been measured, and a group only changes while nothing is under way. The
@@ -120,3 +154,6 @@ a request, or of a reply's head.
   of NAME.missing.
 - Writing and moving the files, that each gets its own instrument's log, and that `--out` stays
   locked meanwhile.
+- That each visit of a chain starts from what the last one saved: reading the earlier folder, which
+  folders are refused, and that each instrument gets its own held bytes and comparison. Generated
+  chains of five visits check the files, the counts and that the earlier folder is unchanged.
