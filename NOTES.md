@@ -1,10 +1,9 @@
 # Notes
 
 ## Open questions
-- **May `--out` lie inside the `--resume` folder?** It's refused with code 2, since that folder is
-  only to be read.
-- **Should an instrument that's left off the list keep its held bytes?** Its files are ignored, so
-  the new `--out` doesn't have them, and a visit that goes on from there fetches its log afresh.
+- **Should `--tail` keep held bytes that lie before the tail?** The ticket calls all that's before
+  the tail one hole, but rule 8 says that no held byte is lost. So they're kept and count as
+  collected, and only the other bytes before the tail are listed as missing.
 
 ## Rules that must always hold
 1. While the ship drifts no faster than stated, no packet reaches its receiver during another
@@ -19,11 +18,13 @@
 7. No original log, and no file of an earlier visit, is changed.
 8. Over any chain of visits, a held byte is never asked for again or lost, unless its log is
    restarted.
+9. No byte before a log's tail is ever asked for, whatever is lost. The tail is its last `--tail`
+   bytes, by the size in its first reply, or all of a shorter log.
 
 ## Other rules
 - The planner takes the listed positions as exact. It is never told where the ship is.
 - The saving is against a second simulated collection that has one packet in the water at a time. It
-  starts from the same held bytes, and runs until it has as many new ones.
+  starts from the same held bytes, fetches the same tails, and runs until it has as many new bytes.
 - Instruments are served eight at a time, in the order of the list, so the list's last go short.
 - Sound goes straight, at 1,500 m/s. Everything within `--reach` hears it, and nothing beyond does.
   An echo is a tail on every arrival, and on a modem's own transmission.
@@ -54,9 +55,15 @@
   again later in the run, which stops with code 2 if it has been cut, rewritten or replaced by then.
 - If damage gets past the checksum of a request or a reply's head, a frame that it moves is taken to
   fail its own. Such damage can also change a hold or a measured range, and so cause a collision.
+- An `--out` inside the `--resume` folder is refused with code 2.
+- An instrument that's left off the list isn't carried into the new `--out`.
 - In an earlier NAME.missing, ranges that touch count as one hole. Lines may end in CR LF, and the
   last needs no ending. A blank line, a space or a sign is malformed.
 - Whatever an earlier NAME.partial has in its holes is ignored, and saved as zeros.
 - An earlier file of 4 GiB or more, which no visit can have saved, is refused as unreadable.
 - An unheard instrument's earlier file of over 64 KiB is read again to be saved, and the run stops
   with code 2 if it has changed by then.
+- A hole that straddles the start of a tail is fetched from there on, and its frames count from there.
+- A restarted log drops all its held bytes, even if just its tail is then fetched.
+- A heard log is `tail only` if it has all of this visit's tail but isn't whole, even if that tail was
+  all held. It's `complete` if held bytes fill in all the rest.
