@@ -38,10 +38,12 @@ pub fn Backlog.is_empty(self) -> Bool {
   @next_gap == @gaps.items.size and @lost.is_empty()
 }
 
-pub fn Backlog.spans(self) -> Spans {
-  claim every offset: Int { result.has(offset) == @has(offset) }
+// This is only quick if the spans that it's given come before the backlog's.
+pub fn Backlog.added_to(self, take all: Spans) -> Spans {
+  claim every offset: Int {
+    result.has(offset) == ((old all).has(offset) or @has(offset))
+  }
 
-  var all = Spans()
   for part in @lost.entries() { all.add(Span { start: part.key, end: part.value }) }
 
   for gap in @gaps.items[@next_gap..] { all.add(Span { ..gap, start: max(gap.start, @fresh) }) }

@@ -2,7 +2,8 @@
 import ./spans { Span }
 import ./wire { Piece, are_in_order, is_among }
 
-pub type State = unasked | under_way(exchange: Size) | collected
+// A skipped byte lies before the log's tail, and is never to be asked for.
+pub type State = skipped | unasked | under_way(exchange: Size) | collected
 
 // What a reply to these pieces, with these frames lost, makes of the byte at this offset.
 pub spec fn State.after_reply(self, asked: [Piece], lost: [Span], offset: Int) -> State {

@@ -5,10 +5,15 @@ import ./held { Held }
 import ./spans { Span, Spans }
 import ./wire { Piece, are_in_order, are_parts_of, is_among }
 
+// How many bytes at the end of each log are wanted. The most is all of any log.
+pub type TailSize = Int where 1 <= it <= wire.max_log_size
+
 pub type Download {
   pub readonly size: u32,
+  pub readonly tail_start: ProofOnly<Int>,
   pub readonly collected_size: Int = 0,
   backlog: Backlog,
+  skipped: Spans,
   pub readonly states: ProofOnly<List<State>>,
   // What each exchange that's under way has asked for.
   requests: ProofOnly<SpecMap<Size, List<Piece>>> = proof_only(SpecMap()),
@@ -17,6 +22,9 @@ pub type Download {
   claim @states.size == @size, @backlog.size == @size
   claim @collected_size == @states.count(state => state is :collected)
   claim every offset, state in @states { (state is :unasked) == @backlog.has(offset) }
+  claim every offset: Int {
+    (@states.get(offset) is some(:skipped)) == @skipped.has(offset)
+  }
   claim every exchange: Size {
     pieces = @asked_by(exchange)
     are_in_order(pieces)
@@ -24,6 +32,11 @@ pub type Download {
       and every offset, state in @states {
         (state == :under_way(exchange)) == is_among(pieces, offset)
       }
+  }
+
+  // Just the missing bytes before the tail are skipped, so none of those is ever under way.
+  claim every offset, state in @states {
+    (state is :skipped) == (offset < @tail_start and state is not :collected)
   }
 
 pub spec fn Download.asked_by(self, exchange: Size) -> [Piece] { @requests.get(exchange) else [] }
@@ -40,30 +53,54 @@ pub proof fn is_settled_with_no_requests(download: Download) {
   claim download.is_settled()
 }
 
-// The bytes that are held count as collected from the start.
-pub fn Download.new(size: u32, held: Held = Held.nothing()) -> Download {
+// The bytes that are held count as collected from the start, even those before the tail.
+pub fn Download.new(
+  size: u32,
+  held: Held = Held.nothing(),
+  tail: TailSize = wire.max_log_size,
+) -> Download {
   proved require held.size <= size
   claim result.size == size,
+    result.tail_start == max(Int(size) - tail, 0),
     every offset, state in result.states {
-      state == if held.has(offset) { :collected } else { :unasked }
+      state
+        == if held.has(offset) {
+          :collected
+        } else if offset + tail < size {
+          :skipped
+        } else {
+          :unasked
+        }
     }
 
   claim every exchange: Size { result.asked_by(exchange).is_empty() }
 
-  gaps = held.gaps(size)
+  tail_start = max(Int(size) - tail, 0)
+  var gaps = held.gaps(size)
   var collected_size = Int(size)
   spec var states = range_list(0, size).map(_ => State.collected)
   for done, gap in gaps.items {
     invariant states.size == size, collected_size == states.count(state => state is :collected)
     invariant every offset, state in states {
-      state == if any i in 0..done { gaps.items[i].has(offset) } { :unasked } else { :collected }
+      in_gap = if offset < tail_start { State.skipped } else { :unasked }
+      state == if any i in 0..done { gaps.items[i].has(offset) } { in_gap } else { :collected }
     }
 
     collected_size -= gap.size()
-    spec states = byte_states.filled(states, gap.start, gap.end, :unasked)
+    spec cut = tail_start.clamp(gap.start, gap.end)
+    spec states = byte_states.filled(states, gap.start, cut, :skipped)
+    spec states = byte_states.filled(states, cut, gap.end, :unasked)
   }
 
-  Download { size, collected_size, backlog: Backlog(size, gaps), states: proof_only(states) }
+  skipped = gaps.take_before(tail_start)
+  Download {
+    size,
+    tail_start: proof_only(tail_start),
+    collected_size,
+    backlog: Backlog(size, gaps),
+    skipped,
+    states: proof_only(states),
+  }
 }
 
 pub fn Download.is_complete(self) -> Bool {
@@ -72,18 +109,25 @@ pub fn Download.is_complete(self) -> Bool {
   @collected_size == @size
 }
 
+pub fn Download.has_tail(self) -> Bool {
+  proved require @is_settled()
+  claim result == every offset, state in @states { offset < @tail_start or state is :collected }
+
+  not @has_unasked()
+}
+
 pub fn Download.has_unasked(self) -> Bool {
   claim result == any state in @states { state is :unasked }
 
   not @backlog.is_empty()
 }
 
-pub fn Download.unasked(self) -> Spans {
+pub fn Download.skipped_or_unasked(self) -> Spans {
   claim every offset: Int {
-    result.has(offset) == (@states.get(offset) is some(:unasked))
+    result.has(offset) == (@states.get(offset) is some(:skipped | :unasked))
   }
 
-  @backlog.spans()
+  @backlog.added_to(@skipped)
 }
 
 pub fn Download.missing(self) -> Spans {
@@ -92,7 +136,7 @@ pub fn Download.missing(self) -> Spans {
     result.has(offset) == (0 <= offset < @size and not @has_byte(offset))
   }
 
-  @unasked()
+  @skipped_or_unasked()
 }
 
 // Adds the earliest frames that haven't been asked for.

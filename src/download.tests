@@ -29,28 +29,56 @@ test "holes are asked for earliest first, and one that touches the growth shares
   expect not download.has_unasked()
 }
 
+test "a tail's frames count from its first byte, and a lost one joins the bytes before it" {
+  var download = Download(300, tail: 150)
+  expect download.asked(0, 2) == [Piece { offset: 150, size: 128 }]
+  expect download.receive(proof_only(0), 128, [Span { start: 150, end: 214 }]) == 64
+  expect download.skipped_or_unasked().items
+    == [Span { start: 0, end: 214 }, Span { start: 278, end: 300 }]
+
+  expect download.asked(1, 8) == [Piece { offset: 150, size: 64 }, Piece { offset: 278, size: 22 }]
+  expect not download.has_unasked()
+}
+
+test "before the tail, held bytes are kept and holes are left" {
+  var holes = Spans()
+  for (start, end) in [(3, 4), (10, 80)] { holes.add(Span { start, end }) }
+  var download = Download(100, Held(90, holes), tail: 30)
+  expect download.asked(0, 8) == [Piece { offset: 70, size: 10 }, Piece { offset: 90, size: 10 }]
+  expect download.skipped_or_unasked().items
+    == [Span { start: 3, end: 4 }, Span { start: 10, end: 70 }]
+  expect download.collected_size == 19
+}
+
 test "an empty log is complete at once" {
   var download = Download(0)
   expect download.is_complete() and download.asked(0, 8).is_empty()
 }
 
 type LogSize = u32 where it <= 700
+type ShortTail = Int where 1 <= it <= 700
 type FrameCount = u8 where 1 <= it <= 4
 
 // Each bit of `damage` says whether one frame of the reply is lost.
 type Step = ask(FrameCount) | arrives(u8, damage: u8) | is_lost(u8)
 
-test "each byte is collected, under way or still to be asked for, and just one of those" (
+test "each byte is collected, skipped, under way or still to be asked for, and just one of those" (
   is_held: List<Bool>,
   growth: LogSize,
+  tail: ShortTail,
   steps: List<Step>,
 ) {
   var arrived = is_held + List.filled(growth, false)
-  var download = Download(u32(arrived.size), plain_spans.held_where(is_held))
+  tail_size = each(tail, wire.max_log_size)
+  var download = Download(u32(arrived.size), plain_spans.held_where(is_held), tail_size)
   var under_way = List<(Size, List<Piece>)>()
   for number, step in steps {
     match step {
-      :ask(frames) => under_way.push((number, download.asked(number, frames)))
+      :ask(frames) => {
+        pieces = download.asked(number, frames)
+        expect pieces.all(piece => arrived.size - piece.offset <= tail_size)
+        under_way.push((number, pieces))
+      }
       :arrives(which, damage) if under_way.size > 0 => {
         (_exchange, pieces) = under_way.remove(which % under_way.size)
         frames = frames_of(pieces)
@@ -73,7 +101,8 @@ test "each byte is collected, under way or still to be asked for, and just one o
     }
   }
 
-  missing = under_way.flat_map(((_, pieces)) => frames_of(pieces)) + download.unasked().items
+  missing =
+    under_way.flat_map(((_, pieces)) => frames_of(pieces)) + download.skipped_or_unasked().items
   for offset, has_arrived in arrived { expect times_in(missing, offset) == Int(not has_arrived) }
 
   expect download.collected_size == arrived.count(has_arrived => has_arrived)

@@ -73,3 +73,19 @@ pub fn Spans.add(edit self, span: Span) {
     @items.remove_range(first + 1, after)
   }
 }
+
+// Removes all that's before this point, and returns it.
+pub fn Spans.take_before(edit self, cut: Int) -> Spans {
+  claim every point: Int { result.has(point) == ((old self).has(point) and point < cut) }
+  claim every point: Int { @has(point) == ((old self).has(point) and point >= cut) }
+
+  count = @first_ending_after(cut)
+  var taken = Spans { items: copy @items[..count] }
+  if count < @items.size and @items[count].start < cut {
+    taken.add(Span { ..@items[count], end: cut })
+    @items[count].start = cut
+  }
+
+  @items.remove_range(0, count)
+  taken
+}

@@ -2,7 +2,12 @@ import ./plain/plain_spans
 
 type Point = Int where 0 <= it < 40
 type Length = Int where 1 <= it <= 8
-type Step = add(Point, Length) | remove(Point, Length) | find_room(Point, Length)
+
+type Step =
+  | add(Point, Length)
+  | remove(Point, Length)
+  | take_before(Point)
+  | find_room(Point, Length)
 
 // The runs of true in a list of flags.
 fn runs(flags: [Bool]) -> List<Span> {
@@ -30,6 +35,10 @@ test "a set agrees with a plain list of flags" (steps: List<Step>) {
       :remove(start, length) => {
         plain_spans.remove(edit set, Span { start, end: start + length })
         flags[start..start + length].fill(false)
+      }
+      :take_before(cut) => {
+        expect set.take_before(cut).items == runs(flags[..cut])
+        flags[..cut].fill(false)
       }
       :find_room(start, length) => {
         var wait = 0

@@ -93,7 +93,7 @@ fn expect_honest(outcome: Outcome, instruments: [Instrument]) {
   for index, contact in outcome.contacts {
     download = contact.download else continue
     expect download.size == instruments[index].log_size
-    expect download.collected_size + download.unasked().items.sum(hole => hole.size())
+    expect download.collected_size + download.skipped_or_unasked().items.sum(hole => hole.size())
       == download.size
     collected += download.collected_size - contact.held.count()
   }
@@ -126,7 +126,7 @@ fn expect_same_as_plain(instruments: [Instrument], settings: Settings, water: Wa
     expected = plain.contacts[index]
     expect contact.fix == expected.fix and contact.is_given_up == expected.is_given_up
     expect contact.is_restarted == expected.is_restarted
-    expect contact.download?.unasked() == expected.download?.missing
+    expect contact.download?.skipped_or_unasked() == expected.download?.missing
     expect contact.download?.collected_size == expected.download?.collected_size()
   }
 
@@ -203,7 +203,7 @@ test "if a request is misheard, the frames that it left out are asked for again"
   voyage.hear(reply)
 
   download = voyage.ship.contacts[0].download else panic("it was heard")
-  expect download.unasked().items == [Span { start: 64, end: 200 }]
+  expect download.skipped_or_unasked().items == [Span { start: 64, end: 200 }]
   expect download.collected_size == 64 and voyage.false_copy is none
 }
 
