@@ -1,6 +1,6 @@
 // The ship's side of a collection: whom to ask for what, and what to do about losses. All that it
 // learns of the sea is what it hears, and when.
-import ./download { Download }
+import ./download { Download, TailSize }
 import ./held { Held }
 import ./logbook { Plan }
 import ./modem
@@ -38,6 +38,7 @@ pub data Settings {
   frames: FrameCount,  // The most in one reply.
   tries: Tries,
   ship_time: Micros,
+  tail: TailSize,
 }
 
 // What the ship knows of one instrument. It has a fix and a download from its first reply on.
@@ -400,7 +401,7 @@ pub fn Collector.hear(edit self, matched: Match, time: Span, log: LogStatus, los
   if edit contact.download is some(download) {
     received = download.receive(proof_only(exchange), record.asked_size, lost)
   } else {
-    contact.start_download(log)
+    contact.start_download(log, @settings.tail)
   }
 
   record.heard = time.start
@@ -547,13 +548,13 @@ spec fn Contact.keeps_other_requests(self, before: Contact, exchange: Size) -> B
   }
 }
 
-fn Contact.start_download(edit self, log: LogStatus) {
+fn Contact.start_download(edit self, log: LogStatus, tail: TailSize) {
   if log.has_changed or log.size < @held.size {
     @held = Held.nothing()
     @is_restarted = true
   }
 
-  @download = Download(log.size, @held)
+  @download = Download(log.size, @held, tail)
 }
 
 fn Contact.is_in_doubt(self) -> Bool { @misses >= misses_before_doubt }

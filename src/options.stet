@@ -6,6 +6,7 @@ import ./places
 import ./ranging
 import ./sea { Water }
 import ./windows { Conditions }
+import ./wire
 
 type ShipTime = Duration where it > 0s, "has to be more than 0s"
 type Speed = F64 where 0.0 <= it <= 15.0, "has to be from 0 to 15 metres a second"
@@ -47,6 +48,7 @@ pub fn Options.settings(self) -> Settings {
     frames: @frames,
     tries: @tries,
     ship_time: @ship_time.micros(),
+    tail: wire.max_log_size,
   }
 }
 

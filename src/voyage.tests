@@ -14,6 +14,7 @@ const usual = Settings {
   frames: 8,
   tries: 10,
   ship_time: 36_000 * second,
+  tail: wire.max_log_size,
 }
 
 const clear_water = Water {
@@ -77,6 +78,11 @@ fn Outcome.has_log(self, index: Int, size: u32) -> Bool {
     and download.size == size
     and not download.has_unasked()
     and @false_copy is none
+}
+
+fn Outcome.has_bytes_from(self, index: Int, offset: Int) -> Bool {
+  @contacts[index].download is some(download)
+    and download.skipped_or_unasked().items.all(hole => hole.end <= offset)
 }
 
 fn Outcome.has_all(self, instruments: [Instrument]) -> Bool {
@@ -352,8 +358,42 @@ test "holes of one byte, whose requests outlast their replies, are fetched witho
   expect_same_as_plain(instruments, settings, noisy_water)
 }
 
+test "just the tails are fetched, by one at a time too, and a restart fetches the new log's" {
+  instruments = [
+    moored(1000, 0, 0, 500),
+    moored(1500, 0, 0, 99),
+    moored(2000, 0, 0, 300).resumed([100, 107, 50]),
+    moored(2500, 0, 0, 300).resumed([0, 200, 100]),
+    moored(3000, 0, 0, 200).resumed([200], has_changed: true),
+  ]
+
+  settings = Settings { ..usual, tail: 100 }
+  (outcome, history) = collect_with_history(instruments, settings, clear_water)
+  expect history.map(record => record.asked_size) == [0, 0, 0, 0, 0, 100, 99, 50, 100]
+  expect outcome.contacts.filter_map(contact => contact.download?.collected_size)
+    == [100, 99, 200, 100, 100]
+  expect baseline(instruments, settings, clear_water, 10_000).size == 349
+}
+
+test "whatever is lost, no request names a byte before the tail" (seed: u8) {
+  settings = Settings { ..usual, tail: 1001, pacing: each(collector.Pacing.all) }
+  rough = Water { ..clear_water, packet_loss: 0.3, bit_error_rate: 0.001, seed }
+  var voyage = Voyage(three_instruments(3000), settings, rough), checked = 0, lowest = 3000
+  while not voyage.is_over {
+    _ = voyage.sail_leg(size: 20)
+    for exchange in checked..voyage.ship.exchange_count() {
+      for piece in voyage.ship.request_of(exchange).pieces { lowest = min(lowest, piece.offset) }
+    }
+
+    checked = voyage.ship.exchange_count()
+  }
+
+  expect lowest == 1999
+}
+
 type Step = Int where -10 <= it <= 10
 type Scale = Int where 0 <= it <= 3
+type ShortTail = Int where 1 <= it <= 6000
 
 data Mooring {
   east: Step,
@@ -373,6 +413,7 @@ data Trip {
   noise: Scale,
   ship_time: Scale,
   frames: collector.FrameCount,
+  tail: ShortTail?,
   pacing: collector.Pacing,
   seed: u8,
 }
@@ -398,6 +439,7 @@ fn expect_rules_hold(trip: Trip) {
     bit_rate: [4800, 80, 1200, 1_000_000][trip.bit_rate],
     frames: trip.frames,
     ship_time: [10_000_000, 1000, 100, 20][trip.ship_time] * second,
+    tail: trip.tail else wire.max_log_size,
   }
 
   water = Water {
@@ -426,18 +468,28 @@ fn expect_rules_hold(trip: Trip) {
   expect_honest(outcome, instruments)
   if trip.ship_time == 0 {
     for index, contact in outcome.contacts {
-      expect outcome.has_log(index, instruments[index].log_size) or contact.is_given_up
+      size = instruments[index].log_size
+      expect contact.is_given_up
+        or if size <= settings.tail {
+          outcome.has_log(index, size)
+        } else {
+          outcome.has_bytes_from(index, size - settings.tail)
+        }
+
       if trip.noise == 0 and trip.scale < 3 { expect not contact.is_given_up }
     }
   }
 }
 
-test "the rules hold on any trip" (trip: Trip) { expect_rules_hold(trip) }
+test "the rules hold on any trip" (trip: Trip) {
+  expect_rules_hold(Trip { ..trip, tail: none })
+  if trip.tail is not none { expect_rules_hold(trip) }
+}
 
 // Generated trips tend to be small, so these have many instruments, with long logs.
 test "the rules hold on busy trips" {
   set_time_limit(120s)
-  most_runs = each(0, 20)
+  (most_runs, has_tail) = each((0, false), (20, false), (20, true))
   var rng = random.new(1), earlier = random.new(2)
   for seed in 0..256 {
     moorings = List.filled_by(1 + rng.below(12), _ => Mooring {
@@ -458,6 +510,7 @@ test "the rules hold on busy trips" {
       noise: rng.below(4),
       ship_time: rng.below(2),
       frames: u8(1 + rng.below(8)),
+      tail: if has_tail { rng.between(1, 6000) } else { none },
       pacing: :interleaved,
       seed: u8(seed),
     })

@@ -132,6 +132,7 @@ pub fn Collector.hear(edit self, time: Span, packet: [u8], has_changed: [Bool]) 
       if held is some(byte) and not contact.is_restarted { download.hold(offset, byte) }
     }
 
+    download.ask_only_for_last(@settings.tail)
     contact.download = download
   }
 

@@ -7,7 +7,7 @@ import /src/wire { Piece }
 pub type Download {
   pub readonly bytes: List<u8>,  // Those that are missing are zeros.
   pub readonly missing: Spans,
-  unasked: Spans,  // What's missing, and isn't in a request that's under way.
+  unasked: Spans,  // What's missing of the tail, and isn't in a request that's under way.
 }
 
 pub fn Download.new(size: u32) -> Download {
@@ -74,6 +74,12 @@ pub fn Download.store(edit self, start: Size, contents: [u8]) {
 pub fn Download.hold(edit self, offset: Size, byte: u8) {
   @store(offset, [byte])
   plain_spans.remove(edit @unasked, Span { start: offset, end: offset + 1 })
+}
+
+pub fn Download.ask_only_for_last(edit self, count: Int) {
+  if @bytes.size > count {
+    plain_spans.remove(edit @unasked, Span { start: 0, end: @bytes.size - count })
+  }
 }
 
 // Whether each byte that isn't listed as missing is the original's. Only a simulation can ask this.
