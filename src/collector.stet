@@ -517,6 +517,12 @@ pub fn Contact.is_complete(self) -> Bool {
   @download is some(download) and download.is_complete()
 }
 
+pub fn Contact.has_tail(self) -> Bool {
+  proved require @is_settled()
+
+  @download is some(download) and download.has_tail()
+}
+
 // An instrument that was never heard may have any number of bytes.
 pub spec fn Contact.has_every_byte(self) -> Bool {
   @download is some(download)

@@ -1,6 +1,7 @@
 // The command line, and what it tells the planner and the simulated sea.
 import cli
 import ./collector { Settings }
+import ./download { TailSize }
 import ./modem
 import ./places
 import ./ranging
@@ -22,6 +23,7 @@ pub data Options {
   site: cli.File,
   out: cli.File?,                    // a new or empty folder for the collected logs
   resume: cli.File?,                 // an earlier visit's --out folder, to go on from
+  tail: TailSize?,                   // fetch only the last BYTES bytes of each log
   ship_time: ShipTime = 4h,          // how long the ship can stay
   drift: Speed = 0.5,                // the fastest drift to plan for, in metres a second
   actual_drift: Speed?,              // how fast the ship really drifts, if not at --drift
@@ -36,7 +38,7 @@ pub data Options {
 }
 
 pub Options is cli.Cli {
-  site as "SITE", out as "-o --out DIR", resume as "--resume DIR"
+  site as "SITE", out as "-o --out DIR", resume as "--resume DIR", tail as "--tail BYTES"
 }
 
 pub fn Options.settings(self) -> Settings {
@@ -48,7 +50,7 @@ pub fn Options.settings(self) -> Settings {
     frames: @frames,
     tries: @tries,
     ship_time: @ship_time.micros(),
-    tail: wire.max_log_size,
+    tail: @tail else wire.max_log_size,
   }
 }
 

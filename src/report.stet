@@ -71,8 +71,12 @@ pub fn missing_ranges(contact: Contact) -> List<Text> {
 }
 
 fn row(name: Str, contact: Contact) -> List<Text> {
+  proved require contact.is_settled()
+
   state = if contact.is_complete() {
     "complete"
+  } else if contact.has_tail() {
+    "tail only"
   } else if contact.is_given_up {
     "given up"
   } else {
