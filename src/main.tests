@@ -768,7 +768,7 @@ fn is_part_of(part: [u8?], whole: [u8?]) -> Bool {
 fn count_held(bytes: [u8?]) -> Int { bytes.count(byte => byte is not none) }
 
 // Checks what a visit saved and reported of one log, and returns whether it's whole.
-fn expect_resumed(visit: Int, name: Str, log: [u8], report_text: Str) -> Bool {
+fn expect_resumed(visit: Int, name: Str, log: [u8], tail: Int?, report_text: Str) -> Bool {
   before = saved_bytes("v{visit - 1}", name)
   after = saved_bytes("v{visit}", name)
   present = log.map(byte => some(byte))
@@ -787,11 +787,16 @@ fn expect_resumed(visit: Int, name: Str, log: [u8], report_text: Str) -> Bool {
     after == before
   }
 
+  tail_start = max(log.size - (tail else log.size), 0)
+  expect count_held(after.first_items(tail_start)) == count_held(kept.first_items(tail_start))
+
   row = report_text.lines().first_where(line => line.starts_with(name)) else panic("it's listed")
   expect row.words().list()[2..4].join(" ")
     == "{count_held(after).with_commas()} {received.with_commas()}"
 
   is_whole = is_heard and after == present
+  has_tail = is_heard and after[tail_start..] == present[tail_start..]
+  expect row.ends_with("tail only") == (has_tail and not is_whole)
   expect (read_file("v{visit}/{name}.log") is not none) == is_whole
   expect (read_file("v{visit}/{name}.missing") else "").ends_with("-\n") != is_heard
   is_whole
@@ -801,6 +806,7 @@ test "over a chain of visits, held bytes are kept and not fetched again, or else
   seed: Int,
 ) with scenarios {
   var rng = random.new(seed), logs = [List<u8>(), List<u8>()]
+  has_tails = each(false, true)
   with_site(() => {
     write_file("v0/timetable.csv", "")
     for visit in 1..=5 {
@@ -819,17 +825,19 @@ test "over a chain of visits, held bytes are kept and not fetched again, or else
       write_file("site/near.log", logs[0])
       write_file("site/far.log", logs[1])
       earlier_files = files_in("v{visit - 1}")
+      tail = if has_tails and rng.chance(0.8) { some(rng.between(1, 2000)) } else { none }
+      tail_option = if tail is some(size) { " --tail {size}" } else { "" }
       result = run_command(
         [
-          "site --resume v{visit - 1} --out v{visit} --seed {rng.below(1000)}",
+          "site --resume v{visit - 1} --out v{visit} --seed {rng.below(1000)}{tail_option}",
           "--reach {rng.between(1000, 9000)} --ship-time {rng.between(1, 90)}s",
           "--frames {rng.between(1, 8)} --loss {rng.below(30)} --bit-errors {rng.below(1000)}",
         ].join(" ")
       )
 
       are_whole = [
-        expect_resumed(visit, "near", logs[0], result.stdout),
-        expect_resumed(visit, "far", logs[1], result.stdout),
+        expect_resumed(visit, "near", logs[0], tail, result.stdout),
+        expect_resumed(visit, "far", logs[1], tail, result.stdout),
       ]
 
       expect result.exit_code == if are_whole.has(false) { 1 } else { 0 }
