@@ -128,10 +128,18 @@ pub type Collector {
       and every i in 0..j { @exchanges[i].pieces.start <= later.pieces.start }
   }
 
-  // Only a reply can change which bytes have been collected.
+  claim every contact in @contacts {
+    if contact.download is some(download) {
+      download.tail_start == max(Int(download.size) - @settings.tail, 0)
+    }
+  }
+
+  claim every pub method { @settings.tail == old @settings.tail }
+
+  // Only a reply can change which bytes have been collected, or what's known of a log's size.
   claim every pub method except [hear] {
     @contacts.size == old @contacts.size and every instrument, was in old @contacts {
-      every offset: Int {
+      @contacts[instrument].download?.size == was.download?.size and every offset: Int {
         @contacts[instrument].has_byte(offset) == was.has_byte(offset)
       }
     }
@@ -157,6 +165,7 @@ pub fn Collector.new(settings: Settings, moorings: [Place], holdings: [Held]) ->
   claim result.traffic.log.conditions == settings.conditions,
     result.traffic.log.reach == settings.reach
   claim identical(result.traffic.log.moorings, moorings)
+  claim result.settings.tail == settings.tail
 
   // The ship starts with just the bytes that are held.
   claim result.contacts.size == holdings.size and every instrument, contact in result.contacts {
@@ -199,6 +208,17 @@ pub fn Collector.plan(edit self, now: Micros) -> Order? {
   claim if result is some(order) {
     @contacts.get(order.instrument) is some(contact) and every offset: Int {
       not (wire.is_among(@asked_in(order.exchange), offset) and contact.has_byte(offset))
+    }
+  }
+
+  // Nor is any that's before its log's tail.
+  claim if result is some(order) {
+    every offset: Int {
+      if wire.is_among(@asked_in(order.exchange), offset) {
+        @contacts.get(order.instrument) is some(contact)
+          and contact.download is some(download)
+          and download.size - @settings.tail <= offset < download.size
+      }
     }
   }
 
@@ -392,6 +412,13 @@ pub fn Collector.hear(edit self, matched: Match, time: Span, log: LogStatus, los
     }
   }
 
+  // A log's size, and so its tail, is fixed by its first reply.
+  claim @contacts.size == old @contacts.size and every instrument, was in old @contacts {
+    is_first = instrument == answered.record.instrument and was.download is none
+    @contacts[instrument].download?.size
+      == if is_first { some(log.size) } else { was.download?.size }
+  }
+
   Match { exchange, at } = matched
   member = @exchanges[exchange - @forgotten].member
   edit record = @exchanges[exchange - @forgotten].record
@@ -519,6 +546,10 @@ pub fn Contact.is_complete(self) -> Bool {
 
 pub fn Contact.has_tail(self) -> Bool {
   proved require @is_settled()
+  claim result
+    == (@download is some(download) and every offset in 0..Int(download.size) {
+      offset < download.tail_start or download.has_byte(offset)
+    })
 
   @download is some(download) and download.has_tail()
 }
