@@ -63,7 +63,7 @@
 - An earlier file of 4 GiB or more, which no visit can have saved, is refused as unreadable.
 - An unheard instrument's earlier file of over 64 KiB is read again to be saved, and the run stops
   with code 2 if it has changed by then.
-- A hole that straddles the start of a tail is fetched from there on, and its frames count from there.
+- A hole that straddles the start of a tail is fetched, and its frames are counted, from there on.
 - A restarted log drops all its held bytes, even if just its tail is then fetched.
-- A heard log is `tail only` if it has all of this visit's tail but isn't whole, even if that tail was
-  all held. It's `complete` if held bytes fill in all the rest.
+- A heard log is `tail only` if it has all of this visit's tail but isn't whole, even if that tail
+  was all held. It's `complete` if held bytes fill in all the rest.

@@ -55,13 +55,29 @@ instrument is called, and then asked just for its holes and its growth, earliest
 in turn. The report's `collected` includes held bytes, while its extra column `new` and the time
 comparison count only this visit's.
 
-- **A log that has changed** is restarted from byte 0, and the report says so. That's one that's
-  shorter than its earlier file, or differs in any held byte. The simulation takes the instrument's
-  first reply to reveal this, with no extra or longer packets. It really compares the two files.
+- **A log that has changed** is restarted with nothing held, and the report says so. That's one
+  that's shorter than its earlier file, or differs in any held byte. The simulation takes the
+  instrument's first reply to reveal this, with no extra or longer packets. It really compares the
+  two files.
 - **An instrument that isn't heard** keeps its held bytes, unchecked until it's next heard. Its log
   may have grown, so it's saved as NAME.partial, and its last missing range is open.
+- **Warning: an instrument that's left off the list isn't carried into the new `--out`.** Its bytes
+  are then only in the earlier folder, so keep that. A visit that goes on from the new one fetches
+  its log afresh.
 - **The folder is refused** if it has no timetable.csv, or if a listed instrument's files can't be
   read, don't belong together or have bad ranges. The message names the folder or file at fault.
+
+## Fetching just the end of each log
+    $ tmp/main example --tail 1000 --out tmp/ends
+    $ tmp/main example --resume tmp/ends --out tmp/whole
+
+On a short stop, `--tail BYTES` gets the latest readings of every instrument. BYTES is a whole
+number from 1 to 4294967295. A log's *tail* is its last BYTES bytes, by the size in its first reply,
+or all of a shorter log. It's fetched earliest first, and one at a time fetches the same tails.
+
+The bytes before the tail are a hole like any other, so a later visit can resume with a longer tail,
+or none. A log that has all of its tail but isn't whole is reported as `tail only`, and the run exits
+with 1. With `--resume`, held bytes before the tail are kept, and holes there are left as they are.
 
 ## How it works
 A request tells its instrument how long to hold the reply, so instruments need no common clock, and
@@ -98,7 +114,8 @@ and sent later never has the narrower window (src/windows.stet). Within the stat
 range stays inside a measurement's bounds.
 
 **No hole is forgotten** (src/download.stet, src/collector.stet and src/results.stet).
-- Each byte of a log is collected, under way or still to be asked for, and just one of those.
+- Each byte of a log is collected, under way, still to be asked for or skipped, and just one of
+  those. Just the missing bytes before the tail are skipped.
 - Held bytes count as collected. Only a reply adds to them: just those that it was asked for, less
   the frames found damaged. Those frames go back to be asked for again, as does all of a reply that
   never comes.
@@ -117,6 +134,10 @@ src/results.stet).
   outside the holes, provided that neither file changes while it's read.
 - A heard instrument's file is copied from its present log alone, and an unheard one's from its
   earlier file alone, with the same holes. So no file mixes two logs.
+
+**No byte before a log's tail is asked for,** whatever is lost (src/collector.stet and
+src/download.stet). The tail goes by the size in the first reply that's heard, and never moves. A log
+counts as having its tail exactly when it has every byte of it.
 
 **Saving harms no other file.** All that it removes is the unfinished/ folder, with whatever is in
 it, and it has made that itself, after locking `--out` and finding it empty. The compiler checks
@@ -146,7 +167,9 @@ a request, or of a reply's head.
   requests apart at each instrument, and an estimated travel time is the exact one. Three
   `tested claim`s, in src/sea.stet and src/course.stet, compare the shortcuts with the long way.
 - That a packet that fits is booked, that the latest measurement is used, and that the ship goes on
-  asking until a log is whole, its instrument is given up or time runs out.
+  asking until it has a log or its tail, its instrument is given up or time runs out.
+- That `--tail` reaches both collections, that a tail is fetched earliest first, and that its frames
+  count from its own first byte.
 - Which frames are found damaged, and that the size that the ship hears is the original's.
 - That every exchange, loss and collision is the same as in the plain version, to the microsecond.
   The few claims in src/plain/ are only tried on samples.
@@ -156,4 +179,5 @@ a request, or of a reply's head.
   locked meanwhile.
 - That each visit of a chain starts from what the last one saved: reading the earlier folder, which
   folders are refused, and that each instrument gets its own held bytes and comparison. Generated
-  chains of five visits check the files, the counts and that the earlier folder is unchanged.
+  chains of five visits, with tails and without, check the files, the counts and that the earlier
+  folder is unchanged.
