@@ -99,53 +99,58 @@ taken again with `stet build --profile` if the busiest code is rewritten.
 
 ## What's proved
 These are about the code that the command runs. They don't say that a run ends, or can't crash.
+Nor do they prove that a saved file matches its original. They cover which bytes count as collected
+and how a copy is made, but loading the logs and getting each copy into its file are only tested.
 
 **No packet is drowned.** In a whole collection, no packet reaches its receiver during another
 arrival, an echo or the receiver's own transmission, and every reply arrives inside its window
 (src/logbook.stet). That covers booked and lone exchanges, and any pattern of losses. It assumes:
 - The ship keeps to the stated drift, on any course, sound takes no shortcut, the instruments lie
   where they're listed, and none answers from beyond the reach (src/truth.stet).
+- The travel times between instruments are worked out correctly from those positions.
 - Each packet is sent when it was planned, for as long, and no reply is taken for another. Damage
   that got past the checksum of a request or of a reply's head could break that.
 
 **Margins widen with age.** A reply's window allows for the drift on both legs since its range was
-measured. Of two replies of one length that go by the same measurement, the one that's asked for
-and sent later never has the narrower window (src/windows.stet). Within the stated drift, the true
-range stays inside a measurement's bounds.
+measured. Until the range is measured again, asking for the same reply later, to be sent later,
+never narrows its window (src/windows.stet). Within the stated drift, the true range stays inside
+the margin.
 
 **No hole is forgotten** (src/download.stet, src/collector.stet and src/results.stet).
 - Each byte of a log is collected, under way, still to be asked for or skipped, and just one of
-  those. Just the missing bytes before the tail are skipped.
-- Held bytes count as collected. Only a reply adds to them: just those that it was asked for, less
-  the frames found damaged. Those frames go back to be asked for again, as does all of a reply that
-  never comes.
-- A log counts as complete, and is drafted as NAME.log, exactly when it has every byte. Otherwise it
-  gets a NAME.missing, and a NAME.partial if its instrument was heard or has an earlier file. The
-  missing ranges are just the bytes that weren't collected.
-- What's handed over to be saved is the original from first byte to last, with zeros in just those
+  those. A byte is skipped exactly when it's before the tail and isn't held.
+- A byte counts as collected exactly when it's held, or was asked for and came in a frame that wasn't
+  found damaged. Damaged frames go back to be asked for again, as does all of a reply that never comes.
+- A log counts as complete exactly when it has every byte, and its missing ranges are just the bytes
+  that weren't collected.
+- When a log is saved, only a complete one is named NAME.log. Any other gets a NAME.missing, and a
+  NAME.partial if its instrument was heard or has an earlier file.
+- Copying a log gives the original from first byte to last, with zeros in place of the missing
   ranges, provided that the file doesn't change while it's read.
 
 **A visit keeps what's held** (src/collector.stet, src/missing.stet, src/originals.stet and
 src/results.stet).
 - The ship starts with just the held bytes, and never asks for a byte that it has. It drops them
   only if the instrument's first reply shows a changed or shorter log, and then drops them all.
-- A list of ranges that's accepted leaves just the file's other bytes held.
-- The comparison calls a log changed exactly when it's shorter than the earlier file, or differs
-  outside the holes, provided that neither file changes while it's read.
-- A heard instrument's file is copied from its present log alone, and an unheard one's from its
-  earlier file alone, with the same holes. So no file mixes two logs.
+- The held bytes of a NAME.partial are just those outside the ranges read from its NAME.missing.
+- A log is found to have changed exactly when it's shorter than the earlier file, or differs in a
+  held byte, provided that neither file changes while it's read.
+- No copy mixes two logs. A heard instrument's comes from its present log alone, and an unheard one's
+  from its earlier file alone, with the same holes.
 
 **No byte before a log's tail is asked for,** whatever is lost (src/collector.stet and
 src/download.stet). The tail goes by the size in the first reply that's heard, and never moves. A log
 counts as having its tail exactly when it has every byte of it.
 
-**Saving harms no other file.** All that it removes is the unfinished/ folder, with whatever is in
-it, and it has made that itself, after locking `--out` and finding it empty. The compiler checks
-that the program otherwise only makes folders and new files, and renames files to free names.
+**Saving overwrites no file, and removes only its folder of drafts** (src/results.stet). That's
+unfinished/, which it makes in `--out` after locking that and finding it empty. Anyone else's file in
+unfinished/ is moved or removed with the drafts. Otherwise the program only makes folders and new
+files, and moves files to free names. That it moves no file from outside unfinished/ is only tested.
 
-**The sea's quick check for collisions errs on the safe side** (src/lookout.stet). It never calls an
-arrival clear if a reply that it was told of overlaps it within reach, or at the ship, a request.
-Nor does it call a request clear unless that was sent a set gap apart from every other.
+**The sea's quick check for collisions errs on the safe side** (src/lookout.stet), among the sounds
+that it's told of. It calls a reply clear only if no request or other reply overlaps it at the ship.
+It calls a request clear only if no reply from within reach overlaps it at its instrument, and it was
+sent a set gap apart from every other request.
 
 No reply is asked for whose window ends after the ship time, and no bytes can crash the decoding of
 a request, or of a reply's head.
@@ -157,12 +162,12 @@ a request, or of a reply's head.
   two differ, the run stops with code 2, and saves nothing.
 - The sea counts each packet that's lost under another sound, and the report gives the count.
 - The planner's clock never runs backward, nothing is booked during a lone exchange or for an
-  instrument that hasn't been measured, and a group only changes while nothing is under way. The
-  first proof rests on these checks, which would crash the run.
+  instrument that hasn't been measured, and a group only changes while nothing is under way.
+  "No packet is drowned" rests on these checks, which would crash the run.
 
 ## What's only tested
-- That the simulation meets the first proof's assumptions, and that the options reach the planner.
-  Generated trips at the full stated drift have no collisions.
+- That the simulation meets the assumptions of "No packet is drowned", and that the options reach the
+  planner. Generated trips at the full stated drift have no collisions.
 - That the count of collisions is right: the sea tells its quick check of every sound, the gap keeps
   requests apart at each instrument, and an estimated travel time is the exact one. Three
   `tested claim`s, in src/sea.stet and src/course.stet, compare the shortcuts with the long way.
@@ -175,8 +180,9 @@ a request, or of a reply's head.
   The few claims in src/plain/ are only tried on samples.
 - The packet format, how long a packet takes to send, the exit code, and the text of the report and
   of NAME.missing.
-- Writing and moving the files, that each gets its own instrument's log, and that `--out` stays
-  locked meanwhile.
+- Reading the site's list and loading its logs.
+- That every instrument's files are written and moved into `--out`, that each gets the whole copy of
+  its own log and nothing else, and that `--out` stays locked meanwhile.
 - That each visit of a chain starts from what the last one saved: reading the earlier folder, which
   folders are refused, and that each instrument gets its own held bytes and comparison. Generated
   chains of five visits, with tails and without, check the files, the counts and that the earlier
