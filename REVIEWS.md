@@ -53,3 +53,60 @@ These look deliberate, but could hurt a user. I saw each one happen.
 7. **A short tail takes the log's full size on disk:** 4 GiB for the last 1,000 bytes of the largest.
 8. **A NAME.log that's a link out of the site's folder is refused,** with code 2 and advice about
    package.stet that a crew can't use. README.md doesn't say so.
+
+## 2027-01-08, a second review, at 9c954da
+One rare bug, which discards a run but harms no log. The code is as the first review found it, so
+that review's findings still stand.
+
+### What I tried
+- 4,000 noiseless runs replayed from timetable.csv in a sea of my own, with instruments scattered, in
+  a ring, on one line or at one spot. Arrivals, ranges and the counts of packets and collisions all
+  agreed, as did the time for one at a time where I worked it out (within the stated drift, for up
+  to eight instruments or a still ship). 1,156 runs had collisions, all beyond the stated drift.
+- Damage that passes a checksum, by searching for seeds. In a frame, it gives code 3 and saves
+  nothing, as README.md says: list only `ridge`, and run `--tail 4096 --frames 64 --bit-errors 10000
+  --seed 11147844447`. In a request, it can cause the collision that NOTES.md allows: `example
+  --bit-errors 100000 --tries 100000 --ship-time 30h --seed 6296637585`. I didn't try a reply's head.
+- 6,000 runs of up to 100 hours, with extreme options and logs of up to 40 MB. None crashed, or took
+  over 2 s or 6 MB. No window overran any of 1,900 ship times, and more time never got fewer bytes.
+- 400 runs interrupted, terminated, hung up on or paused, some on one core. None left timetable.csv
+  without all its logs. Also closed standard streams, and too few file descriptors.
+- Odd folder and instrument names, each way to write `--out`, ragged or misquoted lists, a pipe for a
+  log, damaged earlier folders, one-byte changes near 64 and 128 KiB, and appends at random moments.
+
+### Bug: adding to a log can be taken for changing it
+- **Input:** a log of over 64 KiB that gets one line appended during the run. It depends on the
+  moment, so this tries for about half a minute:
+
+      mkdir tmp/site; cp example/* tmp/site; seq 20000 > tmp/site/ridge.log
+      python3 -c '
+      import random, subprocess, time
+      log = open("tmp/site/ridge.log", "ab", 0)
+      for _ in range(10000):
+          run = subprocess.Popen(["tmp/main", "tmp/site"], stdout=subprocess.DEVNULL)
+          time.sleep(random.uniform(0, 0.004)); log.write(b"more\n"); run.wait()'
+
+- **Right answer:** every run exits with 0. NOTES.md says that a log is collected as it was at the
+  start, without what's added later, and only stops the run if it's cut, rewritten or replaced.
+- **What it did:** 7 to 12 runs in 10,000 stopped with code 2 and the message below. With `--out`, such
+  a run saves nothing, for any instrument.
+
+      timetable: tmp/site/ridge.log: it has changed since it was read
+
+- **How often:** rarely in real use, since the script aims every append at a run of a few
+  milliseconds. I saw none in 10,000 runs with no append, or in 10,000 with a log of up to 64 KiB.
+
+### For the owner to decide
+These follow the written rules, but could hurt a user. I saw each one happen.
+1. **One long log keeps every instrument after the eighth waiting,** though the other seven are done.
+   Take 24 instruments 100 m apart and 3,000 m deep, the first with 10 MB and the rest with 1,000 bytes
+   each. After four hours, 16 have no bytes, though the 23 small logs take under 4 minutes by
+   themselves. Should the next instrument take a finished one's place?
+2. **In noisy water, a high `--frames` makes working instruments look dead.** With the example's logs
+   at 250,000 bytes and `--bit-errors 1000`, `--frames 64` gives up all four after 65 minutes, with 22%
+   of the bytes. The default 8 frames get them all. Over 100 seeds, an instrument is given up in every
+   run at 64 frames, and in one at 8. Neither the report nor README.md suggests fewer frames.
+3. **Bad luck gives up a long log that's coming in steadily.** With those same logs and the default
+   tries, that happens for 10 seeds in 100 at `--loss 30`, and for 90 at `--loss 40`.
+4. **`--resume` doesn't warn that it found nothing for an instrument.** Given another site's folder, or
+   a list in which `ridge` has become `Ridge`, it spends ship time fetching those logs afresh.
