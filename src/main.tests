@@ -846,3 +846,48 @@ test "over a chain of visits, held bytes are kept and not fetched again, or else
     }
   })
 }
+
+test "a name of 248 letters is refused at the start, with or without --out" with scenarios {
+  out = each("", " --out v1")
+  instruments: List<(Text, Text, Text)> = [
+    ("ridge", "0,0,3000", numbered(16)),
+    ("a".repeat(248), "9000,0,3000", numbered(16)),
+  ]
+  first = each(0, 1)
+  with_logs(instruments[first..], () => {
+    expect run_command("site --tries 1 {calm}{out}")
+      == refusal("instruments.csv: name: may have at most 247 characters, on line {3 - first}")
+    expect not has_folder("v1")
+  })
+}
+
+fn has_folder(path: Str) -> Bool {
+  scenarios.main_host().edit_disk(disk => disk.is_folder(path))
+}
+
+test "a name of 247 letters is reported and saved, though its log is unfinished" with scenarios {
+  name = "b".repeat(247)
+  with_logs([("ridge", "0,0,3000", numbered(16)), (name, "9000,0,3000", numbered(16))], () => {
+    expect run_command("site --tries 1 --out v1 {calm}") == CommandResult {
+      exit_code: 1,
+      stdout: """
+        {"instrument".pad_end(247)}  range (m)  collected  log size  state
+        {"ridge".pad_end(247)}      3,000         16        16  complete
+        {name}          ?          0         ?  given up
+
+        Missing from {name}: bytes 0-
+
+        5 packets, up to 1 in the water at once, 0 lost to collisions
+        Ship time used: 0:00:19
+
+        Time to collect 16 bytes
+          by the timetable  0:00:19
+          one at a time     0:00:19
+          time saved        0:00:00 (0%)
+
+        """,
+    }
+
+    expect read_file("v1/{name}.missing") == "0-\n" and read_file("v1/ridge.log") == numbered(16)
+  })
+}
