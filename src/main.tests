@@ -891,3 +891,19 @@ test "a name of 247 letters is reported and saved, though its log is unfinished"
     expect read_file("v1/{name}.missing") == "0-\n" and read_file("v1/ridge.log") == numbered(16)
   })
 }
+
+// The log is whole, has a hole, or is never heard, so every kind of file is saved.
+test "a name of any length is either refused at the start, or saved and resumed" with scenarios {
+  name = "n".repeat(each(1, each(240..=260)))
+  (option, exit_code) = each(("--tail 16", 0), ("--tail 1", 1), ("--reach 100", 1))
+  with_logs([(name, "0,0,3000", numbered(16))], () => {
+    result = run_command("site --out v1 {calm} {option}")
+    if result.stderr.starts_with("timetable: instruments.csv: name:") {
+      expect result.exit_code == 2 and not has_folder("v1")
+    } else {
+      expect result.exit_code == exit_code and result.stderr == ""
+      expect run_command("site --resume v1 --out v2 {calm}").exit_code == 0
+      expect read_file("v2/{name}.log") == numbered(16)
+    }
+  })
+}
