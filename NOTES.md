@@ -32,7 +32,8 @@
 - Each checksum has 32 bits, so about one in four billion badly damaged packets passes it.
 - Each packet has a 40 ms preamble, and an instrument needs 20 ms to turn round.
 - The packet format allows 256 instruments, and logs of under 4 GiB. A larger site is refused.
-- A name has only letters, digits, `-` and `_`, and no two may differ just in case.
+- A name has only letters, digits, `-` and `_`, and no two may differ just in case. One of over
+  247 characters is refused at the start with code 2, with or without `--out`.
 - Each instrument is called, up to three times, before any log is fetched. One that stays silent
   gets the rest of its tries after the others are done.
 - An exchange has the water to itself if its instrument hasn't been measured, has missed three in a

@@ -23,8 +23,8 @@ It asks again for what's lost, and reports the time saved against sending one pa
       time saved        0:04:43 (74%)
 
 A site is a folder like example/. Its instruments.csv has the columns `name,east,north,depth`, in
-metres from where the ship starts, and each instrument's log is NAME.log. List the most important
-instruments first. `--help` has the options, such as these:
+metres from where the ship starts, and each instrument's log is NAME.log. A name has at most 247
+characters. List the most important instruments first. `--help` has the options, such as these:
 
     $ tmp/main example --ship-time 1m --loss 20     # time runs out, and the holes are listed
     $ tmp/main example --drift 0 --actual-drift 3   # with no margins, packets collide
@@ -40,9 +40,6 @@ instruments first. `--help` has the options, such as these:
 
 The exit code is 0 if every log is whole, 1 if bytes are missing, 2 for a bad option, site, `--out`
 or `--resume` folder, and 3 if the results weren't written.
-
-To be sure of saving, keep names to 247 letters. A longer one is accepted, but NAME.missing is then
-too long for most disks, so a run that leaves that log unfinished exits with 3 and saves nothing.
 
 ## Going on from an earlier visit
     $ tmp/main example --ship-time 1m --out tmp/first

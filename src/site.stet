@@ -5,9 +5,13 @@ import ./wire
 
 const name_letters = ascii_set_where(c => c is 'a'..='z' | 'A'..='Z' | '0'..='9' | '-' | '_')
 
+// Most disks allow a file's name 255 bytes, and ".missing" or ".partial" takes 8 of them.
+const max_name_size = 247
+
 // A name becomes part of a file's name.
 type Name = Text
-  where not it.is_empty() and it.bytes.all(c => name_letters.has(c)),
+  where it.char_count() <= max_name_size, "may have at most 247 characters",
+    not it.is_empty() and it.bytes.all(c => name_letters.has(c)),
     "may only have letters, digits, - and _"
 
 type Metres = F64 where -2e7 <= it <= 2e7, "has to be a distance on Earth, in metres"

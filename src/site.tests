@@ -25,3 +25,10 @@ test "a list has from 1 to 256 instruments, with different names" {
   expect parse(full).size == 256
   expect refusal("{full}extra,0,0,0\n") == "a modem can address at most 256 instruments"
 }
+
+test "a bad name is refused for its length, or else for its letters" {
+  expect refusal("{header}{each("a", "é").repeat(248)},0,0,0\n")
+    == "name: may have at most 247 characters, on line 2"
+  expect refusal("{header}{"é".repeat(247)},0,0,0\n")
+    == "name: may only have letters, digits, - and _, on line 2"
+}
