@@ -1,4 +1,5 @@
-import system { FakeDisk }
+import file_details
+import system { FakeDisk, FileTime }
 import ./spans { Span }
 
 with Fs, Disk, FileInfo, FileControl = FakeDisk.new()
@@ -30,6 +31,18 @@ test "a log that's added to during a run is collected as it was at the start" {
   io.save("a.log", log)
   original = Original.open("a.log")
   io.open_to_write("a.log").add("more")
+  expect original.contents([]) == log
+}
+
+fn touch(path: Path) {
+  file_details.set_times(path, FileTime.from_seconds(1), FileTime.from_seconds(1))
+}
+
+// An append looks like this too, between setting the file's time and setting its size.
+test "a log that's touched during a run is still collected" {
+  log = log_of(each(10, 2 * chunk_size + 1))
+  original = opened("a.log", log)
+  touch("a.log")
   expect original.contents([]) == log
 }
 
