@@ -67,11 +67,12 @@ test "a large log that's rewritten with a longer one while it's copied is refuse
 }
 
 // One byte is written, before the copy or between its chunks, and the log may then change its size.
-test "whatever is done to a large log, its copy is the log at the start, or is refused" {
+test "a large log is refused just if it's cut or altered, and is otherwise copied as it was" {
   size = 2 * chunk_size + 5
   changed_at = each(0, chunk_size - 1, chunk_size, size - 1, size)
   new_size = each(size - 1, size, size + 1, 2 * size)
   copied_by_then = each(0, chunk_size, 2 * chunk_size, size)
+  is_intact = changed_at == size and new_size >= size
 
   log = log_of(size)
   io.save("a.log", log)
@@ -82,18 +83,18 @@ test "whatever is done to a large log, its copy is the log at the start, or is r
     copied.extend(chunk)
     if copied.size == copied_by_then { tamper(changed_at, new_size) }
   }) catch Unreadable(_) {
-    is_only_added_to = changed_at == size and new_size > size
-    expect not is_only_added_to
+    expect not is_intact
     return
   }
 
-  expect copied == log
+  expect is_intact and copied == log
 }
 
 fn tamper(changed_at: Size, new_size: Size) {
   file = io.open_to_write("a.log")
   file.write_at(changed_at, "\0")
   file.resize(new_size)
+  touch("a.log")
 }
 
 fn opened(path: Path, contents: [u8]) -> Original {
