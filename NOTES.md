@@ -20,6 +20,7 @@
    restarted.
 9. No byte before a log's tail is ever asked for, whatever is lost. The tail is its last `--tail`
    bytes, by the size in its first reply, or all of a shorter log.
+10. Adding to a log, or touching it or an earlier visit's file, never stops a run.
 
 ## Other rules
 - The planner takes the listed positions as exact. It is never told where the ship is.
@@ -53,7 +54,8 @@
 - unfinished/ is this program's alone. Another's file there is moved or removed with the drafts.
 - timetable.csv is saved last, so a folder without it is from a run that was cut short.
 - A log is collected as it was at the start, without what's added later. One of over 64 KiB is read
-  again later in the run, which stops with code 2 if it has been cut, rewritten or replaced by then.
+  again later in the run, which stops with code 2 if it has been cut, replaced or altered in any byte
+  by the end of that. A later change isn't noticed, and doesn't reach the copy.
 - If damage gets past the checksum of a request or a reply's head, a frame that it moves is taken to
   fail its own. Such damage can also change a hold or a measured range, and so cause a collision.
 - An `--out` inside the `--resume` folder is refused with code 2.
@@ -63,7 +65,7 @@
 - Whatever an earlier NAME.partial has in its holes is ignored, and saved as zeros.
 - An earlier file of 4 GiB or more, which no visit can have saved, is refused as unreadable.
 - An unheard instrument's earlier file of over 64 KiB is read again to be saved, and the run stops
-  with code 2 if it has changed by then.
+  with code 2 if it has been cut, replaced or altered by then.
 - A hole that straddles the start of a tail is fetched, and its frames are counted, from there on.
 - A restarted log drops all its held bytes, even if just its tail is then fetched.
 - A heard log is `tail only` if it has all of this visit's tail but isn't whole, even if that tail

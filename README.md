@@ -155,8 +155,8 @@ a request, or of a reply's head.
 ## What's checked on every run
 - Each damaged frame's flips are tried against its checksum. If damage to a log ever got past one,
   the run would stop with code 3, and save nothing.
-- A log or an earlier file of over 64 KiB is hashed at the start, and again as it's copied. If the
-  two differ, the run stops with code 2, and saves nothing.
+- A log or an earlier file of over 64 KiB is hashed at the start, and again as it's copied. If it has
+  been cut, replaced or altered by the end of that, the run stops with code 2, and saves nothing.
 - The sea counts each packet that's lost under another sound, and the report gives the count.
 - The planner's clock never runs backward, nothing is booked during a lone exchange or for an
   instrument that hasn't been measured, and a group only changes while nothing is under way.
@@ -177,7 +177,8 @@ a request, or of a reply's head.
   The few claims in src/plain/ are only tried on samples.
 - The packet format, how long a packet takes to send, the exit code, and the text of the report and
   of NAME.missing.
-- Reading the site's list and loading its logs.
+- Reading the site's list and loading its logs, and that touching a file or adding to a log never
+  stops a run.
 - That every instrument's files are written and moved into `--out`, that each gets the whole copy of
   its own log and nothing else, and that `--out` stays locked meanwhile.
 - That each visit of a chain starts from what the last one saved: reading the earlier folder, which

@@ -45,7 +45,7 @@ pub fn Visit.log_of(self, name: Str) -> SavedLog? {
     return read_partial(partial, list)
   }
 
-  if has_list and io.read_text(list).lines() != ["0-"] {
+  if has_list and originals.read_text(list).lines() != ["0-"] {
     fail invalid(list, "has to be just 0-, since there's no {partial.display()}")
   }
 
@@ -54,7 +54,7 @@ pub fn Visit.log_of(self, name: Str) -> SavedLog? {
 
 fn read_partial(partial: Path, list: Path) -> SavedLog {
   file = Original.open(partial)
-  text = io.read_text(list)
+  text = originals.read_text(list)
   held = missing.held_outside(missing.parse(text), file.size()) catch e {
     fail invalid(list, e.message)
   }

@@ -24,8 +24,11 @@ claim never uses files except [files.read, results.save, results.draft]
 type Failure = bad_input(Text) | not_written(Text)
 
 fn read_job(options: Options) -> Job {
+  // These two take a file that keeps being touched to have changed.
+  claim io.read never called, io.read_text never called
+
   folder = options.site.path()
-  entries = site.parse(io.read_text("{folder}/instruments.csv"))
+  entries = site.parse(originals.read_text("{folder}/instruments.csv"))
   logs = cores.map(entries, entry => Original.open("{folder}/{entry.name}.log"))
   instruments = List.filled_by(entries.size, i => Instrument {
     name: entries[i].name,

@@ -9,8 +9,8 @@ const chunk_size = 64 * 1024
 
 pub type LargeFile = io.Stat where it.size > chunk_size
 
-// A file's size and time can't tell a log that was added to from one that was rewritten, so
-// `checksum` is of the bytes that it had at first.
+// A file's size and time can't tell a log that was touched or added to from one that was rewritten,
+// so `checksum` is of the bytes that it had at first.
 pub type Original = in_memory(List<u8>) | on_disk(path: Path, first_seen: LargeFile, checksum: u64)
 
 // This tells a log that can't be read from a copy that can't be written.
@@ -20,12 +20,21 @@ pub data Unreadable { error: io.Error }
 pub fn Original.open(path: Path) -> Original {
   stat = io.stat(path)
   if stat is some(file) and file.kind is :file and chunk_size < file.size <= wire.max_log_size {
-    var hash = xxh.Xxh64()
-    io.open(path).read_with(0, file.size, chunk => hash.add(chunk))
-    :on_disk(path, file, hash.digest())
+    :on_disk(path, file, checksum_of(io.open(path), file.size))
   } else {
-    :in_memory(io.read(path, max_bytes: wire.max_log_size))
+    :in_memory(io.open(path).read_all(max_bytes: wire.max_log_size))
   }
+}
+
+fn checksum_of(file: io.File, size: Size) -> u64 {
+  var hash = xxh.Xxh64()
+  file.read_with(0, size, chunk => hash.add(chunk))
+  hash.digest()
+}
+
+// Unlike `io.read_text`, this doesn't fail if the file keeps being touched.
+pub fn read_text(path: Path) -> Text {
+  io.open(path).read_all().into_text() else fail io.error(path, :not_utf8)
 }
 
 pub fn Original.size(self) -> u32 {
@@ -118,6 +127,7 @@ pub fn Original.read(self, holes: Spans, add: fn([u8]) fails io.Error) {
     }
     :on_disk(path, first_seen, checksum) => {
       file = io.open(path) catch error { fail Unreadable { error } }
+      before = file.stat() catch error { fail Unreadable { error } }
       var buffer = List.filled(chunk_size, u8(0)), hash = xxh.Xxh64()
       for offset in 0..first_seen.size by chunk_size {
         edit chunk = buffer.first_items(first_seen.size - offset)
@@ -128,8 +138,13 @@ pub fn Original.read(self, holes: Spans, add: fn([u8]) fails io.Error) {
         pass_on(offset, chunk, add)
       }
 
-      stat = file.stat() catch error { fail Unreadable { error } }
-      if hash.digest() != checksum or has_changed(first_seen, stat) {
+      // A write during the copy may have been to a part that had already been read.
+      is_intact = (file.stat() == before
+          or checksum_of(file, first_seen.size) == checksum) catch error {
+        fail Unreadable { error }
+      }
+
+      if hash.digest() != checksum or not is_intact or not before.is_same_file(first_seen) {
         fail Unreadable { error: file.error(:changed) }
       }
     }
@@ -148,11 +163,6 @@ spec fn is_copied(chunk: [u8], log: [u8], offset: Int, holes: Spans) -> Bool {
   0 <= offset and offset + chunk.size <= log.size and every i, byte in chunk {
     byte == if holes.has(offset + i) { 0 } else { log[offset + i] }
   }
-}
-
-// A file that has grown may only have been added to.
-fn has_changed(before: io.Stat, after: io.Stat) -> Bool {
-  not after.is_same_file(before) or (after.size <= before.size and after != before)
 }
 
 fn blank(edit chunk: [u8], offset: Int, holes: Spans) {
