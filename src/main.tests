@@ -907,3 +907,82 @@ test "a name of any length is either refused at the start, or saved and resumed"
     }
   })
 }
+
+test "silent instruments take turns, until the time or their tries run out" with scenarios {
+  instruments: List<(Text, Text, Text)> = [
+    ("far", "9000,0,3000", numbered(16)),
+    ("ridge", "0,0,3000", numbered(16)),
+    ("lost", "20000,0,1000", numbered(16)),
+  ]
+  (option, state, packets, time) =
+    each((" --ship-time 100s", "out of time", 12, "0:01:35"), ("", "given up", 14, "0:01:57"))
+  with_logs(instruments, () => {
+    expect run_command("site --tries 5 {calm}{option}") == CommandResult {
+      exit_code: 1,
+      stdout: """
+        instrument  range (m)  collected  log size  state
+        far                 ?          0         ?  {state}
+        ridge           3,000         16        16  complete
+        lost                ?          0         ?  {state}
+
+        Missing from far: bytes 0-
+        Missing from lost: bytes 0-
+
+        {packets} packets, up to 1 in the water at once, 0 lost to collisions
+        Ship time used: {time}
+
+        Time to collect 16 bytes
+          by the timetable  0:01:14
+          one at a time     0:01:14
+          time saved        0:00:00 (0%)
+
+        """,
+    }
+  })
+}
+
+test "of silent instruments with as many calls, the first listed is called next" with scenarios {
+  instruments: List<(Text, Text, Text)> = [
+    ("lost", "20000,0,1000", numbered(16)),
+    ("far", "9000,0,3000", numbered(16)),
+    ("gone", "0,9000,3000", numbered(16)),
+  ]
+  with_logs(instruments, () => {
+    expect run_command("site --tries 6 --ship-time 175s {calm}") == CommandResult {
+      exit_code: 1,
+      stdout: """
+        instrument  range (m)  collected  log size  state
+        lost                ?          0         ?  given up
+        far                 ?          0         ?  out of time
+        gone                ?          0         ?  out of time
+
+        Missing from lost: bytes 0-
+        Missing from far: bytes 0-
+        Missing from gone: bytes 0-
+
+        16 packets, up to 1 in the water at once, 0 lost to collisions
+        Ship time used: 0:02:54
+
+        No bytes were collected, so there's no time saved.
+
+        """,
+    }
+  })
+}
+
+// These have the places and the sizes of example/.
+const example: List<(Text, Text, Text)> = [
+  ("ridge", "2600,1400,1150", "r".repeat(7702)),
+  ("canyon", "-3100,2200,2300", "c".repeat(6166)),
+  ("vent", "400,-4300,1800", "v".repeat(9238)),
+  ("shelf", "-900,-600,350", "s".repeat(4486)),
+]
+
+test "a dead instrument doesn't use up the time of one that missed three calls" with scenarios {
+  var instruments = copy example
+  instruments.insert(0, ("lost", "20000,0,1000", ""))
+  with_logs(instruments, () => {
+    expect run_command("site --seed 92 --tries 2000 --out got").exit_code == 1
+    expect read_file("got/canyon.log") == example[1].2
+  })
+}
