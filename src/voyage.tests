@@ -391,6 +391,30 @@ test "whatever is lost, no request names a byte before the tail" (seed: u8) {
   expect lowest == 1999
 }
 
+// A fourth or later call waits until every heard instrument is done. It then goes to the silent one
+// that has had the fewest, or the first listed on a tie.
+fn expect_turns_taken(outcome: Outcome, history: [Record], tries: Int) {
+  var calls = List.filled(outcome.contacts.size, 0), heard = Set<Size>()
+  for done, record in history {
+    called = record.instrument
+    if heard.has(called) { continue }
+    if calls[called] >= 3 {
+      expect not history[done..].any(later => heard.has(later.instrument))
+      for other, count in calls {
+        expect heard.has(other) or (calls[called], called) <= (count, other)
+      }
+    }
+
+    calls[called] += 1
+    if record.heard is not none { heard.add(called) }
+  }
+
+  for index, contact in outcome.contacts {
+    expect calls[index] <= tries
+    expect heard.has(index) or contact.is_given_up == (calls[index] == tries)
+  }
+}
+
 type Step = Int where -10 <= it <= 10
 type Scale = Int where 0 <= it <= 3
 type ShortTail = Int where 1 <= it <= 6000
@@ -466,6 +490,7 @@ fn expect_rules_hold(trip: Trip) {
 
   expect history.sum(record => record.received_size) == outcome.progress.size
   expect_honest(outcome, instruments)
+  expect_turns_taken(outcome, history, settings.tries)
   if trip.ship_time == 0 {
     for index, contact in outcome.contacts {
       size = instruments[index].log_size
