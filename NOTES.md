@@ -35,8 +35,10 @@
 - The packet format allows 256 instruments, and logs of under 4 GiB. A larger site is refused.
 - A name has only letters, digits, `-` and `_`, and no two may differ just in case. One of over
   247 characters is refused at the start with code 2, with or without `--out`.
-- Each instrument is called, up to three times, before any log is fetched. One that stays silent
-  gets the rest of its tries after the others are done.
+- Each instrument is called, up to three times, before any log is fetched. Those that stay silent
+  take turns after the others are done, until each has had `--tries` calls in all. The next call goes
+  to the one that has had the fewest, or the first listed on a tie. One that answers is fetched, and
+  then the turns go on.
 - An exchange has the water to itself if its instrument hasn't been measured, has missed three in a
   row, or has so old a range that the margin would cost more than waiting. So with a slow modem and
   a fast drift, little or no time is saved. If time was lost, the report says so.

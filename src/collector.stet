@@ -472,23 +472,32 @@ fn Collector.regroup(edit self) {
   // Only the members have changed since they were chosen, so they would be chosen again.
   if @is_fetching and @traffic.group.all(member => @contacts[member].has_work()) { return }
 
-  @is_fetching = false
-  var group = @first_with_work(1, contact => contact.fix is none and not contact.is_in_doubt())
-  if group.is_empty() {
-    group = @first_with_work(group_size, contact => contact.fix is not none)
-    @is_fetching = not group.is_empty()
-  }
-
-  if group.is_empty() { group = @first_with_work(1, _ => true) }
+  unheard = @next_to_call()
+  is_calling = unheard is some(next) and not @contacts[next].is_in_doubt()
+  var group = if is_calling { List<Size>() } else { @first_to_fetch() }
+  @is_fetching = not group.is_empty()
+  if not @is_fetching and unheard is some(next) { group.push(next) }
   @next_member = group.count(instrument => instrument <= @last_asked)
   @traffic.set_group(group)
 }
 
-fn Collector.first_with_work(self, count: Size, is_chosen: fn(Contact) -> Bool) -> List<Size> {
+// Each instrument gets its first calls in a row, and those that miss them all then take turns.
+fn Collector.next_to_call(self) -> Size? {
+  var next: Size? = none, fewest_calls = Int.max_value()
+  for instrument, contact in @contacts {
+    if contact.fix is not none or contact.is_given_up { continue }
+    if not contact.is_in_doubt() { return instrument }
+    if contact.misses < fewest_calls { (next, fewest_calls) = (instrument, contact.misses) }
+  }
+
+  next
+}
+
+fn Collector.first_to_fetch(self) -> List<Size> {
   var chosen = List<Size>()
   for instrument, contact in @contacts {
-    if chosen.size == count { break }
-    if is_chosen(contact) and contact.has_work() { chosen.push(instrument) }
+    if chosen.size == group_size { break }
+    if contact.fix is not none and contact.has_work() { chosen.push(instrument) }
   }
 
   chosen

@@ -200,7 +200,11 @@ fn Collector.regroup(edit self) {
     @group = @first_with_work(group_size, contact => contact.fix is not none)
   }
 
-  if @group.is_empty() { @group = @first_with_work(1, _ => true) }
+  if @group.is_empty() {
+    @group = @first_with_work(@contacts.size, _ => true)
+      .sorted_by(silent => @history.count(call => call.instrument == silent))
+    @group.truncate(1)
+  }
 }
 
 fn Collector.first_with_work(self, count: Size, is_chosen: fn(Contact) -> Bool) -> List<Size> {
