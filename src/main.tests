@@ -986,3 +986,15 @@ test "a dead instrument doesn't use up the time of one that missed three calls" 
     expect read_file("got/canyon.log") == example[1].2
   })
 }
+
+test "a ship that drifts far faster than stated doesn't send two requests at once" with scenarios {
+  with_logs(example, () => {
+    expect run_command("site --actual-drift 15 --seed 22 --out got").exit_code == 0
+    timetable = read_file("got/timetable.csv") else panic("the visit was saved")
+    sends = timetable.lines()[1..]
+      .map(row => row.split(',').list()[1].to_float() else panic("each row has a send time"))
+
+    // Even the shortest request takes 60 ms.
+    for i in 1..sends.size { expect sends[i] - sends[i - 1] > 0.06 }
+  })
+}
