@@ -33,6 +33,12 @@ pub type Traffic {
   // So `logbook.no_packet_is_drowned` holds of all that was ever sent.
   claim @log.is_orderly()
 
+  // No two of the ship's transmissions overlap, whatever it has heard and however it has drifted.
+  claim every j, later in @log.plans {
+    Span { start, end } = later.slot.request
+    every i in 0..j { not @log.plans[i].slot.request.overlaps(start, end) }
+  }
+
   claim @log.conditions == @limits.conditions, @log.reach == @limits.reach
   claim identical(@log.moorings, @moorings), @log.plans.size == @exchange_count, @now >= 0
   claim every instrument, latest in @fixes {
