@@ -21,6 +21,7 @@
 9. No byte before a log's tail is ever asked for, whatever is lost. The tail is its last `--tail`
    bytes, by the size in its first reply, or all of a shorter log.
 10. Adding to a log, or touching it or an earlier visit's file, never stops a run.
+11. The ship's transmissions never overlap, however fast it really drifts.
 
 ## Other rules
 - The planner takes the listed positions as exact. It is never told where the ship is.
@@ -44,6 +45,7 @@
   a fast drift, little or no time is saved. If time was lost, the report says so.
 - An instrument is given up once `--tries` such lone exchanges in a row bring nothing. It then waits
   for the next visit, however much time is left.
+- A request that would be sent during another waits until that one and its echo are over.
 - A reply that ends after its window is dropped, and asked for again.
 - The collection ends at the first exchange whose window doesn't fit in the ship time, though a
   shorter one might. A first call's window allows for the whole reach.

@@ -108,6 +108,9 @@ arrival, an echo or the receiver's own transmission, and every reply arrives ins
 - Each packet is sent when it was planned, for as long, and no reply is taken for another. Damage
   that got past the checksum of a request or of a reply's head could break that.
 
+**The ship never plans two transmissions at once,** however fast it really drifts and whatever it
+hears (src/traffic.stet). That the simulation and timetable.csv keep to the plan is only tested.
+
 **Margins widen with age.** A reply's window allows for the drift on both legs since its range was
 measured. Until the range is measured again, asking for the same reply later, to be sent later,
 never narrows its window (src/windows.stet). Within the stated drift, the true range stays inside

@@ -182,13 +182,21 @@ pub fn Timetable.set_fix(edit self, member: Size, fix: Fix) {
 }
 
 // Books the earliest request that fits, and then the earliest reply after the least hold.
-pub fn Timetable.book(edit self, member: Size, air: AirTimes, now: Micros) -> Slot {
+pub fn Timetable.book(
+  edit self,
+  member: Size,
+  air: AirTimes,
+  now: Micros,
+  sends: Calendar = Calendar(1),
+) -> Slot {
+  proved require now >= sends.now
   require min(air.request, air.reply) >= @shortest_packet, now >= @now
   spec count = old @booked.size
   spec drift = old @conditions.drift
   claim member < @fixes.size, member < @spacing.size, @now == now
   claim result.request.start >= now, result.request.end == result.request.start + air.request
   claim result.has_margins(air.reply, @fixes[member], drift)
+  claim every send in sends.added { not send.overlaps(result.request.start, result.request.end) }
 
   // What's booked is the slot that's returned.
   claim @booked.size == count + 2, @booked[..count] == old @booked
@@ -196,14 +204,21 @@ pub fn Timetable.book(edit self, member: Size, air: AirTimes, now: Micros) -> Sl
   claim @booked[count].is_request_of(result.request, @fixes, drift)
   claim @booked[count + 1].is_reply_of(result, air.reply, @fixes[member], drift, @spacing[member])
 
-  @book_reply(member, @book_request(member, air.request, now), air.reply, now)
+  @book_reply(member, @book_request(member, air.request, now, sends), air.reply, now)
 }
 
 // Margins only grow as a packet moves later, so a wait skips no time that would fit, but each new
 // time has to be tried again. The calendars that most often cause a wait are tried first.
-simd fn Timetable.book_request(edit self, member: Size, air_time: Micros, now: Micros) -> Span {
-  proved require now >= @now, air_time > 0
+simd fn Timetable.book_request(
+  edit self,
+  member: Size,
+  air_time: Micros,
+  now: Micros,
+  sends: Calendar,
+) -> Span {
+  proved require now >= @now, now >= sends.now, air_time > 0
   claim @now == now, result.start >= now, result.end == result.start + air_time
+  claim every send in sends.added { not send.overlaps(result.start, result.end) }
   claim @booked.last() is some(packet)
     and @booked == old @booked + [packet]
     and packet.member == member
@@ -240,6 +255,7 @@ simd fn Timetable.book_request(edit self, member: Size, air_time: Micros, now: M
     }
 
     wait = @wait_for_listeners(footprint)
+    if wait == 0 { wait = wait_for_modem(sends, request, @conditions) }
     if wait == 0 {
       spec packet = Booking { member, is_reply: false, at_ship: request, at_members: footprint }
       prove every other in @booked { other.misses(packet, echo) }
@@ -299,6 +315,17 @@ simd fn Timetable.book_reply(
     }
 
     hold += wait.round_up(millisecond)
+  }
+}
+
+// Within the stated drift, requests that arrive apart were sent apart. Beyond it, a new fix can
+// move an arrival so far that they weren't. The later one then waits out the other, and its echo.
+inline fn wait_for_modem(sends: Calendar, request: Span, conditions: Conditions) -> Micros {
+  wait = sends.wait_for_room(request)
+  if wait == 0 {
+    0
+  } else {
+    windows.quiet_after(conditions, request.start + wait) - request.start
   }
 }
 

@@ -148,6 +148,7 @@ test "every slot is the one that the plain version books" (seed: Int) {
   fixes = places.map(_ => exact_fix(unit * rng.below(50)))
   var fast = Timetable(conditions, fixes, spacing, shortest_packet: unit), now = 0
   var plain = plain_timetable.Timetable(conditions, fixes, spacing, now)
+  var sends = List<Span>(), send_calendar = Calendar(unit)
   for _ in 0..200 {
     now += unit * rng.below(1 + rng.below(50))
     member = rng.below(places.size)
@@ -158,6 +159,9 @@ test "every slot is the one that the plain version books" (seed: Int) {
     }
 
     air = AirTimes { request: unit * rng.between(1, 2), reply: unit * rng.between(1, 10) }
-    expect fast.book(member, air, now) == plain.book(member, air, now)
+    slot = fast.book(member, air, now, send_calendar)
+    expect slot == plain.book(member, air, now, sends)
+    sends.push(slot.request)
+    send_calendar.add(slot.request, now)
   }
 }

@@ -1,5 +1,6 @@
 // All that the ship has put in the water. An exchange either has the water to itself, or is booked
 // in its group's timetable, and each new spell of either kind waits for the water to be quiet.
+import ./calendar { Calendar }
 import ./logbook { Hearing, Logbook, Plan, Share, is_measured }
 import ./places { Place }
 import ./ranging { Fix, Micros }
@@ -24,6 +25,7 @@ pub type Traffic {
   fixes: List<Fix?>,
   pub readonly group: List<Size> = [],
   timetable: Timetable? = none,  // The latest spell's, unless that was a lone exchange.
+  sends: Calendar,               // When the ship transmits its booked requests.
   pub readonly exchange_count: Size = 0,
   pub readonly under_way: SortedQueue<Size> = SortedQueue(),  // By the end of the reply's window.
   pub readonly now: Micros = 0,
@@ -37,6 +39,14 @@ pub type Traffic {
   claim every j, later in @log.plans {
     Span { start, end } = later.slot.request
     every i in 0..j { not @log.plans[i].slot.request.overlaps(start, end) }
+  }
+
+  claim @sends.now <= @now
+  claim every exchange, plan in @log.plans {
+    plan.slot.request.end <= @now
+      or (@is_under_way(exchange)
+        and plan.slot.request.end <= plan.slot.reply.end
+        and (@timetable is none or @sends.added.has(plan.slot.request)))
   }
 
   claim @log.conditions == @limits.conditions, @log.reach == @limits.reach
@@ -127,6 +137,7 @@ pub fn Traffic.new(limits: Limits, moorings: [Place]) -> Traffic {
     limits,
     moorings,
     fixes: List.filled(moorings.size, none),
+    sends: Calendar(limits.shortest_packet),
     log: proof_only(Logbook { conditions: limits.conditions, reach: limits.reach, moorings }),
   }
 }
@@ -186,7 +197,7 @@ pub fn Traffic.send_booked(edit self, member: Size, air: AirTimes, now: Micros) 
   if @is_idle() { @open_timetable() }
   edit current = @timetable else panic("nothing is sent during a lone exchange")
   spec count = current.booked.size
-  slot = current.book(member, air, start)
+  slot = current.book(member, air, start, @sends)
   spec share = Share {
     fixes: current.fixes,
     spacing: current.spacing[member],
@@ -205,6 +216,7 @@ pub fn Traffic.send_booked(edit self, member: Size, air: AirTimes, now: Micros) 
     share,
   }
 
+  @sends.add(slot.request, now)
   @begin(slot.reply.end, proof_only(plan))
   slot
 }
@@ -223,7 +235,11 @@ inline fn Traffic.begin(edit self, deadline: Micros, plan: ProofOnly<Plan>) {
   proved require deadline == plan.slot.reply.end, plan.group == @group, @log.is_careful(plan)
   proved require every exchange in 0..@log.plans.size { @log.is_out_of_the_way(exchange, plan) }
   proved require if @timetable is some(current) {
-    @can_book_in(current) and plan.is_in(current, @group)
+    @can_book_in(current) and plan.is_in(current, @group) and @sends.added.has(plan.slot.request)
+  }
+
+  proved require every sent in @log.plans {
+    not sent.slot.request.overlaps(plan.slot.request.start, plan.slot.request.end)
   }
 
   claim @log.plans == old @log.plans + [plan], @log.heard == old @log.heard
@@ -275,6 +291,7 @@ pub fn Traffic.expire(edit self, now: Micros) -> Size {
 
 inline fn Traffic.end(edit self, at: Size) -> ignorable Size {
   proved require at < @under_way.size(), @log.is_over_by(@under_way.entries()[at].value, @now)
+  proved require @log.plans[@under_way.entries()[at].value].slot.request.end <= @now
   claim result == (old self).under_way.entries()[at].value
   claim @under_way.entries() == (old self).under_way.entries().without(at)
 

@@ -46,7 +46,7 @@ pub fn Calendars.advance_to(edit self, now: Micros) {
   @now = now
 }
 
-fn Calendars.wait_needed(self, packet: Footprint) -> Micros {
+pub fn Calendars.wait_needed(self, packet: Footprint) -> Micros {
   require packet.windows.size == @stations.size
 
   var wait = wait_for_room(@stations[packet.receiver].noisy, packet.arrival())

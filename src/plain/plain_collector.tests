@@ -176,7 +176,8 @@ fn Collector.has_room(self, now: Micros) -> Bool {
 fn Collector.book(edit self, instrument: Size, air: AirTimes, now: Micros) -> Slot {
   if @timetable is none { @timetable = @group_timetable(now) }
   edit plan = @timetable else panic("it was just made")
-  plan.book(member_of(@group, instrument), air, now)
+  sends = @under_way.map(exchange => exchange.slot.request)
+  plan.book(member_of(@group, instrument), air, now, sends)
 }
 
 fn Collector.group_timetable(self, now: Micros) -> Timetable {

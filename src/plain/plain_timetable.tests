@@ -32,14 +32,12 @@ pub fn Timetable.new(
 pub fn Timetable.set_fix(edit self, member: Size, fix: Fix) { @fixes[member] = fix }
 
 // Books the earliest request that fits, and then the earliest reply after the least hold.
-pub fn Timetable.book(edit self, member: Size, air: AirTimes, now: Micros) -> Slot {
+pub fn Timetable.book(edit self, member: Size, air: AirTimes, now: Micros, sends: [Span]) -> Slot {
   @calendars.advance_to(now)
 
   // Margins grow as a packet moves later, so each new time needs a new footprint.
   var request = Span { start: now, end: now + air.request }
-
-  // allow(slow-guard): it checks one window for each station, as the booking itself does.
-  while @calendars.book(@request_footprint(member, request)) is some(wait) {
+  while @book_request(member, request, sends) is some(wait) {
     request = Span { start: request.start + wait, end: request.end + wait }
   }
 
@@ -47,10 +45,27 @@ pub fn Timetable.book(edit self, member: Size, air: AirTimes, now: Micros) -> Sl
   loop {
     reply = @reply_footprint(member, request, hold, air.reply)
 
-    // allow(slow-guard): as above.
+    // allow(slow-guard): it checks one window for each station, as the booking itself does.
     wait = @calendars.book(reply) else return Slot { request, hold, reply: reply.arrival() }
     hold += wait.round_up(millisecond)
   }
+}
+
+// Books the request and returns none, or else returns a wait. One that would fit, but for the
+// ship's other sends, waits until they're over and the water is quiet.
+fn Timetable.book_request(edit self, member: Size, request: Span, sends: [Span]) -> Micros? {
+  packet = @request_footprint(member, request)
+  var start = request.start
+  while sends.first_where(send => send.start < start + request.size() and start < send.end)
+      is some(clash) {
+    start = clash.end
+  }
+
+  if start > request.start and @calendars.wait_needed(packet) == 0 {
+    return quiet_after(@conditions, start) - request.start
+  }
+
+  @calendars.book(packet)
 }
 
 // Returns the slot for an exchange that has the water to itself, and so needs no booking.
