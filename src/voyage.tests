@@ -415,6 +415,35 @@ fn expect_turns_taken(outcome: Outcome, history: [Record], tries: Int) {
   }
 }
 
+fn Record.ended(self) -> Micros {
+  if @heard is some(start) { start + @slot.reply.size() - @margin } else { @slot.reply.end }
+}
+
+// Eight are served at a time. When one is done, the first that's waiting is sent one of the next
+// 100 requests. Those that missed their first three calls are left to `expect_turns_taken`.
+fn expect_places_filled(outcome: Outcome, history: [Record]) {
+  var starts = List<Micros>(), ends = List<Micros>()
+  for index, contact in outcome.contacts {
+    download = contact.download else continue
+    own = history.filter(record => record.instrument == index)
+    fetches = own.filter(record => record.asked_size > 0)
+    if own.size - fetches.size > 3 or (fetches.is_empty() and not download.has_unasked()) {
+      continue
+    }
+
+    starts.push(fetches.map(record => record.slot.request.start).min() else Int.max_value())
+    if contact.is_given_up or not download.has_unasked() {
+      ends.push(own.map(record => record.ended()).max() else panic("it was heard"))
+    }
+  }
+
+  for place, freed in ends.sorted() {
+    filled = starts.get(8 + place) else break
+    expect freed <= filled
+    expect history.count(record => freed <= record.slot.request.start < filled) < 100
+  }
+}
+
 type Step = Int where -10 <= it <= 10
 type Scale = Int where 0 <= it <= 3
 type ShortTail = Int where 1 <= it <= 6000
@@ -491,6 +520,7 @@ fn expect_rules_hold(trip: Trip) {
   expect history.sum(record => record.received_size) == outcome.progress.size
   expect_honest(outcome, instruments)
   expect_turns_taken(outcome, history, settings.tries)
+  expect_places_filled(outcome, history)
   if trip.ship_time == 0 {
     for index, contact in outcome.contacts {
       size = instruments[index].log_size
@@ -540,6 +570,43 @@ test "the rules hold on busy trips" {
       seed: u8(seed),
     })
   }
+}
+
+// Logs of very different sizes, at very different ranges.
+fn expect_nobody_starved(seed: Int) {
+  var rng = random.new(seed)
+  instruments = List.filled_by(rng.between(9, 24), _ => {
+    metres = [30, 3000, 60_000][rng.below(3)]
+    log_size = [0, 1, 1, 1, 200, 200, 2000, 20_000][rng.below(8)]
+    moored(rng.between(-metres, metres), rng.between(-metres, metres), 30, log_size)
+  })
+
+  drift = [0, 334, 2000][rng.below(3)]
+  echo = [0, 50_000][rng.below(2)]
+  reach = 50 * second
+  settings = Settings {
+    ..usual,
+    conditions: Conditions { drift, echo },
+    bit_rate: [4800, 1_000_000][rng.below(2)],
+    reach,
+    frames: 1,
+    tries: [1, 10][rng.below(2)],
+    ship_time: [3000, 1_000_000][rng.below(2)] * second,
+    tail: [10_000, wire.max_log_size][rng.below(2)],
+  }
+
+  packet_loss = [0.0, 0.05, 0.3][rng.below(3)]
+  water = Water { ..clear_water, ship_speed: F64(drift) * 0.0015, echo, reach, packet_loss, seed }
+  (outcome, history) = collect_with_history(instruments, settings, water)
+  expect_places_filled(outcome, history)
+  expect_turns_taken(outcome, history, settings.tries)
+  expect outcome.tally.collisions == 0
+  expect_same_as_plain(instruments, settings, water)
+}
+
+test "no instrument is starved at any crowded site" (seed: Int) {
+  set_time_limit(120s)
+  expect_nobody_starved(seed)
 }
 
 test "replies that outlast the round trip still save time" {
