@@ -22,12 +22,16 @@
    bytes, by the size in its first reply, or all of a shorter log.
 10. Adding to a log, or touching it or an earlier visit's file, never stops a run.
 11. The ship's transmissions never overlap, however fast it really drifts.
+12. No instrument is starved: a free place is filled within 100 requests, and silent instruments take
+    turns.
 
 ## Other rules
 - The planner takes the listed positions as exact. It is never told where the ship is.
 - The saving is against a second simulated collection that has one packet in the water at a time. It
   starts from the same held bytes, fetches the same tails, and runs until it has as many new bytes.
-- Instruments are served eight at a time, in the order of the list, so the list's last go short.
+- Instruments are served eight at a time, in the order of the list, so the list's last go short. Once
+  one has its log or tail, or is given up, the first heard instrument that's waiting takes its place,
+  and is sent one of the next 100 requests.
 - Sound goes straight, at 1,500 m/s. Everything within `--reach` hears it, and nothing beyond does.
   An echo is a tail on every arrival, and on a modem's own transmission.
 - The simulated ship goes round a circle of 300 m radius, always at its full drift.

@@ -173,6 +173,8 @@ a request, or of a reply's head.
   `tested claim`s, in src/sea.stet and src/course.stet, compare the shortcuts with the long way.
 - That a packet that fits is booked, that the latest measurement is used, and that the ship goes on
   asking until it has a log or its tail, its instrument is given up or time runs out.
+- That no instrument is starved: eight are served at a time, a free place is filled within 100
+  requests, and silent instruments take turns. Generated sites check that from their timetables.
 - That `--tail` reaches both collections, that a tail is fetched earliest first, and that its frames
   count from its own first byte.
 - Which frames are found damaged, and that the size that the ship hears is the original's.

@@ -23,6 +23,15 @@ const max_under_way = 32
 // Requests that wait for their send time. A few help to fill gaps, but each has an ageing fix.
 const max_unsent = 3
 
+// A free place has to be filled within 100 requests, but the group only changes while nothing is
+// under way. Logs of like sizes end together, so this many more are booked before the ship pauses.
+const requests_before_regroup = 64
+
+// A newcomer's first request is in the new group's first round, but later ones can be sent sooner.
+// So only this many are booked until that round has gone. The rest of the 100 allow for requests
+// that were still unsent when the place fell free, and for another regrouping during the round.
+const requests_after_regroup = 24
+
 // After this many misses in a row, the instrument may not be where its fix says.
 const misses_before_doubt = 3
 
@@ -100,6 +109,8 @@ pub type Collector {
   last_asked: Int = -1,
   next_member: Size = 0,  // The first in the group after `last_asked`, or else the group's size.
   is_fetching: Bool = false,  // Whether the group was chosen from measured instruments.
+  freed_at: Size? = none,  // The count of exchanges when a place fell free for one that's waiting.
+  refilled_at: Size? = none,  // The count when such a place was last given out.
   // `plan` has nothing to send sooner, unless an exchange ends.
   pub readonly room_from: Micros = 0,
 }
@@ -223,7 +234,7 @@ pub fn Collector.plan(edit self, now: Micros) -> Order? {
   }
 
   if now < @room_from { return none }
-  if @traffic.is_idle() { @regroup() }
+  if @traffic.is_idle() { @regroup() } else if @has_to_give_way(now) { return none }
   member = try @next_turn()
   instrument = @traffic.group[member]
   is_lone = @needs_lone_exchange(@contacts[instrument], @traffic.earliest_send(now))
@@ -460,10 +471,32 @@ fn Collector.close(edit self, exchange: Size, is_fruitful: Bool) {
 
   // Many requests can be lost together for one cause, so only lone ones use up the tries.
   is_lone = @exchanges[exchange - @forgotten].is_lone
-  edit contact = @contacts[@exchanges[exchange - @forgotten].record.instrument]
+  instrument = @exchanges[exchange - @forgotten].record.instrument
+  edit contact = @contacts[instrument]
   contact.misses = if is_fruitful { 0 } else { contact.misses + 1 }
   contact.lone_misses = if is_fruitful { 0 } else { contact.lone_misses + Int(is_lone) }
   contact.is_given_up = contact.lone_misses >= @settings.tries
+  if not contact.has_work() and @freed_at is none and @frees_place(instrument) {
+    @freed_at = @exchange_count()
+  }
+}
+
+// Whether a member with nothing left to ask for has no reply to come, and another is waiting.
+fn Collector.frees_place(self, instrument: Size) -> Bool {
+  last_member = @traffic.group[@traffic.group.size - 1]
+  @traffic.under_way.entries().all(entry => @record_of(entry.value).instrument != instrument)
+    and @contacts[last_member + 1..].any(contact => contact.is_to_be_fetched())
+}
+
+// Whether another request now could keep an instrument waiting too long for a free place.
+fn Collector.has_to_give_way(self, now: Micros) -> Bool {
+  count = @exchange_count()
+  if @freed_at is some(freed) and count >= freed + requests_before_regroup { return true }
+
+  first = @refilled_at else return false
+  count == first + requests_after_regroup and @traffic.under_way.entries().any(entry => {
+    entry.value < first + group_size and @record_of(entry.value).slot.request.start > now
+  })
 }
 
 // Every instrument is called before any log is fetched, so that the sizes are known even if time
@@ -479,6 +512,7 @@ fn Collector.regroup(edit self) {
   if not @is_fetching and unheard is some(next) { group.push(next) }
   @next_member = group.count(instrument => instrument <= @last_asked)
   @traffic.set_group(group)
+  if @freed_at.take() is not none { @refilled_at = @exchange_count() }
 }
 
 // Each instrument gets its first calls in a row, and those that miss them all then take turns.
@@ -497,7 +531,7 @@ fn Collector.first_to_fetch(self) -> List<Size> {
   var chosen = List<Size>()
   for instrument, contact in @contacts {
     if chosen.size == group_size { break }
-    if contact.fix is not none and contact.has_work() { chosen.push(instrument) }
+    if contact.is_to_be_fetched() { chosen.push(instrument) }
   }
 
   chosen
@@ -604,6 +638,8 @@ fn Contact.start_download(edit self, log: LogStatus, tail: TailSize) {
 }
 
 fn Contact.is_in_doubt(self) -> Bool { @misses >= misses_before_doubt }
+
+fn Contact.is_to_be_fetched(self) -> Bool { @fix is not none and @has_work() }
 
 fn Contact.has_work(self) -> Bool {
   not @is_given_up

@@ -415,10 +415,6 @@ fn expect_turns_taken(outcome: Outcome, history: [Record], tries: Int) {
   }
 }
 
-fn Record.ended(self) -> Micros {
-  if @heard is some(start) { start + @slot.reply.size() - @margin } else { @slot.reply.end }
-}
-
 // Eight are served at a time. When one is done, the first that's waiting is sent one of the next
 // 100 requests. Those that missed their first three calls are left to `expect_turns_taken`.
 fn expect_places_filled(outcome: Outcome, history: [Record]) {
@@ -433,7 +429,8 @@ fn expect_places_filled(outcome: Outcome, history: [Record]) {
 
     starts.push(fetches.map(record => record.slot.request.start).min() else Int.max_value())
     if contact.is_given_up or not download.has_unasked() {
-      ends.push(own.map(record => record.ended()).max() else panic("it was heard"))
+      replies = own.map(record => record.heard else record.slot.reply.end)
+      ends.push(replies.max() else panic("it was heard"))
     }
   }
 
@@ -573,7 +570,8 @@ test "the rules hold on busy trips" {
 }
 
 // Logs of very different sizes, at very different ranges.
-fn expect_nobody_starved(seed: Int) {
+test "no instrument is starved at any crowded site" (seed: Int) {
+  set_time_limit(120s)
   var rng = random.new(seed)
   instruments = List.filled_by(rng.between(9, 24), _ => {
     metres = [30, 3000, 60_000][rng.below(3)]
@@ -604,9 +602,17 @@ fn expect_nobody_starved(seed: Int) {
   expect_same_as_plain(instruments, settings, water)
 }
 
-test "no instrument is starved at any crowded site" (seed: Int) {
-  set_time_limit(120s)
-  expect_nobody_starved(seed)
+// A request to one of the cluster has to wait for its neighbours' long replies, and one to the
+// first instrument doesn't.
+test "a place is filled in time, though later requests are sent before the newcomer's" {
+  var instruments = List.filled(17, moored(5000, 0, 30, 4096))
+  instruments[0] = moored(each(-1000, -5000), 0, 10, 1_000_000)
+  conditions = Conditions { drift: 334, echo: 50 * millisecond }
+  settings = Settings { ..usual, conditions, frames: 64, bit_rate: each(4800, 9600) }
+  water = Water { ..clear_water, ship_speed: 0.5 }
+  (outcome, history) = collect_with_history(instruments, settings, water)
+  expect_places_filled(outcome, history)
+  expect_same_as_plain(instruments, settings, water)
 }
 
 test "replies that outlast the round trip still save time" {

@@ -22,6 +22,11 @@ const max_under_way = 32
 // Requests that wait for their send time. A few help to fill gaps, but each has an ageing fix.
 const max_unsent = 3
 
+// A free place has to be filled within 100 requests. These are the most that are booked before the
+// group changes, and then before all of its first round has been sent.
+const requests_before_regroup = 64
+const requests_after_regroup = 24
+
 // After this many misses in a row, the instrument may not be where its fix says.
 const misses_before_doubt = 3
 
@@ -52,7 +57,9 @@ pub type Collector {
   group: List<Size> = [],
   timetable: Timetable? = none,  // The group's, from its first booking until the water is quiet.
   last_asked: Int = -1,
-  quiet_from: Micros = 0,  // When the water was last quiet, or will be.
+  freed_at: Size? = none,     // The history's size when a place fell free for one that's waiting.
+  refilled_at: Size? = none,  // Its size when such a place was last given out.
+  quiet_from: Micros = 0,     // When the water was last quiet, or will be.
 }
 
 pub fn Collector.new(settings: Settings, moorings: [Place], earlier: [List<u8?>]) -> Collector {
@@ -64,6 +71,7 @@ pub fn Collector.new(settings: Settings, moorings: [Place], earlier: [List<u8?>]
 
 // Returns a request to send, or none if there's nothing to do until the next event.
 pub fn Collector.plan(edit self, now: Micros) -> Order? {
+  if @freed_at is none and @has_free_place() { @freed_at = @history.size }
   if @under_way.is_empty() { @regroup() } else if not @has_room(now) { return none }
   instrument = try @next_turn()
   start = max(now, @quiet_from)
@@ -166,8 +174,25 @@ fn Collector.close(edit self, exchange: Exchange, is_fruitful: Bool, now: Micros
   contact.is_given_up = contact.lone_misses >= @settings.tries
 }
 
+// Whether a member is done, while another instrument that has been heard is waiting.
+fn Collector.has_free_place(self) -> Bool {
+  wanted = @first_with_work(@contacts.size, contact => contact.fix is not none)
+  wanted.any(instrument => @group.all(member => member < instrument))
+    and @group.any(
+      member => not wanted.has(member) and @under_way.all(exchange => exchange.instrument != member)
+    )
+}
+
 // With exchanges under way and no timetable, one of them has the water to itself.
 fn Collector.has_room(self, now: Micros) -> Bool {
+  if @freed_at is some(freed) and @history.size >= freed + requests_before_regroup { return false }
+
+  if @refilled_at is some(first)
+      and @history.size >= first + requests_after_regroup
+      and @history[first..first + group_size].any(record => record.slot.request.start > now) {
+    return false
+  }
+
   @timetable is not none
     and @under_way.size < max_under_way
     and @under_way.count(exchange => exchange.slot.request.start > now) < max_unsent
@@ -194,6 +219,7 @@ fn member_of(group: [Size], instrument: Size) -> Size {
 // Every instrument is called before any log is fetched, so that the sizes are known even if time
 // runs out. One that stays silent gets the rest of its tries last, where they hold up no other.
 fn Collector.regroup(edit self) {
+  if @freed_at.take() is not none { @refilled_at = @history.size }
   @timetable = none
   @group =
     @first_with_work(1, contact => contact.fix is none and contact.misses < misses_before_doubt)
