@@ -164,6 +164,8 @@ a request, or of a reply's head.
 - The planner's clock never runs backward, nothing is booked during a lone exchange or for an
   instrument that hasn't been measured, and a group only changes while nothing is under way.
   "No packet is drowned" rests on these checks, which would crash the run.
+- No request starts before all of the three latest sends. "The ship never plans two transmissions at
+  once" rests on that check too.
 
 ## What's only tested
 - That the simulation meets the assumptions of "No packet is drowned", and that the options reach the

@@ -20,9 +20,6 @@ const group_size = timetable.max_members
 // won.
 const max_under_way = 32
 
-// Requests that wait for their send time. A few help to fill gaps, but each has an ageing fix.
-const max_unsent = 3
-
 // A free place has to be filled within 100 requests, but the group only changes while nothing is
 // under way. Logs of like sizes end together, so this many more are booked before the ship pauses.
 const requests_before_regroup = 64
@@ -105,7 +102,6 @@ pub type Collector {
   forgotten: Size = 0,
   pieces: List<Piece> = [],
   pub readonly traffic: Traffic,
-  last_sends: [Micros; max_unsent] = [0; max_unsent],  // The latest send times, in order.
   last_asked: Int = -1,
   next_member: Size = 0,  // The first in the group after `last_asked`, or else the group's size.
   is_fetching: Bool = false,  // Whether the group was chosen from measured instruments.
@@ -276,23 +272,11 @@ pub fn Collector.plan(edit self, now: Micros) -> Order? {
     is_lone,
   })
 
-  @note_send(slot.request.start)
   is_full = is_lone or @traffic.under_way.size() == max_under_way
-  @room_from = if is_full { Int.max_value() } else { @last_sends[0] }
+  @room_from = if is_full { Int.max_value() } else { @traffic.sends.room_from() }
   @last_asked = instrument
   @next_member = member + 1
   Order { exchange, instrument, slot, size: request_size }
-}
-
-// The earliest of the last sends has gone, or there would have been no room for this one.
-fn Collector.note_send(edit self, time: Micros) {
-  var latest = time
-  for i in 1..max_unsent {
-    @last_sends[i - 1] = min(latest, @last_sends[i])
-    latest = max(latest, @last_sends[i])
-  }
-
-  @last_sends[max_unsent - 1] = latest
 }
 
 pub fn Collector.exchange_count(self) -> Size { @traffic.exchange_count }
@@ -379,8 +363,8 @@ pub fn Collector.next_wake(self, now: Micros) -> Micros? {
 
   var wake = @traffic.under_way.first_key()
   if now < @room_from { return min(wake, @room_from) }
-  for send in @last_sends {
-    wake = min(wake, if send > now { send } else { wake })
+  for send in @traffic.sends.latest {
+    wake = min(wake, if send.start > now { send.start } else { wake })
   }
 
   wake
@@ -467,7 +451,7 @@ fn Collector.expire_first(edit self, now: Micros) {
 }
 
 fn Collector.close(edit self, exchange: Size, is_fruitful: Bool) {
-  @room_from = @last_sends[0]
+  @room_from = @traffic.sends.room_from()
 
   // Many requests can be lost together for one cause, so only lone ones use up the tries.
   is_lone = @exchanges[exchange - @forgotten].is_lone

@@ -4,6 +4,7 @@ import ./calendar { Calendar, is_covered }
 import ./modem
 import ./overheard { Footprint, Overheard }
 import ./ranging { Drift, Fix, Micros, millisecond }
+import ./sends { Sends }
 import ./spans { Span }
 import ./windows {
   AirTimes, Conditions, Slot, arriving_from, heard_at_instrument, heard_at_ship, reply_sending,
@@ -187,16 +188,15 @@ pub fn Timetable.book(
   member: Size,
   air: AirTimes,
   now: Micros,
-  sends: Calendar = Calendar(1),
+  sends: Sends = Sends(),
 ) -> Slot {
-  proved require now >= sends.now
   require min(air.request, air.reply) >= @shortest_packet, now >= @now
   spec count = old @booked.size
   spec drift = old @conditions.drift
   claim member < @fixes.size, member < @spacing.size, @now == now
   claim result.request.start >= now, result.request.end == result.request.start + air.request
   claim result.has_margins(air.reply, @fixes[member], drift)
-  claim every send in sends.added { not send.overlaps(result.request.start, result.request.end) }
+  claim sends.has_room(result.request)
 
   // What's booked is the slot that's returned.
   claim @booked.size == count + 2, @booked[..count] == old @booked
@@ -214,11 +214,11 @@ simd fn Timetable.book_request(
   member: Size,
   air_time: Micros,
   now: Micros,
-  sends: Calendar,
+  sends: Sends,
 ) -> Span {
-  proved require now >= @now, now >= sends.now, air_time > 0
+  proved require now >= @now, air_time > 0
   claim @now == now, result.start >= now, result.end == result.start + air_time
-  claim every send in sends.added { not send.overlaps(result.start, result.end) }
+  claim sends.has_room(result)
   claim @booked.last() is some(packet)
     and @booked == old @booked + [packet]
     and packet.member == member
@@ -320,7 +320,7 @@ simd fn Timetable.book_reply(
 
 // Within the stated drift, requests that arrive apart were sent apart. Beyond it, a new fix can
 // move an arrival so far that they weren't. The later one then waits out the other, and its echo.
-inline fn wait_for_modem(sends: Calendar, request: Span, conditions: Conditions) -> Micros {
+inline fn wait_for_modem(sends: Sends, request: Span, conditions: Conditions) -> Micros {
   wait = sends.wait_for_room(request)
   if wait == 0 {
     0

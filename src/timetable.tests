@@ -148,7 +148,8 @@ test "every slot is the one that the plain version books" (seed: Int) {
   fixes = places.map(_ => exact_fix(unit * rng.below(50)))
   var fast = Timetable(conditions, fixes, spacing, shortest_packet: unit), now = 0
   var plain = plain_timetable.Timetable(conditions, fixes, spacing, now)
-  var sends = List<Span>(), send_calendar = Calendar(unit)
+  var sends = List<Span>(), latest = Sends()
+  has_one_modem = each(false, true)
   for _ in 0..200 {
     now += unit * rng.below(1 + rng.below(50))
     member = rng.below(places.size)
@@ -159,9 +160,12 @@ test "every slot is the one that the plain version books" (seed: Int) {
     }
 
     air = AirTimes { request: unit * rng.between(1, 2), reply: unit * rng.between(1, 10) }
-    slot = fast.book(member, air, now, send_calendar)
+    slot = fast.book(member, air, now, latest)
     expect slot == plain.book(member, air, now, sends)
-    sends.push(slot.request)
-    send_calendar.add(slot.request, now)
+    if has_one_modem {
+      sends.push(slot.request)
+      latest.add(slot.request)
+      now = max(now, latest.room_from())
+    }
   }
 }

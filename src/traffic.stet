@@ -1,9 +1,9 @@
 // All that the ship has put in the water. An exchange either has the water to itself, or is booked
 // in its group's timetable, and each new spell of either kind waits for the water to be quiet.
-import ./calendar { Calendar }
 import ./logbook { Hearing, Logbook, Plan, Share, is_measured }
 import ./places { Place }
 import ./ranging { Fix, Micros }
+import ./sends { Sends }
 import ./sorted_queue { SortedQueue }
 import ./spans { Span }
 import ./timetable { Timetable }
@@ -25,7 +25,7 @@ pub type Traffic {
   fixes: List<Fix?>,
   pub readonly group: List<Size> = [],
   timetable: Timetable? = none,  // The latest spell's, unless that was a lone exchange.
-  sends: Calendar,               // When the ship transmits its booked requests.
+  pub readonly sends: Sends = Sends(),
   pub readonly exchange_count: Size = 0,
   pub readonly under_way: SortedQueue<Size> = SortedQueue(),  // By the end of the reply's window.
   pub readonly now: Micros = 0,
@@ -41,12 +41,13 @@ pub type Traffic {
     every i in 0..j { not @log.plans[i].slot.request.overlaps(start, end) }
   }
 
-  claim @sends.now <= @now
+  claim every plan in @log.plans { @sends.added.has(plan.slot.request) }
+  claim every send in @sends.latest {
+    send.end <= @now or any plan in @log.plans { plan.slot.request == send }
+  }
+
   claim every exchange, plan in @log.plans {
-    plan.slot.request.end <= @now
-      or (@is_under_way(exchange)
-        and plan.slot.request.end <= plan.slot.reply.end
-        and (@timetable is none or @sends.added.has(plan.slot.request)))
+    plan.slot.request.end <= if @is_under_way(exchange) { plan.slot.reply.end } else { @now }
   }
 
   claim @log.conditions == @limits.conditions, @log.reach == @limits.reach
@@ -137,7 +138,6 @@ pub fn Traffic.new(limits: Limits, moorings: [Place]) -> Traffic {
     limits,
     moorings,
     fixes: List.filled(moorings.size, none),
-    sends: Calendar(limits.shortest_packet),
     log: proof_only(Logbook { conditions: limits.conditions, reach: limits.reach, moorings }),
   }
 }
@@ -172,7 +172,7 @@ pub fn Traffic.send_alone(
 
   @timetable = none
   @begin(
-    slot.reply.end,
+    slot,
     proof_only(Plan { group: @group, member, slot, air_time: air.reply, fix, share: none }),
   )
   slot
@@ -216,8 +216,7 @@ pub fn Traffic.send_booked(edit self, member: Size, air: AirTimes, now: Micros) 
     share,
   }
 
-  @sends.add(slot.request, now)
-  @begin(slot.reply.end, proof_only(plan))
+  @begin(slot, proof_only(plan))
   slot
 }
 
@@ -231,16 +230,14 @@ fn Traffic.open_timetable(edit self) {
   @timetable = Timetable(@limits.conditions, fixes, spacing, @limits.shortest_packet)
 }
 
-inline fn Traffic.begin(edit self, deadline: Micros, plan: ProofOnly<Plan>) {
-  proved require deadline == plan.slot.reply.end, plan.group == @group, @log.is_careful(plan)
+inline fn Traffic.begin(edit self, slot: Slot, plan: ProofOnly<Plan>) {
+  proved require slot == plan.slot, plan.group == @group, @log.is_careful(plan)
   proved require every exchange in 0..@log.plans.size { @log.is_out_of_the_way(exchange, plan) }
   proved require if @timetable is some(current) {
-    @can_book_in(current) and plan.is_in(current, @group) and @sends.added.has(plan.slot.request)
+    @can_book_in(current) and plan.is_in(current, @group)
   }
 
-  proved require every sent in @log.plans {
-    not sent.slot.request.overlaps(plan.slot.request.start, plan.slot.request.end)
-  }
+  proved require @sends.has_room(slot.request)
 
   claim @log.plans == old @log.plans + [plan], @log.heard == old @log.heard
   claim any at in 0..@under_way.size() {
@@ -249,7 +246,8 @@ inline fn Traffic.begin(edit self, deadline: Micros, plan: ProofOnly<Plan>) {
   }
 
   @log = proof_only(@log.with_plan(plan))
-  _at = @under_way.add(deadline, @exchange_count)
+  @sends.add(slot.request)
+  _at = @under_way.add(slot.reply.end, @exchange_count)
   prove @under_way.entries().without(_at) == (old self).under_way.entries()
   @exchange_count += 1
 }
