@@ -1,9 +1,10 @@
 # Notes
 
 ## Open questions
-- **Should `--tail` keep held bytes that lie before the tail?** The ticket calls all that's before
-  the tail one hole, but rule 8 says that no held byte is lost. So they're kept and count as
-  collected, and only the other bytes before the tail are listed as missing.
+- **Does the limit of 2% more ship time, for logs of one size, cover any options?** With the default
+  ones, the sites that were tried take up to about 1% longer for filling free places. Some large ones
+  take 2.1% longer with `--loss 10`, and up to 7% with `--drift 15` or a very fast modem. Rule 12 must
+  always hold, so their places are filled all the same.
 
 ## Rules that must always hold
 1. While the ship drifts no faster than stated, no packet reaches its receiver during another
@@ -74,6 +75,7 @@
 - An earlier file of 4 GiB or more, which no visit can have saved, is refused as unreadable.
 - An unheard instrument's earlier file of over 64 KiB is read again to be saved, and the run stops
   with code 2 if it has been cut, replaced or altered by then.
+- With `--tail`, held bytes before the tail are kept, and count as collected.
 - A hole that straddles the start of a tail is fetched, and its frames are counted, from there on.
 - A restarted log drops all its held bytes, even if just its tail is then fetched.
 - A heard log is `tail only` if it has all of this visit's tail but isn't whole, even if that tail

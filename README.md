@@ -29,6 +29,9 @@ characters. List the most important instruments first. `--help` has the options,
     $ tmp/main example --ship-time 1m --loss 20     # time runs out, and the holes are listed
     $ tmp/main example --drift 0 --actual-drift 3   # with no margins, packets collide
 
+Instruments are served eight at a time, and as each is done, the next takes its place. Those that
+miss their first three calls wait until the others are done, and then take turns.
+
 `--out` names a new or empty folder, which gets:
 
 | File | Contents |
@@ -75,6 +78,14 @@ or all of a shorter log. It's fetched earliest first, and one at a time fetches 
 The bytes before the tail are a hole like any other, so a later visit can resume with a longer tail,
 or none. A log that has all of its tail but isn't whole is reported as `tail only`, and the run exits
 with 1. With `--resume`, held bytes before the tail are kept, and holes there are left as they are.
+
+## Limits
+- A working instrument can be given up in poor water or at the edge of reach. Try more `--tries`, and
+  in noise fewer `--frames`.
+- Every instrument is called before any log is fetched, which can use up a short stop.
+- A log can't be a link out of the site's folder.
+- NAME.partial takes its log's full size on disk.
+- `--resume` matches names exactly, and trusts NAME.missing while its instrument is unheard.
 
 ## How it works
 A request tells its instrument how long to hold the reply, so instruments need no common clock, and
