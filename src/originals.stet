@@ -139,12 +139,15 @@ pub fn Original.read(self, holes: Spans, add: fn([u8]) fails io.Error) {
       }
 
       // A write during the copy may have been to a part that had already been read.
-      is_intact = (file.stat() == before
-          or checksum_of(file, first_seen.size) == checksum) catch error {
+      is_intact = {
+        io.stat(path) is some(after)
+          and after.is_same_file(first_seen)
+          and (after == before or checksum_of(file, first_seen.size) == checksum)
+      } catch error {
         fail Unreadable { error }
       }
 
-      if hash.digest() != checksum or not is_intact or not before.is_same_file(first_seen) {
+      if hash.digest() != checksum or not is_intact {
         fail Unreadable { error: file.error(:changed) }
       }
     }

@@ -66,6 +66,12 @@ test "a large log that's rewritten with a longer one while it's copied is refuse
   }) fails Unreadable { .. }
 }
 
+test "a large log that's replaced while it's copied is refused, though by the same bytes" {
+  log = log_of(2 * chunk_size)
+  original = opened("a.log", log)
+  expect original.read(Spans(), _ => io.save("a.log", log)) fails Unreadable { .. }
+}
+
 // One byte is written, before the copy or between its chunks, and the log may then change its size.
 test "a large log is refused just if it's cut or altered, and is otherwise copied as it was" {
   size = 2 * chunk_size + 5
