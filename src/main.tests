@@ -1,7 +1,8 @@
 // These tests run the real main on a simulated machine.
 import random
 import server/scenarios {
-  CommandResult, check_concurrent, read_file, remove_file, run_command, start_command, write_file,
+  CommandResult, check_concurrent, read_file, read_file_bytes, remove_file, run_command,
+  start_command, write_file,
 }
 
 const near_log: Text = "near\n".repeat(400)
@@ -10,16 +11,41 @@ const far_log: Text = "far!\n".repeat(1000)
 // With no drift and no noise, nothing depends on the seed.
 const calm = "--drift 0 --loss 0 --bit-errors 0"
 
-// The two instruments are 1 and 3 seconds from the ship.
-fn write_site() {
-  write_file("site/instruments.csv", "name,east,north,depth\nnear,1200,0,900\nfar,0,-3600,2700\n")
-  write_file("site/near.log", near_log)
-  write_file("site/far.log", far_log)
+// An instrument's row in the list, and its log.
+data Mooring { name: Text, place: Text, log: List<u8> }
+
+fn moored(name: Str, place: Str, log: [u8]) -> Mooring { Mooring { name, place, log } }
+
+// These two are 1 and 3 seconds from the ship.
+fn near(log: [u8]) -> Mooring { moored("near", "1200,0,900", log) }
+
+fn far(log: [u8]) -> Mooring { moored("far", "0,-3600,2700", log) }
+
+fn ridge(log: [u8]) -> Mooring { moored("ridge", "0,0,3000", log) }
+
+fn vent(log: [u8]) -> Mooring { moored("vent", "4000,0,3000", log) }
+
+fn shelf(log: [u8]) -> Mooring { moored("shelf", "0,0,1500", log) }
+
+const near_and_far: List<Mooring> = [near(near_log), far(far_log)]
+
+fn write_site(moorings: [Mooring]) {
+  rows = moorings.map(mooring => "{mooring.name},{mooring.place}\n")
+  write_file("site/instruments.csv", "name,east,north,depth\n{rows.join("")}")
+  for mooring in moorings { write_file("site/{mooring.name}.log", mooring.log) }
 }
 
-fn with_site(scene: fn()) {
+fn with_site(moorings: [Mooring], scene: fn()) {
   scenarios.run(main, autostart: false, files: [], () => {
-    write_site()
+    write_site(moorings)
+    scene()
+  })
+}
+
+// The folder v1 is a finished visit, which has no logs until the scene writes them.
+fn with_earlier_visit(moorings: [Mooring], scene: fn()) {
+  with_site(moorings, () => {
+    write_file("v1/timetable.csv", "")
     scene()
   })
 }
@@ -29,7 +55,7 @@ fn refusal(message: Str) -> CommandResult {
 }
 
 test "a whole collection" with scenarios {
-  with_site(() => {
+  with_site(near_and_far, () => {
     expect run_command("site {calm}") == CommandResult {
       stdout: """
         instrument  range (m)  collected  log size  state
@@ -50,7 +76,7 @@ test "a whole collection" with scenarios {
 }
 
 test "what time or reach leaves out is listed, and the exit code is 1" with scenarios {
-  with_site(() => {
+  with_site(near_and_far, () => {
     expect run_command("site {calm} --reach 4000 --tries 1 --ship-time 14s") == CommandResult {
       exit_code: 1,
       stdout: """
@@ -75,21 +101,20 @@ test "what time or reach leaves out is listed, and the exit code is 1" with scen
 }
 
 test "calls that nobody hears are still counted as in the water" with scenarios {
-  with_site(() => {
+  with_site(near_and_far, () => {
     expect run_command("site --reach 100").stdout.contains("20 packets, up to 1 in the water")
   })
 }
 
 test "a timetable that loses less than a second doesn't call that a saving" with scenarios {
-  with_site(() => {
-    write_file("site/instruments.csv", "name,east,north,depth\nnear,0,0,30\n")
+  with_site([moored("near", "0,0,30", near_log)], () => {
     expect run_command("site {calm} --frames 64").stdout
       .ends_with("  time lost         0:00:00 (8%)\n")
   })
 }
 
 test "each option changes the collection, and the same ones repeat it" with scenarios {
-  with_site(() => {
+  with_site(near_and_far, () => {
     usual = run_command("site")
     expect usual.exit_code == 0 and run_command("site") == usual
     for option in [
@@ -103,7 +128,7 @@ test "each option changes the collection, and the same ones repeat it" with scen
 }
 
 test "the planner allows for the stated drift, and isn't told the actual one" with scenarios {
-  with_site(() => {
+  with_site(near_and_far, () => {
     expect run_command("site --frames 1 --drift 15").stdout.contains(" 0 lost to collisions")
     expect not run_command("site --frames 1 --drift 0 --actual-drift 15").stdout
       .contains(" 0 lost to collisions")
@@ -119,13 +144,13 @@ fn main_that_prints_echoes() -> u8 {
 
 test "the planner and the sea both have the stated echo" with scenarios {
   scenarios.run(main_that_prints_echoes, autostart: false, files: [], () => {
-    write_site()
+    write_site(near_and_far)
     expect run_command("site --echo 500ms") == CommandResult { stdout: "500000 500000\n" }
   })
 }
 
 test "a number out of range is refused" with scenarios {
-  with_site(() => {
+  with_site(near_and_far, () => {
     expect run_command("site --drift 16")
       == refusal("--drift: has to be from 0 to 15 metres a second (see --help)")
     for option in [
@@ -147,20 +172,20 @@ test "a number out of range is refused" with scenarios {
 }
 
 test "a site that can't be used is refused" with scenarios {
-  with_site(() => {
+  with_site(near_and_far, () => {
     expect run_command("nowhere") == refusal("nowhere/instruments.csv: no such file or folder")
 
     remove_file("site/far.log")
     expect run_command("site") == refusal("site/far.log: no such file or folder")
 
-    write_file("site/instruments.csv", "name,east,north,depth\nnear,0,0,-5\n")
+    write_site([moored("near", "0,0,-5", near_log)])
     expect run_command("site")
       == refusal("instruments.csv: depth: has to be from 0 to 12000 metres, on line 2")
   })
 }
 
 test "whole logs are saved under their own names" with scenarios {
-  with_site(() => {
+  with_site(near_and_far, () => {
     expect run_command("site --out got").exit_code == 0
     expect read_file("got/near.log") == near_log and read_file("got/far.log") == far_log
     expect read_file("got/near.missing") is none and read_file("got/near.partial") is none
@@ -168,7 +193,7 @@ test "whole logs are saved under their own names" with scenarios {
 }
 
 test "a log with holes is saved under another name, with a list of them" with scenarios {
-  with_site(() => {
+  with_site(near_and_far, () => {
     expect run_command("site {calm} --reach 4000 --tries 1 --ship-time 14s -o got").exit_code == 1
     expect read_file("got/near.partial") == near_log[..1536] + "\0".repeat(464)
     expect read_file("got/near.missing") == "1536-1999\n" and read_file("got/far.missing") == "0-\n"
@@ -189,11 +214,19 @@ fn expect_saved(name: Str, log: Str) -> Bool {
   whole is not none
 }
 
+// Returns each hole's first and last offsets. The tests read a list for themselves, so that they
+// don't share a mistake with src/missing.stet.
+fn parse_holes(list: Str) -> List<(Int, Int?)> {
+  list.lines().map(hole => {
+    ends = hole.split('-').map(offset => offset.to_int())
+    (ends[0] else panic("a hole has a start"), ends[1])
+  })
+}
+
 fn with_holes(log: Str, holes: Str) -> Text {
   var bytes = copy log.bytes
-  for hole in holes.lines() {
-    ends = hole.split('-').map(offset => offset.to_int() else panic("a hole has two offsets"))
-    bytes[ends[0]..ends[1] + 1].fill(0)
+  for (first, last) in parse_holes(holes) {
+    bytes[first..(last else panic("a hole has two offsets")) + 1].fill(0)
   }
 
   bytes.into_text() else panic("the logs are ASCII")
@@ -209,9 +242,7 @@ test "whatever the options, nothing collides, and the files and the exit code ar
     "--loss {rng.below(30)} --bit-errors {rng.below(1000)}",
   ].join(" ")
 
-  with_site(() => {
-    write_file("site/near.log", logs[0])
-    write_file("site/far.log", logs[1])
+  with_site([near(logs[0]), far(logs[1])], () => {
     result = run_command("site --out got {options}")
     are_whole = [expect_saved("near", logs[0]), expect_saved("far", logs[1])]
     expect result.exit_code == if are_whole.has(false) { 1 } else { 0 }
@@ -220,7 +251,7 @@ test "whatever the options, nothing collides, and the files and the exit code ar
 }
 
 test "the timetable has each exchange, with its window and what came of it" with scenarios {
-  with_site(() => {
+  with_site(near_and_far, () => {
     expect run_command("site {calm} --reach 4000 --tries 1 --ship-time 11s -o got").exit_code == 1
     expect read_file("got/timetable.csv") == """
       instrument,send,hold,window_start,window_end,heard,range_age,margin,asked,received
@@ -233,7 +264,7 @@ test "the timetable has each exchange, with its window and what came of it" with
 }
 
 test "neither the originals nor an earlier collection is overwritten" with scenarios {
-  with_site(() => {
+  with_site(near_and_far, () => {
     expect run_command("site --out got").exit_code == 0
     for folder in ["site", "got"] {
       expect run_command("site --ship-time 20s --out {folder}")
@@ -246,7 +277,7 @@ test "neither the originals nor an earlier collection is overwritten" with scena
 test "a file at, above or below --out gets it refused as a bad option, and is kept" with scenarios {
   in_the_way = each("a", "a/b", "a/b/c", "a/b/c/d", "a/b/c/d/e")
   out = each("a/b/c", "a/b/c/")
-  with_site(() => {
+  with_site(near_and_far, () => {
     write_file(in_the_way, "mine")
     expect run_command("site --out {out}") == refusal("--out has to be a new or empty folder")
     expect read_file(in_the_way) == "mine"
@@ -254,11 +285,14 @@ test "a file at, above or below --out gets it refused as a bad option, and is ke
 }
 
 test "two collections into one folder aren't mixed" with scenarios {
-  with_site(() => check_concurrent("site --out got", "site --out got --ship-time 20s"))
+  with_site(
+    near_and_far,
+    () => check_concurrent("site --out got", "site --out got --ship-time 20s"),
+  )
 }
 
 test "a full disk is reported, and leaves no log that looks whole" with scenarios {
-  with_site(() => {
+  with_site(near_and_far, () => {
     scenarios.set_disk_fault(:full)
     result = run_command("site --out got")
     expect result.exit_code == 3 and result.stderr.starts_with("timetable: got")
@@ -267,7 +301,7 @@ test "a full disk is reported, and leaves no log that looks whole" with scenario
 }
 
 test "a reader that goes away ends the tool with 141" with scenarios {
-  with_site(() => {
+  with_site(near_and_far, () => {
     process = start_command("site")
     process.close_output()
     expect process.wait_for_exit(1m) == 141
@@ -275,7 +309,7 @@ test "a reader that goes away ends the tool with 141" with scenarios {
 }
 
 test "a collection of many legs is saved whole, while the baseline keeps pace" with scenarios {
-  with_site(() => {
+  with_site(near_and_far, () => {
     long_log = "0123456789\n".repeat(20_000)
     write_file("site/far.log", long_log)
     result = run_command("site --frames 1 --out got")
@@ -298,7 +332,7 @@ fn main_with_both_watches() -> u8 {
 
 test "a collision that's found late starts the collection again" with scenarios {
   scenarios.run(main_with_both_watches, autostart: false, files: [], () => {
-    write_site()
+    write_site(near_and_far)
     expect run_command("site --frames 1 --drift 0 --actual-drift 15") == CommandResult {}
     expect read_file("later/timetable.csv") == read_file("at_once/timetable.csv")
     expect read_file("later/far.log") == far_log
@@ -309,25 +343,8 @@ fn numbered(size: Size) -> Text {
   List.filled_by(100, n => "{n.zero_pad(3)}\n").join("")[..size]
 }
 
-// The site lists the first `count` of three instruments, and v1 is a visit that has finished.
-fn with_earlier_visit(count: Size, scene: fn()) {
-  scenarios.run(main, autostart: false, files: [], () => {
-    list_instruments(count)
-    write_file("v1/timetable.csv", "")
-    scene()
-  })
-}
-
-fn list_instruments(count: Size) {
-  rows = ["ridge,0,0,3000\n", "vent,4000,0,3000\n", "shelf,0,0,1500\n"]
-  write_file("site/instruments.csv", "name,east,north,depth\n{rows[..count].join("")}")
-}
-
 test "a second visit fetches a log's growth, and the logs that the first didn't" with scenarios {
-  with_earlier_visit(3, () => {
-    write_file("site/ridge.log", numbered(16))
-    write_file("site/vent.log", "ok\n")
-    write_file("site/shelf.log", "12.5\n")
+  with_earlier_visit([ridge(numbered(16)), vent("ok\n"), shelf("12.5\n")], () => {
     write_file("v1/ridge.log", numbered(12))
     write_file("v1/vent.missing", "0-\n")
     write_file("v1/gone.partial", "ignored\n")
@@ -353,8 +370,7 @@ test "a second visit fetches a log's growth, and the logs that the first didn't"
 
 test "a second visit fills holes at any offsets" with scenarios {
   holes = "10-73\n130-193\n"
-  with_earlier_visit(1, () => {
-    write_file("site/ridge.log", numbered(278))
+  with_earlier_visit([ridge(numbered(278))], () => {
     write_file("v1/ridge.partial", with_holes(numbered(256), holes))
     write_file("v1/ridge.missing", holes)
     expect run_command("site --resume v1 {calm} --frames 1") == CommandResult {
@@ -376,8 +392,7 @@ test "a second visit fills holes at any offsets" with scenarios {
 }
 
 test "an instrument whose whole log is held is only called" with scenarios {
-  with_earlier_visit(1, () => {
-    write_file("site/ridge.log", numbered(12))
+  with_earlier_visit([ridge(numbered(12))], () => {
     write_file("v1/ridge.log", numbered(12))
     expect run_command("site --resume v1 {calm}") == CommandResult {
       stdout: """
@@ -395,8 +410,7 @@ test "an instrument whose whole log is held is only called" with scenarios {
 }
 
 test "a log that differs in a held byte is restarted" with scenarios {
-  with_earlier_visit(1, () => {
-    write_file("site/ridge.log", "000\n901\n002\n003\n")
+  with_earlier_visit([ridge("000\n901\n002\n003\n")], () => {
     write_file("v1/ridge.log", numbered(12))
     expect run_command("site --resume v1 {calm}") == CommandResult {
       stdout: """
@@ -419,8 +433,7 @@ test "a log that differs in a held byte is restarted" with scenarios {
 }
 
 test "a log that's shorter than its earlier file is restarted" with scenarios {
-  with_earlier_visit(1, () => {
-    write_file("site/ridge.log", numbered(12))
+  with_earlier_visit([ridge(numbered(12))], () => {
     write_file("v1/ridge.partial", with_holes(numbered(20), "8-19"))
     write_file("v1/ridge.missing", "8-19\n")
     expect run_command("site --resume v1 {calm} --ship-time 6s --reach 3500") == CommandResult {
@@ -443,10 +456,7 @@ test "a log that's shorter than its earlier file is restarted" with scenarios {
 }
 
 test "unheard instruments pass their held bytes on to a third visit" with scenarios {
-  with_earlier_visit(3, () => {
-    write_file("site/ridge.log", numbered(24))
-    write_file("site/vent.log", "abcdefghi\n")
-    write_file("site/shelf.log", "replaced\n")
+  with_earlier_visit([ridge(numbered(24)), vent("abcdefghi\n"), shelf("replaced\n")], () => {
     write_file("v1/ridge.log", numbered(12))
     write_file("v1/vent.partial", "abcdefg\0\0\0")
     write_file("v1/vent.missing", "7-9\n")
@@ -473,7 +483,7 @@ test "unheard instruments pass their held bytes on to a third visit" with scenar
     }
 
     expect read_file("v2/shelf.partial") == "ab\0\0efghi\n"
-    list_instruments(2)
+    write_site([ridge(numbered(24)), vent("abcdefghi\n")])
     expect run_command("site --resume v2 {calm}") == CommandResult {
       stdout: """
         instrument  range (m)  collected  new  log size  state
@@ -494,8 +504,7 @@ test "unheard instruments pass their held bytes on to a third visit" with scenar
 }
 
 test "an earlier visit that can't be used is refused, and nothing is saved" with scenarios {
-  with_earlier_visit(1, () => {
-    write_file("site/ridge.log", numbered(24))
+  with_earlier_visit([ridge(numbered(24))], () => {
     write_file("v1/ridge.partial", with_holes(numbered(12), "8-11"))
     write_file("v1/ridge.missing", "8-12\n")
     expect run_command("site --resume v1 --out v2")
@@ -508,8 +517,7 @@ test "an earlier visit that can't be used is refused, and nothing is saved" with
 }
 
 test "nothing is saved inside the earlier visit's folder" with scenarios {
-  with_earlier_visit(1, () => {
-    write_file("site/ridge.log", numbered(24))
+  with_earlier_visit([ridge(numbered(24))], () => {
     for out in ["v1", "v1/ridge.log", "./v1/a/b"] {
       expect run_command("site --resume v1 --out {out}")
         == refusal("--out has to be a new or empty folder outside v1")
@@ -519,24 +527,10 @@ test "nothing is saved inside the earlier visit's folder" with scenarios {
   })
 }
 
-// Each instrument is given by its name, its place and its log.
-fn with_logs(instruments: [(Text, Text, Text)], scene: fn()) {
-  scenarios.run(main, autostart: false, files: [], () => {
-    rows = instruments.map(((name, place, _)) => "{name},{place}\n")
-    write_file("site/instruments.csv", "name,east,north,depth\n{rows.join("")}")
-    for (name, _, log) in instruments { write_file("site/{name}.log", log) }
-    scene()
-  })
-}
-
 test "a tail is saved with a hole before it, which a longer tail and then none fill"
     with scenarios {
-  instruments: List<(Text, Text, Text)> = [
-    ("ridge", "0,0,3000", numbered(16)),
-    ("vent", "4000,0,3000", "ok\n"),
-    ("shelf", "0,0,1500", "12.5\n"),
-  ]
-  with_logs(instruments, () => {
+  instruments = [ridge(numbered(16)), vent("ok\n"), shelf("12.5\n")]
+  with_site(instruments, () => {
     expect run_command("site --tail 5 --out v1 {calm}") == CommandResult {
       exit_code: 1,
       stdout: """
@@ -603,7 +597,7 @@ test "a tail is saved with a hole before it, which a longer tail and then none f
 }
 
 test "a tail's frames are counted from its own first byte" with scenarios {
-  with_logs([("ridge", "0,0,3000", numbered(300))], () => {
+  with_site([ridge(numbered(300))], () => {
     expect run_command("site --tail 128 --frames 1 {calm}") == CommandResult {
       exit_code: 1,
       stdout: """
@@ -626,11 +620,8 @@ test "a tail's frames are counted from its own first byte" with scenarios {
 }
 
 test "a tail that time cuts short is out of time, and holes that touch are joined" with scenarios {
-  instruments: List<(Text, Text, Text)> = [
-    ("shelf", "0,0,1500", numbered(300)),
-    ("vent", "4000,0,3000", numbered(250)),
-  ]
-  with_logs(instruments, () => {
+  instruments = [shelf(numbered(300)), vent(numbered(250))]
+  with_site(instruments, () => {
     expect run_command("site --tail 200 --frames 1 --ship-time 14s {calm}") == CommandResult {
       exit_code: 1,
       stdout: """
@@ -655,12 +646,8 @@ test "a tail that time cuts short is out of time, and holes that touch are joine
 }
 
 test "a tail changes nothing for an unheard instrument or an empty log" with scenarios {
-  instruments: List<(Text, Text, Text)> = [
-    ("ridge", "0,0,3000", numbered(16)),
-    ("far", "9000,0,3000", numbered(16)),
-    ("shelf", "0,0,1500", ""),
-  ]
-  with_logs(instruments, () => {
+  instruments = [ridge(numbered(16)), moored("far", "9000,0,3000", numbered(16)), shelf("")]
+  with_site(instruments, () => {
     expect run_command("site --tail 4 {calm}") == CommandResult {
       exit_code: 1,
       stdout: """
@@ -686,7 +673,7 @@ test "a tail changes nothing for an unheard instrument or an empty log" with sce
 }
 
 test "the longest tail is the whole log" with scenarios {
-  with_logs([("ridge", "0,0,3000", numbered(16))], () => {
+  with_site([ridge(numbered(16))], () => {
     expect run_command("site --tail 4294967295 {calm}") == CommandResult {
       stdout: """
         instrument  range (m)  collected  log size  state
@@ -706,7 +693,7 @@ test "the longest tail is the whole log" with scenarios {
 }
 
 test "a tail that isn't a whole number from 1 to 4294967295 is refused by name" with scenarios {
-  with_site(() => {
+  with_site(near_and_far, () => {
     for bytes in ["0", "-1", "4294967296"] {
       expect run_command("site --tail {bytes}")
         == refusal("--tail must be 1 to 4294967295 (see --help)")
@@ -720,8 +707,7 @@ test "a tail that isn't a whole number from 1 to 4294967295 is refused by name" 
 }
 
 test "held bytes before a tail are kept, and can make the log whole" with scenarios {
-  with_earlier_visit(1, () => {
-    write_file("site/ridge.log", numbered(24))
+  with_earlier_visit([ridge(numbered(24))], () => {
     write_file("v1/ridge.log", numbered(12))
     expect run_command("site --resume v1 --tail 4 --out v2 {calm}").stdout
       .contains("16    4        24  tail only\n\nMissing from ridge: bytes 12-19\n")
@@ -738,10 +724,8 @@ test "held bytes before a tail are kept, and can make the log whole" with scenar
 fn saved_bytes(folder: Str, name: Str) -> List<u8?> {
   file = read_file("{folder}/{name}.log") else read_file("{folder}/{name}.partial") else ""
   var bytes = file.bytes.map(byte => some(byte))
-  for hole in (read_file("{folder}/{name}.missing") else "").lines() {
-    ends = hole.split('-').map(offset => offset.to_int())
-    first = ends[0] else panic("a hole has a start")
-    bytes[first..(ends[1] else file.size - 1) + 1].fill(none)
+  for (first, last) in parse_holes(read_file("{folder}/{name}.missing") else "") {
+    bytes[first..(last else file.size - 1) + 1].fill(none)
   }
 
   bytes
@@ -807,7 +791,7 @@ test "over a chain of visits, held bytes are kept and not fetched again, or else
 ) with scenarios {
   var rng = random.new(seed), logs = [List<u8>(), List<u8>()]
   has_tails = each(false, true)
-  with_site(() => {
+  with_site(near_and_far, () => {
     write_file("v0/timetable.csv", "")
     for visit in 1..=5 {
       for edit log in logs {
@@ -822,8 +806,7 @@ test "over a chain of visits, held bytes are kept and not fetched again, or else
         }
       }
 
-      write_file("site/near.log", logs[0])
-      write_file("site/far.log", logs[1])
+      write_site([near(logs[0]), far(logs[1])])
       earlier_files = files_in("v{visit - 1}")
       tail = if has_tails and rng.chance(0.8) { some(rng.between(1, 2000)) } else { none }
       tail_option = if tail is some(size) { " --tail {size}" } else { "" }
@@ -849,12 +832,9 @@ test "over a chain of visits, held bytes are kept and not fetched again, or else
 
 test "a name of 248 letters is refused at the start, with or without --out" with scenarios {
   out = each("", " --out v1")
-  instruments: List<(Text, Text, Text)> = [
-    ("ridge", "0,0,3000", numbered(16)),
-    ("a".repeat(248), "9000,0,3000", numbered(16)),
-  ]
+  instruments = [ridge(numbered(16)), moored("a".repeat(248), "9000,0,3000", numbered(16))]
   first = each(0, 1)
-  with_logs(instruments[first..], () => {
+  with_site(instruments[first..], () => {
     expect run_command("site --tries 1 {calm}{out}")
       == refusal("instruments.csv: name: may have at most 247 characters, on line {3 - first}")
     expect not has_folder("v1")
@@ -867,7 +847,7 @@ fn has_folder(path: Str) -> Bool {
 
 test "a name of 247 letters is reported and saved, though its log is unfinished" with scenarios {
   name = "b".repeat(247)
-  with_logs([("ridge", "0,0,3000", numbered(16)), (name, "9000,0,3000", numbered(16))], () => {
+  with_site([ridge(numbered(16)), moored(name, "9000,0,3000", numbered(16))], () => {
     expect run_command("site --tries 1 --out v1 {calm}") == CommandResult {
       exit_code: 1,
       stdout: """
@@ -896,7 +876,7 @@ test "a name of 247 letters is reported and saved, though its log is unfinished"
 test "a name of any length is either refused at the start, or saved and resumed" with scenarios {
   name = "n".repeat(each(1, each(240..=260)))
   (option, exit_code) = each(("--tail 16", 0), ("--tail 1", 1), ("--reach 100", 1))
-  with_logs([(name, "0,0,3000", numbered(16))], () => {
+  with_site([moored(name, "0,0,3000", numbered(16))], () => {
     result = run_command("site --out v1 {calm} {option}")
     if result.stderr.starts_with("timetable: instruments.csv: name:") {
       expect result.exit_code == 2 and not has_folder("v1")
@@ -909,14 +889,14 @@ test "a name of any length is either refused at the start, or saved and resumed"
 }
 
 test "silent instruments take turns, until the time or their tries run out" with scenarios {
-  instruments: List<(Text, Text, Text)> = [
-    ("far", "9000,0,3000", numbered(16)),
-    ("ridge", "0,0,3000", numbered(16)),
-    ("lost", "20000,0,1000", numbered(16)),
+  instruments = [
+    moored("far", "9000,0,3000", numbered(16)),
+    ridge(numbered(16)),
+    moored("lost", "20000,0,1000", numbered(16)),
   ]
   (option, state, packets, time) =
     each((" --ship-time 100s", "out of time", 12, "0:01:35"), ("", "given up", 14, "0:01:57"))
-  with_logs(instruments, () => {
+  with_site(instruments, () => {
     expect run_command("site --tries 5 {calm}{option}") == CommandResult {
       exit_code: 1,
       stdout: """
@@ -942,12 +922,12 @@ test "silent instruments take turns, until the time or their tries run out" with
 }
 
 test "of silent instruments with as many calls, the first listed is called next" with scenarios {
-  instruments: List<(Text, Text, Text)> = [
-    ("lost", "20000,0,1000", numbered(16)),
-    ("far", "9000,0,3000", numbered(16)),
-    ("gone", "0,9000,3000", numbered(16)),
+  instruments = [
+    moored("lost", "20000,0,1000", numbered(16)),
+    moored("far", "9000,0,3000", numbered(16)),
+    moored("gone", "0,9000,3000", numbered(16)),
   ]
-  with_logs(instruments, () => {
+  with_site(instruments, () => {
     expect run_command("site --tries 6 --ship-time 175s {calm}") == CommandResult {
       exit_code: 1,
       stdout: """
@@ -971,24 +951,24 @@ test "of silent instruments with as many calls, the first listed is called next"
 }
 
 // These have the places and the sizes of example/.
-const example: List<(Text, Text, Text)> = [
-  ("ridge", "2600,1400,1150", "r".repeat(7702)),
-  ("canyon", "-3100,2200,2300", "c".repeat(6166)),
-  ("vent", "400,-4300,1800", "v".repeat(9238)),
-  ("shelf", "-900,-600,350", "s".repeat(4486)),
+const example: List<Mooring> = [
+  moored("ridge", "2600,1400,1150", "r".repeat(7702)),
+  moored("canyon", "-3100,2200,2300", "c".repeat(6166)),
+  moored("vent", "400,-4300,1800", "v".repeat(9238)),
+  moored("shelf", "-900,-600,350", "s".repeat(4486)),
 ]
 
 test "a dead instrument doesn't use up the time of one that missed three calls" with scenarios {
   var instruments = copy example
-  instruments.insert(0, ("lost", "20000,0,1000", ""))
-  with_logs(instruments, () => {
+  instruments.insert(0, moored("lost", "20000,0,1000", ""))
+  with_site(instruments, () => {
     expect run_command("site --seed 92 --tries 2000 --out got").exit_code == 1
-    expect read_file("got/canyon.log") == example[1].2
+    expect read_file_bytes("got/canyon.log") == example[1].log
   })
 }
 
 test "a ship that drifts far faster than stated doesn't send two requests at once" with scenarios {
-  with_logs(example, () => {
+  with_site(example, () => {
     expect run_command("site --actual-drift 15 --seed 22 --out got").exit_code == 0
     timetable = read_file("got/timetable.csv") else panic("the visit was saved")
     sends = timetable.lines()[1..]
