@@ -61,6 +61,13 @@ test "a site that can't be used is refused" with scenarios {
   })
 }
 
+test "names that differ just in case are refused" with scenarios {
+  with_site([ridge(numbered(16)), moored("Ridge", "4000,0,3000", "")], () => {
+    remove_file("site/Ridge.log")
+    expect run_command("site") == refusal("instruments.csv: Ridge is listed twice")
+  })
+}
+
 fn has_folder(path: Str) -> Bool {
   scenarios.main_host().edit_disk(disk => disk.is_folder(path))
 }

@@ -1,6 +1,6 @@
 // What the command prints about a collection.
 import server/scenarios { CommandResult, run_command, start_command }
-import ./scenes { calm, moored, near_and_far, near_log, with_site }
+import ./scenes { calm, moored, near_and_far, near_log, numbered, ridge, with_site }
 
 test "a whole collection" with scenarios {
   with_site(near_and_far, () => {
@@ -51,6 +51,26 @@ test "what time or reach leaves out is listed, and the exit code is 1" with scen
 test "calls that nobody hears are still counted as in the water" with scenarios {
   with_site(near_and_far, () => {
     expect run_command("site --reach 100").stdout.contains("20 packets, up to 1 in the water")
+  })
+}
+
+test "a slow modem with a long echo loses time, and the report says so" with scenarios {
+  with_site([ridge(numbered(16))], () => {
+    expect run_command("site --echo 1s --bit-rate 80 {calm}") == CommandResult {
+      stdout: """
+        instrument  range (m)  collected  log size  state
+        ridge           3,000         16        16  complete
+
+        4 packets, up to 1 in the water at once, 0 lost to collisions
+        Ship time used: 0:00:26
+
+        Time to collect 16 bytes
+          by the timetable  0:00:26
+          one at a time     0:00:19
+          time lost         0:00:07 (41%)
+
+        """,
+    }
   })
 }
 

@@ -52,6 +52,28 @@ test "a second visit fills holes at any offsets" with scenarios {
   })
 }
 
+test "ranges that touch are one hole, and what a partial log has there is ignored" with scenarios {
+  with_earlier_visit([ridge(numbered(16))], () => {
+    write_file("v1/ridge.partial", "000\nXXXXXXXX003\n")
+    write_file("v1/ridge.missing", "4-7\r\n8-11")
+    expect run_command("site --resume v1 --frames 1 {calm}") == CommandResult {
+      stdout: """
+        instrument  range (m)  collected  new  log size  state
+        ridge           3,000         16    8        16  complete
+
+        4 packets, up to 1 in the water at once, 0 lost to collisions
+        Ship time used: 0:00:08
+
+        Time to collect 8 bytes
+          by the timetable  0:00:08
+          one at a time     0:00:08
+          time saved        0:00:00 (0%)
+
+        """,
+    }
+  })
+}
+
 test "an instrument whose whole log is held is only called" with scenarios {
   with_earlier_visit([ridge(numbered(12))], () => {
     write_file("v1/ridge.log", numbered(12))
@@ -179,7 +201,7 @@ test "an earlier visit that can't be used is refused, and nothing is saved" with
 
 test "nothing is saved inside the earlier visit's folder" with scenarios {
   with_earlier_visit([ridge(numbered(24))], () => {
-    for out in ["v1", "v1/ridge.log", "./v1/a/b"] {
+    for out in ["v1", "v1/next", "v1/ridge.log", "./v1/a/b"] {
       expect run_command("site --resume v1 --out {out}")
         == refusal("--out has to be a new or empty folder outside v1")
     }

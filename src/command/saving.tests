@@ -1,7 +1,9 @@
 // What --out saves, and where it refuses to.
 import random
 import server/scenarios { check_concurrent, read_file, run_command, write_file }
-import ./scenes { calm, far, far_log, near, near_and_far, near_log, refusal, with_holes, with_site }
+import ./scenes {
+  calm, far, far_log, near, near_and_far, near_log, numbered, refusal, ridge, with_holes, with_site,
+}
 
 test "whole logs are saved under their own names" with scenarios {
   with_site(near_and_far, () => {
@@ -84,6 +86,13 @@ test "neither the originals nor an earlier collection is overwritten" with scena
         == refusal("--out has to be a new or empty folder")
       expect read_file("{folder}/far.log") == far_log and read_file("{folder}/far.missing") is none
     }
+  })
+}
+
+test "a folder with any other file in it is refused" with scenarios {
+  with_site([ridge(numbered(16))], () => {
+    write_file("got/notes.txt", "mine\n")
+    expect run_command("site --out got") == refusal("--out has to be a new or empty folder")
   })
 }
 

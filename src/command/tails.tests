@@ -184,6 +184,55 @@ test "a tail that isn't a whole number from 1 to 4294967295 is refused by name" 
   })
 }
 
+test "growth between the held bytes and the tail is left as a hole" with scenarios {
+  with_earlier_visit([ridge(numbered(24))], () => {
+    write_file("v1/ridge.log", numbered(12))
+    expect run_command("site --resume v1 --tail 4 {calm}") == CommandResult {
+      exit_code: 1,
+      stdout: """
+        instrument  range (m)  collected  new  log size  state
+        ridge           3,000         16    4        24  tail only
+
+        Missing from ridge: bytes 12-19
+
+        4 packets, up to 1 in the water at once, 0 lost to collisions
+        Ship time used: 0:00:08
+
+        Time to collect 4 bytes
+          by the timetable  0:00:08
+          one at a time     0:00:08
+          time saved        0:00:00 (0%)
+
+        """,
+    }
+  })
+}
+
+test "a restarted log drops all its held bytes, though just its tail is fetched" with scenarios {
+  with_earlier_visit([ridge(numbered(16))], () => {
+    write_file("v1/ridge.log", "000\n901\n002\n")
+    expect run_command("site --resume v1 --tail 4 {calm}") == CommandResult {
+      exit_code: 1,
+      stdout: """
+        instrument  range (m)  collected  new  log size  state
+        ridge           3,000          4    4        16  tail only
+
+        Restarted ridge: its log has changed since the earlier visit
+        Missing from ridge: bytes 0-11
+
+        4 packets, up to 1 in the water at once, 0 lost to collisions
+        Ship time used: 0:00:08
+
+        Time to collect 4 bytes
+          by the timetable  0:00:08
+          one at a time     0:00:08
+          time saved        0:00:00 (0%)
+
+        """,
+    }
+  })
+}
+
 test "held bytes before a tail are kept, and can make the log whole" with scenarios {
   with_earlier_visit([ridge(numbered(24))], () => {
     write_file("v1/ridge.log", numbered(12))

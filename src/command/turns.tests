@@ -2,6 +2,37 @@
 import server/scenarios { CommandResult, read_file, read_file_bytes, run_command }
 import ./scenes { Mooring, calm, moored, numbered, ridge, with_site }
 
+test "the ninth instrument waits for a place, so it's the one that goes short" with scenarios {
+  with_site(List.filled_by(9, i => moored("n{i + 1}", "0,0,3000", numbered(16))), () => {
+    expect run_command("site --ship-time 46s {calm}") == CommandResult {
+      exit_code: 1,
+      stdout: """
+        instrument  range (m)  collected  log size  state
+        n1              3,000         16        16  complete
+        n2              3,000         16        16  complete
+        n3              3,000         16        16  complete
+        n4              3,000         16        16  complete
+        n5              3,000         16        16  complete
+        n6              3,000         16        16  complete
+        n7              3,000         16        16  complete
+        n8              3,000         16        16  complete
+        n9              3,000          0        16  out of time
+
+        Missing from n9: bytes 0-15
+
+        34 packets, up to 8 in the water at once, 0 lost to collisions
+        Ship time used: 0:00:44
+
+        Time to collect 128 bytes
+          by the timetable  0:00:44
+          one at a time     0:01:12
+          time saved        0:00:28 (39%)
+
+        """,
+    }
+  })
+}
+
 test "silent instruments take turns, until the time or their tries run out" with scenarios {
   instruments = [
     moored("far", "9000,0,3000", numbered(16)),
