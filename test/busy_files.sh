@@ -2,14 +2,16 @@
 # Every file that a run reads is touched, and every log added to, as fast as can be. Unlike a fake
 # disk, a real one lets that happen in the middle of a read.
 set -eu
+. "$(dirname "$0")/helpers.sh"
 
 # Each kind of file is here in a small size, which is kept in memory, and a large one, which isn't.
 # The second visit doesn't hear c and d, so it copies their earlier files.
-mkdir site
-printf 'name,east,north,depth\na,0,0,900\nb,0,0,900\nc,0,0,6000\nd,0,0,6000\n' > site/instruments.csv
-yes | head -c 60000 | tee site/a.log > site/c.log
-yes | head -c 300000 | tee site/b.log > site/d.log
-"$PROGRAM" site --tail 60000 --out v1 > report || test $? = 1
+new_site
+yes | head -c 60000 | add_instrument a 0,0,900
+yes | head -c 300000 | add_instrument b 0,0,900
+yes | head -c 60000 | add_instrument c 0,0,6000
+yes | head -c 300000 | add_instrument d 0,0,6000
+expect_exit 1 site --tail 60000 --out v1
 
 for _ in $(seq 200); do ls site/* v1/*; done > files
 timeout 60 sh -c 'while test -e files; do touch $0; done' "$(cat files)" &
@@ -18,7 +20,7 @@ trap 'rm files; wait' EXIT
 
 for _ in $(seq 50); do
   wc -c site/a.log site/b.log > sizes
-  "$PROGRAM" site --resume v1 --out v2 --reach 3000 > report || test $? = 1
+  expect_exit 1 site --resume v1 --out v2 --reach 3000
   for name in a b; do
     size=$(wc -c < "v2/$name.log")
     test "$size" -ge $(sed -n "s| site/$name.log||p" sizes)

@@ -1,36 +1,20 @@
 #!/bin/sh
-# Tests the output and exit codes of the built program, $PROGRAM. It runs in an empty folder.
+# Tests the output and exit codes of the built program.
 set -eu
+. "$(dirname "$0")/helpers.sh"
 
-# Runs a command, saves what it prints in the files out and err, and checks its exit code.
-expect_exit() {
-  expected_code=$1
-  shift
-  code=0
-  "$@" > out 2> err || code=$?
-  if [ "$code" != "$expected_code" ]; then
-    echo "$*: expected exit code $expected_code, but got $code: $(cat err)"
-    exit 1
-  fi
-}
+new_site
+seq 5000 | add_instrument ridge 2600,1400,1150
+seq 9000 | add_instrument vent 400,-4300,1800
 
-expect_text() {
-  grep -qF -- "$2" "$1" || { echo "expected '$2' in $1, but got: $(cat "$1")"; exit 1; }
-}
-
-mkdir site
-printf 'name,east,north,depth\nridge,2600,1400,1150\nvent,400,-4300,1800\n' > site/instruments.csv
-seq 5000 > site/ridge.log
-seq 9000 > site/vent.log
-
-expect_exit 0 "$PROGRAM" site --out whole
-expect_text out ' 0 lost to collisions'
-expect_text out 'time saved'
+expect_exit 0 site --out whole
+expect_text report ' 0 lost to collisions'
+expect_text report 'time saved'
 cmp site/ridge.log whole/ridge.log
 cmp site/vent.log whole/vent.log
 
-expect_exit 1 "$PROGRAM" site --ship-time 1m --loss 20 --bit-errors 500 --out part
-expect_text out 'Missing from vent'
+expect_exit 1 site --ship-time 1m --loss 20 --bit-errors 500 --out part
+expect_text report 'Missing from vent'
 
 # Filling in just the listed ranges from the original has to give the whole log.
 test "$(wc -l < part/vent.missing)" -gt 1
@@ -40,9 +24,9 @@ while IFS=- read -r first last; do
 done < part/vent.missing
 cmp site/vent.log part/vent.partial
 
-expect_exit 2 "$PROGRAM" missing
-expect_text err 'no such file or folder'
+expect_exit 2 missing
+expect_text errors 'no such file or folder'
 
-expect_exit 0 "$PROGRAM" --help
-expect_text out usage
-expect_text out '--tail BYTES'
+expect_exit 0 --help
+expect_text report usage
+expect_text report '--tail BYTES'
