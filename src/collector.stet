@@ -1,15 +1,17 @@
 // The ship's side of a collection: whom to ask for what, and what to do about losses. All that it
 // learns of the sea is what it hears, and when.
-import ./download { Download, TailSize }
+import ./contact { Contact, LogStatus }
+import ./download
 import ./held { Held }
 import ./logbook { Plan }
 import ./modem
 import ./places { Place }
-import ./ranging { Fix, Micros }
+import ./ranging { Micros }
+import ./settings { Settings }
 import ./spans { Span }
 import ./timetable
 import ./traffic { Limits, Traffic }
-import ./windows { AirTimes, Conditions, Slot }
+import ./windows { AirTimes, Slot }
 import ./wire { Piece }
 
 // Instruments take turns in a group of this many. In a larger one, fixes would grow old between
@@ -29,35 +31,6 @@ const requests_before_regroup = 64
 // that were still unsent when the place fell free, and for another regrouping during the round.
 const requests_after_regroup = 24
 
-// After this many misses in a row, the instrument may not be where its fix says.
-const misses_before_doubt = 3
-
-pub type FrameCount = u8 where 1 <= it <= 64
-pub type Tries = Int where it >= 1
-pub type Pacing = interleaved | one_at_a_time
-
-pub data Settings {
-  pacing: Pacing,
-  conditions: Conditions,
-  bit_rate: modem.BitRate,
-  reach: Micros,
-  frames: FrameCount,  // The most in one reply.
-  tries: Tries,
-  ship_time: Micros,
-  tail: TailSize,
-}
-
-// What the ship knows of one instrument. It has a fix and a download from its first reply on.
-pub data Contact {
-  fix: Fix? = none,
-  download: Download? = none,
-  held: Held = Held.nothing(),
-  is_restarted: Bool = false,  // Its log had changed, so nothing is held any more.
-  misses: Int = 0,             // Exchanges in a row that brought nothing.
-  lone_misses: Int = 0,        // Those of them that had the water to themselves.
-  is_given_up: Bool = false,
-}
-
 // How many bytes have been collected, and when the last of them came.
 pub data Progress { size: Int = 0, time: Micros = 0 }
 
@@ -66,9 +39,6 @@ pub data Order { exchange: Size, instrument: Size, slot: Slot, size: Int }
 
 // What an instrument sends in answer to a request, and how long after hearing it.
 pub data Reply { hold: Micros, size: Int, air_time: Micros }
-
-// What an instrument's first reply reveals of its log.
-pub data LogStatus { size: u32, has_changed: Bool }
 
 // An exchange, and its place among those that are under way.
 pub data Match { exchange: Size, at: Size }
@@ -453,13 +423,10 @@ fn Collector.expire_first(edit self, now: Micros) {
 fn Collector.close(edit self, exchange: Size, is_fruitful: Bool) {
   @room_from = @traffic.sends.room_from()
 
-  // Many requests can be lost together for one cause, so only lone ones use up the tries.
   is_lone = @exchanges[exchange - @forgotten].is_lone
   instrument = @exchanges[exchange - @forgotten].record.instrument
   edit contact = @contacts[instrument]
-  contact.misses = if is_fruitful { 0 } else { contact.misses + 1 }
-  contact.lone_misses = if is_fruitful { 0 } else { contact.lone_misses + Int(is_lone) }
-  contact.is_given_up = contact.lone_misses >= @settings.tries
+  contact.count_exchange(is_fruitful, is_lone, @settings.tries)
   if not contact.has_work() and @freed_at is none and @frees_place(instrument) {
     @freed_at = @exchange_count()
   }
@@ -565,82 +532,9 @@ fn Collector.is_answered_by(self, exchange: Size, head: wire.ReplyHead, time: Sp
     and time.start >= record.slot.request.end + record.slot.hold
 }
 
-pub fn Contact.is_complete(self) -> Bool {
-  claim result == @has_every_byte()
-
-  @download is some(download) and download.is_complete()
-}
-
-pub fn Contact.has_tail(self) -> Bool {
-  proved require @is_settled()
-  claim result
-    == (@download is some(download) and every offset in 0..Int(download.size) {
-      offset < download.tail_start or download.has_byte(offset)
-    })
-
-  @download is some(download) and download.has_tail()
-}
-
-// An instrument that was never heard may have any number of bytes.
-pub spec fn Contact.has_every_byte(self) -> Bool {
-  @download is some(download)
-    and every offset in 0..Int(download.size) { download.has_byte(offset) }
-}
-
-pub spec fn Contact.has_byte(self, offset: Int) -> Bool {
-  if @download is some(download) { download.has_byte(offset) } else { @held.has(offset) }
-}
-
-pub spec fn Contact.is_settled(self) -> Bool {
-  if @download is some(download) { download.is_settled() }
-}
-
 pub proof fn idle_collector_is_settled(ship: Collector) {
   require ship.traffic.is_idle()
   claim every contact in ship.contacts { contact.is_settled() } by {
     if contact.download is some(log) { download.is_settled_with_no_requests(log) }
   }
-}
-
-spec fn Contact.asked_by(self, exchange: Size) -> [Piece] {
-  if @download is some(download) { download.asked_by(exchange) } else { [] }
-}
-
-spec fn Contact.keeps_other_requests(self, before: Contact, exchange: Size) -> Bool {
-  every other: Size {
-    other == exchange or @asked_by(other) == before.asked_by(other)
-  }
-}
-
-fn Contact.start_download(edit self, log: LogStatus, tail: TailSize) {
-  if log.has_changed or log.size < @held.size {
-    @held = Held.nothing()
-    @is_restarted = true
-  }
-
-  @download = Download(log.size, @held, tail)
-}
-
-fn Contact.is_in_doubt(self) -> Bool { @misses >= misses_before_doubt }
-
-fn Contact.is_to_be_fetched(self) -> Bool { @fix is not none and @has_work() }
-
-fn Contact.has_work(self) -> Bool {
-  not @is_given_up
-    and (@download is none or (@download is some(download) and download.has_unasked()))
-}
-
-// Until its log's size is known, an instrument is asked for no pieces, which just measures it.
-fn Contact.ask(edit self, exchange: ProofOnly<Size>, frames: FrameCount, edit pieces: List<Piece>) {
-  proved require @asked_by(exchange).is_empty()
-  claim pieces == old pieces + @asked_by(exchange), @keeps_other_requests(old self, exchange)
-
-  if edit @download is some(download) { download.ask(exchange, frames, edit pieces) }
-}
-
-fn Contact.ask_again(edit self, exchange: ProofOnly<Size>, pieces: [Piece]) {
-  proved require pieces == @asked_by(exchange)
-  claim @asked_by(exchange).is_empty(), @keeps_other_requests(old self, exchange)
-
-  if edit @download is some(download) { download.ask_again(exchange, pieces) }
 }

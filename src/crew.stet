@@ -2,10 +2,12 @@
 // watch for collisions, the timetable's file, and reading and copying the logs.
 import cores
 import queue { Queue }
-import ./collector { Contact, Progress, Record, Records, Settings }
+import ./collector { Progress, Record, Records }
+import ./contact { Contact }
 import ./originals { Original }
 import ./results
 import ./sea { Recording, Sea, Tally, Watch, Water }
+import ./settings { Settings }
 import ./voyage { Instrument, Outcome, Voyage }
 import ./wire
 

@@ -1,6 +1,6 @@
 // The list of a log's missing ranges, as the report and NAME.missing give it, and a later visit
 // reads it.
-import ./collector { Contact }
+import ./contact { Contact }
 import ./held { Held }
 import ./spans { Span, Spans }
 

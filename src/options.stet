@@ -1,11 +1,11 @@
 // The command line, and what it tells the planner and the simulated sea.
 import cli
-import ./collector { Settings }
 import ./download { TailSize }
 import ./modem
 import ./places
 import ./ranging
 import ./sea { Water }
+import ./settings { FrameCount, Settings, Tries }
 import ./windows { Conditions }
 import ./wire
 
@@ -21,20 +21,20 @@ type PerMillion = Int where 0 <= it <= 500_000
 // and a NAME.log for each instrument.
 pub data Options {
   site: cli.File,
-  out: cli.File?,                    // a new or empty folder for the collected logs
-  resume: cli.File?,                 // an earlier visit's --out folder, to go on from
-  tail: TailSize?,                   // fetch only the last BYTES bytes of each log
-  ship_time: ShipTime = 4h,          // how long the ship can stay
-  drift: Speed = 0.5,                // the fastest drift to plan for, in metres a second
-  actual_drift: Speed?,              // how fast the ship really drifts, if not at --drift
-  echo: Echo = 50ms,                 // how long each arrival rings on
-  reach: Reach = 8000,               // how far a modem can be heard, in metres
-  bit_rate: modem.BitRate = 4800,    // bits a second
-  frames: collector.FrameCount = 8,  // the most 64-byte frames in one reply
-  tries: collector.Tries = 10,       // calls in a row before an instrument is given up
-  loss: Percent = 5.0,               // the percentage of packets that are missed
-  bit_errors: PerMillion = 50,       // bits flipped in each million
-  seed: Int = 1,                     // chooses the ship's course and the losses
+  out: cli.File?,                  // a new or empty folder for the collected logs
+  resume: cli.File?,               // an earlier visit's --out folder, to go on from
+  tail: TailSize?,                 // fetch only the last BYTES bytes of each log
+  ship_time: ShipTime = 4h,        // how long the ship can stay
+  drift: Speed = 0.5,              // the fastest drift to plan for, in metres a second
+  actual_drift: Speed?,            // how fast the ship really drifts, if not at --drift
+  echo: Echo = 50ms,               // how long each arrival rings on
+  reach: Reach = 8000,             // how far a modem can be heard, in metres
+  bit_rate: modem.BitRate = 4800,  // bits a second
+  frames: FrameCount = 8,          // the most 64-byte frames in one reply
+  tries: Tries = 10,               // calls in a row before an instrument is given up
+  loss: Percent = 5.0,             // the percentage of packets that are missed
+  bit_errors: PerMillion = 50,     // bits flipped in each million
+  seed: Int = 1,                   // chooses the ship's course and the losses
 }
 
 pub Options is cli.Cli {

@@ -1,6 +1,7 @@
 // What the crew reads at the end of a collection.
 import unicode
-import ./collector { Contact, Progress }
+import ./collector { Progress }
+import ./contact { Contact }
 import ./missing
 import ./ranging { Fix, Micros, second }
 import ./voyage { Instrument, Outcome }

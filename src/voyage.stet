@@ -1,12 +1,14 @@
 // Runs a collection: the ship's collector and the instruments, with the simulated sea between them.
 // A packet is labelled with its exchange's number, and what it holds is looked up by that, so no
 // log's bytes are moved here (see wire.stet).
-import ./collector { Collector, Contact, LogStatus, Progress, Records, Reply, Settings }
+import ./collector { Collector, Progress, Records, Reply }
+import ./contact { Contact, LogStatus }
 import ./held { Held }
 import ./modem
 import ./places { Place }
 import ./ranging { Micros }
 import ./sea { Arrival, Packet, Sea, Tally, Water }
+import ./settings { Settings }
 import ./spans { Span }
 import ./wire { ReplyHead, Request }
 

@@ -4,6 +4,7 @@ import ./plain/plain_spans
 import ./plain/plain_voyage
 import ./plain/plain_wire { encode_reply, flips_between }
 import ./ranging { millisecond, second }
+import ./settings { FrameCount, Pacing }
 import ./windows { Conditions }
 
 const usual = Settings {
@@ -376,7 +377,7 @@ test "just the tails are fetched, by one at a time too, and a restart fetches th
 }
 
 test "whatever is lost, no request names a byte before the tail" (seed: u8) {
-  settings = Settings { ..usual, tail: 1001, pacing: each(collector.Pacing.all) }
+  settings = Settings { ..usual, tail: 1001, pacing: each(Pacing.all) }
   rough = Water { ..clear_water, packet_loss: 0.3, bit_error_rate: 0.001, seed }
   var voyage = Voyage(three_instruments(3000), settings, rough), checked = 0, lowest = 3000
   while not voyage.is_over {
@@ -462,9 +463,9 @@ data Trip {
   bit_rate: Scale,
   noise: Scale,
   ship_time: Scale,
-  frames: collector.FrameCount,
+  frames: FrameCount,
   tail: ShortTail?,
-  pacing: collector.Pacing,
+  pacing: Pacing,
   seed: u8,
 }
 

@@ -4,10 +4,11 @@ import ./plain_download { Download }
 import /src/modem
 import /src/places { Place }
 import /src/ranging { Fix, Micros }
+import /src/settings { FrameCount, Settings }
 import /src/spans { Span }
 import ./plain_timetable { Timetable }
 import /src/windows { AirTimes, Slot }
-import /src/collector { FrameCount, Progress, Record, Settings }
+import /src/collector { Progress, Record }
 import ./plain_wire
 import /src/wire { Piece, ReplyHead, Request }
 

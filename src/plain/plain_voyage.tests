@@ -1,12 +1,13 @@
 // The plain version of a collection, which the tests compare the fast one with. It sends every byte
 // through the water, and takes no shortcut. To change what a collection does, change both.
 import ./plain_collector { Collector, Contact }
-import /src/collector { Progress, Record, Settings }
+import /src/collector { Progress, Record }
 import /src/modem
 import /src/places { Place }
 import /src/ranging { Micros }
 import ./plain_sea { Arrival, Sea }
 import /src/sea { Tally, Water }
+import /src/settings { Settings }
 import /src/spans { Span }
 import ./plain_wire
 
