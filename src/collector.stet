@@ -3,6 +3,7 @@
 import ./contact { Contact, LogStatus }
 import ./download
 import ./held { Held }
+import ./ledger { Exchange, Ledger, Record }
 import ./logbook { Plan }
 import ./modem
 import ./places { Place }
@@ -43,34 +44,14 @@ pub data Reply { hold: Micros, size: Int, air_time: Micros }
 // An exchange, and its place among those that are under way.
 pub data Match { exchange: Size, at: Size }
 
-// How an exchange was planned, and how it went.
-pub data Record {
-  instrument: Size,
-  slot: Slot,
-  fix_age: Micros?,  // At the send time. It's none if the instrument hadn't been measured.
-  margin: Micros,    // How much longer the reply's window is than the reply.
-  asked_size: Int,
-  heard: Micros? = none,
-  received_size: Int = 0,
-}
-
-// Records in the order that they were planned. None that's still to come was sent before
-// `complete_until`.
-pub data Records { items: List<Record>, complete_until: Micros }
-
-// `member` is its instrument's place in the group, which only changes while nothing is under way.
-// `pieces` is where the pieces that it asks for are in the collector's list.
-type Exchange { record: Record, member: Size, pieces: Span, reply_size: Int, is_lone: Bool }
-
 pub type Collector {
   settings: Settings,
   full_reply: Micros,       // How long the most frames in one reply take.
   air_times: List<Micros>,  // For each size of packet.
   pub readonly contacts: List<Contact>,
   pub readonly progress: Progress = Progress {},
-  exchanges: List<Exchange> = [],  // All but those that have been forgotten.
-  forgotten: Size = 0,
-  pieces: List<Piece> = [],
+  pub readonly ledger: Ledger = Ledger(),
+  asking: List<Piece> = [],  // The pieces of the request that's being planned.
   pub readonly traffic: Traffic,
   last_asked: Int = -1,
   next_member: Size = 0,  // The first in the group after `last_asked`, or else the group's size.
@@ -83,14 +64,13 @@ pub type Collector {
   claim @traffic.limits.ship_time == @settings.ship_time
 
   // The records, which the requests are made from, are of the exchanges in the logbook.
-  claim @forgotten + @exchanges.size == @traffic.log.plans.size
-  claim every i, exchange in @exchanges { exchange.follows(@traffic.log.plans[@forgotten + i]) }
+  claim @ledger.count() == @traffic.log.plans.size
+  claim every exchange, plan in @traffic.log.plans {
+    if @ledger.has(exchange) { follows(@ledger.exchange(exchange), plan) }
+  }
 
   // The bytes that a download has under way are just those of the exchanges that are under way.
-  claim every entry in @traffic.under_way.entries() {
-    @exchanges.get(entry.value - @forgotten) is some(exchange)
-      and exchange.is_awaited(entry.value, @contacts, @pieces)
-  }
+  claim every entry in @traffic.under_way.entries() { is_awaited(entry.value, @ledger, @contacts) }
 
   claim every instrument, contact in @contacts {
     every exchange: Size {
@@ -98,11 +78,6 @@ pub type Collector {
         or (@traffic.is_under_way(exchange)
           and @traffic.log.plans[exchange].instrument() == instrument)
     }
-  }
-
-  claim every j, later in @exchanges {
-    0 <= later.pieces.start <= later.pieces.end <= @pieces.size
-      and every i in 0..j { @exchanges[i].pieces.start <= later.pieces.start }
   }
 
   claim every contact in @contacts {
@@ -122,19 +97,20 @@ pub type Collector {
     }
   }
 
-spec fn Exchange.is_awaited(self, number: Size, contacts: [Contact], pieces: [Piece]) -> Bool {
-  contact = contacts.get(@record.instrument) else return false
-  asked = contact.asked_by(number)
-  0 <= @pieces.start <= @pieces.end <= pieces.size
-    and asked == pieces[@pieces.start..@pieces.end]
-    and @record.asked_size == asked.sum(piece => Int(piece.size))
+spec fn is_awaited(exchange: Size, ledger: Ledger, contacts: [Contact]) -> Bool {
+  if not ledger.has(exchange) { return false }
+
+  record = ledger.record_of(exchange)
+  contact = contacts.get(record.instrument) else return false
+  asked = contact.asked_by(exchange)
+  asked == ledger.asked_in(exchange) and record.asked_size == asked.sum(piece => Int(piece.size))
 }
 
-spec fn Exchange.follows(self, plan: Plan) -> Bool {
-  @member == plan.member
-    and @record.instrument == plan.instrument()
-    and @record.slot == plan.slot
-    and @record.margin == plan.slot.reply.end - plan.slot.reply.start - plan.air_time
+spec fn follows(exchange: Exchange, plan: Plan) -> Bool {
+  exchange.member == plan.member
+    and exchange.record.instrument == plan.instrument()
+    and exchange.record.slot == plan.slot
+    and exchange.record.margin == plan.slot.reply.end - plan.slot.reply.start - plan.air_time
 }
 
 pub fn Collector.new(settings: Settings, moorings: [Place], holdings: [Held]) -> Collector {
@@ -184,14 +160,14 @@ pub fn Collector.plan(edit self, now: Micros) -> Order? {
   // No byte is asked for that the ship has, from this visit or an earlier one.
   claim if result is some(order) {
     @contacts.get(order.instrument) is some(contact) and every offset: Int {
-      not (wire.is_among(@asked_in(order.exchange), offset) and contact.has_byte(offset))
+      not (wire.is_among(@ledger.asked_in(order.exchange), offset) and contact.has_byte(offset))
     }
   }
 
   // Nor is any that's before its log's tail.
   claim if result is some(order) {
     every offset: Int {
-      if wire.is_among(@asked_in(order.exchange), offset) {
+      if wire.is_among(@ledger.asked_in(order.exchange), offset) {
         @contacts.get(order.instrument) is some(contact)
           and contact.download is some(download)
           and download.size - @settings.tail <= offset < download.size
@@ -207,12 +183,11 @@ pub fn Collector.plan(edit self, now: Micros) -> Order? {
   if is_lone and not @traffic.is_idle() { return none }
 
   exchange = @exchange_count()
-  first_piece = @pieces.size
-  @contacts[instrument].ask(proof_only(exchange), @settings.frames, edit @pieces)
-  pieces = @pieces[first_piece..]
-  request_size = wire.request_size(pieces)
-  reply_size = wire.reply_size(pieces)
-  asked_size = pieces.sum(piece => Int(piece.size))
+  @asking.clear()
+  @contacts[instrument].ask(proof_only(exchange), @settings.frames, edit @asking)
+  request_size = wire.request_size(@asking)
+  reply_size = wire.reply_size(@asking)
+  asked_size = @asking.sum(piece => Int(piece.size))
   air = AirTimes { request: @air_times[request_size], reply: @air_times[reply_size] }
   sent = if is_lone {
     @traffic.send_alone(member, @contacts[instrument].is_in_doubt(), air, now)
@@ -221,8 +196,7 @@ pub fn Collector.plan(edit self, now: Micros) -> Order? {
   }
 
   slot = sent else {
-    @contacts[instrument].ask_again(proof_only(exchange), @pieces[first_piece..])
-    @pieces.truncate(first_piece)
+    @contacts[instrument].ask_again(proof_only(exchange), @asking)
     return none
   }
 
@@ -234,14 +208,7 @@ pub fn Collector.plan(edit self, now: Micros) -> Order? {
     asked_size,
   }
 
-  @exchanges.push(Exchange {
-    record,
-    member,
-    pieces: Span { start: first_piece, end: @pieces.size },
-    reply_size,
-    is_lone,
-  })
-
+  @ledger.add(Exchange { record, member, reply_size, is_lone }, @asking)
   is_full = is_lone or @traffic.under_way.size() == max_under_way
   @room_from = if is_full { Int.max_value() } else { @traffic.sends.room_from() }
   @last_asked = instrument
@@ -258,58 +225,19 @@ pub fn Collector.first_under_way(self) -> Size {
   @traffic.under_way.entries().min_by(entry => entry.value)?.value else @exchange_count()
 }
 
-// Returns the records that `forget_before` would drop, in the memory of `items`.
-pub fn Collector.records_before(
-  self,
-  exchange: Size,
-  now: Micros,
-  take items: List<Record>,
-) -> Records {
-  count = exchange - @forgotten
-  var complete_until = now
-  for later in @exchanges[count..] {
-    complete_until = min(complete_until, later.record.slot.request.start)
-  }
-
-  items.clear()
-  items.reserve_exact(count.round_up(64))
-  for earlier in @exchanges[..count] { items.push(earlier.record) }
-  Records { items, complete_until }
-}
-
 pub fn Collector.forget_before(edit self, exchange: Size) {
   proved require every entry in @traffic.under_way.entries() { exchange <= entry.value }
 
-  @exchanges.remove_range(0, exchange - @forgotten)
-  @forgotten = exchange
-  first_piece = @exchanges.first()?.pieces.start else @pieces.size
-  @pieces.remove_range(0, first_piece)
-  for edit kept in @exchanges { kept.pieces = kept.pieces.later(-first_piece) }
-}
-
-pub fn Collector.record_of(self, exchange: Size) -> read Record {
-  @exchanges[exchange - @forgotten].record
-}
-
-pub fn Collector.pieces_of(self, exchange: Size) -> [Piece] {
-  claim result == @asked_in(exchange)
-
-  place = @exchanges[exchange - @forgotten].pieces
-  @pieces[place.start..place.end]
-}
-
-pub spec fn Collector.asked_in(self, exchange: Size) -> [Piece] {
-  place = @exchanges.get(exchange - @forgotten)?.pieces else return []
-  @pieces[place.start..place.end]
+  @ledger.forget_before(exchange)
 }
 
 pub fn Collector.request_of(self, exchange: Size) -> wire.Request {
-  record = @exchanges[exchange - @forgotten].record
+  record = @ledger.record_of(exchange)
   wire.Request {
     address: u8(record.instrument),
     tag: tag_of(exchange),
     hold_ms: u32(record.slot.hold / ranging.millisecond),
-    pieces: @pieces_of(exchange),
+    pieces: @ledger.pieces_of(exchange),
   }
 }
 
@@ -319,8 +247,8 @@ pub fn Collector.reply_of(self, exchange: Size) -> Reply {
     and result.hold == plan.slot.hold
     and result.air_time == plan.air_time
 
-  record = @record_of(exchange)
-  size = @exchanges[exchange - @forgotten].reply_size
+  record = @ledger.record_of(exchange)
+  size = @ledger.exchange(exchange).reply_size
   Reply { hold: record.slot.hold, size, air_time: record.slot.reply.size() - record.margin }
 }
 
@@ -344,7 +272,7 @@ pub fn Collector.next_wake(self, now: Micros) -> Micros? {
 // matched to a request is dropped.
 pub fn Collector.match_reply(self, head: wire.ReplyHead, time: Span) -> Match? {
   claim if result is some(matched) {
-    @is_waiting_for(matched) and wire.are_in_order(@asked_in(matched.exchange))
+    @is_waiting_for(matched) and wire.are_in_order(@ledger.asked_in(matched.exchange))
   }
 
   waiting = @traffic.under_way.entries()
@@ -358,18 +286,19 @@ pub spec fn Collector.is_waiting_for(self, matched: Match) -> Bool {
 
 // Takes in a reply that arrived during `time`. `lost` has the frames that failed their checks.
 pub fn Collector.hear(edit self, matched: Match, time: Span, log: LogStatus, lost: [Span]) {
-  proved require @is_waiting_for(matched), wire.are_parts_of(lost, @asked_in(matched.exchange))
+  proved require @is_waiting_for(matched),
+    wire.are_parts_of(lost, @ledger.asked_in(matched.exchange))
 
   // Just the bytes that were asked for, and weren't lost, are added to those that were collected.
   // None is dropped, unless this reply restarts its log.
-  spec answered = (old @exchanges)[matched.exchange - old @forgotten]
-  spec asked = (old self).asked_in(matched.exchange)
+  spec answered = (old @ledger).record_of(matched.exchange)
+  spec asked = (old @ledger).asked_in(matched.exchange)
   claim @contacts.size == old @contacts.size and every instrument, was in old @contacts {
-    restarts = instrument == answered.record.instrument
+    restarts = instrument == answered.instrument
       and was.download is none
       and (log.has_changed or log.size < was.held.size)
     @contacts[instrument].is_restarted == (was.is_restarted or restarts) and every offset: Int {
-      has_come = instrument == answered.record.instrument
+      has_come = instrument == answered.instrument
         and wire.is_among(asked, offset)
         and not any frame in lost { frame.has(offset) }
       @contacts[instrument].has_byte(offset)
@@ -379,14 +308,14 @@ pub fn Collector.hear(edit self, matched: Match, time: Span, log: LogStatus, los
 
   // A log's size, and so its tail, is fixed by its first reply.
   claim @contacts.size == old @contacts.size and every instrument, was in old @contacts {
-    is_first = instrument == answered.record.instrument and was.download is none
+    is_first = instrument == answered.instrument and was.download is none
     @contacts[instrument].download?.size
       == if is_first { some(log.size) } else { was.download?.size }
   }
 
   Match { exchange, at } = matched
-  member = @exchanges[exchange - @forgotten].member
-  edit record = @exchanges[exchange - @forgotten].record
+  member = @ledger.exchange(exchange).member
+  record = @ledger.record_of(exchange)
   edit contact = @contacts[record.instrument]
   contact.fix = @traffic.hear(at, member, record.slot, time)
   var received = 0
@@ -396,8 +325,7 @@ pub fn Collector.hear(edit self, matched: Match, time: Span, log: LogStatus, los
     contact.start_download(log, @settings.tail)
   }
 
-  record.heard = time.start
-  record.received_size = received
+  @ledger.note_reply(exchange, time.start, received)
   if received > 0 {
     @progress = Progress { size: @progress.size + received, time: time.end }
   }
@@ -414,17 +342,16 @@ fn Collector.expire_first(edit self, now: Micros) {
   proved require @traffic.is_overdue(now)
 
   exchange = @traffic.expire(now)
-  place = @exchanges[exchange - @forgotten].pieces
-  instrument = @exchanges[exchange - @forgotten].record.instrument
-  @contacts[instrument].ask_again(proof_only(exchange), @pieces[place.start..place.end])
+  instrument = @ledger.record_of(exchange).instrument
+  @contacts[instrument].ask_again(proof_only(exchange), @ledger.pieces_of(exchange))
   @close(exchange, is_fruitful: false)
 }
 
 fn Collector.close(edit self, exchange: Size, is_fruitful: Bool) {
   @room_from = @traffic.sends.room_from()
 
-  is_lone = @exchanges[exchange - @forgotten].is_lone
-  instrument = @exchanges[exchange - @forgotten].record.instrument
+  is_lone = @ledger.exchange(exchange).is_lone
+  instrument = @ledger.record_of(exchange).instrument
   edit contact = @contacts[instrument]
   contact.count_exchange(is_fruitful, is_lone, @settings.tries)
   if not contact.has_work() and @freed_at is none and @frees_place(instrument) {
@@ -435,7 +362,7 @@ fn Collector.close(edit self, exchange: Size, is_fruitful: Bool) {
 // Whether a member with nothing left to ask for has no reply to come, and another is waiting.
 fn Collector.frees_place(self, instrument: Size) -> Bool {
   last_member = @traffic.group[@traffic.group.size - 1]
-  @traffic.under_way.entries().all(entry => @record_of(entry.value).instrument != instrument)
+  @traffic.under_way.entries().all(entry => @ledger.record_of(entry.value).instrument != instrument)
     and @contacts[last_member + 1..].any(contact => contact.is_to_be_fetched())
 }
 
@@ -446,7 +373,7 @@ fn Collector.has_to_give_way(self, now: Micros) -> Bool {
 
   first = @refilled_at else return false
   count == first + requests_after_regroup and @traffic.under_way.entries().any(entry => {
-    entry.value < first + group_size and @record_of(entry.value).slot.request.start > now
+    entry.value < first + group_size and @ledger.record_of(entry.value).slot.request.start > now
   })
 }
 
@@ -526,7 +453,7 @@ fn Collector.next_turn(self) -> Size? {
 }
 
 fn Collector.is_answered_by(self, exchange: Size, head: wire.ReplyHead, time: Span) -> Bool {
-  record = @exchanges[exchange - @forgotten].record
+  record = @ledger.record_of(exchange)
   head.tag == tag_of(exchange)
     and head.address == record.instrument
     and time.start >= record.slot.request.end + record.slot.hold

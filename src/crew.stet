@@ -2,8 +2,9 @@
 // watch for collisions, the timetable's file, and reading and copying the logs.
 import cores
 import queue { Queue }
-import ./collector { Progress, Record, Records }
+import ./collector { Progress }
 import ./contact { Contact }
+import ./ledger { Record, Records }
 import ./originals { Original }
 import ./results
 import ./sea { Recording, Sea, Tally, Watch, Water }

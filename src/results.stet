@@ -3,8 +3,8 @@
 //
 // Each file is drafted in a subfolder while the collection runs, and moved into place after it.
 import io
-import ./collector { Records }
 import ./contact { Contact }
+import ./ledger { Records }
 import ./originals { Original }
 import ./report
 import ./spans { Spans }

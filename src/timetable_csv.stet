@@ -1,5 +1,5 @@
 // Writes every exchange as CSV, in order of sending, with times in seconds. Names need no quotes.
-import ./collector { Record, Records }
+import ./ledger { Record, Records }
 import ./ranging { Micros, second }
 import ./sorted_queue { SortedQueue }
 import ./voyage { Instrument }

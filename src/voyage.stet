@@ -1,9 +1,10 @@
 // Runs a collection: the ship's collector and the instruments, with the simulated sea between them.
 // A packet is labelled with its exchange's number, and what it holds is looked up by that, so no
 // log's bytes are moved here (see wire.stet).
-import ./collector { Collector, Progress, Records, Reply }
+import ./collector { Collector, Progress, Reply }
 import ./contact { Contact, LogStatus }
 import ./held { Held }
+import ./ledger { Record, Records }
 import ./modem
 import ./places { Place }
 import ./ranging { Micros }
@@ -91,8 +92,8 @@ pub fn Voyage.sail_leg(edit self, goal: Int = Int.max_value(), size: Size = leg_
 }
 
 // Returns the records that the latest leg has finished with, in the memory of `spare`.
-pub fn Voyage.leg_records(self, take spare: List<collector.Record> = []) -> Records {
-  @ship.records_before(@first_unfinished(), @now, spare)
+pub fn Voyage.leg_records(self, take spare: List<Record> = []) -> Records {
+  @ship.ledger.records_before(@first_unfinished(), @now, spare)
 }
 
 pub fn Voyage.take_recording(edit self, take spare: sea.Recording) -> sea.Recording {
@@ -186,7 +187,7 @@ fn Voyage.reply_to_damaged(edit self, instrument: Size, exchange: Size) -> Reply
 // Tells the ship what its modem would make of a reply.
 fn Voyage.hear(edit self, reply: Arrival) {
   answered = reply.packet.label
-  sender = @ship.record_of(answered).instrument
+  sender = @ship.ledger.record_of(answered).instrument
   var head = ReplyHead {
     address: u8(sender),
     tag: collector.tag_of(answered),
@@ -201,9 +202,9 @@ fn Voyage.hear(edit self, reply: Arrival) {
 
   if is_misheard or exchange != answered {
     sent = @pieces_sent(answered, is_own: head.address == sender)
-    @damage.find_in_wrong_reply(@ship.pieces_of(exchange), sent, @flips)
+    @damage.find_in_wrong_reply(@ship.ledger.pieces_of(exchange), sent, @flips)
   } else {
-    @damage.find(@ship.pieces_of(exchange), @flips)
+    @damage.find(@ship.ledger.pieces_of(exchange), @flips)
   }
 
   has_false_size =
@@ -218,10 +219,10 @@ fn Voyage.hear(edit self, reply: Arrival) {
 // A frame's check covers its sender's address, so none of another instrument's passes.
 fn Voyage.pieces_sent(self, answered: Size, is_own: Bool) -> List<wire.Piece> {
   if not is_own { return [] }
-  @misheard.get(answered)?.pieces else copy @ship.pieces_of(answered)
+  @misheard.get(answered)?.pieces else copy @ship.ledger.pieces_of(answered)
 }
 
 fn Voyage.note_false_copy(edit self, exchange: Size) {
-  instrument = @ship.record_of(exchange).instrument
+  instrument = @ship.ledger.record_of(exchange).instrument
   @false_copy = min(instrument, @false_copy else instrument)
 }

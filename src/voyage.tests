@@ -1,5 +1,5 @@
 import random
-import ./collector { Record }
+import ./ledger { Record }
 import ./plain/plain_spans
 import ./plain/plain_voyage
 import ./plain/plain_wire { encode_reply, flips_between }

@@ -1,6 +1,7 @@
 // The ship's side of a collection: whom to ask for what, and what to do about losses. All that it
 // learns of the sea is the bytes that it hears, and when.
 import ./plain_download { Download }
+import /src/ledger { Record }
 import /src/modem
 import /src/places { Place }
 import /src/ranging { Fix, Micros }
@@ -8,7 +9,7 @@ import /src/settings { FrameCount, Settings }
 import /src/spans { Span }
 import ./plain_timetable { Timetable }
 import /src/windows { AirTimes, Slot }
-import /src/collector { Progress, Record }
+import /src/collector { Progress }
 import ./plain_wire
 import /src/wire { Piece, ReplyHead, Request }
 

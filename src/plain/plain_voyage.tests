@@ -1,7 +1,8 @@
 // The plain version of a collection, which the tests compare the fast one with. It sends every byte
 // through the water, and takes no shortcut. To change what a collection does, change both.
 import ./plain_collector { Collector, Contact }
-import /src/collector { Progress, Record }
+import /src/collector { Progress }
+import /src/ledger { Record }
 import /src/modem
 import /src/places { Place }
 import /src/ranging { Micros }
