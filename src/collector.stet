@@ -1,5 +1,5 @@
-// The ship's side of a collection: whom to ask for what, and what to do about losses. All that it
-// learns of the sea is what it hears, and when.
+// The ship's side of a collection: it plans each request, takes in the replies, and asks again for
+// what's lost. All that it learns of the sea is what it hears, and when.
 import ./contact { Contact, LogStatus }
 import ./download
 import ./held { Held }
@@ -8,29 +8,16 @@ import ./logbook { Plan }
 import ./modem
 import ./places { Place }
 import ./ranging { Micros }
+import ./rota { Rota }
 import ./settings { Settings }
 import ./spans { Span }
-import ./timetable
 import ./traffic { Limits, Traffic }
 import ./windows { AirTimes, Slot }
 import ./wire { Piece }
 
-// Instruments take turns in a group of this many. In a larger one, fixes would grow old between
-// turns.
-const group_size = timetable.max_members
-
 // More exchanges than this would book replies so far ahead that their margins cost more than is
 // won.
 const max_under_way = 32
-
-// A free place has to be filled within 100 requests, but the group only changes while nothing is
-// under way. Logs of like sizes end together, so this many more are booked before the ship pauses.
-const requests_before_regroup = 64
-
-// A newcomer's first request is in the new group's first round, but later ones can be sent sooner.
-// So only this many are booked until that round has gone. The rest of the 100 allow for requests
-// that were still unsent when the place fell free, and for another regrouping during the round.
-const requests_after_regroup = 24
 
 // How many bytes have been collected, and when the last of them came.
 pub data Progress { size: Int = 0, time: Micros = 0 }
@@ -53,11 +40,7 @@ pub type Collector {
   pub readonly ledger: Ledger = Ledger(),
   asking: List<Piece> = [],  // The pieces of the request that's being planned.
   pub readonly traffic: Traffic,
-  last_asked: Int = -1,
-  next_member: Size = 0,  // The first in the group after `last_asked`, or else the group's size.
-  is_fetching: Bool = false,  // Whether the group was chosen from measured instruments.
-  freed_at: Size? = none,  // The count of exchanges when a place fell free for one that's waiting.
-  refilled_at: Size? = none,  // The count when such a place was last given out.
+  rota: Rota = Rota(),
   // `plan` has nothing to send sooner, unless an exchange ends.
   pub readonly room_from: Micros = 0,
 }
@@ -176,8 +159,13 @@ pub fn Collector.plan(edit self, now: Micros) -> Order? {
   }
 
   if now < @room_from { return none }
-  if @traffic.is_idle() { @regroup() } else if @has_to_give_way(now) { return none }
-  member = try @next_turn()
+  if @traffic.is_idle() {
+    @rota.regroup(@contacts, edit @traffic)
+  } else if @rota.has_to_give_way(@traffic, @ledger, now) {
+    return none
+  }
+
+  member = try @rota.next_turn(@contacts, @traffic.group)
   instrument = @traffic.group[member]
   is_lone = @needs_lone_exchange(@contacts[instrument], @traffic.earliest_send(now))
   if is_lone and not @traffic.is_idle() { return none }
@@ -211,8 +199,7 @@ pub fn Collector.plan(edit self, now: Micros) -> Order? {
   @ledger.add(Exchange { record, member, reply_size, is_lone }, @asking)
   is_full = is_lone or @traffic.under_way.size() == max_under_way
   @room_from = if is_full { Int.max_value() } else { @traffic.sends.room_from() }
-  @last_asked = instrument
-  @next_member = member + 1
+  @rota.end_turn(member, instrument)
   Order { exchange, instrument, slot, size: request_size }
 }
 
@@ -354,65 +341,13 @@ fn Collector.close(edit self, exchange: Size, is_fruitful: Bool) {
   instrument = @ledger.record_of(exchange).instrument
   edit contact = @contacts[instrument]
   contact.count_exchange(is_fruitful, is_lone, @settings.tries)
-  if not contact.has_work() and @freed_at is none and @frees_place(instrument) {
-    @freed_at = @exchange_count()
+  if not contact.has_work() and not @awaits_reply_from(instrument) {
+    @rota.free_place(@contacts, @traffic)
   }
 }
 
-// Whether a member with nothing left to ask for has no reply to come, and another is waiting.
-fn Collector.frees_place(self, instrument: Size) -> Bool {
-  last_member = @traffic.group[@traffic.group.size - 1]
-  @traffic.under_way.entries().all(entry => @ledger.record_of(entry.value).instrument != instrument)
-    and @contacts[last_member + 1..].any(contact => contact.is_to_be_fetched())
-}
-
-// Whether another request now could keep an instrument waiting too long for a free place.
-fn Collector.has_to_give_way(self, now: Micros) -> Bool {
-  count = @exchange_count()
-  if @freed_at is some(freed) and count >= freed + requests_before_regroup { return true }
-
-  first = @refilled_at else return false
-  count == first + requests_after_regroup and @traffic.under_way.entries().any(entry => {
-    entry.value < first + group_size and @ledger.record_of(entry.value).slot.request.start > now
-  })
-}
-
-// Every instrument is called before any log is fetched, so that the sizes are known even if time
-// runs out. One that stays silent gets the rest of its tries last, where they hold up no other.
-fn Collector.regroup(edit self) {
-  // Only the members have changed since they were chosen, so they would be chosen again.
-  if @is_fetching and @traffic.group.all(member => @contacts[member].has_work()) { return }
-
-  unheard = @next_to_call()
-  is_calling = unheard is some(next) and not @contacts[next].is_in_doubt()
-  var group = if is_calling { List<Size>() } else { @first_to_fetch() }
-  @is_fetching = not group.is_empty()
-  if not @is_fetching and unheard is some(next) { group.push(next) }
-  @next_member = group.count(instrument => instrument <= @last_asked)
-  @traffic.set_group(group)
-  if @freed_at.take() is not none { @refilled_at = @exchange_count() }
-}
-
-// Each instrument gets its first calls in a row, and those that miss them all then take turns.
-fn Collector.next_to_call(self) -> Size? {
-  var next: Size? = none, fewest_calls = Int.max_value()
-  for instrument, contact in @contacts {
-    if contact.fix is not none or contact.is_given_up { continue }
-    if not contact.is_in_doubt() { return instrument }
-    if contact.misses < fewest_calls { (next, fewest_calls) = (instrument, contact.misses) }
-  }
-
-  next
-}
-
-fn Collector.first_to_fetch(self) -> List<Size> {
-  var chosen = List<Size>()
-  for instrument, contact in @contacts {
-    if chosen.size == group_size { break }
-    if contact.is_to_be_fetched() { chosen.push(instrument) }
-  }
-
-  chosen
+fn Collector.awaits_reply_from(self, instrument: Size) -> Bool {
+  @traffic.under_way.entries().any(entry => @ledger.record_of(entry.value).instrument == instrument)
 }
 
 // A lone exchange ends as soon as its reply comes, however wide its window. So it's the cheaper way
@@ -438,18 +373,6 @@ fn Collector.longest_round_trip(self) -> Micros {
   }
 
   longest
-}
-
-// Returns the member of the group to ask next.
-fn Collector.next_turn(self) -> Size? {
-  var member = @next_member
-  for _ in @traffic.group {
-    if member == @traffic.group.size { member = 0 }
-    if @contacts[@traffic.group[member]].has_work() { return member }
-    member += 1
-  }
-
-  none
 }
 
 fn Collector.is_answered_by(self, exchange: Size, head: wire.ReplyHead, time: Span) -> Bool {
