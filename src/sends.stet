@@ -1,5 +1,5 @@
-// When the ship transmits. Only a few requests wait for their send time, so only the last few sends
-// can be in the way of the next.
+// When the ship transmits. It has one modem, so no two of its sends may overlap. Only a few
+// requests wait for their send time, so only the last few sends can be in the way of the next.
 import ./calendar
 import ./ranging { Micros }
 import ./spans { Span }
@@ -7,6 +7,7 @@ import ./spans { Span }
 // Requests that wait for their send time. A few help to fill gaps, but each has an ageing fix.
 const max_unsent = 3
 
+// `latest` is in order of time, which needn't be the order that they were planned in.
 pub type Sends {
   pub readonly latest: [Span; max_unsent] = [Span { start: 0, end: 0 }; max_unsent],
   pub readonly added: ProofOnly<List<Span>> = proof_only([]),
@@ -33,20 +34,20 @@ pub spec fn Sends.has_room(self, request: Span) -> Bool {
   every send in @latest { not send.overlaps(request.start, request.end) }
 }
 
-// The earliest of the latest sends has gone, or there would have been no room for this one.
+// Drops the earliest of the latest sends, which is over before this one starts, and puts this one
+// in its place among the rest.
 pub inline fn Sends.add(edit self, request: Span) {
   require request.start >= @room_from()
   proved require request.start < request.end, @has_room(request)
   claim @added == old @added + [request]
   claim every send in @latest { send == request or (old @latest).has(send) }
 
-  var last = request
-  for i in 1..max_unsent {
-    next = @latest[i]
-    @latest[i - 1] = Span { start: min(last.start, next.start), end: min(last.end, next.end) }
-    last = Span { start: max(last.start, next.start), end: max(last.end, next.end) }
+  var at = 0
+  while at + 1 < max_unsent and @latest[at + 1].start < request.end {
+    @latest[at] = @latest[at + 1]
+    at += 1
   }
 
-  @latest[max_unsent - 1] = last
+  @latest[at] = request
   @added = proof_only(@added + [request])
 }

@@ -182,14 +182,9 @@ pub fn Timetable.set_fix(edit self, member: Size, fix: Fix) {
   @fixes[member] = fix
 }
 
-// Books the earliest request that fits, and then the earliest reply after the least hold.
-pub fn Timetable.book(
-  edit self,
-  member: Size,
-  air: AirTimes,
-  now: Micros,
-  sends: Sends = Sends(),
-) -> Slot {
+// Books the earliest request that fits, and then the earliest reply after the least hold. The
+// request keeps clear of `sends`, which the caller has to add it to if it's sent.
+pub fn Timetable.book(edit self, member: Size, air: AirTimes, now: Micros, sends: Sends) -> Slot {
   require min(air.request, air.reply) >= @shortest_packet, now >= @now
   spec count = old @booked.size
   spec drift = old @conditions.drift

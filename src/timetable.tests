@@ -6,6 +6,9 @@ import ./windows { lone_slot, quiet_after }
 const calm = Conditions { drift: 0, echo: 50 * millisecond }
 const usual_air = AirTimes { request: 100 * millisecond, reply: second }
 
+// Within the stated drift, the timetable has to keep requests apart without being told of them.
+const no_sends = Sends()
+
 fn exact_fix(travel: Micros) -> Fix {
   Fix { taken: 0, travel: Travel { shortest: travel, longest: travel } }
 }
@@ -16,9 +19,9 @@ test "a near instrument's whole exchange fits inside the wait for a far one" {
   fixes: List<Fix> = [exact_fix(3 * second), exact_fix(second)]
   var timetable = Timetable(calm, fixes, [[0, 3 * second], [3 * second, 0]])
 
-  expect timetable.book(0, usual_air, 0)
+  expect timetable.book(0, usual_air, 0, no_sends)
     == Slot { request: ms(0, 100), hold: 20_000, reply: ms(6120, 7120) }
-  expect timetable.book(1, usual_air, 0)
+  expect timetable.book(1, usual_air, 0, no_sends)
     == Slot { request: ms(150, 250), hold: 20_000, reply: ms(2270, 3270) }
 }
 
@@ -26,8 +29,8 @@ test "a reply is held until the one before it and its echo are over" {
   fixes: List<Fix> = [exact_fix(2 * second), exact_fix(2 * second)]
   var timetable = Timetable(calm, fixes, [[0, 4 * second], [4 * second, 0]])
 
-  expect timetable.book(0, usual_air, 0).reply == ms(4120, 5120)
-  expect timetable.book(1, usual_air, 0)
+  expect timetable.book(0, usual_air, 0, no_sends).reply == ms(4120, 5120)
+  expect timetable.book(1, usual_air, 0, no_sends)
     == Slot { request: ms(150, 250), hold: 920_000, reply: ms(5170, 6170) }
 }
 
@@ -35,13 +38,13 @@ test "a request crosses a reply from the same instrument, and doesn't arrive whi
   var timetable = Timetable(calm, [exact_fix(2 * second)], [[0]])
 
   // The reply is sent from 2.12 s to 3.12 s, and is in the water until 5.12 s.
-  expect timetable.book(0, usual_air, 0).reply == ms(4120, 5120)
-  expect timetable.book(0, usual_air, 0).request == ms(1170, 1270)
+  expect timetable.book(0, usual_air, 0, no_sends).reply == ms(4120, 5120)
+  expect timetable.book(0, usual_air, 0, no_sends).request == ms(1170, 1270)
 }
 
 test "a reply that outlasts its round trip waits for three more requests" {
   var timetable = Timetable(calm, [exact_fix(second / 2)], [[0]])
-  slots = List.filled_by(5, _ => timetable.book(0, usual_air, 0))
+  slots = List.filled_by(5, _ => timetable.book(0, usual_air, 0, no_sends))
   expect slots[0] == Slot { request: ms(0, 100), hold: 470_000, reply: ms(1570, 2570) }
   expect slots[3].request == ms(450, 550) and slots[4].request.start >= slots[3].reply.end
 }
@@ -49,11 +52,11 @@ test "a reply that outlasts its round trip waits for three more requests" {
 test "an older fix gets a wider window, and a new one narrows it again" {
   drifting = Conditions { ..calm, drift: 1000 }
   var timetable = Timetable(drifting, [exact_fix(2 * second)], [[0]])
-  expect timetable.book(0, usual_air, 0).reply.size() / millisecond == 1014
-  expect timetable.book(0, usual_air, 100 * second).reply.size() / millisecond == 1415
+  expect timetable.book(0, usual_air, 0, no_sends).reply.size() / millisecond == 1014
+  expect timetable.book(0, usual_air, 100 * second, no_sends).reply.size() / millisecond == 1415
 
   timetable.set_fix(0, Fix { ..exact_fix(2 * second), taken: 200 * second })
-  expect timetable.book(0, usual_air, 200 * second).reply.size() / millisecond == 1014
+  expect timetable.book(0, usual_air, 200 * second, no_sends).reply.size() / millisecond == 1014
 }
 
 test "a lone exchange waits out its own echo, and allows for any range within reach" {
@@ -101,7 +104,7 @@ test "at the full drift, replies keep to their windows and nothing overlaps" (
   for ask in asks.first_items(30) {
     now += ask.pause * 100_000
     air = AirTimes { request: 70_000, reply: 1 + ask.reply_length * 100_000 }
-    slot = timetable.book(ask.member, air, now)
+    slot = timetable.book(ask.member, air, now, no_sends)
     expect slot.request.start >= now and slot.hold % millisecond == 0
 
     start = true_arrival(moorings, drift, 3, ask.member, slot.request.end) + slot.hold
