@@ -5,6 +5,7 @@ import ./missing
 import ./originals { Original }
 import ./results
 import ./spans { Spans }
+import ./text_file
 
 pub type Visit { folder: Path, file_names: List<Text> }
 
@@ -45,7 +46,7 @@ pub fn Visit.log_of(self, name: Str) -> SavedLog? {
     return read_partial(partial, list)
   }
 
-  if has_list and originals.read_text(list).lines() != ["0-"] {
+  if has_list and text_file.read(list).lines() != ["0-"] {
     fail invalid(list, "has to be just 0-, since there's no {partial.display()}")
   }
 
@@ -54,7 +55,7 @@ pub fn Visit.log_of(self, name: Str) -> SavedLog? {
 
 fn read_partial(partial: Path, list: Path) -> SavedLog {
   file = Original.open(partial)
-  text = originals.read_text(list)
+  text = text_file.read(list)
   held = missing.held_outside(missing.parse(text), file.size()) catch e {
     fail invalid(list, e.message)
   }

@@ -15,6 +15,7 @@ import ./report
 import ./results
 import ./sea { Watch }
 import ./site
+import ./text_file
 import ./voyage { Instrument, Outcome }
 
 // Nothing else writes or removes a file.
@@ -28,7 +29,7 @@ fn read_job(options: Options) -> Job {
   claim io.read never called, io.read_text never called
 
   folder = options.site.path()
-  entries = site.parse(originals.read_text("{folder}/instruments.csv"))
+  entries = site.parse(text_file.read("{folder}/instruments.csv"))
   logs = cores.map(entries, entry => Original.open("{folder}/{entry.name}.log"))
   instruments = List.filled_by(entries.size, i => Instrument {
     name: entries[i].name,

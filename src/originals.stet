@@ -1,17 +1,15 @@
 // The instruments' own logs, and an earlier visit's copies. The simulation needs only their sizes,
 // so a large one is left on the disk, and read a chunk at a time.
 import io
-import xxh
+import ./fingerprint { Fingerprint, Rereading }
 import ./spans { Spans }
 import ./wire
 
 const chunk_size = 64 * 1024
 
-pub type LargeFile = io.Stat where it.size > chunk_size
+pub type LargeFile = Fingerprint where it.size() > chunk_size
 
-// A file's size and time can't tell a log that was touched or added to from one that was rewritten,
-// so `checksum` is of the bytes that it had at first.
-pub type Original = in_memory(List<u8>) | on_disk(path: Path, first_seen: LargeFile, checksum: u64)
+pub type Original = in_memory(List<u8>) | on_disk(LargeFile)
 
 // This tells a log that can't be read from a copy that can't be written.
 pub data Unreadable { error: io.Error }
@@ -20,31 +18,21 @@ pub data Unreadable { error: io.Error }
 pub fn Original.open(path: Path) -> Original {
   stat = io.stat(path)
   if stat is some(file) and file.kind is :file and chunk_size < file.size <= wire.max_log_size {
-    :on_disk(path, file, checksum_of(io.open(path), file.size))
+    :on_disk(Fingerprint(path, file))
   } else {
     :in_memory(io.open(path).read_all(max_bytes: wire.max_log_size))
   }
 }
 
-fn checksum_of(file: io.File, size: Size) -> u64 {
-  var hash = xxh.Xxh64()
-  file.read_with(0, size, chunk => hash.add(chunk))
-  hash.digest()
-}
-
-// Unlike `io.read_text`, this doesn't fail if the file keeps being touched.
-pub fn read_text(path: Path) -> Text {
-  io.open(path).read_all().into_text() else fail io.error(path, :not_utf8)
-}
-
 pub fn Original.size(self) -> u32 {
   match self {
     :in_memory(bytes) => u32(bytes.size)
-    :on_disk(_, first_seen, _) => u32(first_seen.size)
+    :on_disk(file) => u32(file.size())
   }
 }
 
-// Fails unless the whole log can be read.
+// Fails if the log can't be read again, or has been cut, replaced or altered since it was opened.
+// One that's in memory always passes.
 pub fn Original.check(self) {
   @read(Spans(), _ => {})
 }
@@ -82,30 +70,30 @@ pub fn Original.continues(self, earlier: Original, holes: Spans) -> Bool {
 spec fn Original.holds(self, contents: [u8]) -> Bool {
   match self {
     :in_memory(bytes) => contents == bytes
-    :on_disk(path, first_seen, _) =>
-      contents.size == first_seen.size and io.holds(path.display(), contents)
+    :on_disk(file) => contents.size == file.size() and io.holds(file.path.display(), contents)
   }
 }
 
 fn Original.excerpt(self, offset: Int, size: Size, holes: Spans) -> List<u8> {
   var chunk = match self {
     :in_memory(bytes) => copy bytes[offset..offset + size]
-    :on_disk(path, _, _) =>
-      io.open(path).read_exact(offset, size) else fail io.error(path, :changed)
+    :on_disk(file) =>
+      io.open(file.path).read_exact(offset, size) else fail io.error(file.path, :changed)
   }
 
   blank(edit chunk, offset, holes)
   chunk
 }
 
-// Passes on the whole log, with zeros in the holes.
+// Passes on the whole log, with zeros in the holes. It refuses the same files as `check`, but may
+// only do so after the last chunk, so no chunk can be trusted until it has returned.
 pub fn Original.read(self, holes: Spans, add: fn([u8]) fails io.Error) {
   // The chunks follow one another, from the log's first byte to its last.
   claim before pass_on(offset, _, _) { has_passed_on(offset) }
   claim if succeeds {
     match self {
       :in_memory(bytes) => has_passed_on(bytes.size)
-      :on_disk(_, first_seen, _) => has_passed_on(first_seen.size)
+      :on_disk(file) => has_passed_on(file.size())
     }
   }
 
@@ -113,8 +101,8 @@ pub fn Original.read(self, holes: Spans, add: fn([u8]) fails io.Error) {
   claim before pass_on(offset, chunk, _) {
     match self {
       :in_memory(bytes) => is_copied(chunk, bytes, offset, holes)
-      :on_disk(path, _, _) => every contents: List<u8> {
-        if io.holds(path.display(), contents) { is_copied(chunk, contents, offset, holes) }
+      :on_disk(file) => every contents: List<u8> {
+        if io.holds(file.path.display(), contents) { is_copied(chunk, contents, offset, holes) }
       }
     }
   }
@@ -125,33 +113,23 @@ pub fn Original.read(self, holes: Spans, add: fn([u8]) fails io.Error) {
       blank(edit chunk, 0, holes)
       pass_on(0, chunk, add)
     }
-    :on_disk(path, first_seen, checksum) => {
-      file = io.open(path) catch error { fail Unreadable { error } }
-      before = file.stat() catch error { fail Unreadable { error } }
-      var buffer = List.filled(chunk_size, u8(0)), hash = xxh.Xxh64()
-      for offset in 0..first_seen.size by chunk_size {
-        edit chunk = buffer.first_items(first_seen.size - offset)
-        size = file.read_at(offset, edit chunk) catch error { fail Unreadable { error } }
-        if size < chunk.size { fail Unreadable { error: file.error(:changed) } }
-        hash.add(chunk)
+    :on_disk(file) => {
+      var reading = or_unreadable(() => Rereading(file))
+      var buffer = List.filled(chunk_size, u8(0))
+      for offset in 0..file.size() by chunk_size {
+        edit chunk = buffer.first_items(file.size() - offset)
+        or_unreadable(() => reading.fill(offset, edit chunk))
         blank(edit chunk, offset, holes)
         pass_on(offset, chunk, add)
       }
 
-      // A write during the copy may have been to a part that had already been read.
-      is_intact = {
-        io.stat(path) is some(after)
-          and after.is_same_file(first_seen)
-          and (after == before or checksum_of(file, first_seen.size) == checksum)
-      } catch error {
-        fail Unreadable { error }
-      }
-
-      if hash.digest() != checksum or not is_intact {
-        fail Unreadable { error: file.error(:changed) }
-      }
+      or_unreadable(() => reading.finish())
     }
   }
+}
+
+fn or_unreadable<T: Owned>(step: fn() -> T fails io.Error) -> T {
+  step() catch error { fail Unreadable { error } }
 }
 
 // A claim can't name the calls of `add`, but it can name these.
