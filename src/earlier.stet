@@ -1,9 +1,9 @@
-// Reads the folder that an earlier visit saved (see results.stet).
+// Reads the folder that an earlier visit saved (see saved_folder.stet).
 import io
 import ./held { Held }
 import ./missing
 import ./originals { Original }
-import ./results
+import ./saved_folder { FileKind, log_file }
 import ./spans { Spans }
 import ./text_file
 
@@ -18,7 +18,7 @@ fn invalid(path: Path, reason: Str) -> Invalid { Invalid { message: "{path.displ
 
 pub fn Visit.open(folder: Path) -> Visit {
   file_names = io.list_names(folder)
-  timetable: Path = "{folder}/{results.timetable_name}"
+  timetable = saved_folder.timetable_file(folder)
   if io.stat(timetable)?.kind != :file {
     fail invalid(timetable, "no such file, so this isn't a finished visit")
   }
@@ -28,13 +28,13 @@ pub fn Visit.open(folder: Path) -> Visit {
 
 // Returns none if the instrument has never been heard.
 pub fn Visit.log_of(self, name: Str) -> SavedLog? {
-  has_partial = @file_names.has("{name}.partial")
-  has_list = @file_names.has("{name}.missing")
-  whole = results.log_file(@folder, name, "log")
-  partial = results.log_file(@folder, name, "partial")
-  list = results.log_file(@folder, name, "missing")
+  has_partial = @has(name, :partial)
+  has_list = @has(name, :missing)
+  whole = log_file(@folder, name, :whole)
+  partial = log_file(@folder, name, :partial)
+  list = log_file(@folder, name, :missing)
 
-  if @file_names.has("{name}.log") {
+  if @has(name, :whole) {
     if has_partial { fail invalid(whole, "can't be beside {partial.display()}") }
     if has_list { fail invalid(whole, "can't be beside {list.display()}") }
     file = Original.open(whole)
@@ -46,11 +46,18 @@ pub fn Visit.log_of(self, name: Str) -> SavedLog? {
     return read_partial(partial, list)
   }
 
-  if has_list and text_file.read(list).lines() != ["0-"] {
-    fail invalid(list, "has to be just 0-, since there's no {partial.display()}")
+  if has_list and not missing.is_all_of_a_log(text_file.read(list)) {
+    fail invalid(
+      list,
+      "has to be just {missing.all_of_a_log}, since there's no {partial.display()}",
+    )
   }
 
   none
+}
+
+fn Visit.has(self, name: Str, kind: FileKind) -> Bool {
+  @file_names.has(saved_folder.file_name(name, kind))
 }
 
 fn read_partial(partial: Path, list: Path) -> SavedLog {

@@ -7,6 +7,9 @@ import ./spans { Span, Spans }
 // An open range has no last offset, since its log's present size was never heard.
 pub data Range { first: Int, last: Int? }
 
+// The one range of an instrument that has never been heard.
+pub const all_of_a_log = "0-"
+
 pub table Invalid | message: Str {
   no_ranges       | "no ranges are listed"
   malformed       | "each line has to be a range, such as 4-7 or 12-"
@@ -52,6 +55,11 @@ fn ranges_outside(held: Held) -> List<Range> {
 fn closed(holes: [Span]) -> List<Range> {
   holes.map(hole => Range { first: hole.start, last: hole.end - 1 })
 }
+
+// Returns the text of a NAME.missing, which has a line for each range.
+pub fn format(ranges: [Range]) -> Text { "{ranges.map(range => range.text()).join("\n")}\n" }
+
+pub fn is_all_of_a_log(text: Str) -> Bool { text.lines() == [all_of_a_log] }
 
 pub fn parse(text: Str) -> List<Range> {
   text.lines().map(line => parse_range(line) else fail Invalid.malformed)

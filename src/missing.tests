@@ -32,6 +32,6 @@ test "a list that no visit could have meant is refused" {
 
 test "the list that's written for held bytes reads back as just those" (is_held: List<Bool>) {
   held = plain_spans.held_where(is_held)
-  list = ranges_of(Contact { held }).map(range => "{range.text()}\n").join("")
+  list = format(ranges_of(Contact { held }))
   expect held_outside(parse(list), held.size) == held
 }

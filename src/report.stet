@@ -23,7 +23,8 @@ pub fn summary(instruments: [Instrument], outcome: Outcome, is_resumed: Bool) ->
     }
 
     if not contact.is_complete() {
-      remarks.add("Missing from {name}: bytes {missing_ranges(contact).join(", ")}\n")
+      ranges = missing.ranges_of(contact).map(range => range.text())
+      remarks.add("Missing from {name}: bytes {ranges.join(", ")}\n")
     }
   }
 
@@ -63,12 +64,6 @@ pub fn comparison(timetabled: Progress, baseline: Progress) -> Text {
   text.add("  one at a time     {clock(baseline.time)}\n")
   text.add("  {verdict}        {clock(saved.abs())} ({percent}%)\n")
   text
-}
-
-pub fn missing_ranges(contact: Contact) -> List<Text> {
-  proved require contact.is_settled()
-
-  missing.ranges_of(contact).map(range => range.text())
 }
 
 fn row(name: Str, contact: Contact) -> List<Text> {

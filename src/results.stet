@@ -1,17 +1,14 @@
-// Saves a collection. A whole log is NAME.log. One with holes is NAME.partial, with zeros in them,
-// and NAME.missing lists them. timetable.csv, which is saved last, has every exchange.
-//
-// Each file is drafted in a subfolder while the collection runs, and moved into place after it.
+// Saves a collection, in the format of saved_folder.stet. Each file is drafted in a subfolder while
+// the collection runs, and moved into place after it.
 import io
 import ./contact { Contact }
 import ./ledger { Records }
+import ./missing
 import ./originals { Original }
-import ./report
+import ./saved_folder { FileKind, log_file, stage_of, timetable_file }
 import ./spans { Spans }
 import ./timetable_csv
 import ./voyage { Instrument, Outcome }
-
-pub const timetable_name = "timetable.csv"
 
 // The folder isn't empty, or a file is in its way.
 pub data Occupied {}
@@ -73,19 +70,14 @@ fn discard(folder: Path) { io.remove_tree(drafts_in(folder)) }
 
 fn publish(folder: Path) {
   drafts = drafts_in(folder)
-  names = io.list_names(drafts).sorted_by(name => turn(name))
-  for together in names.chunks_by(name => turn(name)) {
+  names = io.list_names(drafts).sorted_by(name => stage_of(name))
+  for together in names.chunks_by(name => stage_of(name)) {
     for name in together {
       io.rename_new("{drafts}/{name}", "{folder}/{name}", durable: false)
     }
 
     io.sync(folder)
   }
-}
-
-// A crash mustn't leave a partial log without its list, or the timetable without all the logs.
-fn turn(name: Str) -> Int {
-  if name == timetable_name { 2 } else if name.ends_with(".partial") { 1 } else { 0 }
 }
 
 pub fn draft_log(
@@ -99,19 +91,19 @@ pub fn draft_log(
 
   // Only a log that has every byte is named as a whole one.
   claim before draft(path, _) {
-    path == log_file(drafts, name, "missing")
-      or path == log_file(drafts, name, "partial")
+    path == log_file(drafts, name, :missing)
+      or path == log_file(drafts, name, :partial)
       or contact.has_every_byte()
   }
 
   // Whatever was collected gets its file, and so does the list of what wasn't.
   claim if succeeds {
     if contact.has_every_byte() {
-      has_drafted(log_file(drafts, name, "log"))
+      has_drafted(log_file(drafts, name, :whole))
     } else {
-      has_drafted(log_file(drafts, name, "missing"))
+      has_drafted(log_file(drafts, name, :missing))
         and ((contact.download is none and earlier_file is none)
-          or has_drafted(log_file(drafts, name, "partial")))
+          or has_drafted(log_file(drafts, name, :partial)))
     }
   }
 
@@ -132,19 +124,17 @@ pub fn draft_log(
   }
 
   if not contact.is_complete() {
-    draft(
-      log_file(drafts, name, "missing"),
-      add => add("{report.missing_ranges(contact).join("\n")}\n"),
-    )
+    list = missing.format(missing.ranges_of(contact))
+    draft(log_file(drafts, name, :missing), add => add(list))
   }
 
   if contact.download is some(download) {
-    extension = if download.is_complete() { "log" } else { "partial" }
-    draft_copy(log_file(drafts, name, extension), original, download.missing())
+    kind: FileKind = if download.is_complete() { :whole } else { :partial }
+    draft_copy(log_file(drafts, name, kind), original, download.missing())
   } else {
     original.check()
     if earlier_file is some(file) {
-      draft_copy(log_file(drafts, name, "partial"), file, contact.held.holes)
+      draft_copy(log_file(drafts, name, :partial), file, contact.held.holes)
     }
   }
 }
@@ -159,10 +149,8 @@ spec fn has_drafted(file: Path) -> Bool {
   any draft(path, _) returned _ { path == file }
 }
 
-pub fn log_file(folder: Path, name: Str, extension: Str) -> Path { "{folder}/{name}.{extension}" }
-
 pub fn draft_timetable(drafts: Path, instruments: [Instrument], next: fn(edit Records) -> Bool) {
-  draft("{drafts}/{timetable_name}", add => timetable_csv.write(instruments, next, add))
+  draft(timetable_file(drafts), add => timetable_csv.write(instruments, next, add))
 }
 
 pub fn draft<E>(path: Path, fill: fn(fn([u8]) fails io.Error) fails E | io.Error) {

@@ -1,14 +1,13 @@
 // The list of a site's instruments, and where each was laid.
 import csv
 import ./places { Place }
+import ./saved_folder { max_name_size }
 import ./wire
 
 const name_letters = ascii_set_where(c => c is 'a'..='z' | 'A'..='Z' | '0'..='9' | '-' | '_')
 
-// Most disks allow a file's name 255 bytes, and ".missing" or ".partial" takes 8 of them.
-const max_name_size = 247
-
-// A name becomes part of a file's name.
+// A name becomes part of a file's name. A `where`'s message can't quote a constant, so site.tests
+// checks that this one gives the limit.
 type Name = Text
   where it.char_count() <= max_name_size, "may have at most 247 characters",
     not it.is_empty() and it.bytes.all(c => name_letters.has(c)),

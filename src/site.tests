@@ -32,3 +32,8 @@ test "a bad name is refused for its length, or else for its letters" {
   expect refusal("{header}{"é".repeat(247)},0,0,0\n")
     == "name: may only have letters, digits, - and _, on line 2"
 }
+
+test "the message for a long name gives the limit that the saved folder sets" {
+  expect refusal("{header}{"a".repeat(max_name_size + 1)},0,0,0\n")
+    .contains("at most {max_name_size} characters")
+}
