@@ -4,21 +4,15 @@ import cores
 import queue { Queue }
 import ./collector { Progress }
 import ./contact { Contact }
+import ./instrument { Instrument }
 import ./ledger { Record, Records }
-import ./originals { Original }
 import ./results
 import ./sea { Recording, Sea, Tally, Watch, Water }
 import ./settings { Settings }
-import ./voyage { Instrument, Outcome, Voyage }
+import ./voyage { Outcome, Voyage }
 import ./wire
 
-pub data Job {
-  instruments: List<Instrument>,
-  logs: List<Original>,
-  earlier_files: List<Original?>,  // Those that the instruments' held bytes are in.
-  settings: Settings,
-  water: Water,
-}
+pub data Job { instruments: List<Instrument>, settings: Settings, water: Water }
 
 // How far the collection may get ahead of the other threads.
 const legs_ahead = 8
@@ -160,15 +154,9 @@ fn next_leg(edit records: Records) -> Bool {
 fn Job.read_logs(self, drafts: Path?) {
   while queue.pop(logs) is :ok(Finished { index, contact }) {
     if drafts is some(folder) {
-      results.draft_log(
-        folder,
-        @instruments[index].name,
-        @logs[index],
-        @earlier_files[index],
-        contact,
-      )
+      results.draft_log(folder, @instruments[index], contact)
     } else {
-      @logs[index].check()
+      @instruments[index].log.check()
     }
   }
 }

@@ -9,8 +9,9 @@ import ./text_file
 
 pub type Visit { folder: Path, file_names: List<Text> }
 
-// An instrument's NAME.log or NAME.partial, and which of its bytes were collected.
-pub data SavedLog { file: Original, held: Held }
+// An instrument's NAME.log or NAME.partial, and which of its bytes were collected. It's outdated if
+// the instrument's log is no longer the one that those bytes are from.
+pub data SavedLog { file: Original, held: Held, is_outdated: Bool }
 
 pub data Invalid { message: Text }
 
@@ -27,7 +28,13 @@ pub fn Visit.open(folder: Path) -> Visit {
 }
 
 // Returns none if the instrument has never been heard.
-pub fn Visit.log_of(self, name: Str) -> SavedLog? {
+pub fn Visit.log_of(self, name: Str, present: Original) -> SavedLog? {
+  (file, held) = try @read_files(name)
+  is_outdated = not present.continues(file, held.holes)
+  SavedLog { file, held, is_outdated }
+}
+
+fn Visit.read_files(self, name: Str) -> (Original, Held)? {
   has_partial = @has(name, :partial)
   has_list = @has(name, :missing)
   whole = log_file(@folder, name, :whole)
@@ -38,7 +45,8 @@ pub fn Visit.log_of(self, name: Str) -> SavedLog? {
     if has_partial { fail invalid(whole, "can't be beside {partial.display()}") }
     if has_list { fail invalid(whole, "can't be beside {list.display()}") }
     file = Original.open(whole)
-    return SavedLog { held: Held(file.size(), Spans()), file }
+    held = Held(file.size(), Spans())
+    return (file, held)
   }
 
   if has_partial {
@@ -60,12 +68,12 @@ fn Visit.has(self, name: Str, kind: FileKind) -> Bool {
   @file_names.has(saved_folder.file_name(name, kind))
 }
 
-fn read_partial(partial: Path, list: Path) -> SavedLog {
+fn read_partial(partial: Path, list: Path) -> (Original, Held) {
   file = Original.open(partial)
   text = text_file.read(list)
   held = missing.held_outside(missing.parse(text), file.size()) catch e {
     fail invalid(list, e.message)
   }
 
-  SavedLog { file, held }
+  (file, held)
 }

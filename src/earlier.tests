@@ -13,7 +13,7 @@ fn save_visit(files: [(Str, Str)]) {
 
 fn held_in(files: [(Str, Str)]) -> Held? {
   save_visit(files)
-  Visit.open("v1").log_of("a")?.held
+  Visit.open("v1").log_of("a", :in_memory([]))?.held
 }
 
 fn refusal(files: [(Str, Str)]) -> Text {
@@ -72,7 +72,7 @@ test "a file that's there, but can't be read, isn't taken to be absent" {
     }
   }
 
-  _ = Visit.open("v1").log_of("a") catch io.Error(error) {
+  _ = Visit.open("v1").log_of("a", :in_memory([])) catch io.Error(error) {
     expect error.path == path.display()
     return
   }

@@ -9,6 +9,7 @@ import system
 import ./collector { Progress }
 import ./crew { Job }
 import ./earlier { Visit }
+import ./instrument { Instrument }
 import ./options { Options }
 import ./originals { Original }
 import ./report
@@ -16,7 +17,7 @@ import ./results
 import ./sea { Watch }
 import ./site
 import ./text_file
-import ./voyage { Instrument, Outcome }
+import ./voyage { Outcome }
 
 // Nothing else writes or removes a file.
 claim never uses files except [files.read, results.save, results.draft]
@@ -30,26 +31,18 @@ fn read_job(options: Options) -> Job {
 
   folder = options.site.path()
   entries = site.parse(text_file.read("{folder}/instruments.csv"))
-  logs = cores.map(entries, entry => Original.open("{folder}/{entry.name}.log"))
-  instruments = List.filled_by(entries.size, i => Instrument {
-    name: entries[i].name,
-    place: entries[i].place(),
-    log_size: logs[i].size(),
+  var instruments = cores.map(entries, entry => Instrument {
+    name: entry.name,
+    place: entry.place(),
+    log: Original.open("{folder}/{entry.name}.log"),
   })
 
-  var job = Job {
-    instruments,
-    logs,
-    earlier_files: List.filled(entries.size, none),
-    settings: options.settings(),
-    water: options.water(),
-  }
-
-  if options.resume is some(visit) { resume(edit job, visit.path(), options.out?.path()) }
-  job
+  if options.resume is some(visit) { resume(edit instruments, visit.path(), options.out?.path()) }
+  Job { instruments, settings: options.settings(), water: options.water() }
 }
 
-fn resume(edit job: Job, folder: Path, out: Path?) {
+// Gives each instrument what the visit in `folder` saved of its log.
+fn resume(edit instruments: [Instrument], folder: Path, out: Path?) {
   claim never uses files except [files.read]
 
   visit = Visit.open(folder)
@@ -59,18 +52,8 @@ fn resume(edit job: Job, folder: Path, out: Path?) {
     }
   }
 
-  found = cores.map(List.filled_by(job.logs.size, index => index), index => {
-    saved = try visit.log_of(job.instruments[index].name)
-    has_changed = not job.logs[index].continues(saved.file, saved.held.holes)
-    some((saved, has_changed))
-  })
-
-  for index, each in found {
-    (saved, has_changed) = each else continue
-    job.instruments[index].held = saved.held
-    job.instruments[index].has_changed = has_changed
-    job.earlier_files[index] = saved.file
-  }
+  found = cores.map(instruments, instrument => visit.log_of(instrument.name, instrument.log))
+  for index, saved in take found { instruments[index].saved = saved }
 }
 
 fn collect(job: Job, watch: Watch, drafts: Path?) -> (Outcome, Progress) {

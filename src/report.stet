@@ -2,9 +2,10 @@
 import unicode
 import ./collector { Progress }
 import ./contact { Contact }
+import ./instrument { Instrument }
 import ./missing
 import ./ranging { Fix, Micros, second }
-import ./voyage { Instrument, Outcome }
+import ./voyage { Outcome }
 
 // This column is only shown for a visit that goes on from another.
 const new_column = 3

@@ -2,13 +2,14 @@
 // the collection runs, and moved into place after it.
 import io
 import ./contact { Contact }
+import ./instrument { Instrument }
 import ./ledger { Records }
 import ./missing
 import ./originals { Original }
 import ./saved_folder { FileKind, log_file, stage_of, timetable_file }
 import ./spans { Spans }
 import ./timetable_csv
-import ./voyage { Instrument, Outcome }
+import ./voyage { Outcome }
 
 // The folder isn't empty, or a file is in its way.
 pub data Occupied {}
@@ -80,30 +81,24 @@ fn publish(folder: Path) {
   }
 }
 
-pub fn draft_log(
-  drafts: Path,
-  name: Str,
-  original: Original,
-  earlier_file: Original?,
-  contact: Contact,
-) {
+pub fn draft_log(drafts: Path, instrument: Instrument, contact: Contact) {
   proved require contact.is_settled()
 
   // Only a log that has every byte is named as a whole one.
   claim before draft(path, _) {
-    path == log_file(drafts, name, :missing)
-      or path == log_file(drafts, name, :partial)
+    path == log_file(drafts, instrument.name, :missing)
+      or path == log_file(drafts, instrument.name, :partial)
       or contact.has_every_byte()
   }
 
   // Whatever was collected gets its file, and so does the list of what wasn't.
   claim if succeeds {
     if contact.has_every_byte() {
-      has_drafted(log_file(drafts, name, :whole))
+      has_drafted(log_file(drafts, instrument.name, :whole))
     } else {
-      has_drafted(log_file(drafts, name, :missing))
-        and ((contact.download is none and earlier_file is none)
-          or has_drafted(log_file(drafts, name, :partial)))
+      has_drafted(log_file(drafts, instrument.name, :missing))
+        and ((contact.download is none and instrument.saved is none)
+          or has_drafted(log_file(drafts, instrument.name, :partial)))
     }
   }
 
@@ -111,7 +106,7 @@ pub fn draft_log(
   // held bytes are copied from its present log, so two logs can't be mixed.
   claim before Original.read(source, holes, _) {
     if contact.download is some(download) {
-      identical(source, original)
+      identical(source, instrument.log)
         and every offset in 0..Int(download.size) { holes.has(offset) != download.has_byte(offset) }
     }
   }
@@ -119,22 +114,24 @@ pub fn draft_log(
   // If it wasn't, the copy is of the earlier file, with the same holes.
   claim before draft_copy(_, source, holes) {
     if contact.download is none {
-      identical(earlier_file, source) and holes == contact.held.holes
+      instrument.saved is some(saved)
+        and identical(saved.file, source)
+        and holes == contact.held.holes
     }
   }
 
   if not contact.is_complete() {
     list = missing.format(missing.ranges_of(contact))
-    draft(log_file(drafts, name, :missing), add => add(list))
+    draft(log_file(drafts, instrument.name, :missing), add => add(list))
   }
 
   if contact.download is some(download) {
     kind: FileKind = if download.is_complete() { :whole } else { :partial }
-    draft_copy(log_file(drafts, name, kind), original, download.missing())
+    draft_copy(log_file(drafts, instrument.name, kind), instrument.log, download.missing())
   } else {
-    original.check()
-    if earlier_file is some(file) {
-      draft_copy(log_file(drafts, name, :partial), file, contact.held.holes)
+    instrument.log.check()
+    if instrument.saved is some(saved) {
+      draft_copy(log_file(drafts, instrument.name, :partial), saved.file, contact.held.holes)
     }
   }
 }

@@ -1,8 +1,8 @@
 // Writes every exchange as CSV, in order of sending, with times in seconds. Names need no quotes.
+import ./instrument { Instrument }
 import ./ledger { Record, Records }
 import ./ranging { Micros, second }
 import ./sorted_queue { SortedQueue }
-import ./voyage { Instrument }
 
 const header =
   "instrument,send,hold,window_start,window_end,heard,range_age,margin,asked,received\n"

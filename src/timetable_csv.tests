@@ -33,7 +33,8 @@ fn plain_csv(instruments: [Instrument], history: [Record]) -> Text {
 test "rows that come in batches are written as if all were sorted at once" (seed: Int) {
   var rng = random.new(seed)
   place = places.Place { east: 0.0, north: 0.0, depth: 0.0 }
-  instruments = ["a", "long-".repeat(40)].map(name => Instrument { name, place, log_size: 0 })
+  instruments =
+    ["a", "long-".repeat(40)].map(name => Instrument { name, place, log: :in_memory([]) })
   var history = List<Record>(), batches = Deque<Records>()
   for now in 0..30 {
     items = List.filled_by(rng.below(30), _ => {

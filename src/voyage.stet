@@ -3,10 +3,9 @@
 // log's bytes are moved here (see wire.stet).
 import ./collector { Collector, Progress, Reply }
 import ./contact { Contact, LogStatus }
-import ./held { Held }
+import ./instrument { Instrument }
 import ./ledger { Record, Records }
 import ./modem
-import ./places { Place }
 import ./ranging { Micros }
 import ./sea { Arrival, Packet, Sea, Tally, Water }
 import ./settings { Settings }
@@ -15,14 +14,6 @@ import ./wire { ReplyHead, Request }
 
 // A voyage goes in legs of about this many exchanges, and remembers little more than the latest.
 const leg_size = 512
-
-pub data Instrument {
-  name: Text,
-  place: Place,
-  log_size: u32,
-  held: Held = Held.nothing(),
-  has_changed: Bool = false,  // Whether its log is no longer the one that those bytes are from.
-}
 
 pub type Outcome {
   pub time: Micros,
@@ -58,12 +49,9 @@ pub fn Voyage.new(
 ) -> Voyage {
   moorings = instruments.map(instrument => instrument.place)
   Voyage {
-    ship: Collector(settings, moorings, instruments.map(instrument => instrument.held)),
+    ship: Collector(settings, moorings, instruments.map(instrument => instrument.held())),
     ocean: Sea(water, moorings, watch),
-    logs: instruments.map(instrument => LogStatus {
-      size: instrument.log_size,
-      has_changed: instrument.has_changed,
-    }),
+    logs: instruments.map(instrument => instrument.log_status()),
     bit_rate: settings.bit_rate,
   }
 }

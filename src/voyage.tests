@@ -1,5 +1,8 @@
 import random
+import ./earlier { SavedLog }
 import ./ledger { Record }
+import ./originals { Original }
+import ./places { Place }
 import ./plain/plain_spans
 import ./plain/plain_voyage
 import ./plain/plain_wire { encode_reply, flips_between }
@@ -29,9 +32,12 @@ const clear_water = Water {
 
 const noisy_water = Water { ..clear_water, packet_loss: 0.1, bit_error_rate: 0.0002 }
 
+// A voyage only looks at a file's size.
+fn file_of(size: Size) -> Original { :in_memory(List.filled(size, u8(0))) }
+
 fn moored(east: Int, north: Int, depth: Int, log_size: Size) -> Instrument {
   place = Place { east: F64(east), north: F64(north), depth: F64(depth) }
-  Instrument { name: "", place, log_size: u32(log_size) }
+  Instrument { name: "", place, log: file_of(log_size) }
 }
 
 fn three_instruments(log_size: Size) -> List<Instrument> {
@@ -88,7 +94,7 @@ fn Outcome.has_bytes_from(self, index: Int, offset: Int) -> Bool {
 
 fn Outcome.has_all(self, instruments: [Instrument]) -> Bool {
   for index, instrument in instruments {
-    if not @has_log(index, instrument.log_size) { return false }
+    if not @has_log(index, instrument.log.size()) { return false }
   }
 
   true
@@ -99,7 +105,7 @@ fn expect_honest(outcome: Outcome, instruments: [Instrument]) {
   var collected = 0
   for index, contact in outcome.contacts {
     download = contact.download else continue
-    expect download.size == instruments[index].log_size
+    expect download.size == instruments[index].log.size()
     expect download.collected_size + download.skipped_or_unasked().items.sum(hole => hole.size())
       == download.size
     collected += download.collected_size - contact.held.count()
@@ -109,20 +115,21 @@ fn expect_honest(outcome: Outcome, instruments: [Instrument]) {
 }
 
 fn Instrument.with_log(self, take log: List<u8>) -> plain_voyage.Instrument {
+  held = @held()
   var earlier = List<u8?>()
-  for byte in log.first_items(@held.size) {
-    earlier.push(if @has_changed { ~byte } else { byte })
+  for byte in log.first_items(held.size) {
+    earlier.push(if @log_status().has_changed { ~byte } else { byte })
   }
 
-  earlier.grow_to(@held.size, 0)
-  for hole in @held.holes.items { earlier[hole.start..hole.end].fill(none) }
+  earlier.grow_to(held.size, 0)
+  for hole in held.holes.items { earlier[hole.start..hole.end].fill(none) }
   plain_voyage.Instrument { name: @name, place: @place, log, earlier }
 }
 
 // The plain version has to have every exchange at the same microsecond, and with the same result.
 fn expect_same_as_plain(instruments: [Instrument], settings: Settings, water: Water) {
   var rng = random.new(water.seed)
-  originals = instruments.map(it => it.with_log(rng.bytes(it.log_size)))
+  originals = instruments.map(it => it.with_log(rng.bytes(it.log.size())))
   plain = plain_voyage.collect(originals, settings, water)
   (outcome, history) = collect_with_history(instruments, settings, water)
   expect history == plain.history
@@ -225,13 +232,13 @@ test "an instrument out of reach is given up after its tries, and the others are
   instruments = [moored(9000, 0, 0, 100), moored(1000, 0, 0, 100)]
   outcome = collect(instruments, usual, clear_water)
   expect outcome.contacts[0].is_given_up and outcome.contacts[0].download is none
-  expect outcome.has_log(1, instruments[1].log_size) and outcome.tally.packets == 10 + 4
+  expect outcome.has_log(1, instruments[1].log.size()) and outcome.tally.packets == 10 + 4
 }
 
 test "a silent instrument doesn't use up the time that the others need" {
   instruments = [moored(9000, 0, 0, 100), moored(1000, 0, 0, 5000)]
   outcome = collect(instruments, Settings { ..usual, ship_time: 60 * second }, clear_water)
-  expect outcome.has_log(1, instruments[1].log_size)
+  expect outcome.has_log(1, instruments[1].log.size())
 }
 
 test "when time runs out, the instruments have shared it and the rest is listed as missing" {
@@ -323,11 +330,13 @@ test "an instrument that the ship drifts away from keeps what it had sent" {
 fn Instrument.resumed(self, runs: [u8], has_changed: Bool = false) -> Instrument {
   var is_held = List<Bool>()
   for i, size in runs { is_held.grow_by(size, i % 2 == 0) }
-  Instrument {
-    ..self,
+  saved = SavedLog {
+    file: file_of(is_held.size),
     held: plain_spans.held_where(is_held),
-    has_changed: has_changed and is_held.has(true),
+    is_outdated: has_changed and is_held.has(true),
   }
+
+  Instrument { ..self, saved }
 }
 
 test "only what isn't held is fetched, unless the log has changed or is shorter" {
@@ -521,7 +530,7 @@ fn expect_rules_hold(trip: Trip) {
   expect_places_filled(outcome, history)
   if trip.ship_time == 0 {
     for index, contact in outcome.contacts {
-      size = instruments[index].log_size
+      size = instruments[index].log.size()
       expect contact.is_given_up
         or if size <= settings.tail {
           outcome.has_log(index, size)
