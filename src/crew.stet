@@ -33,6 +33,9 @@ data Milestone { size: Int, recording: Recording }
 type Finished { index: Size, contact: Contact }
   claim @contact.is_settled()
 
+// A log that won't be saved is only checked.
+type LogTask = check(index: Size) | draft(drafts: Path, Finished)
+
 type Findings { outcome: Outcome? = none, baseline: Progress = Progress {}, tally: Tally? = none }
 
 fn Findings.set_outcome(edit self, take outcome: Outcome) { @outcome = outcome }
@@ -63,7 +66,7 @@ locked port Spares = SpareLists { take_recording, put_recording, take_records, p
 locked port Found = Findings { set_outcome, set_baseline, set_tally, both }
 locked port Milestones = Queue<Milestone> { handle }
 locked port Legs = Queue<Records> { handle }
-locked port Logs = Queue<Finished> { handle }
+locked port Logs = Queue<LogTask> { handle }
 
 fn milestones(take request: queue.Request<Milestone>) -> queue.Response<Milestone> {
   Milestones.handle(request)
@@ -71,7 +74,7 @@ fn milestones(take request: queue.Request<Milestone>) -> queue.Response<Mileston
 
 fn legs(take request: queue.Request<Records>) -> queue.Response<Records> { Legs.handle(request) }
 
-fn logs(take request: queue.Request<Finished>) -> queue.Response<Finished> { Logs.handle(request) }
+fn logs(take request: queue.Request<LogTask>) -> queue.Response<LogTask> { Logs.handle(request) }
 
 // Returns the collection's outcome, and how long one at a time took to collect as many bytes.
 pub fn Job.run(self, watch: Watch, drafts: Path?) -> (Outcome, Progress) {
@@ -82,14 +85,14 @@ pub fn Job.run(self, watch: Watch, drafts: Path?) -> (Outcome, Progress) {
       Spares = SpareLists {},
       Milestones = Queue<Milestone>.new(legs_ahead),
       Legs = Queue<Records>.new(legs_ahead),
-      Logs = Queue<Finished>.new(wire.max_instruments) {
+      Logs = Queue<LogTask>.new(wire.max_instruments) {
     cores.each(roles.size, core => match roles[core] {
-      :collection => @collect(watch, is_saving: drafts is not none)
+      :collection => @collect(watch, drafts)
       :follower => @follow(watch)
       :timetable => if drafts is some(folder) {
         results.draft_timetable(folder, @instruments, next_leg)
       }
-      :logs => @read_logs(drafts)
+      :logs => @read_logs()
     })
 
     Found.both()
@@ -97,9 +100,16 @@ pub fn Job.run(self, watch: Watch, drafts: Path?) -> (Outcome, Progress) {
 }
 
 // A queue only refuses an item if another thread has failed, and then there's no use in going on.
-fn Job.collect(self, watch: Watch, is_saving: Bool) {
+fn Job.collect(self, watch: Watch, drafts: Path?) {
+  // A check needn't wait for the collection.
+  if drafts is none {
+    for index in 0..@instruments.size {
+      if not queue.put(logs, :check(index)) { return }
+    }
+  }
+
   var trip = Voyage(@instruments, @settings, @water, watch)
-  var unfinished = List.filled_by(@instruments.size, index => Size(index))
+  var is_finished = List.filled(@instruments.size, false)
   while not trip.is_over {
     _ = trip.sail_leg()
     milestone = Milestone {
@@ -108,25 +118,33 @@ fn Job.collect(self, watch: Watch, is_saving: Bool) {
     }
 
     if not queue.put(milestones, milestone) { return }
-    if is_saving and not queue.put(legs, trip.leg_records(Spares.take_records())) { return }
 
-    // A log that won't be saved is only checked, which needn't wait.
-    unfinished.retain(index => {
-      if not is_saving {
-        return not queue.put(logs, Finished { index, contact: Contact {} })
-      }
-
-      proof if trip.is_over { collector.idle_collector_is_settled(trip.ship) }
-      contact = trip.ship.contacts[index]
-      is_ready = contact.is_complete() or trip.is_over
-      not (is_ready and queue.put(logs, Finished { index, contact }))
-    })
+    folder = drafts else continue
+    if not queue.put(legs, trip.leg_records(Spares.take_records())) { return }
+    for finished in take newly_finished(trip, edit is_finished) {
+      if not queue.put(logs, :draft(folder, finished)) { return }
+    }
   }
 
   queue.close(milestones)
   queue.close(legs)
   queue.close(logs)
   Found.set_outcome(trip.outcome())
+}
+
+// Returns each instrument just once: when its log is whole, or else when the collection is over.
+fn newly_finished(trip: Voyage, edit is_finished: [Bool]) -> List<Finished> {
+  proof if trip.is_over { collector.idle_collector_is_settled(trip.ship) }
+  var finished = List<Finished>()
+  for index, contact in trip.ship.contacts {
+    if is_finished[index] { continue }
+    if contact.is_complete() or trip.is_over {
+      finished.push(Finished { index, contact })
+      is_finished[index] = true
+    }
+  }
+
+  finished
 }
 
 // The baseline never gets ahead of the collection, so it stops at the same number of bytes. It ends
@@ -151,12 +169,12 @@ fn next_leg(edit records: Records) -> Bool {
   true
 }
 
-fn Job.read_logs(self, drafts: Path?) {
-  while queue.pop(logs) is :ok(Finished { index, contact }) {
-    if drafts is some(folder) {
-      results.draft_log(folder, @instruments[index], contact)
-    } else {
-      @instruments[index].log.check()
+fn Job.read_logs(self) {
+  while queue.pop(logs) is :ok(task) {
+    match task {
+      :check(index) => @instruments[index].log.check()
+      :draft(drafts, Finished { index, contact }) =>
+        results.draft_log(drafts, @instruments[index], contact)
     }
   }
 }
