@@ -312,12 +312,13 @@ pub fn Collector.hear(edit self, matched: Match, time: Span, log: LogStatus, los
     contact.start_download(log, @settings.tail)
   }
 
+  is_fruitful = received > 0 or record.asked_size == 0
   @ledger.note_reply(exchange, time.start, received)
   if received > 0 {
     @progress = Progress { size: @progress.size + received, time: time.end }
   }
 
-  @close(exchange, is_fruitful: received > 0 or record.asked_size == 0)
+  @close(exchange, is_fruitful)
 }
 
 // Gives up on each reply whose window has passed, so that its frames are planned again.
