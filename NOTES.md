@@ -39,7 +39,7 @@
 - Each packet has a 40 ms preamble, and an instrument needs 20 ms to turn round.
 - Each checksum has 32 bits, so about one in four billion badly damaged packets passes it. If that's
   a request or a reply's head, a frame that the damage moves is taken to fail its own. Such damage
-  can also change a hold or a measured range, and so cause a collision.
+  can also change how long a reply waits or the range that it measures, and so cause a collision.
 
 ### Whom the ship asks, and when
 - Each instrument is called, up to three times, before any log is fetched. When those that stayed

@@ -1,11 +1,17 @@
 # Underwater Modem Timetable
 
-Collects the logs of seabed instruments by sound, through a simulated sea. Sound takes seconds to
-get there and back, so the ship doesn't wait for each reply. It measures the round trips, and books
-each request and reply where it will reach its receiver alone, with margins for drift and echoes.
-It asks again for what's lost, and reports the time saved against sending one packet at a time.
+This command plans how a ship can collect the logs of seabed instruments by sound, in the short time
+that it can stay. Sound takes seconds to get there and back, so waiting for each reply wastes most of
+that time. The command instead lets many packets cross in the water, timed so that each reaches its
+receiver alone. It asks again for what's lost, saves what it has collected, and reports the time
+saved against sending one packet at a time.
+
+**The sea and its instruments are simulated from files.** The command drives no real modem. You give
+it a folder that says where the instruments lie and what their logs contain.
 
 ## Running it
+Build the command, and collect the four logs of the site in example/:
+
     $ stet build
     $ tmp/main example --out tmp/collected
     instrument  range (m)  collected  log size  state
@@ -22,29 +28,56 @@ It asks again for what's lost, and reports the time saved against sending one pa
       one at a time     0:06:23
       time saved        0:04:43 (74%)
 
-A site is a folder like example/. Its instruments.csv has the columns `name,east,north,depth`, in
+The report has a row for each instrument, with its distance from the ship and how many bytes of its
+log were collected. The times are simulated, so the run itself takes only a moment. The logs are now
+in tmp/collected, which you have to remove before you run the same command again.
+
+A *site* is a folder like example/. Its instruments.csv has the columns `name,east,north,depth`, in
 metres from where the ship starts, and each instrument's log is NAME.log. A name has at most 247
-characters. List the most important instruments first. `--help` has the options, such as these:
+characters. List the most important instruments first, since they're served eight at a time, and as
+each is done, the next takes its place. Those that don't answer the ship's first three tries wait
+until the others are done, and then take turns.
 
-    $ tmp/main example --ship-time 1m --loss 20     # time runs out, and the holes are listed
-    $ tmp/main example --drift 0 --actual-drift 3   # with no margins, packets collide
+`tmp/main --help` lists the options. In the first run below, time runs out while a fifth of the
+packets are being lost, and the report lists the missing bytes. In the second, the ship drifts faster
+than was planned for, so packets collide.
 
-Instruments are served eight at a time, and as each is done, the next takes its place. Those that
-miss their first three calls wait until the others are done, and then take turns.
+    $ tmp/main example --ship-time 1m --loss 20
+    $ tmp/main example --drift 0 --actual-drift 3
 
-`--out` names a new or empty folder, which gets:
+The exit code is 0 if every log is whole, 1 if bytes are missing, 2 for a bad option, site, `--out`
+or `--resume` folder, and 3 if the results weren't written.
+
+## The words used here
+- A *visit* is one run of the command, and its *ship time* is how long the ship can stay.
+- An *exchange* is one request from the ship and the instrument's reply, each of which is a *packet*.
+  The ship begins with a *call*, an exchange that just finds the instrument and its log's size.
+- A *frame* is up to 64 bytes of a log, with a checksum of its own. A reply has a short *head*, which
+  says what it answers, and then up to `--frames` frames. A *hole* is a stretch of a log that wasn't
+  collected.
+- An instrument's *range* is its distance from the ship, which each reply measures again. The *reach*
+  is how far a modem can be heard, and an *echo* is how a sound rings on after it has arrived.
+- A reply's *window* is the stretch of time in which the ship expects it. It's longer than the reply
+  by a *margin*, which allows for how far the ship may have drifted since the range was measured.
+  The *stated drift* is the fastest that the margins allow for, and `--drift` sets it.
+- An exchange is *booked* if it's fitted into the timetable among others that are under way. A *lone
+  exchange* has the water to itself, as it must when the range is unknown or in doubt.
+- A packet is *drowned*, or lost to a collision, if it reaches its receiver during another arrival,
+  an echo or the receiver's own transmission.
+
+## What's saved
+`--out` names a new or empty folder, which gets these files. Without it, nothing is saved.
 
 | File | Contents |
 |-|-|
 | NAME.log | A whole log |
 | NAME.partial | A log with holes, which are filled with zeros |
 | NAME.missing | The holes, one `first-last` pair of offsets a line. If the instrument wasn't heard, the last is open, as in `0-` or `12-` |
-| timetable.csv | Each exchange, in seconds: its send time, how long the reply was held, the reply's window, when it began to arrive, the range's age and the margin. Then the bytes asked for and received |
-
-The exit code is 0 if every log is whole, 1 if bytes are missing, 2 for a bad option, site, `--out`
-or `--resume` folder, and 3 if the results weren't written.
+| timetable.csv | Each exchange, in seconds: its send time, how long the instrument was told to wait before replying, the reply's window, when it began to arrive, the range's age and the margin. Then the bytes asked for and received |
 
 ## Going on from an earlier visit
+If time runs out, a later visit can fetch just the rest:
+
     $ tmp/main example --ship-time 1m --out tmp/first
     $ tmp/main example --resume tmp/first --out tmp/second
 
@@ -68,12 +101,14 @@ comparison count only this visit's.
   read, don't belong together or have bad ranges. The message names the folder or file at fault.
 
 ## Fetching just the end of each log
+A short stop can get the latest readings of every instrument, and leave the rest for later:
+
     $ tmp/main example --tail 1000 --out tmp/ends
     $ tmp/main example --resume tmp/ends --out tmp/whole
 
-On a short stop, `--tail BYTES` gets the latest readings of every instrument. BYTES is a whole
-number from 1 to 4294967295. A log's *tail* is its last BYTES bytes, by the size in its first reply,
-or all of a shorter log. It's fetched earliest first, and one at a time fetches the same tails.
+`--tail BYTES` takes a whole number from 1 to 4294967295. A log's *tail* is its last BYTES bytes, by
+the size in its first reply, or all of a shorter log. It's fetched earliest first, and the report's
+time for one packet at a time is for the same tails.
 
 The bytes before the tail are a hole like any other, so a later visit can resume with a longer tail,
 or none. A log that has all of its tail but isn't whole is reported as `tail only`, and the run exits
@@ -87,28 +122,23 @@ with 1. With `--resume`, held bytes before the tail are kept, and holes there ar
 - NAME.partial takes its log's full size on disk.
 - `--resume` matches names exactly, and trusts NAME.missing while its instrument is unheard.
 
-## How it works
-A request tells its instrument how long to hold the reply, so instruments need no common clock, and
-each reply measures the range again. src/windows.stet works out when a packet may be heard at each
-modem, and src/timetable.stet finds room for it in the sorted intervals of src/calendar.stet and
-src/overheard.stet. src/traffic.stet waits for quiet water before a new timetable or a lone
-exchange. src/collector.stet chooses whom to ask for what, and src/wire.stet has the packet format.
-src/sea.stet finds collisions from true positions, and sees nothing of the plan.
+## What's proved, in short
+The compiler proves these of the code that the command runs, on the assumptions given below:
+- While the ship keeps to the stated drift, no packet is drowned, and every reply is in its window.
+- The ship never plans two transmissions at once, or asks for a reply that could end after it leaves.
+- A margin allows for all the drift since its range was measured.
+- The ship forgets no hole, and only a log that has every byte is named as a whole one.
+- It never asks for a byte that it already has, or for one before a tail, and no copy mixes two logs.
+- Saving overwrites no file.
 
-The simulation doesn't move the logs' bytes. Whether a frame passes its CRC depends only on which
-bits were flipped, so it works from those, and saves a log by copying the collected ranges from the
-original. src/crew.stet runs the baseline, the watch for collisions and the saving on other threads.
-src/earlier.stet reads an earlier visit, whose large files stay on the disk, as the originals do.
-The tests keep a plain version in src/plain/, which sends and checks every byte.
+It's only tested that the simulated sea behaves as the proofs assume, that every instrument gets its
+turn, that the report is right, and that each saved file really matches its original. The next three
+sections give the fine print.
 
-With 256 deep-water instruments and 270 MB of logs, a whole collection on four cores takes about
-0.3 s and 5 MB, or 0.4 s and 6 MB with `--out`. src/main.counts is a profile of such a run, to be
-taken again with `stet build --profile` if the busiest code is rewritten.
-
-## What's proved
-These are about the code that the command runs. They don't say that a run ends, or can't crash.
-Nor do they prove that a saved file matches its original. They cover which bytes count as collected
-and how a copy is made, but loading the logs and getting each copy into its file are only tested.
+## What's proved, in full
+The proofs don't say that a run ends, or can't crash. Nor do they prove that a saved file matches its
+original. They cover which bytes count as collected and how a copy is made, but loading the logs and
+getting each copy into its file are only tested.
 
 **No packet is drowned.** In a whole collection, no packet reaches its receiver during another
 arrival, an echo or the receiver's own transmission, and every reply arrives inside its window
@@ -179,6 +209,7 @@ a request, or of a reply's head.
   once" rests on that check too.
 
 ## What's only tested
+Tests check each of these, and no proof does:
 - That the simulation meets the assumptions of "No packet is drowned", and that the options reach the
   planner. Generated trips at the full stated drift have no collisions.
 - That the count of collisions is right: the sea tells its quick check of every sound, the gap keeps
@@ -191,8 +222,8 @@ a request, or of a reply's head.
 - That `--tail` reaches both collections, that a tail is fetched earliest first, and that its frames
   count from its own first byte.
 - Which frames are found damaged, and that the size that the ship hears is the original's.
-- That every exchange, loss and collision is the same as in the plain version, to the microsecond.
-  The few claims in src/plain/ are only tried on samples.
+- That every exchange, loss and collision is the same, to the microsecond, as in src/plain/. That's a
+  slow, plain version that sends and checks every byte. Its few claims are only tried on samples.
 - The packet format, how long a packet takes to send, the exit code, and the text of the report and
   of NAME.missing.
 - Reading the site's list and loading its logs, and that touching a file or adding to a log never
@@ -203,3 +234,33 @@ a request, or of a reply's head.
   folders are refused, and that each instrument gets its own held bytes and comparison. Generated
   chains of five visits, with tails and without, check the files, the counts and that the earlier
   folder is unchanged.
+
+## How it works
+A request tells its instrument how long to wait before replying, so instruments need no common clock.
+The simulation doesn't move the logs' bytes. Whether a frame passes its checksum depends only on which
+bits were flipped, so it works from those, and saves a log by copying the collected bytes from the
+original.
+
+| To see how the command | Read, in src/ |
+|-|-|
+| reads the options, the site and an earlier visit | main.stet, options.stet, site.stet, earlier.stet and instrument.stet |
+| chooses whom to serve | rota.stet |
+| asks for bytes, and keeps track of what came | collector.stet, contact.stet, download.stet and ledger.stet |
+| works out when a packet may be heard at each modem | ranging.stet and windows.stet |
+| finds room for a packet among sorted intervals | timetable.stet, calendar.stet and overheard.stet |
+| waits for quiet water, and keeps the ship's own sends apart | traffic.stet and sends.stet |
+| lays out a packet | wire.stet |
+| simulates the collection, in a sea that sees nothing of the plan | voyage.stet and sea.stet |
+| compares times, watches for collisions and saves, on other threads | crew.stet |
+| reads a large file again, and notices if it has changed | originals.stet and fingerprint.stet |
+| names and writes the saved files | saved_folder.stet, missing.stet, timetable_csv.stet and results.stet |
+
+With 256 deep-water instruments and 270 MB of logs, a whole collection on four cores takes about
+0.3 s and 5 MB, or 0.4 s and 6 MB with `--out`. src/main.counts is a profile of such a run, to be
+taken again with `stet build --profile` if the busiest code is rewritten.
+
+## Changing it
+NOTES.md has the rules that a change has to keep. Check your work with `stet prove --thorough`, and
+then `stet test --thorough --scripts`. A module's tests are beside it, those of the whole command are
+in src/command/, and the scripts in test/ try the built command at real sizes. src/plain/, the tests'
+own models and the spec functions repeat the code on purpose, so that one slip can't change both.
